@@ -1,0 +1,54 @@
+// Counts the days of a review period.
+import time
+
+// Days since January 1, 1970, as `time.Date.day_number` gives them.
+pub type Day = time.DayNumber
+
+pub type ReviewDays = Int where it >= 1
+
+// The last day of the year 9999, after which there are no dates.
+const final_day = 2_932_896
+
+// Holidays never count. Saturdays and Sundays count unless only business days do.
+pub data Calendar { business_days_only: Bool = false, holidays: Set<Day> = Set() }
+
+// The work was handed over on `start`, which doesn't count. The client has all of `last_day`.
+pub data Period { start: Day, last_day: Day } where start < last_day
+
+fn Calendar.counts(self, day: Day) -> Bool {
+  is_weekend = time.Date.from_day_number(day).weekday() >= 6
+  not @holidays.has(day) and not (@business_days_only and is_weekend)
+}
+
+// How many days count after `start`, up to and including `end`.
+pub spec fn Calendar.days_counted(self, start: Day, end: Day) -> Int {
+  claim result >= 0
+  decreases max(end - start, 0)
+
+  if end <= start { return 0 }
+  @days_counted(start, end - 1) + if @counts(end) { 1 } else { 0 }
+}
+
+// Whether the period has exactly this many days that count, and ends on one of them.
+pub spec fn Calendar.is_full(self, period: Period, days: Int) -> Bool {
+  @days_counted(period.start, period.last_day) == days and @counts(period.last_day)
+}
+
+// Returns none if the period would run past the year 9999.
+pub fn Calendar.period_from(self, start: Day, days: ReviewDays) -> Period? {
+  claim match result {
+    some(period) => period.start == start and @is_full(period, days)
+    none => @days_counted(start, final_day) < days
+  }
+
+  var day = start, counted = 0
+  while day < final_day {
+    invariant start <= day and counted == @days_counted(start, day) and counted < days
+
+    day += 1
+    if @counts(day) { counted += 1 }
+    if counted == days { return Period { start, last_day: day } }
+  }
+
+  none
+}
