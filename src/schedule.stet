@@ -1,0 +1,88 @@
+// One deliverable's review periods, and the revision rounds that were used in them.
+import ./calendar { Day, Period }
+
+// `period` is a position among the review periods. A request that's made before the first period
+// has begun counts towards that first period.
+pub data Round { begun_on: Day, period: Size }
+
+pub type Schedule { pub readonly periods: List<Period> = [], pub readonly rounds: List<Round> = [] }
+  claim every round in @rounds { round.period < max(@periods.size, 1) }
+
+  // Periods can overlap, but a later one never ends sooner.
+  claim every later in 0..@periods.size {
+    every earlier in 0..later { @periods[earlier].last_day <= @periods[later].last_day }
+  }
+
+  // No review period has two rounds.
+  claim every later in 0..@rounds.size {
+    every earlier in 0..later { @rounds[earlier].period < @rounds[later].period }
+  }
+
+  // However periods overlap, the client never starts two rounds within the days of any one.
+  claim every later in 0..@rounds.size {
+    every earlier in 0..later {
+      every period in @periods {
+        not (period.start < @rounds[earlier].begun_on
+          and @rounds[later].begun_on <= period.last_day)
+      }
+    }
+  }
+
+  // A round belongs to the newest period there was, and the rounds are in order.
+  claim every round in @rounds {
+    every at in round.period + 1..@periods.size { round.begun_on <= @periods[at].start }
+  }
+
+  claim every round in @rounds {
+    @rounds.last() is some(last) and round.begun_on <= last.begun_on
+  }
+
+pub fn Schedule.new() -> Schedule { Schedule {} }
+
+// Whether nothing here happened after this day.
+pub spec fn Schedule.is_dated_by(self, day: Day) -> Bool {
+  (every period in @periods { period.start <= day })
+    and every round in @rounds { round.begun_on <= day }
+}
+
+// Work that's handed over twice in a day has just one review period.
+pub fn Schedule.begin_period(edit self, period: Period) {
+  proved require @is_dated_by(period.start)
+  proved require every earlier in @periods { earlier.last_day <= period.last_day }
+  claim @periods
+    == if (old @periods).last() == period { old @periods } else { old @periods + [period] }
+
+  claim @rounds == old @rounds
+
+  if @periods.last() != period { @periods.push(period) }
+}
+
+// A round takes requests until its period is over and the next one has begun. So a quick fix
+// doesn't cut it short, and a late request still joins it if no new work has been handed over.
+pub fn Schedule.has_open_round(self, day: Day) -> Bool {
+  round = @rounds.last() else return false
+  round.period + 1 >= @periods.size or day <= @periods[round.period].last_day
+}
+
+// Returns the number, from 1, of the round that a change request on this day is part of.
+pub fn Schedule.take_request(edit self, day: Day) -> Size {
+  proved require @is_dated_by(day)
+  claim @is_dated_by(day) and @periods == old @periods
+  claim result == @rounds.size and result >= 1
+  claim @rounds
+    == if (old self).has_open_round(day) {
+      old @rounds
+    } else {
+      old @rounds + [Round { begun_on: day, period: max(@periods.size - 1, 0) }]
+    }
+
+  // No request rides for free on the round of a period that's over and has been replaced.
+  claim @rounds.last() is some(round)
+    and (round.period + 1 >= @periods.size or day <= @periods[round.period].last_day)
+
+  if not @has_open_round(day) {
+    @rounds.push(Round { begun_on: day, period: max(@periods.size - 1, 0) })
+  }
+
+  @rounds.size
+}
