@@ -1,0 +1,67 @@
+// A part of a deliverable: the smallest thing that's delivered, objected to or accepted.
+import ./calendar { Day }
+
+pub type Basis = sign_off | silence | live_use
+pub data Acceptance { day: Day, basis: Basis }
+
+// Only a valid objection holds up acceptance, and has to be fixed.
+pub table Kind     | is_valid: Bool {
+  defect           | true   // It cites an agreed criterion.
+  change_request   | true   // It's a new wish, in an included round.
+  extra_request    | false  // It's a new wish, after the included rounds were used up.
+  before_delivery  | false
+  after_acceptance | false
+}
+
+pub type Outcome = fixed | withdrawn
+pub data Closure { day: Day, outcome: Outcome }
+
+// `round` counts from 1.
+pub data Objection { raised_on: Day, kind: Kind, round: Size? = none, closure: Closure? = none }
+
+pub fn Objection.is_owed(self) -> Bool { @kind.is_valid and @closure is none }
+
+pub type Part {
+  // When the version that's under review, or that was accepted, was handed over.
+  pub readonly delivered_on: Day? = none,
+  pub readonly acceptance: Acceptance? = none,
+  pub readonly objections: List<Objection> = [],
+}
+  // Nothing is accepted that wasn't delivered.
+  claim if @acceptance is not none { @delivered_on is not none }
+
+  // What's accepted stays accepted, with the same date and for the same reason.
+  claim every method {
+    if old @acceptance is not none { @acceptance == old @acceptance }
+  }
+
+pub fn Part.new() -> Part { Part {} }
+
+pub fn Part.is_under_review(self) -> Bool { @delivered_on is not none and @acceptance is none }
+
+pub fn Part.has_fixes_owed(self) -> Bool { @objections.any(objection => objection.is_owed()) }
+
+// Whether the agency has to act on this part before a review period can run.
+pub fn Part.holds_up_review(self) -> Bool {
+  @delivered_on is none or (@acceptance is none and @has_fixes_owed())
+}
+
+pub fn Part.deliver(edit self, day: Day) {
+  if @acceptance is none { @delivered_on = day }
+}
+
+pub fn Part.accept(edit self, acceptance: Acceptance) {
+  proved require @delivered_on is not none
+
+  if @acceptance is none { @acceptance = acceptance }
+}
+
+pub fn Part.add_objection(edit self, objection: Objection) { @objections.push(objection) }
+
+// A fix hands over a new version of a part that's under review.
+pub fn Part.close_objection(edit self, position: Size, closure: Closure) {
+  require position < @objections.size
+
+  @objections[position].closure = closure
+  if closure.outcome is :fixed and @is_under_review() { @delivered_on = closure.day }
+}
