@@ -6,7 +6,8 @@ pub type Day = time.DayNumber
 
 pub type ReviewDays = Int where it >= 1
 
-// The last day of the year 9999, after which there are no dates.
+// Dates run from the year 0 to the year 9999.
+pub const first_day = -719_528
 const final_day = 2_932_896
 
 // Holidays never count. Saturdays and Sundays count unless only business days do.
@@ -51,4 +52,23 @@ pub fn Calendar.period_from(self, start: Day, days: ReviewDays) -> Period? {
   }
 
   none
+}
+
+pub proof fn later_start_never_ends_sooner(calendar: Calendar, a: Period, b: Period, days: Int) {
+  require calendar.is_full(a, days), calendar.is_full(b, days), a.start <= b.start
+  claim a.last_day <= b.last_day
+
+  if b.last_day < a.last_day {
+    counts_add_up(calendar, a.start, b.start, b.last_day)
+    counts_add_up(calendar, a.start, b.last_day, a.last_day)
+  }
+}
+
+proof fn counts_add_up(calendar: Calendar, start: Day, middle: Day, end: Day) {
+  require start <= middle <= end
+  claim calendar.days_counted(start, end)
+    == calendar.days_counted(start, middle) + calendar.days_counted(middle, end)
+  decreases end - middle
+
+  if middle < end { counts_add_up(calendar, start, middle, end - 1) }
 }
