@@ -1,14 +1,21 @@
 // Takes one deliverable through delivery, review and acceptance. Parts are known by position.
 import ./calendar { Calendar, Day, ReviewDays, first_day, later_start_never_ends_sooner }
-import ./part { Acceptance, Part }
+import ./part { Acceptance, Closure, Objection, Outcome, Part }
 import ./schedule { Schedule }
 
 // What the contract says about one deliverable.
-pub data Terms { calendar: Calendar = Calendar {}, review_days: ReviewDays }
+pub data Terms { calendar: Calendar = Calendar {}, review_days: ReviewDays, included_rounds: Size }
 
-pub type Event = delivery(parts: Set<Size>) | sign_off(parts: Set<Size>)
+// What an objection rests on.
+pub type Ground = agreed_criterion | wish
 
-pub type Refusal = out_of_order | past_the_calendar | not_delivered(part: Size)
+pub type Event =
+  | delivery(parts: Set<Size>)
+  | objection(part: Size, ground: Ground)
+  | closure(part: Size, objection: Size, outcome: Outcome)
+  | sign_off(parts: Set<Size>)
+
+pub type Refusal = out_of_order | past_the_calendar | not_delivered(part: Size) | already_closed
 
 pub type Review {
   pub readonly terms: Terms,
@@ -49,7 +56,8 @@ fn is_with_client(parts: [Part]) -> Bool {
 fn hands_over_new_version(parts: [Part], event: Event) -> Bool {
   match event {
     :delivery(named) => any at, part in parts { named.has(at) and part.acceptance is none }
-    :sign_off(_) => false
+    :closure(at, _, :fixed) => parts[at].is_under_review()
+    :closure(_, _, :withdrawn) | :objection(_, _) | :sign_off(_) => false
   }
 }
 
@@ -68,13 +76,42 @@ fn first_undelivered(parts: [Part], named: Set<Size>) -> Size? {
 fn Review.refusal(self, day: Day, event: Event) -> Refusal? {
   if day < @today { return :out_of_order }
   match event {
-    :delivery(_) => none
+    :delivery(_) | :objection(_, _) => none
+    :closure(at, position, _) => {
+      if @parts[at].objections[position].closure is none { none } else { :already_closed }
+    }
     :sign_off(named) => :not_delivered(try first_undelivered(@parts, named))
   }
 }
 
+// Whether the part or the objection that the event points to exists.
+fn Review.has_subject_of(self, event: Event) -> Bool {
+  match event {
+    :objection(at, _) => at < @parts.size
+    :closure(at, position, _) => at < @parts.size and position < @parts[at].objections.size
+    :delivery(_) | :sign_off(_) => true
+  }
+}
+
 pub fn Review.record(edit self, day: Day, event: Event) {
+  require @has_subject_of(event)
   claim if fails { identical(self, old self) }
+
+  // Only a new wish can use a round. A defect never does, and nor does a fix.
+  claim if event is not :objection(_, :wish) { @schedule.rounds == old @schedule.rounds }
+
+  // A wish about a part that's under review is in the open round, or else begins exactly one.
+  claim if succeeds and event is :objection(at, :wish) and @parts[at].is_under_review() {
+    @schedule.rounds.size
+      == (old @schedule).rounds.size + if (old @schedule).has_open_round(day) { 0 } else { 1 }
+  }
+
+  // A defect in a part that's under review is always the agency's to fix, with or without rounds.
+  claim if succeeds
+      and event is :objection(at, :agreed_criterion)
+      and @parts[at].is_under_review() {
+    @parts[at].holds_up_review()
+  }
 
   if @refusal(day, event) is some(reason) { fail reason }
   period = @terms.calendar.period_from(day, @terms.review_days) else fail Refusal.past_the_calendar
@@ -83,6 +120,12 @@ pub fn Review.record(edit self, day: Day, event: Event) {
   begins_review = hands_over_new_version(@parts, event) or not is_with_client(@parts)
   match event {
     :delivery(named) => deliver(edit @parts, named, day)
+    :objection(at, ground) => {
+      objection = classify(@parts[at], ground, day, edit @schedule, @terms.included_rounds)
+      @parts[at].add_objection(objection)
+    }
+    :closure(at, position, outcome) =>
+      @parts[at].close_objection(position, Closure { day, outcome })
     :sign_off(named) => accept(edit @parts, named, Acceptance { day, basis: :sign_off })
   }
 
@@ -92,6 +135,33 @@ pub fn Review.record(edit self, day: Day, event: Event) {
     }
 
     @schedule.begin_period(period)
+  }
+}
+
+// Separates defects from new wishes. A wish about a part that's under review is put in a round.
+fn classify(
+  part: Part,
+  ground: Ground,
+  day: Day,
+  edit schedule: Schedule,
+  included_rounds: Size,
+) -> Objection {
+  proved require schedule.is_dated_by(day)
+
+  // A wish holds up acceptance exactly when its round is an included one.
+  claim if ground is :wish and part.is_under_review() {
+    result.is_owed() == (schedule.rounds.size <= included_rounds)
+  }
+
+  if part.delivered_on is none { return Objection { raised_on: day, kind: :before_delivery } }
+  if part.acceptance is not none { return Objection { raised_on: day, kind: :after_acceptance } }
+  if ground is :agreed_criterion { return Objection { raised_on: day, kind: :defect } }
+
+  round = schedule.take_request(day)
+  Objection {
+    raised_on: day,
+    kind: if round <= included_rounds { :change_request } else { :extra_request },
+    round,
   }
 }
 

@@ -1,11 +1,16 @@
 import ./calendar { Period }
+import ./part { Kind }
 
 const both: Set<Size> = Set.of([0, 1])
 
 fn only(part: Size) -> Set<Size> { Set.of([part]) }
 
-// Two parts and a review period of ten days.
-fn new_review() -> Review { Review.new(Terms { review_days: 10 }, 2) }
+// Two parts, a review period of ten days and one included round.
+fn new_review() -> Review { Review.new(Terms { review_days: 10, included_rounds: 1 }, 2) }
+
+fn Review.kinds(self, part: Size) -> List<Kind> {
+  @parts[part].objections.map(objection => objection.kind)
+}
 
 test "the review period begins when the last part is delivered" {
   var review = new_review()
@@ -34,4 +39,60 @@ test "an event that can't have happened is refused" {
   expect review.record(6, :sign_off(both)) fails :not_delivered(1)
   expect review.record(2_932_890, :delivery(both)) fails :past_the_calendar
   expect review.today == 5 and review.parts[0].acceptance is none
+}
+
+test "defects and their fixes use no round, however many there are" {
+  var review = new_review()
+  review.record(1, :delivery(both))
+  for turn in 0..5 {
+    review.record(2 + turn * 20, :objection(0, :agreed_criterion))
+    review.record(15 + turn * 20, :closure(0, turn, :fixed))
+  }
+
+  expect review.schedule.periods.size == 6 and review.schedule.rounds.is_empty()
+}
+
+test "wishes about different parts share a round, and one after the allowance is extra" {
+  var review = new_review()
+  review.record(1, :delivery(both))
+  review.record(2, :objection(0, :wish))
+  review.record(11, :objection(1, :wish))
+  review.record(12, :closure(0, 0, :fixed))
+  review.record(13, :closure(1, 0, :fixed))
+  expect review.schedule.rounds.size == 1
+  expect review.schedule.periods.map(period => period.start) == [1, 13]
+
+  review.record(14, :objection(0, :wish))
+  review.record(15, :objection(0, :agreed_criterion))
+  expect review.schedule.rounds.size == 2
+  expect review.kinds(0) == [:change_request, :extra_request, :defect]
+}
+
+test "an objection to a part that's not delivered, or is accepted, uses no round" {
+  var review = new_review()
+  review.record(1, :delivery(only(0)))
+  review.record(2, :sign_off(only(0)))
+  ground = each(Ground.all)
+  review.record(3, :objection(0, ground))
+  review.record(3, :objection(1, ground))
+  expect review.kinds(0) == [:after_acceptance] and review.kinds(1) == [:before_delivery]
+  expect review.schedule.rounds.is_empty()
+}
+
+test "a new period begins however the last objection is cleared" {
+  var review = new_review()
+  review.record(1, :delivery(both))
+  review.record(2, :objection(0, :agreed_criterion))
+  review.record(
+    5,
+    each(Event.closure(0, 0, :fixed), :closure(0, 0, :withdrawn), :sign_off(only(0))),
+  )
+  expect review.schedule.periods.map(period => period.start) == [1, 5]
+}
+
+test "an objection is closed only once" {
+  var review = new_review()
+  review.record(1, :objection(0, :wish))
+  review.record(2, :closure(0, 0, :withdrawn))
+  expect review.record(3, :closure(0, 0, :fixed)) fails :already_closed
 }
