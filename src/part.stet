@@ -46,6 +46,26 @@ pub fn Part.holds_up_review(self) -> Bool {
   @delivered_on is none or (@acceptance is none and @has_fixes_owed())
 }
 
+// Whether nothing here happened after this day.
+pub spec fn Part.is_dated_by(self, day: Day) -> Bool {
+  (if @delivered_on is some(delivered) { delivered <= day })
+    and (if @acceptance is some(acceptance) { acceptance.day <= day })
+    and every objection in @objections {
+      if objection.closure is some(closure) { closure.day <= day }
+    }
+}
+
+// Whether the client has had this version ever since that day, with no valid objection open. A part
+// that was accepted by then is out of the review.
+pub spec fn Part.is_clear_since(self, day: Day) -> Bool {
+  @delivered_on is some(delivered)
+    and delivered <= day
+    and ((@acceptance is some(acceptance) and acceptance.day <= day)
+      or every objection in @objections {
+        if objection.kind.is_valid { objection.closure is some(closure) and closure.day <= day }
+      })
+}
+
 pub fn Part.deliver(edit self, day: Day) {
   if @acceptance is none { @delivered_on = day }
 }

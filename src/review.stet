@@ -4,7 +4,12 @@ import ./part { Acceptance, Closure, Objection, Outcome, Part }
 import ./schedule { Schedule }
 
 // What the contract says about one deliverable.
-pub data Terms { calendar: Calendar = Calendar {}, review_days: ReviewDays, included_rounds: Size }
+pub data Terms {
+  calendar: Calendar = Calendar {},
+  review_days: ReviewDays,
+  included_rounds: Size,
+  silence_is_acceptance: Bool = false,
+}
 
 // What an objection rests on.
 pub type Ground = agreed_criterion | wish
@@ -23,14 +28,33 @@ pub type Review {
   pub readonly parts: List<Part>,
   pub readonly schedule: Schedule,
 }
-  claim @schedule.is_dated_by(@today)
+  claim @schedule.is_dated_by(@today) and every part in @parts { part.is_dated_by(@today) }
 
   // Every review period is as long as the contract says.
   claim every period in @schedule.periods { @terms.calendar.is_full(period, @terms.review_days) }
 
+  // Silence counts as acceptance only under the clause, and only after a full review period in
+  // which every part was with the client and no valid objection was open.
+  claim every part in @parts {
+    if part.acceptance is some(acceptance) and acceptance.basis is :silence {
+      @terms.silence_is_acceptance
+        and @schedule.periods.last() is some(period)
+        and acceptance.day == period.last_day + 1
+        and every other in @parts {
+          other.acceptance is not none and other.is_clear_since(period.start)
+        }
+    }
+  }
+
+  // Whenever it's the client's turn, the newest period has run undisturbed.
+  claim if is_with_client(@parts) {
+    @schedule.periods.last() is some(period)
+      and every part in @parts { part.is_clear_since(period.start) }
+  }
+
   // What's accepted stays accepted, with the same date and for the same reason.
   claim every method {
-    @terms == old @terms and keeps_acceptances(old @parts, @parts)
+    identical(@terms, old @terms) and keeps_acceptances(old @parts, @parts)
   }
 
 spec fn keeps_acceptances(before: [Part], after: [Part]) -> Bool {
@@ -51,6 +75,44 @@ pub fn Review.new(terms: Terms, part_count: Size) -> Review {
 // Whether the delivery is complete, no valid objection is open, and something is left to accept.
 fn is_with_client(parts: [Part]) -> Bool {
   parts.all(part => not part.holds_up_review()) and parts.any(part => part.acceptance is none)
+}
+
+// The client's last day to answer, which may have passed. It's none unless it's the client's turn.
+pub fn Review.deadline(self) -> Day? {
+  claim (result is not none) == is_with_client(@parts)
+
+  if is_with_client(@parts) { @schedule.periods.last()?.last_day } else { none }
+}
+
+// Lets time pass, so that a review period may run out.
+pub fn Review.advance_to(edit self, day: Day) {
+  proved require day >= @today
+  claim @today == day and @schedule == old @schedule and identical(@terms, old @terms)
+
+  // Silence does count when it should, and time changes nothing else.
+  claim if @terms.silence_is_acceptance
+      and (old self).deadline() is some(deadline)
+      and deadline < day {
+    every at, part in @parts {
+      part.acceptance
+        == ((old @parts)[at].acceptance else Acceptance { day: deadline + 1, basis: :silence })
+    }
+  } else {
+    @parts == old @parts
+  }
+
+  claim every at, part in @parts {
+    part.delivered_on == (old @parts)[at].delivered_on
+      and part.objections == (old @parts)[at].objections
+  }
+
+  if @terms.silence_is_acceptance and @deadline() is some(deadline) and deadline < day {
+    for edit part in @parts {
+      part.accept(Acceptance { day: deadline + 1, basis: :silence })
+    }
+  }
+
+  @today = day
 }
 
 fn hands_over_new_version(parts: [Part], event: Event) -> Bool {
@@ -100,6 +162,14 @@ pub fn Review.record(edit self, day: Day, event: Event) {
   // Only a new wish can use a round. A defect never does, and nor does a fix.
   claim if event is not :objection(_, :wish) { @schedule.rounds == old @schedule.rounds }
 
+  // An objection is never lost, and is heard if it comes by the last day of the review period.
+  claim if succeeds and event is :objection(at, _) {
+    @parts[at].objections.size == (old @parts)[at].objections.size + 1
+      and if (old self).deadline() is some(deadline) and day <= deadline {
+        @parts[at].acceptance == (old @parts)[at].acceptance
+      }
+  }
+
   // A wish about a part that's under review is in the open round, or else begins exactly one.
   claim if succeeds and event is :objection(at, :wish) and @parts[at].is_under_review() {
     @schedule.rounds.size
@@ -115,7 +185,7 @@ pub fn Review.record(edit self, day: Day, event: Event) {
 
   if @refusal(day, event) is some(reason) { fail reason }
   period = @terms.calendar.period_from(day, @terms.review_days) else fail Refusal.past_the_calendar
-  @today = day
+  @advance_to(day)
 
   begins_review = hands_over_new_version(@parts, event) or not is_with_client(@parts)
   match event {
@@ -166,6 +236,15 @@ fn classify(
 }
 
 fn deliver(edit parts: List<Part>, named: Set<Size>, day: Day) {
+  claim parts.size == (old parts).size
+  claim every at, part in parts {
+    was = (old parts)[at]
+    part.acceptance == was.acceptance
+      and part.objections == was.objections
+      and part.delivered_on
+        == if named.has(at) and was.acceptance is none { day } else { was.delivered_on }
+  }
+
   for at, edit part in parts {
     if named.has(at) { part.deliver(day) }
   }
@@ -174,6 +253,15 @@ fn deliver(edit parts: List<Part>, named: Set<Size>, day: Day) {
 fn accept(edit parts: List<Part>, named: Set<Size>, acceptance: Acceptance) {
   proved require every at, part in parts {
     if named.has(at) { part.delivered_on is not none }
+  }
+
+  claim parts.size == (old parts).size
+  claim every at, part in parts {
+    was = (old parts)[at]
+    part.delivered_on == was.delivered_on
+      and part.objections == was.objections
+      and part.acceptance
+        == if named.has(at) and was.acceptance is none { acceptance } else { was.acceptance }
   }
 
   for at, edit part in parts {

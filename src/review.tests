@@ -8,6 +8,16 @@ fn only(part: Size) -> Set<Size> { Set.of([part]) }
 // Two parts, a review period of ten days and one included round.
 fn new_review() -> Review { Review.new(Terms { review_days: 10, included_rounds: 1 }, 2) }
 
+// The same with the silence clause, and delivered on day 1. The period's last day is 11.
+fn delivered_under_silence_clause() -> Review {
+  var review =
+    Review.new(Terms { review_days: 10, included_rounds: 1, silence_is_acceptance: true }, 2)
+  review.record(1, :delivery(both))
+  review
+}
+
+fn Review.accepted_on(self) -> List<Day?> { @parts.map(part => part.acceptance?.day) }
+
 fn Review.kinds(self, part: Size) -> List<Kind> {
   @parts[part].objections.map(objection => objection.kind)
 }
@@ -95,4 +105,53 @@ test "an objection is closed only once" {
   review.record(1, :objection(0, :wish))
   review.record(2, :closure(0, 0, :withdrawn))
   expect review.record(3, :closure(0, 0, :fixed)) fails :already_closed
+}
+
+test "silence accepts on the day after the period" {
+  var review = delivered_under_silence_clause()
+  review.advance_to(11)
+  expect review.accepted_on() == [none, none] and review.deadline() == 11
+
+  review.advance_to(each(12, 900))
+  expect review.parts.all(part => part.acceptance == Acceptance { day: 12, basis: :silence })
+}
+
+test "silence accepts nothing without the clause" {
+  var review = new_review()
+  review.record(1, :delivery(both))
+  review.advance_to(900)
+  expect review.accepted_on() == [none, none] and review.deadline() == 11
+}
+
+test "silence accepts nothing after a partial delivery" {
+  var review = Review.new(delivered_under_silence_clause().terms, 2)
+  review.record(1, :delivery(only(0)))
+  review.advance_to(900)
+  expect review.accepted_on() == [none, none] and review.deadline() is none
+}
+
+test "an objection on the last day stops the clock, and its fix starts a full period" {
+  var review = delivered_under_silence_clause()
+  review.record(11, :objection(0, each(Ground.all)))
+  review.record(100, :closure(0, 0, :fixed))
+  review.advance_to(110)
+  expect review.accepted_on() == [none, none]
+
+  review.advance_to(111)
+  expect review.accepted_on() == [111, 111]
+}
+
+test "an objection on the day after is too late" {
+  var review = delivered_under_silence_clause()
+  review.record(12, :objection(0, each(Ground.all)))
+  expect review.accepted_on() == [12, 12] and review.kinds(0) == [:after_acceptance]
+}
+
+test "an extra request doesn't stop the clock" {
+  var review = delivered_under_silence_clause()
+  review.record(2, :objection(0, :wish))
+  review.record(20, :closure(0, 0, :fixed))
+  review.record(21, :objection(0, :wish))
+  review.advance_to(31)
+  expect review.accepted_on() == [31, 31]
 }
