@@ -1,6 +1,6 @@
 // Takes one deliverable through delivery, review and acceptance. Parts are known by position.
 import ./calendar { Calendar, Day, ReviewDays, first_day, later_start_never_ends_sooner }
-import ./part { Acceptance, Closure, Objection, Outcome, Part }
+import ./part { Acceptance, Basis, Closure, Objection, Outcome, Part }
 import ./schedule { Schedule }
 
 // What the contract says about one deliverable.
@@ -9,7 +9,10 @@ pub data Terms {
   review_days: ReviewDays,
   included_rounds: Size,
   silence_is_acceptance: Bool = false,
+  live_use_is_acceptance: Bool = false,
 }
+
+pub type Party = agency | client
 
 // What an objection rests on.
 pub type Ground = agreed_criterion | wish
@@ -19,6 +22,7 @@ pub type Event =
   | objection(part: Size, ground: Ground)
   | closure(part: Size, objection: Size, outcome: Outcome)
   | sign_off(parts: Set<Size>)
+  | launch(parts: Set<Size>, by: Party)
 
 pub type Refusal = out_of_order | past_the_calendar | not_delivered(part: Size) | already_closed
 
@@ -119,7 +123,7 @@ fn hands_over_new_version(parts: [Part], event: Event) -> Bool {
   match event {
     :delivery(named) => any at, part in parts { named.has(at) and part.acceptance is none }
     :closure(at, _, :fixed) => parts[at].is_under_review()
-    :closure(_, _, :withdrawn) | :objection(_, _) | :sign_off(_) => false
+    :closure(_, _, :withdrawn) | :objection(_, _) | :sign_off(_) | :launch(_, _) => false
   }
 }
 
@@ -142,7 +146,7 @@ fn Review.refusal(self, day: Day, event: Event) -> Refusal? {
     :closure(at, position, _) => {
       if @parts[at].objections[position].closure is none { none } else { :already_closed }
     }
-    :sign_off(named) => :not_delivered(try first_undelivered(@parts, named))
+    :sign_off(named) | :launch(named, _) => :not_delivered(try first_undelivered(@parts, named))
   }
 }
 
@@ -151,7 +155,16 @@ fn Review.has_subject_of(self, event: Event) -> Bool {
   match event {
     :objection(at, _) => at < @parts.size
     :closure(at, position, _) => at < @parts.size and position < @parts[at].objections.size
-    :delivery(_) | :sign_off(_) => true
+    :delivery(_) | :sign_off(_) | :launch(_, _) => true
+  }
+}
+
+spec fn accepts(terms: Terms, event: Event, part: Size, basis: Basis) -> Bool {
+  match basis {
+    :sign_off => event is :sign_off(named) and named.has(part)
+    :live_use =>
+      terms.live_use_is_acceptance and event is :launch(named, :client) and named.has(part)
+    :silence => false
   }
 }
 
@@ -161,6 +174,22 @@ pub fn Review.record(edit self, day: Day, event: Event) {
 
   // Only a new wish can use a round. A defect never does, and nor does a fix.
   claim if event is not :objection(_, :wish) { @schedule.rounds == old @schedule.rounds }
+
+  // Apart from silence, a part is accepted only by the client's own act, and on the day of it.
+  claim every at, part in @parts {
+    if (old @parts)[at].acceptance is none and part.acceptance is some(acceptance) {
+      acceptance.basis is :silence
+        or (acceptance.day == day and accepts(@terms, event, at, acceptance.basis))
+    }
+  }
+
+  // Such an act always does accept it.
+  claim every at, part in @parts {
+    if succeeds
+        and (accepts(@terms, event, at, :sign_off) or accepts(@terms, event, at, :live_use)) {
+      part.acceptance is not none
+    }
+  }
 
   // An objection is never lost, and is heard if it comes by the last day of the review period.
   claim if succeeds and event is :objection(at, _) {
@@ -197,6 +226,9 @@ pub fn Review.record(edit self, day: Day, event: Event) {
     :closure(at, position, outcome) =>
       @parts[at].close_objection(position, Closure { day, outcome })
     :sign_off(named) => accept(edit @parts, named, Acceptance { day, basis: :sign_off })
+    :launch(named, party) => if @terms.live_use_is_acceptance and party is :client {
+      accept(edit @parts, named, Acceptance { day, basis: :live_use })
+    }
   }
 
   if begins_review and is_with_client(@parts) {

@@ -155,3 +155,21 @@ test "an extra request doesn't stop the clock" {
   review.advance_to(31)
   expect review.accepted_on() == [31, 31]
 }
+
+test "only the client's launch accepts, and only under the live use clause" {
+  has_clause = each(true, false)
+  party = each(Party.all)
+  var review = Review.new(Terms { ..new_review().terms, live_use_is_acceptance: has_clause }, 2)
+  review.record(1, :delivery(only(0)))
+  review.record(2, :objection(0, :agreed_criterion))
+  expect review.record(3, :launch(both, party)) fails :not_delivered(1)
+
+  review.record(3, :launch(only(0), party))
+  if has_clause and party is :client {
+    expect review.parts[0].acceptance == Acceptance { day: 3, basis: :live_use }
+  } else {
+    expect review.parts[0].acceptance is none
+  }
+
+  expect review.parts[0].has_fixes_owed() and review.parts[1].acceptance is none
+}
