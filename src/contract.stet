@@ -1,0 +1,97 @@
+// What the agency and the client agreed. README.md describes the JSON form.
+import json { Json }
+import time
+import ./calendar { Calendar, ReviewDays }
+import ./review { Terms }
+
+pub type Id = Text where not it.is_blank(), "can't be blank"
+pub type Money = Decimal(2)
+pub type Amount = Money where it >= 0, "can't be negative"
+
+// `criteria` gives the wording of each acceptance criterion by its id.
+pub data Part { id: Id, criteria: Map<Text, Text> = Map() }
+
+// It can have its own review period and rounds, in place of the contract's.
+pub data Deliverable {
+  id: Id,
+  parts: List<Part>,
+  review_days: ReviewDays? = none,
+  included_rounds: Size? = none,
+}
+
+pub data Milestone { id: Id, amount: Amount, deliverables: List<Id> }
+
+pub data Contract {
+  project: Text,
+  currency: Text,
+  review_days: ReviewDays,
+  business_days_only: Bool = false,
+  holidays: List<time.Date> = [],
+  included_rounds: Size,  // for each deliverable
+  silence_is_acceptance: Bool = false,
+  live_use_is_acceptance: Bool = false,
+  deliverables: List<Deliverable>,
+  milestones: List<Milestone> = [],
+}
+
+pub Contract is Json
+
+// The sentence says what's wrong with a contract that's well formed.
+pub data Flaw { sentence: Text }
+
+Flaw is Shown {
+  fn text(self) -> Text { @sentence }
+}
+
+// An unknown field is refused, since a misspelled clause would otherwise be left out unnoticed.
+pub fn parse(source: [u8]) -> Contract { json.decode_strict<Contract>(source) }
+
+// Fails if a name is ambiguous or unknown, or if something would count as accepted with no work.
+pub fn Contract.check(self) {
+  refuse_repeats(
+    @deliverables.map(deliverable => deliverable.id),
+    "the contract has the deliverable",
+  )
+  for deliverable in @deliverables {
+    if deliverable.parts.is_empty() {
+      fail Flaw { sentence: "the deliverable '{deliverable.id}' has no parts" }
+    }
+
+    refuse_repeats(
+      deliverable.parts.map(part => part.id),
+      "the deliverable '{deliverable.id}' has the part",
+    )
+  }
+
+  known = Set.of(@deliverables.map(deliverable => deliverable.id))
+  refuse_repeats(@milestones.map(milestone => milestone.id), "the contract has the milestone")
+  for milestone in @milestones {
+    subject = "the milestone '{milestone.id}'"
+    if milestone.deliverables.is_empty() { fail Flaw { sentence: "{subject} has no deliverables" } }
+    refuse_repeats(milestone.deliverables, "{subject} has the deliverable")
+    if milestone.deliverables.first_where(id => not known.has(id)) is some(unknown) {
+      fail Flaw { sentence: "{subject} needs '{unknown}', which isn't a deliverable" }
+    }
+  }
+}
+
+fn refuse_repeats(ids: [Id], opening: Str) {
+  var seen = Set<Text>()
+  for id in ids {
+    if seen.has(id) { fail Flaw { sentence: "{opening} '{id}' twice" } }
+    seen.add(id)
+  }
+}
+
+pub fn Contract.terms_of(self, deliverable: Deliverable) -> Terms {
+  Terms {
+    calendar: Calendar {
+      business_days_only: @business_days_only,
+      holidays: Set.of(@holidays.map(date => date.day_number())),
+    },
+    review_days: deliverable.review_days else @review_days,
+    included_rounds: deliverable.included_rounds else @included_rounds,
+    silence_is_acceptance: @silence_is_acceptance,
+    live_use_is_acceptance: @live_use_is_acceptance,
+  }
+}
