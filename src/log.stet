@@ -1,0 +1,72 @@
+// The project log, which has one JSON object on each line. README.md describes them.
+import json { Json }
+import time
+import ./contract { Id }
+import ./review { Party }
+
+pub type PartIds = List<Id>
+  where not it.is_empty(), "can't be empty; leave it out to mean every part"
+
+// Some parts of a deliverable, or all of them if `parts` is none.
+pub data Work { date: time.Date, deliverable: Id, parts: PartIds? = none, note: Text = "" }
+
+pub data Launch {
+  date: time.Date,
+  deliverable: Id,
+  parts: PartIds? = none,
+  by: Party,
+  note: Text = "",
+}
+
+// Anything that the client wants changed. `criterion` is what they say that the part fails.
+pub data Objection {
+  date: time.Date,
+  id: Id,
+  deliverable: Id,
+  part: Id,
+  criterion: Id? = none,
+  note: Text = "",
+}
+
+pub data Closing { date: time.Date, objection: Id, note: Text = "" }
+
+pub type Entry =
+  | delivery(Work)
+  | objection(Objection)
+  | fix(Closing)
+  | withdrawal(Closing)
+  | sign_off(Work)
+  | launch(Launch)
+
+pub Entry is Json { tag = :member("event") }
+
+pub fn Entry.date(self) -> time.Date {
+  match self {
+    :delivery(work) | :sign_off(work) => work.date
+    :objection(objection) => objection.date
+    :fix(closing) | :withdrawal(closing) => closing.date
+    :launch(launch) => launch.date
+  }
+}
+
+// An entry and where it stands in the log, counting from 1.
+pub data Line { number: Int, entry: Entry }
+
+pub data BadLine { number: Int, reason: Text }
+
+BadLine is Shown {
+  fn text(self) -> Text { "line {@number}: {@reason}" }
+}
+
+// An unknown field is refused, since a misspelled `criterion` would turn a defect into a wish.
+pub fn parse(source: [u8]) -> List<Line> {
+  var lines = List<Line>(), number = 0
+  for text in source.split('\n') {
+    number += 1
+    if text.trim().is_empty() { continue }
+    entry = json.decode_strict<Entry>(text) catch e { fail BadLine { number, reason: "{e}" } }
+    lines.push(Line { number, entry })
+  }
+
+  lines
+}

@@ -1,0 +1,27 @@
+const example: [u8] = embed "../example/log.jsonl"
+const delivery = `{"date": "2027-03-01", "event": "delivery", "deliverable": "app"}`
+
+test "every kind of entry is read" {
+  lines = parse(example)
+  expect lines.size == 15 and lines[14].entry.date().text() == "2027-04-06"
+  expect lines[1].entry is :objection(objection) and objection.criterion == "D1"
+  expect lines[9].entry is :launch(launch) and launch.by == :client
+}
+
+test "blank lines are skipped but counted, and Windows line endings are read" {
+  expect parse("").is_empty()
+  expect parse("\u{feff}{delivery}\r\n\r\n  \n{delivery}").map(line => line.number) == [1, 4]
+}
+
+test "a bad entry is refused with its line number" {
+  bad = each(
+    "not JSON",
+    `{"date": "2027-03-01", "event": "party"}`,
+    `{"date": "2027-02-29", "event": "delivery", "deliverable": "app"}`,
+    `{"date": "2027-03-01", "event": "delivery", "deliverable": "app", "parts": []}`,
+    `{"date": "2027-03-01", "event": "sign_off", "deliverable": "app", "part": "tickets"}`,
+    `{"date": "2027-03-01", "event": "launch", "deliverable": "app"}`,
+  )
+
+  expect parse("{delivery}\n{bad}\n") fails BadLine { number: 2, .. }
+}
