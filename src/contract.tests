@@ -1,7 +1,7 @@
-const example: [u8] = embed "../example/contract.json"
+import ./samples { contract_text, harbor_contract }
 
 // The example contract with one edit.
-fn edited(before: Str, after: Str) -> Contract { parse(example.replace(before, after)) }
+fn edited(before: Str, after: Str) -> Contract { parse(contract_text.replace(before, after)) }
 
 fn flaw_in(contract: Contract) -> Text? {
   contract.check() catch flaw { return flaw.sentence }
@@ -9,7 +9,7 @@ fn flaw_in(contract: Contract) -> Text? {
 }
 
 test "a deliverable has the contract's terms unless it has its own" {
-  contract = parse(example)
+  contract = harbor_contract()
   terms = contract.deliverables.map(deliverable => contract.terms_of(deliverable))
   expect terms.map(term => (term.review_days, term.included_rounds)) == [(5, 1), (10, 2), (5, 2)]
   expect terms[0].calendar
@@ -54,7 +54,7 @@ test "names have to be known and unambiguous" {
 test "nothing can be empty, and so accepted from the start" {
   expect flaw_in(edited(`["design"]`, "[]")) == "the milestone 'design' has no deliverables"
 
-  var contract = parse(example)
+  var contract = harbor_contract()
   contract.deliverables[1].parts.clear()
   expect flaw_in(contract) == "the deliverable 'app' has no parts"
 }

@@ -1,8 +1,9 @@
-const example: [u8] = embed "../example/log.jsonl"
+import ./samples { log_text }
+
 const delivery = `{"date": "2027-03-01", "event": "delivery", "deliverable": "app"}`
 
 test "every kind of entry is read" {
-  lines = parse(example)
+  lines = parse(log_text)
   expect lines.size == 15 and lines[14].entry.date().text() == "2027-04-06"
   expect lines[1].entry is :objection(objection) and objection.criterion == "D1"
   expect lines[9].entry is :launch(launch) and launch.by == :client

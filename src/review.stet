@@ -61,7 +61,7 @@ pub type Review {
     identical(@terms, old @terms) and keeps_acceptances(old @parts, @parts)
   }
 
-spec fn keeps_acceptances(before: [Part], after: [Part]) -> Bool {
+pub spec fn keeps_acceptances(before: [Part], after: [Part]) -> Bool {
   after.size == before.size and every at, part in before {
     if part.acceptance is not none { after[at].acceptance == part.acceptance }
   }

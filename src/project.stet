@@ -1,0 +1,198 @@
+// Applies the log to the contract. It turns names into positions, and leaves the rules to Review.
+import time
+import ./calendar { Day, first_day }
+import ./contract { Contract, Deliverable }
+import ./log { BadLine, Entry, Line }
+import ./part { Outcome }
+import ./review { Event, Ground, Review, keeps_acceptances }
+
+// An objection as it was logged, and where to find its state.
+pub data Filed { entry: log.Objection, deliverable: Size, part: Size, position: Size }
+
+pub type Project {
+  pub readonly contract: Contract,
+  pub readonly today: Day,                    // the date of the latest entry
+  pub readonly reviews: List<Review>,         // one for each of the contract's deliverables
+  pub readonly objections: Map<Text, Filed>,  // by id, in the order they were raised
+}
+  claim @reviews.size == @contract.deliverables.size
+  claim every review in @reviews { review.today <= @today }
+
+  // No entry reopens or redates an acceptance.
+  claim every method {
+    @reviews.size == (old @reviews).size
+      and every at, review in @reviews { keeps_acceptances((old @reviews)[at].parts, review.parts) }
+  }
+
+// Why an entry can't be recorded.
+pub type Refusal =
+  | out_of_order(latest: time.Date)
+  | past_the_calendar
+  | unknown_deliverable(id: Text)
+  | unknown_part(deliverable: Text, id: Text)
+  | not_delivered(deliverable: Text, part: Text)
+  | criterion_of_another_part(criterion: Text, part: Text)
+  | repeated_objection(id: Text)
+  | unknown_objection(id: Text)
+  | already_closed
+
+Refusal is Shown {
+  fn text(self) -> Text {
+    match self {
+      :out_of_order(latest) => "the log has already reached {latest}"
+      :past_the_calendar => "a review period from this date would run past the year 9999"
+      :unknown_deliverable(id) => "the contract has no deliverable '{id}'"
+      :unknown_part(deliverable, id) => "the deliverable '{deliverable}' has no part '{id}'"
+      :not_delivered(deliverable, part) =>
+        "the part '{part}' of '{deliverable}' hasn't been delivered"
+      :criterion_of_another_part(criterion, part) =>
+        "the criterion '{criterion}' belongs to the part '{part}'"
+      :repeated_objection(id) => "there's already an objection '{id}'"
+      :unknown_objection(id) => "no objection '{id}' has been raised yet"
+      :already_closed => "that objection has already been fixed or withdrawn"
+    }
+  }
+}
+
+// Fails with a contract.Flaw if the contract doesn't make sense.
+pub fn Project.new(take contract: Contract) -> Project {
+  contract.check()
+  reviews = contract.deliverables.map(
+    deliverable => Review.new(contract.terms_of(deliverable), deliverable.parts.size)
+  )
+  Project { contract, today: first_day, reviews, objections: Map() }
+}
+
+// Records the lines that are dated `through` or earlier, by date. Those of one day keep their
+// order.
+pub fn replay(take contract: Contract, lines: [Line], through: time.Date) -> Project {
+  var project = Project.new(contract)
+  for line in lines.sorted_by(line => line.entry.date()) {
+    if line.entry.date() > through { break }
+    project.record(line.entry) catch refusal {
+      fail BadLine { number: line.number, reason: refusal.text() }
+    }
+  }
+
+  project
+}
+
+// Entries have to come in order of date.
+pub fn Project.record(edit self, entry: Entry) {
+  claim if fails { identical(self, old self) }
+
+  // No entry but an objection can use a round, so a fix never does.
+  claim if entry is not :objection(_) { uses_no_round(old @reviews, @reviews) }
+
+  // Nor does an objection that cites one of its part's agreed criteria.
+  claim if entry is :objection(objection) and cites_agreed_criterion(@contract, objection) {
+    uses_no_round(old @reviews, @reviews)
+  }
+
+  day = entry.date().day_number()
+  if day < @today { fail Refusal.out_of_order(time.Date.from_day_number(@today)) }
+
+  (at, event) = @resolve(entry)
+  @reviews[at].record(day, event) catch refusal {
+    fail explain(refusal, @contract.deliverables[at])
+  }
+
+  @today = day
+
+  if entry is :objection(objection) and event is :objection(part, _) {
+    position = @reviews[at].parts[part].objections.size - 1
+    @objections[objection.id] = Filed { entry: objection, deliverable: at, part, position }
+  }
+}
+
+spec fn uses_no_round(before: [Review], after: [Review]) -> Bool {
+  after.size == before.size
+    and every at, review in after { review.schedule.rounds == before[at].schedule.rounds }
+}
+
+spec fn cites_agreed_criterion(contract: Contract, objection: log.Objection) -> Bool {
+  objection.criterion is some(criterion) and every deliverable in contract.deliverables {
+    every part in deliverable.parts {
+      if deliverable.id == objection.deliverable and part.id == objection.part {
+        part.criteria.has(criterion)
+      }
+    }
+  }
+}
+
+// Returns the position of the deliverable that the entry is about, and what happens to it.
+fn Project.resolve(self, entry: Entry) -> (Size, Event) {
+  match entry {
+    :delivery(work) => {
+      (at, parts) = @find_parts(work.deliverable, work.parts)
+      (at, :delivery(parts))
+    }
+    :sign_off(work) => {
+      (at, parts) = @find_parts(work.deliverable, work.parts)
+      (at, :sign_off(parts))
+    }
+    :launch(launch) => {
+      (at, parts) = @find_parts(launch.deliverable, launch.parts)
+      (at, :launch(parts, launch.by))
+    }
+    :objection(objection) => @resolve_objection(objection)
+    :fix(closing) => @resolve_closing(closing.objection, :fixed)
+    :withdrawal(closing) => @resolve_closing(closing.objection, :withdrawn)
+  }
+}
+
+fn Project.resolve_objection(self, objection: log.Objection) -> (Size, Event) {
+  if @objections.has(objection.id) { fail Refusal.repeated_objection(objection.id) }
+  at = @find_deliverable(objection.deliverable)
+  deliverable = @contract.deliverables[at]
+  part = find_part(deliverable, objection.part)
+  (at, :objection(part, ground_of(deliverable, part, objection.criterion)))
+}
+
+// A criterion that was never agreed is a wish. Another part's is refused, since the log has then
+// probably named the wrong part, and a guess would cost the client a round for a defect.
+fn ground_of(deliverable: Deliverable, part: Size, cited: Text?) -> Ground {
+  criterion = cited else return :wish
+  if deliverable.parts[part].criteria.has(criterion) { return :agreed_criterion }
+  if deliverable.parts.first_where(other => other.criteria.has(criterion)) is some(owner) {
+    fail Refusal.criterion_of_another_part(criterion, owner.id)
+  }
+
+  :wish
+}
+
+fn Project.resolve_closing(self, id: Str, outcome: Outcome) -> (Size, Event) {
+  filed = @objections.get(id) else fail Refusal.unknown_objection(id)
+  (filed.deliverable, :closure(filed.part, filed.position, outcome))
+}
+
+fn Project.find_deliverable(self, id: Str) -> Size {
+  @contract.deliverables.find_where(deliverable => deliverable.id == id)
+    else fail Refusal.unknown_deliverable(id)
+}
+
+fn find_part(deliverable: Deliverable, id: Str) -> Size {
+  deliverable.parts.find_where(part => part.id == id)
+    else fail Refusal.unknown_part(deliverable.id, id)
+}
+
+fn Project.find_parts(self, deliverable_id: Str, part_ids: log.PartIds?) -> (Size, Set<Size>) {
+  at = @find_deliverable(deliverable_id)
+  deliverable = @contract.deliverables[at]
+  var parts = Set<Size>()
+  match part_ids {
+    some(ids) => for id in ids { parts.add(find_part(deliverable, id)) }
+    none => for part in 0..deliverable.parts.size { parts.add(part) }
+  }
+
+  (at, parts)
+}
+
+fn explain(refusal: review.Refusal, deliverable: Deliverable) -> Refusal {
+  match refusal {
+    :out_of_order => panic("no review is ahead of its project")
+    :past_the_calendar => :past_the_calendar
+    :not_delivered(part) => :not_delivered(deliverable.id, deliverable.parts[part].id)
+    :already_closed => :already_closed
+  }
+}

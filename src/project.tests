@@ -1,0 +1,81 @@
+import ./part { Kind }
+import ./samples { date, harbor_contract, harbor_log }
+
+// The example project on the day that the app was delivered.
+fn started() -> Project { replay(harbor_contract(), harbor_log(), date("2027-03-22")) }
+
+fn entry(fields: Str, on: Str = "2027-03-23") -> Entry {
+  log.parse("\{\"date\": \"{on}\", {fields}}")[0].entry
+}
+
+fn objection_citing(criterion: Str) -> Entry {
+  :objection(log.Objection {
+    date: date("2027-03-23"),
+    id: "X",
+    deliverable: "app",
+    part: "tickets",
+    criterion,
+  })
+}
+
+// The message for an entry that's refused.
+fn refusal_of(refused: Entry) -> Text {
+  var project = started()
+  project.record(refused) catch refusal { return refusal.text() }
+  "recorded"
+}
+
+test "only an agreed criterion makes an objection a defect" {
+  (criterion, kind, rounds) = each(("K1", Kind.defect, 0), ("K9", Kind.change_request, 1))
+  var project = started()
+  project.record(objection_citing(criterion))
+  expect project.reviews[1].parts[1].objections[0].kind == kind
+  expect project.reviews[1].schedule.rounds.size == rounds
+}
+
+test "another part's criterion is refused" {
+  expect refusal_of(objection_citing("T1")) == "the criterion 'T1' belongs to the part 'timetable'"
+}
+
+test "an entry that doesn't fit the contract or the log so far is refused" {
+  (fields, message) = each(
+    (`"event": "delivery", "deliverable": "web"`, "the contract has no deliverable 'web'"),
+    (
+      `"event": "delivery", "deliverable": "app", "parts": ["map"]`,
+      "the deliverable 'app' has no part 'map'",
+    ),
+    (
+      `"event": "sign_off", "deliverable": "admin"`,
+      "the part 'refunds' of 'admin' hasn't been delivered",
+    ),
+    (
+      `"event": "objection", "id": "H-1", "deliverable": "app", "part": "tickets"`,
+      "there's already an objection 'H-1'",
+    ),
+    (`"event": "fix", "objection": "H-6"`, "no objection 'H-6' has been raised yet"),
+    (`"event": "fix", "objection": "H-3"`, "that objection has already been fixed or withdrawn"),
+  )
+
+  expect refusal_of(entry(fields)) == message
+}
+
+test "an entry can't be dated before the latest, or at the end of the calendar" {
+  delivery = `"event": "delivery", "deliverable": "admin"`
+  expect refusal_of(entry(delivery, on: "2027-03-21")) == "the log has already reached 2027-03-22"
+  expect refusal_of(entry(delivery, on: "9999-12-31"))
+    == "a review period from this date would run past the year 9999"
+}
+
+test "a replay goes by date, and stops after the given day" {
+  var lines = harbor_log()
+  lines.swap(0, 14)
+  expect replay(harbor_contract(), lines, date("2027-03-22")) == started()
+  expect started().objections.keys() == ["H-1", "H-2", "H-3", "H-4"]
+}
+
+test "a replay names the line that it can't record" {
+  expect replay(harbor_contract(), harbor_log()[2..], date("2027-04-30")) fails BadLine {
+    number: 6,
+    ..,
+  }
+}

@@ -1,0 +1,12 @@
+// The example project, for other modules' tests.
+import time
+import ./contract { Contract }
+import ./log { Line }
+
+pub const contract_text: [u8] = embed "../example/contract.json"
+pub const log_text: [u8] = embed "../example/log.jsonl"
+
+pub fn harbor_contract() -> Contract { contract.parse(contract_text) }
+pub fn harbor_log() -> List<Line> { log.parse(log_text) }
+
+pub fn date(text: Str) -> time.Date { time.Date.parse(text) else panic("not a date") }
