@@ -1,0 +1,234 @@
+// Where a project stands on one day: what's accepted, whose turn it is and what can be invoiced.
+import json { Json }
+import time { Date }
+import ./calendar { Day }
+import ./contract { Amount, Id, Milestone }
+import ./part { Basis, Kind, Outcome, Part }
+import ./project { Filed, Project }
+import ./review { Party, Review }
+
+pub table Stage            | turn: Party? {
+  awaiting_delivery        | :agency
+  awaiting_fixes           | :agency
+  in_review                | :client
+  review_overdue           | :client  // Only if the contract has no silence clause.
+  accepted_with_fixes_owed | :agency
+  accepted                 | none
+}
+
+pub data PartStatus { id: Text, delivered_on: Date?, accepted_on: Date?, accepted_by: Basis? }
+
+pub data ObjectionStatus {
+  id: Text,
+  part: Text,
+  criterion: Text?,
+  note: Text,
+  raised_on: Date,
+  kind: Kind,
+  round: Size?,
+  outcome: Outcome?,  // none while it's open
+  closed_on: Date?,
+}
+
+// `used` counts only included rounds, and `extra` those that came after them.
+pub data Rounds { included: Size, used: Size, extra: Size }
+
+pub data DeliverableStatus {
+  id: Id,
+  stage: Stage,
+  turn: Party?,
+  review_ends_on: Date?,  // the client's last day to answer, if it's their turn
+  accepted_on: Date?,     // when its last part was accepted
+  rounds: Rounds,
+  parts: List<PartStatus>,
+  objections: List<ObjectionStatus>,
+}
+
+pub data MilestoneStatus {
+  id: Text,
+  amount: Amount,
+  invoiceable_from: Date?,
+  waiting_for: List<Id>,  // its deliverables that aren't accepted yet
+}
+
+pub data Status {
+  project: Text,
+  date: Date,
+  currency: Text,
+  deliverables: List<DeliverableStatus>,
+  milestones: List<MilestoneStatus>,
+}
+
+pub Status is Json { writes_null = true }
+
+// The status was asked for a day before the project's latest entry. Replay the log to that day.
+pub data TooEarly { latest: Date }
+
+// The day isn't over yet, so a review period that ends on it is still running.
+pub fn of(project: Project, date: Date) -> Status {
+  claim fails == (date.day_number() < project.today)
+  claim if succeeds {
+    result.deliverables.size == project.reviews.size
+      and every at, deliverable in result.deliverables {
+        deliverable.id == project.contract.deliverables[at].id
+          and shows_acceptances(deliverable, project.reviews[at], date.day_number())
+      }
+  }
+
+  // A milestone can be invoiced when all of its work is accepted, and never before.
+  claim if succeeds {
+    result.milestones.size == project.contract.milestones.size
+      and every at, milestone in project.contract.milestones {
+        (result.milestones[at].invoiceable_from is not none)
+          == is_earned(milestone, result.deliverables)
+      }
+  }
+
+  day = date.day_number()
+  if day < project.today {
+    fail TooEarly { latest: Date.from_day_number(project.today) }
+  }
+
+  var deliverables = List<DeliverableStatus>()
+  for at in 0..project.reviews.size { deliverables.push(deliverable_status(project, at, day)) }
+
+  milestones =
+    project.contract.milestones.map(milestone => milestone_status(milestone, deliverables))
+  Status {
+    project: project.contract.project,
+    date,
+    currency: project.contract.currency,
+    deliverables,
+    milestones,
+  }
+}
+
+// Whether just those parts show as accepted that already were, or that silence accepts by this day,
+// and the deliverable does when they all do.
+spec fn shows_acceptances(shown: DeliverableStatus, review: Review, day: Day) -> Bool {
+  has_run_out =
+    review.terms.silence_is_acceptance and review.deadline() is some(last) and last < day
+  shown.parts.size == review.parts.size
+    and (every at, part in shown.parts {
+      (part.accepted_on is not none) == (review.parts[at].acceptance is not none or has_run_out)
+    })
+    and (shown.accepted_on is not none) == is_all_accepted(shown)
+}
+
+spec fn is_all_accepted(deliverable: DeliverableStatus) -> Bool {
+  deliverable.parts.size > 0 and every part in deliverable.parts { part.accepted_on is not none }
+}
+
+fn deliverable_status(project: Project, at: Size, day: Day) -> DeliverableStatus {
+  proved require at < project.reviews.size and project.today <= day
+  claim result.id == project.contract.deliverables[at].id
+    and shows_acceptances(result, project.reviews[at], day)
+
+  var review = copy project.reviews[at]
+  review.advance_to(day)
+
+  deliverable = project.contract.deliverables[at]
+  stage = stage_of(review)
+  var parts = List<PartStatus>()
+  for position, part in review.parts {
+    parts.push(PartStatus {
+      id: deliverable.parts[position].id,
+      delivered_on: date_of(part.delivered_on),
+      accepted_on: date_of(part.acceptance?.day),
+      accepted_by: part.acceptance?.basis,
+    })
+  }
+
+  DeliverableStatus {
+    id: deliverable.id,
+    stage,
+    turn: stage.turn,
+    review_ends_on: date_of(review.deadline()),
+    accepted_on: date_of(accepted_on(review.parts)),
+    rounds: rounds_of(review),
+    parts,
+    objections: project.objections.filter_map((_, filed) => if filed.deliverable == at {
+      objection_status(filed, review)
+    } else {
+      none
+    }),
+  }
+}
+
+fn date_of(day: Day?) -> Date? { Date.from_day_number(try day) }
+
+fn stage_of(review: Review) -> Stage {
+  // It's the client's turn exactly when there's a review period for them to answer in.
+  claim (result.turn == :client) == (review.deadline() is not none)
+
+  // It's nobody's turn only when there's nothing left to do.
+  claim (result.turn is none)
+    == review.parts.all(part => part.acceptance is not none and not part.has_fixes_owed())
+
+  if review.deadline() is some(deadline) {
+    return if review.today <= deadline { :in_review } else { :review_overdue }
+  }
+
+  if review.parts.any(part => part.delivered_on is none) { return :awaiting_delivery }
+  if review.parts.any(part => part.acceptance is none) { return :awaiting_fixes }
+  if review.parts.any(part => part.has_fixes_owed()) {
+    :accepted_with_fixes_owed
+  } else {
+    :accepted
+  }
+}
+
+fn accepted_on(parts: [Part]) -> Day? {
+  claim (result is not none) == (parts.size > 0 and parts.all(part => part.acceptance is not none))
+
+  if parts.any(part => part.acceptance is none) { return none }
+  parts.filter_map(part => part.acceptance?.day).max()
+}
+
+fn rounds_of(review: Review) -> Rounds {
+  included = review.terms.included_rounds
+  used = min(review.schedule.rounds.size, included)
+  Rounds { included, used, extra: review.schedule.rounds.size - used }
+}
+
+fn objection_status(filed: Filed, review: Review) -> ObjectionStatus {
+  objection = review.parts[filed.part].objections[filed.position]
+  ObjectionStatus {
+    id: filed.entry.id,
+    part: filed.entry.part,
+    criterion: filed.entry.criterion,
+    note: filed.entry.note,
+    raised_on: filed.entry.date,
+    kind: objection.kind,
+    round: objection.round,
+    outcome: objection.closure?.outcome,
+    closed_on: date_of(objection.closure?.day),
+  }
+}
+
+// Whether the milestone has work, and every part of it is accepted.
+spec fn is_earned(milestone: Milestone, deliverables: [DeliverableStatus]) -> Bool {
+  (any deliverable in deliverables { milestone.deliverables.has(deliverable.id) })
+    and every deliverable in deliverables {
+      if milestone.deliverables.has(deliverable.id) { is_all_accepted(deliverable) }
+    }
+}
+
+fn milestone_status(milestone: Milestone, deliverables: [DeliverableStatus]) -> MilestoneStatus {
+  proved require every deliverable in deliverables {
+    (deliverable.accepted_on is not none) == is_all_accepted(deliverable)
+  }
+
+  claim (result.invoiceable_from is not none) == is_earned(milestone, deliverables)
+
+  needed = deliverables.filter(deliverable => milestone.deliverables.has(deliverable.id))
+  waiting_for =
+    needed.filter(deliverable => deliverable.accepted_on is none).map(deliverable => deliverable.id)
+  latest = needed.filter_map(deliverable => deliverable.accepted_on).max()
+  MilestoneStatus {
+    id: milestone.id,
+    amount: milestone.amount,
+    invoiceable_from: if waiting_for.is_empty() { latest } else { none },
+    waiting_for,
+  }
+}
