@@ -1,0 +1,108 @@
+// Words a status for people to read.
+import printf { replace_control_chars }
+import time { Date }
+import unicode
+import ./part { Basis }
+import ./status { DeliverableStatus, MilestoneStatus, ObjectionStatus, PartStatus, Rounds, Status }
+
+pub fn text(status: Status) -> Text {
+  var out = line("{status.project}, on {status.date}")
+  for deliverable in status.deliverables {
+    out.add("\n")
+    out.add(line("{deliverable.id}: {stage_text(deliverable)}"))
+    out.add(line("  {rounds_text(deliverable.rounds)}"))
+    out.add(section("Parts", deliverable.parts.map(part_row), "  "))
+    out.add(section("Objections", deliverable.objections.map(objection_row), "  "))
+  }
+
+  if not status.milestones.is_empty() { out.add("\n") }
+  out + section(
+    "Milestones",
+    status.milestones.map(milestone => milestone_row(milestone, status.currency)),
+    "",
+  )
+}
+
+// Names come from files, so they mustn't be able to forge a line or control the terminal.
+fn line(content: Str) -> Text { "{replace_control_chars(content)}\n" }
+
+fn section(title: Str, rows: [List<Text>], indent: Str) -> Text {
+  if rows.is_empty() { return "" }
+  var out = "{indent}{title}\n"
+  for row in unicode.format_table(rows, []).lines() { out.add("{indent}  {row.trim_end()}\n") }
+  out
+}
+
+fn date_text(date: Date?) -> Text { (date else panic("this state always has a date")).text() }
+
+fn stage_text(deliverable: DeliverableStatus) -> Text {
+  match deliverable.stage {
+    :awaiting_delivery => "the agency's turn, to deliver"
+    :awaiting_fixes => "the agency's turn, to fix what's open"
+    :in_review => "the client's turn, to review by {date_text(deliverable.review_ends_on)}"
+    :review_overdue =>
+      "the client's turn, but the review was due by {date_text(deliverable.review_ends_on)}"
+    :accepted_with_fixes_owed =>
+      "accepted on {date_text(deliverable.accepted_on)}, and the agency's turn, to fix what's open"
+    :accepted => "accepted on {date_text(deliverable.accepted_on)}"
+  }
+}
+
+fn rounds_text(rounds: Rounds) -> Text {
+  included = "Included rounds used: {rounds.used} of {rounds.included}"
+  if rounds.extra == 0 { included } else { "{included}, and {rounds.extra} extra" }
+}
+
+table basis_text(basis: Basis) -> Str {
+  :sign_off => "sign-off"
+  :silence  => "silence"
+  :live_use => "live use"
+}
+
+fn part_row(part: PartStatus) -> List<Text> {
+  if part.accepted_by is some(basis) {
+    return [part.id, "accepted on {date_text(part.accepted_on)} by {basis_text(basis)}"]
+  }
+
+  [part.id, if part.delivered_on is some(date) { "delivered on {date}" } else { "not delivered" }]
+}
+
+fn objection_row(objection: ObjectionStatus) -> List<Text> {
+  state = match objection.outcome {
+    some(outcome) => "{outcome.name} on {date_text(objection.closed_on)}"
+    none => match objection.kind {
+      :defect | :change_request => "open"
+      :extra_request => "to be quoted"
+      :before_delivery | :after_acceptance => "noted"
+    }
+  }
+
+  [objection.id, objection.part, kind_text(objection), state, objection.note]
+}
+
+fn kind_text(objection: ObjectionStatus) -> Text {
+  var text: Text = match objection.kind {
+    :defect => "defect"
+    :change_request => "change request"
+    :extra_request => "extra request"
+    :before_delivery => "raised before delivery"
+    :after_acceptance => "raised after acceptance"
+  }
+
+  if objection.round is some(round) { text.add(", round {round}") }
+  if objection.criterion is some(criterion) {
+    is_wish = objection.kind is :change_request | :extra_request
+    text.add(if is_wish { " ({criterion} isn't an agreed criterion)" } else { " ({criterion})" })
+  }
+
+  text
+}
+
+fn milestone_row(milestone: MilestoneStatus, currency: Str) -> List<Text> {
+  state = match milestone.invoiceable_from {
+    some(date) => "can be invoiced from {date}"
+    none => "waiting for {milestone.waiting_for.join(", ")}"
+  }
+
+  [milestone.id, "{currency} {milestone.amount.text().with_commas()}", state]
+}

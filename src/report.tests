@@ -1,0 +1,41 @@
+import ./contract { Contract }
+import ./log
+import ./project
+import ./samples { date, harbor_contract, harbor_log, log_text }
+import ./status
+
+const expected: [u8] = embed "../example/report.txt"
+
+fn report_on(day: Str, contract: Contract, lines: [log.Line]) -> Text {
+  text(status.of(project.replay(contract, lines, date(day)), date(day)))
+}
+
+test "the example's report" {
+  expect report_on("2027-04-07", harbor_contract(), harbor_log()).bytes == expected
+}
+
+test "each stage says whose turn it is" {
+  var contract = harbor_contract()
+  contract.silence_is_acceptance = false
+  report = report_on("2027-03-24", contract, harbor_log())
+  expect report.contains("\ndesign: the client's turn, but the review was due by 2027-03-16\n")
+  expect report.contains("\napp: the agency's turn, to fix what's open\n")
+  expect report.contains("\nadmin: the agency's turn, to deliver\n")
+  expect report.contains("    refunds  not delivered\n")
+
+  sign_off = log.parse(`{"date": "2027-03-24", "event": "sign_off", "deliverable": "app"}`)
+  expect report_on("2027-03-24", contract, harbor_log() + sign_off)
+    .contains("\napp: accepted on 2027-03-24, and the agency's turn, to fix what's open\n")
+}
+
+test "a criterion that was never agreed is pointed out" {
+  report = report_on("2027-03-02", harbor_contract(), log.parse(log_text.replace("D1", "D9")))
+  expect report.contains("change request, round 1 (D9 isn't an agreed criterion)  open")
+}
+
+test "text from the files can't forge a line" {
+  var contract = harbor_contract()
+  contract.project = "App\nforged"
+  report = report_on("2027-03-02", contract, log.parse(log_text.replace("Gray", `\nforged\u001b`)))
+  expect not report.contains("\nforged") and not report.contains("\u{1b}")
+}
