@@ -59,7 +59,12 @@ pub data Status {
   milestones: List<MilestoneStatus>,
 }
 
-pub Status is Json { writes_null = true }
+// Every field is always written, so that a reader sees one shape.
+pub Status is Json
+pub DeliverableStatus is Json { writes_null = true }
+pub PartStatus is Json { writes_null = true }
+pub ObjectionStatus is Json { writes_null = true }
+pub MilestoneStatus is Json { writes_null = true }
 
 // The status was asked for a day before the project's latest entry. Replay the log to that day.
 pub data TooEarly { latest: Date }
