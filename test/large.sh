@@ -1,0 +1,34 @@
+#!/bin/sh
+# Runs a project that's far larger than a real one: 200 deliverables and 100,200 log entries.
+set -eu
+
+awk 'BEGIN {
+  printf "{\"project\": \"Large\", \"currency\": \"EUR\", \"review_days\": 10, \"included_rounds\": 2,"
+  printf "\"business_days_only\": true, \"silence_is_acceptance\": true, \"deliverables\": ["
+  for (d = 0; d < 200; d++)
+    printf "%s{\"id\": \"d%d\", \"parts\": [{\"id\": \"p\", \"criteria\": {\"C\": \"Works\"}}]}", d ? "," : "", d
+  printf "], \"milestones\": ["
+  for (d = 0; d < 200; d++)
+    printf "%s{\"id\": \"m%d\", \"amount\": 1, \"deliverables\": [\"d%d\"]}", d ? "," : "", d, d
+  print "]}"
+}' > contract.json
+
+# Each deliverable gets 250 objections, of which every other one is a wish. Each is fixed a week later.
+awk 'BEGIN {
+  for (d = 0; d < 200; d++) {
+    printf "{\"date\": \"2027-03-01\", \"event\": \"delivery\", \"deliverable\": \"d%d\"}\n", d
+    for (n = 0; n < 250; n++) {
+      printf "{\"date\": \"2027-03-02\", \"event\": \"objection\", \"id\": \"%d-%d\",", d, n
+      printf "\"deliverable\": \"d%d\", \"part\": \"p\"%s}\n", d, n % 2 ? ", \"criterion\": \"C\"" : ""
+      printf "{\"date\": \"2027-03-09\", \"event\": \"fix\", \"objection\": \"%d-%d\"}\n", d, n
+    }
+  }
+}' > log.jsonl
+
+"$PROGRAM" contract.json log.jsonl --on 2027-04-01 > out
+test "$(grep -c 'Included rounds used: 1 of 2$' out)" = 200
+test "$(grep -c 'fixed on 2027-03-09$' out)" = 50000
+test "$(grep -c 'can be invoiced from 2027-03-24$' out)" = 200
+
+"$PROGRAM" contract.json log.jsonl --on 2027-04-01 --json > out
+test "$(grep -c '"invoiceable_from": "2027-03-24"' out)" = 200
