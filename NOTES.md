@@ -24,3 +24,26 @@ Each gives the answer that the program uses today.
 5. Nothing is accepted unless it was delivered, and the client signed it off or the contract has
    the clause that accepts it.
 6. A milestone can be invoiced when all of its work is accepted, and never before.
+
+## Other rules
+- A change request that comes before the first review period counts towards that period. One that
+  comes after a period has ended, and before the next begins, counts towards the one that ended.
+- A round stays used even if its requests are withdrawn.
+- An objection to a part that's accepted, or not yet delivered, is listed. It uses no round and holds
+  nothing up, even if the part is delivered later. Warranties aren't tracked.
+- A valid objection that's open when its part is signed off or launched is still owed. It's the
+  agency's turn, but the milestone can be invoiced.
+- Delivering again closes no objection. Each needs its own fix or withdrawal.
+- Fixing an extra request hands over a new version, and so begins a new review period.
+- Without the silence clause, a review that has run out stays the client's turn, and a late objection
+  is still heard.
+- The log is read by date, and within a day in the order of its lines. Entries after the day of the
+  report are left out with a warning, and aren't checked against the contract.
+- One bad entry stops the report, since any answer without it could be wrong. An entry is bad if it
+  has an unknown field, names an unknown deliverable, part or objection, reuses an objection's id,
+  closes an objection twice, signs off or launches an undelivered part, or cites a criterion of another
+  part of the same deliverable. So is one from which a review period would run past the year 9999.
+- Ids are compared exactly, including their case. An objection's id is unique in the project.
+- Every deliverable needs a part, and every milestone a deliverable, so a deposit isn't a milestone.
+- Amounts have at most two decimal places. Invoices that have been sent aren't tracked.
+- "Today" is the date in the user's time zone.
