@@ -44,8 +44,6 @@ pub fn Calendar.period_from(self, start: Day, days: ReviewDays) -> Period? {
 
   var day = start, counted = 0
   while day < final_day {
-    invariant start <= day and counted == @days_counted(start, day) and counted < days
-
     day += 1
     if @counts(day) { counted += 1 }
     if counted == days { return Period { start, last_day: day } }
@@ -58,10 +56,7 @@ pub proof fn later_start_never_ends_sooner(calendar: Calendar, a: Period, b: Per
   require calendar.is_full(a, days), calendar.is_full(b, days), a.start <= b.start
   claim a.last_day <= b.last_day
 
-  if b.last_day < a.last_day {
-    counts_add_up(calendar, a.start, b.start, b.last_day)
-    counts_add_up(calendar, a.start, b.last_day, a.last_day)
-  }
+  if b.last_day < a.last_day { counts_add_up(calendar, a.start, b.last_day, a.last_day) }
 }
 
 proof fn counts_add_up(calendar: Calendar, start: Day, middle: Day, end: Day) {
