@@ -54,3 +54,97 @@ test "a status can't be dated before the latest entry" {
   harbor = project.replay(harbor_contract(), harbor_log(), date("2027-12-31"))
   expect of(harbor, date("2027-04-05")) fails TooEarly { .. }
 }
+
+// The days below are in 2027, and are written as MM-DD.
+fn on(day: Str) -> Date { date("2027-{day}") }
+
+fn entry(day: Str, fields: Str) -> Text { "\{\"date\": \"{on(day)}\", {fields}}\n" }
+
+fn app_entry(day: Str, event: Str, fields: Str) -> Text {
+  entry(day, "\"event\": \"{event}\", \"deliverable\": \"app\", {fields}")
+}
+
+// The app and its release, where admin was signed off and the app delivered on May 3, before these
+// entries. They have the timetable accepted on May 5, and it has to keep both of its dates.
+fn app_and_release(entries: Str, day: Str) -> (DeliverableStatus, MilestoneStatus) {
+  opening = entry("05-03", `"event": "delivery", "deliverable": "admin"`)
+    + entry("05-03", `"event": "sign_off", "deliverable": "admin"`)
+    + entry("05-03", `"event": "delivery", "deliverable": "app"`)
+  status = of(project.replay(harbor_contract(), log.parse(opening + entries), on(day)), on(day))
+  app = status.deliverables[1]
+  expect app.parts[0].delivered_on == on("05-03") and app.parts[0].accepted_on == on("05-05")
+  (app, status.milestones[1])
+}
+
+fn timetable_defect(day: Str) -> Text {
+  app_entry(day, "objection", `"id": "H-1", "part": "timetable", "criterion": "T1"`)
+}
+
+fn timetable_launch() -> Text {
+  app_entry("05-05", "launch", `"parts": ["timetable"], "by": "client"`)
+}
+
+fn launched_with_defect() -> Text { timetable_defect("05-04") + timetable_launch() }
+
+test "a defect in a launched part holds up the rest of its deliverable" {
+  (app, release) = app_and_release(launched_with_defect(), each("05-10", "05-20"))
+  expect app.stage == :awaiting_fixes and app.turn == :agency and app.review_ends_on is none
+  expect app.parts.map(part => part.accepted_by) == [:live_use, none] and app.rounds.used == 0
+  expect release.invoiceable_from is none and release.waiting_for == ["app"]
+}
+
+test "a full review period begins when a launched part's defect is fixed or withdrawn" {
+  (closing, last_day, day_after) = each(
+    (entry("05-24", `"event": "fix", "objection": "H-1"`), "06-07", "06-08"),
+    (entry("05-12", `"event": "withdrawal", "objection": "H-1"`), "05-26", "05-27"),
+  )
+
+  (reviewed, _) = app_and_release(launched_with_defect() + closing, last_day)
+  expect reviewed.turn == :client and reviewed.review_ends_on == on(last_day)
+
+  (app, release) = app_and_release(launched_with_defect() + closing, day_after)
+  expect app.parts.map(part => part.accepted_by) == [:live_use, :silence]
+  expect app.parts[1].accepted_on == on(day_after) and release.invoiceable_from == on(day_after)
+  expect app.rounds.used == 0
+}
+
+test "a change request about a part that's then signed off holds up the rest too" {
+  entries = app_entry("05-04", "objection", `"id": "H-1", "part": "timetable"`)
+    + app_entry("05-05", "sign_off", `"parts": ["timetable"]`)
+  (app, release) = app_and_release(entries, "05-20")
+  expect app.turn == :agency and app.rounds == Rounds { included: 2, used: 1, extra: 0 }
+  expect app.parts.map(part => part.accepted_by) == [:sign_off, none]
+  expect release.invoiceable_from is none and release.waiting_for == ["app"]
+}
+
+test "a defect is heard while the review is held up, and its fix doesn't clear another" {
+  entries = launched_with_defect()
+    + app_entry("05-21", "objection", `"id": "H-2", "part": "tickets", "criterion": "K1"`)
+    + entry("05-24", `"event": "fix", "objection": "H-2"`)
+  (app, _) = app_and_release(entries, "06-30")
+  expect app.objections.map(it => it.kind) == [:defect, :defect]
+  expect app.objections.map(it => it.outcome) == [none, :fixed]
+  expect app.turn == :agency and app.parts[1].accepted_on is none
+}
+
+test "a sign-off still accepts while the review is held up, with the fix owed" {
+  entries = launched_with_defect() + app_entry("05-21", "sign_off", `"parts": ["tickets"]`)
+  (app, release) = app_and_release(entries, "05-21")
+  expect app.stage == :accepted_with_fixes_owed and app.turn == :agency
+  expect app.accepted_on == on("05-21") and release.invoiceable_from == on("05-21")
+}
+
+test "an objection that's raised after the launch holds nothing up" {
+  (app, _) = app_and_release(timetable_launch() + timetable_defect("05-06"), "05-18")
+  expect app.objections.map(it => it.kind) == [:after_acceptance]
+  expect app.parts[1].accepted_by == :silence and app.parts[1].accepted_on == on("05-18")
+}
+
+test "a defect holds up no other deliverable" {
+  entries = entry("05-03", `"event": "delivery", "deliverable": "admin"`)
+    + entry("05-03", `"event": "delivery", "deliverable": "app"`)
+    + launched_with_defect()
+  status = of(project.replay(harbor_contract(), log.parse(entries), on("05-20")), on("05-20"))
+  expect status.deliverables[2].stage == :accepted
+  expect status.deliverables[2].accepted_on == on("05-11")
+}
