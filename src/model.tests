@@ -24,14 +24,12 @@ data Model {
   rounds: Size = 0,
 }
 
-fn Model.owes(self, part: Str) -> Bool {
-  @complaints.any(it => it.part == part and it.is_open and it.kind is :defect | :change_request)
+fn Model.owes_a_fix(self) -> Bool {
+  @complaints.any(it => it.is_open and it.kind is :defect | :change_request)
 }
 
 fn Model.is_clients_turn(self) -> Bool {
-  @delivered.size == 2
-    and @accepted.size < 2
-    and part_ids.all(part => @accepted.has(part) or not @owes(part))
+  @delivered.size == 2 and @accepted.size < 2 and not @owes_a_fix()
 }
 
 fn Model.accept(edit self, parts: [Id], basis: Basis) {
@@ -121,7 +119,7 @@ fn Model.record(edit self, entry: Entry) -> Bool {
 
 fn Model.stage(self) -> Stage {
   if @accepted.size == 2 {
-    return if part_ids.any(part => @owes(part)) { :accepted_with_fixes_owed } else { :accepted }
+    return if @owes_a_fix() { :accepted_with_fixes_owed } else { :accepted }
   }
 
   if @delivered.size < 2 { return :awaiting_delivery }
@@ -133,6 +131,7 @@ fn expect_same(project: Project, model: Model) {
   current = status.of(project, model.today)
   app = current.deliverables[1]
   expect app.stage == model.stage()
+  if model.owes_a_fix() { expect app.turn == :agency }
   expect app.rounds.used + app.rounds.extra == model.rounds
   expect app.objections.map(it => (it.id, it.kind, it.round, it.outcome is none))
     == model.complaints.map(it => (it.id, it.kind, it.round, it.is_open))

@@ -55,15 +55,11 @@ pub spec fn Part.is_dated_by(self, day: Day) -> Bool {
     }
 }
 
-// Whether the client has had this version ever since that day, with no valid objection open. A part
-// that was accepted by then is out of the review.
+// Whether the client has had this version ever since that day, with no valid objection open.
 pub spec fn Part.is_clear_since(self, day: Day) -> Bool {
-  @delivered_on is some(delivered)
-    and delivered <= day
-    and ((@acceptance is some(acceptance) and acceptance.day <= day)
-      or every objection in @objections {
-        if objection.kind.is_valid { objection.closure is some(closure) and closure.day <= day }
-      })
+  @delivered_on is some(delivered) and delivered <= day and every objection in @objections {
+    if objection.kind.is_valid { objection.closure is some(closure) and closure.day <= day }
+  }
 }
 
 pub fn Part.deliver(edit self, day: Day) {

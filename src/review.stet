@@ -38,7 +38,7 @@ pub type Review {
   claim every period in @schedule.periods { @terms.calendar.is_full(period, @terms.review_days) }
 
   // Silence counts as acceptance only under the clause, and only after a full review period in
-  // which every part was with the client and no valid objection was open.
+  // which every part was with the client and no valid objection was open on any, accepted or not.
   claim every part in @parts {
     if part.acceptance is some(acceptance) and acceptance.basis is :silence {
       @terms.silence_is_acceptance

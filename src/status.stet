@@ -80,6 +80,13 @@ pub fn of(project: Project, date: Date) -> Status {
       }
   }
 
+  // While a valid objection is open, it's the agency's turn and silence accepts nothing.
+  claim if succeeds {
+    every at, deliverable in result.deliverables {
+      if has_open_objection(project.reviews[at]) { is_held_up(deliverable) }
+    }
+  }
+
   // A milestone can be invoiced when all of its work is accepted, and never before.
   claim if succeeds {
     result.milestones.size == project.contract.milestones.size
@@ -124,10 +131,26 @@ spec fn is_all_accepted(deliverable: DeliverableStatus) -> Bool {
   deliverable.parts.size > 0 and every part in deliverable.parts { part.accepted_on is not none }
 }
 
+// This names the valid kinds itself, so that it shares no rule with the code.
+spec fn has_open_objection(review: Review) -> Bool {
+  any part in review.parts {
+    any objection in part.objections {
+      objection.kind is :defect | :change_request and objection.closure is none
+    }
+  }
+}
+
+spec fn is_held_up(deliverable: DeliverableStatus) -> Bool {
+  deliverable.turn == :agency
+    and deliverable.review_ends_on is none
+    and every part in deliverable.parts { part.accepted_by != :silence }
+}
+
 fn deliverable_status(project: Project, at: Size, day: Day) -> DeliverableStatus {
   proved require at < project.reviews.size and project.today <= day
   claim result.id == project.contract.deliverables[at].id
     and shows_acceptances(result, project.reviews[at], day)
+  claim if has_open_objection(project.reviews[at]) { is_held_up(result) }
 
   var review = copy project.reviews[at]
   review.advance_to(day)
