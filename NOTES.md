@@ -19,22 +19,29 @@ Each gives the answer that the program uses today.
 1. Fixing a failure against agreed criteria never uses a revision round.
 2. All change requests within one review period use exactly one round.
 3. Silence counts as acceptance only after a complete delivery and a full review period with no
-   valid objection open.
-4. What has been accepted stays accepted, with the same date and for the same reason.
+   valid objection open on any part of the deliverable, accepted or not.
+4. What has been accepted stays accepted, with the same delivery date, acceptance date and reason.
 5. Nothing is accepted unless it was delivered, and the client signed it off or the contract has
    the clause that accepts it.
 6. A milestone can be invoiced when all of its work is accepted, and never before.
+7. While a valid objection is open on a deliverable, it's the agency's turn.
 
 ## Other rules
 - A change request that comes before the first review period counts towards that period. One that
   comes after a period has ended, and before the next begins, counts towards the one that ended.
 - A round stays used even if its requests are withdrawn.
-- An objection to a part that's accepted, or not yet delivered, is listed. It uses no round and holds
-  nothing up, even if the part is delivered later. Warranties aren't tracked.
-- A valid objection that's open when its part is signed off or launched is still owed. It's the
-  agency's turn, but the milestone can be invoiced.
+- An objection that's first raised before its part's delivery, or after its acceptance, is listed. It
+  uses no round and holds nothing up, even if the part is delivered later. Warranties aren't tracked.
+- An open valid objection holds up its whole deliverable's review, even after its own part is signed
+  off or accepted by live use. No review period begins, and silence accepts nothing. Other
+  deliverables aren't affected.
+- When the last valid objection is fixed or withdrawn, a full review period begins on that day, if
+  every part is delivered and any is left to accept.
+- A sign-off, or the client's launch under the live use clause, accepts a part even with objections
+  open. If that accepts every part, the milestone can be invoiced, with the fixes still owed.
 - Delivering again closes no objection. Each needs its own fix or withdrawal.
-- Fixing an extra request hands over a new version, and so begins a new review period.
+- Fixing an extra request about a part that's under review hands over a new version, and so begins a
+  new review period, unless the review is held up.
 - Without the silence clause, a review that has run out stays the client's turn, and a late objection
   is still heard.
 - The log is read by date, and within a day in the order of its lines. Entries after the day of the

@@ -38,10 +38,11 @@ One JSON object on each line, like [example/log.jsonl](example/log.jsonl). Each 
 | `sign_off` | `deliverable`, `parts` | The client accepts. |
 | `launch` | `deliverable`, `parts`, `by` | The work goes live, by the `client` or the `agency`. |
 
-A review period begins when every part is delivered and no valid objection is open. It begins afresh
-with each new version, and when the last such objection is cleared. A round stays open for more change
-requests until its period is over and the next has begun. [NOTES.md](NOTES.md) has the finer rules,
-and the choices that you should compare with your own contract.
+A review period begins when every part is delivered and no valid objection is open, even on a part
+that has since been accepted. It begins afresh with each new version, and when the last such objection
+is fixed or withdrawn. A round stays open for more change requests until its period is over and the
+next has begun. [NOTES.md](NOTES.md) has the finer rules, which you should compare with your own
+contract.
 
 ## The library
 Only src/main.stet reads files or the clock. From another module in src/:

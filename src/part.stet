@@ -4,7 +4,7 @@ import ./calendar { Day }
 pub type Basis = sign_off | silence | live_use
 pub data Acceptance { day: Day, basis: Basis }
 
-// Only a valid objection holds up acceptance, and has to be fixed.
+// Only a valid objection holds up the review, and has to be fixed.
 pub table Kind     | is_valid: Bool {
   defect           | true   // It cites an agreed criterion.
   change_request   | true   // It's a new wish, in an included round.
@@ -41,10 +41,9 @@ pub fn Part.is_under_review(self) -> Bool { @delivered_on is not none and @accep
 
 pub fn Part.has_fixes_owed(self) -> Bool { @objections.any(objection => objection.is_owed()) }
 
-// Whether the agency has to act on this part before a review period can run.
-pub fn Part.holds_up_review(self) -> Bool {
-  @delivered_on is none or (@acceptance is none and @has_fixes_owed())
-}
+// Whether the agency has to act on this part before its deliverable's review period can run.
+// Accepting the part doesn't change that.
+pub fn Part.holds_up_review(self) -> Bool { @delivered_on is none or @has_fixes_owed() }
 
 // Whether nothing here happened after this day.
 pub spec fn Part.is_dated_by(self, day: Day) -> Bool {

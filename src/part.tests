@@ -28,10 +28,10 @@ test "other objections hold nothing up" {
   expect not part.holds_up_review() and not part.has_fixes_owed()
 }
 
-test "an accepted part stays closed, but its defects are still owed" {
+test "an accepted part stays closed, but its defects still hold up the review" {
   var part = part_with(:defect)
   part.accept(Acceptance { day: 3, basis: :live_use })
-  expect part.has_fixes_owed() and not part.holds_up_review()
+  expect part.has_fixes_owed() and part.holds_up_review()
 
   part.deliver(4)
   part.close_objection(0, Closure { day: 5, outcome: :fixed })

@@ -89,14 +89,14 @@ test "an objection to a part that's not delivered, or is accepted, uses no round
   expect review.schedule.rounds.is_empty()
 }
 
-test "a new period begins however the last objection is cleared" {
+test "a new period begins when the last objection is closed, and not when its part is accepted" {
   var review = new_review()
   review.record(1, :delivery(both))
   review.record(2, :objection(0, :agreed_criterion))
-  review.record(
-    5,
-    each(Event.closure(0, 0, :fixed), :closure(0, 0, :withdrawn), :sign_off(only(0))),
-  )
+  if each(false, true) { review.record(3, :sign_off(only(0))) }
+  expect review.deadline() is none
+
+  review.record(5, :closure(0, 0, each(Outcome.all)))
   expect review.schedule.periods.map(period => period.start) == [1, 5]
 }
 
