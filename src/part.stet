@@ -26,7 +26,11 @@ pub type Part {
   pub readonly delivered_on: Day? = none,
   pub readonly acceptance: Acceptance? = none,
   pub readonly objections: List<Objection> = [],
+  // This is kept because every entry asks for it, and a part can have many objections.
+  fixes_owed: Size = 0,
 }
+  claim @fixes_owed == @objections.count(objection => objection.is_owed())
+
   // Nothing is accepted that wasn't delivered.
   claim if @acceptance is not none { @delivered_on is not none }
 
@@ -39,7 +43,11 @@ pub fn Part.new() -> Part { Part {} }
 
 pub fn Part.is_under_review(self) -> Bool { @delivered_on is not none and @acceptance is none }
 
-pub fn Part.has_fixes_owed(self) -> Bool { @objections.any(objection => objection.is_owed()) }
+pub fn Part.has_fixes_owed(self) -> Bool {
+  claim result == @objections.any(objection => objection.is_owed())
+
+  @fixes_owed > 0
+}
 
 // Whether the agency has to act on this part before its deliverable's review period can run.
 // Accepting the part doesn't change that.
@@ -71,12 +79,16 @@ pub fn Part.accept(edit self, acceptance: Acceptance) {
   if @acceptance is none { @acceptance = acceptance }
 }
 
-pub fn Part.add_objection(edit self, objection: Objection) { @objections.push(objection) }
+pub fn Part.add_objection(edit self, objection: Objection) {
+  if objection.is_owed() { @fixes_owed += 1 }
+  @objections.push(objection)
+}
 
 // A fix hands over a new version of a part that's under review.
 pub fn Part.close_objection(edit self, position: Size, closure: Closure) {
   require position < @objections.size
 
+  if @objections[position].is_owed() { @fixes_owed -= 1 }
   @objections[position].closure = closure
   if closure.outcome is :fixed and @is_under_review() { @delivered_on = closure.day }
 }

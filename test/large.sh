@@ -32,3 +32,17 @@ test "$(grep -c 'can be invoiced from 2027-03-24$' out)" = 200
 
 "$PROGRAM" contract.json log.jsonl --on 2027-04-01 --json > out
 test "$(grep -c '"invoiceable_from": "2027-03-24"' out)" = 200
+
+# One part is signed off with 50,000 defects open. The other's review begins when they're all fixed.
+awk 'BEGIN {
+  print "{\"date\": \"2027-05-03\", \"event\": \"delivery\", \"deliverable\": \"app\"}"
+  print "{\"date\": \"2027-05-05\", \"event\": \"sign_off\", \"deliverable\": \"app\", \"parts\": [\"timetable\"]}"
+  for (n = 0; n < 50000; n++) {
+    printf "{\"date\": \"2027-05-04\", \"event\": \"objection\", \"id\": \"%d\",", n
+    print "\"deliverable\": \"app\", \"part\": \"timetable\", \"criterion\": \"T1\"}"
+    printf "{\"date\": \"2027-05-24\", \"event\": \"fix\", \"objection\": \"%d\"}\n", n
+  }
+}' > log.jsonl
+
+"$PROGRAM" "$(dirname "$0")/../example/contract.json" log.jsonl --on 2027-05-24 > out
+grep -qx "app: the client's turn, to review by 2027-06-07" out
