@@ -70,16 +70,20 @@ To take entries as they happen, call `project.Project.new(contract)` and then `r
 - A change request about a part under review joins the open round, or else begins exactly one. No
   review period has two rounds, even where periods overlap.
 - Silence accepts only under its clause, and only after a review period of the full length, in which
-  every part was with the client and no valid objection was open. Then it always does. An objection
-  on the last day is in time.
+  every part was with the client and no valid objection was open on any of them, accepted or not.
+  Then it always does. An objection on the last day is in time.
+- While a valid objection is open on a deliverable, it's the agency's turn, there's no review deadline
+  and no review period begins. A full one begins on the day that the last is closed, if every part is
+  delivered and any is left to accept.
 - Apart from silence, a part is accepted only by a sign-off, or by the client's launch under the live
   use clause. Nothing is accepted that wasn't delivered.
-- No later entry reopens an accepted part, or changes the date or the reason. An entry that's refused
-  changes nothing.
+- No later entry reopens an accepted part, or changes its delivery date, its acceptance date or the
+  reason. An entry that's refused changes nothing.
 - A milestone can be invoiced exactly when every part of its deliverables is accepted.
 
 ## What's only tested
 Reading and checking the two files, putting the log in order, finding the terms, parts and objection
 that an entry is about, closing that objection, and telling which days are weekends and holidays. So
-are the dates, turns and counts that the status shows, its wording and the command. Random projects
-are compared with a separate day-by-day model, and a log of 100,000 entries runs through the command.
+are the dates, counts and other turns that the status shows, its wording and the command. Random
+projects are compared with a separate day-by-day model, and logs of 100,000 entries run through the
+command.

@@ -34,9 +34,11 @@ pub type Part {
   // Nothing is accepted that wasn't delivered.
   claim if @acceptance is not none { @delivered_on is not none }
 
-  // What's accepted stays accepted, with the same date and for the same reason.
+  // What's accepted stays accepted, with the same dates and for the same reason.
   claim every method {
-    if old @acceptance is not none { @acceptance == old @acceptance }
+    if old @acceptance is not none {
+      @acceptance == old @acceptance and @delivered_on == old @delivered_on
+    }
   }
 
 pub fn Part.new() -> Part { Part {} }
@@ -51,7 +53,13 @@ pub fn Part.has_fixes_owed(self) -> Bool {
 
 // Whether the agency has to act on this part before its deliverable's review period can run.
 // Accepting the part doesn't change that.
-pub fn Part.holds_up_review(self) -> Bool { @delivered_on is none or @has_fixes_owed() }
+pub fn Part.holds_up_review(self) -> Bool {
+  claim every day: Day {
+    if @is_dated_by(day) { result == not @is_clear_since(day) }
+  }
+
+  @delivered_on is none or @has_fixes_owed()
+}
 
 // Whether nothing here happened after this day.
 pub spec fn Part.is_dated_by(self, day: Day) -> Bool {

@@ -56,14 +56,16 @@ pub type Review {
       and every part in @parts { part.is_clear_since(period.start) }
   }
 
-  // What's accepted stays accepted, with the same date and for the same reason.
+  // What's accepted stays accepted, with the same dates and for the same reason.
   claim every method {
     identical(@terms, old @terms) and keeps_acceptances(old @parts, @parts)
   }
 
 pub spec fn keeps_acceptances(before: [Part], after: [Part]) -> Bool {
   after.size == before.size and every at, part in before {
-    if part.acceptance is not none { after[at].acceptance == part.acceptance }
+    if part.acceptance is not none {
+      after[at].acceptance == part.acceptance and after[at].delivered_on == part.delivered_on
+    }
   }
 }
 
@@ -212,6 +214,18 @@ pub fn Review.record(edit self, day: Day, event: Event) {
     @parts[at].holds_up_review()
   }
 
+  // No review period begins while a valid objection is open.
+  claim if @parts.any(part => part.has_fixes_owed()) { @schedule.periods == old @schedule.periods }
+
+  // One begins on the day that the last is closed, if the delivery is complete and work is left.
+  claim if (old @parts).any(part => part.has_fixes_owed())
+      and @parts.all(part => part.delivered_on is not none and not part.has_fixes_owed())
+      and @parts.any(part => part.acceptance is none) {
+    @schedule.periods.last() is some(newest)
+      and newest.start == day
+      and @deadline() == newest.last_day
+  }
+
   if @refusal(day, event) is some(reason) { fail reason }
   period = @terms.calendar.period_from(day, @terms.review_days) else fail Refusal.past_the_calendar
   @advance_to(day)
@@ -276,6 +290,8 @@ fn deliver(edit parts: List<Part>, named: Set<Size>, day: Day) {
       and part.delivered_on
         == if named.has(at) and was.acceptance is none { day } else { was.delivered_on }
   }
+
+  claim hands_over_new_version(old parts, :delivery(named)) or parts == old parts
 
   for at, edit part in parts {
     if named.has(at) { part.deliver(day) }
