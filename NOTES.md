@@ -1,19 +1,7 @@
 # Notes
 
 ## Open questions about the spec
-Each gives the answer that the program uses today.
-
-1. **Does an early fix end the review period?** No. A fix starts a new period, but a round that has
-   begun still covers every change request up to the last day of the period in which it began.
-   Otherwise the agency could use up the client's rounds by fixing each request at once.
-2. **Are included rounds for the project, or for each deliverable?** For each deliverable, since
-   each has its own review periods.
-3. **Is a change request a "valid objection"?** Yes, while its round is an included one. After
-   that it's counted in an extra round and listed to be quoted, but doesn't hold up acceptance.
-4. **Does live use accept a part that has a defect open?** Yes, if the contract has that clause and
-   the client launched it. The fix is still owed.
-5. **Who decides whether a criterion really failed?** Not the program. An objection that cites an
-   agreed criterion is a defect until the agency logs a fix or the client withdraws it.
+None.
 
 ## Rules that must always hold
 1. Fixing a failure against agreed criteria never uses a revision round.
@@ -27,6 +15,14 @@ Each gives the answer that the program uses today.
 7. While a valid objection is open on a deliverable, it's the agency's turn.
 
 ## Other rules
+- A valid objection is a defect, or a change request in an included round. A request beyond those is
+  counted in an extra round and listed to be quoted, but holds nothing up.
+- The program doesn't judge whether a criterion really failed. An objection that cites an agreed
+  criterion is a defect until the agency logs a fix or the client withdraws it.
+- Included rounds are for each deliverable, since each has its own review periods.
+- An early fix doesn't cut a round short. It can start a new period, but a round that has begun still
+  covers every change request up to the last day of the period in which it began. Otherwise the agency
+  could use up the client's rounds by fixing each request at once.
 - A change request that comes before the first review period counts towards that period. One that
   comes after a period has ended, and before the next begins, counts towards the one that ended.
 - A round stays used even if its requests are withdrawn.
