@@ -2,60 +2,77 @@
 // counts down each review period. The model calls none of the library's rules.
 import random
 import time { Date }
-import ./contract { Contract, Deliverable, Id, Milestone }
+import ./contract { Contract, Deliverable, Id, Milestone, Money }
 import ./log { Closing, Entry, Launch, Work }
 import ./part { Basis, Kind }
 import ./project { Project }
 import ./samples { date }
-import ./status { Stage }
+import ./status {
+  DeliverableStatus, MilestoneStatus, ObjectionStatus, PartStatus, Rounds, Stage, Status,
+}
 
-const part_ids: List<Id> = ["a", "b"]
+data Countdown {
+  start: Date,
+  days_left: Int,
+  last_counted: Date? = none,
+  is_over: Bool = false,
+  has_round: Bool = false,
+}
 
-data Countdown { start: Date, days_left: Int, is_over: Bool = false, has_round: Bool = false }
-data Complaint { id: Text, part: Text, kind: Kind, round: Size?, is_open: Bool = true }
+fn Countdown.tick(edit self, today: Date, agreed: Contract) {
+  is_day_off = agreed.holidays.has(today) or (agreed.business_days_only and today.weekday() > 5)
+  if @days_left == 0 {
+    @is_over = true
+  } else if not is_day_off {
+    @days_left -= 1
+    @last_counted = today
+  }
+}
 
-data Model {
+fn day_after(day: Date) -> Date {
+  day.plus_days(1) else panic("a test ends long before the calendar does")
+}
+
+// The model of one deliverable.
+data Track {
   contract: Contract,
+  deliverable: Deliverable,
   today: Date,
-  delivered: Set<Text> = Set(),
+  delivered: Map<Text, Date> = Map(),
   accepted: Map<Text, (Date, Basis)> = Map(),
-  complaints: List<Complaint> = [],
+  complaints: List<ObjectionStatus> = [],
   countdowns: List<Countdown> = [],
   rounds: Size = 0,
 }
 
-fn Model.owes_a_fix(self) -> Bool {
-  @complaints.any(it => it.is_open and it.kind is :defect | :change_request)
+fn Track.part_ids(self) -> List<Id> { @deliverable.parts.map(it => it.id) }
+fn Track.is_delivered(self) -> Bool { @delivered.size == @deliverable.parts.size }
+fn Track.is_accepted(self) -> Bool { @accepted.size == @deliverable.parts.size }
+fn Track.allowance(self) -> Size { @deliverable.included_rounds else @contract.included_rounds }
+
+fn Track.owes_a_fix(self) -> Bool {
+  @complaints.any(it => it.outcome is none and it.kind is :defect | :change_request)
 }
 
-fn Model.is_clients_turn(self) -> Bool {
-  @delivered.size == 2 and @accepted.size < 2 and not @owes_a_fix()
+fn Track.is_clients_turn(self) -> Bool {
+  @is_delivered() and not @is_accepted() and not @owes_a_fix()
 }
 
-fn Model.accept(edit self, parts: [Id], basis: Basis) {
+fn Track.accept(edit self, parts: [Id], basis: Basis) {
   for part in parts {
     if not @accepted.has(part) { @accepted[part] = (@today, basis) }
   }
 }
 
-fn Model.next_day(edit self) {
-  @today = @today.plus_days(1) else panic("a test ends long before the calendar does")
-  is_day_off =
-    @contract.holidays.has(@today) or (@contract.business_days_only and @today.weekday() > 5)
-  for edit countdown in @countdowns {
-    if countdown.days_left == 0 {
-      countdown.is_over = true
-    } else if not is_day_off {
-      countdown.days_left -= 1
-    }
-  }
-
+fn Track.next_day(edit self) {
+  @today = day_after(@today)
+  for edit countdown in @countdowns { countdown.tick(@today, @contract) }
   if @contract.silence_is_acceptance and @is_clients_turn() and @countdowns.all(it => it.is_over) {
-    @accept(part_ids, :silence)
+    @accept(@part_ids(), :silence)
   }
 }
 
-fn Model.request_change(edit self) {
+fn Track.request_change(edit self) {
   if @countdowns.is_empty() {
     @rounds = 1
     return
@@ -68,42 +85,73 @@ fn Model.request_change(edit self) {
   @rounds += 1
 }
 
-fn Model.object(edit self, objection: log.Objection) {
+// Returns false if it cites a criterion that only other parts have.
+fn Track.object(edit self, objection: log.Objection) -> Bool {
+  owners = @deliverable.parts.filter(it => it.criteria.any((id, _) => objection.criterion == id))
+  if not owners.is_empty() and owners.all(it => it.id != objection.part) { return false }
+
   var kind = Kind.defect, round: Size? = none
   if not @delivered.has(objection.part) {
     kind = :before_delivery
   } else if @accepted.has(objection.part) {
     kind = :after_acceptance
-  } else if objection.criterion != "agreed" {
+  } else if owners.is_empty() {
     @request_change()
     round = @rounds
-    kind = if @rounds > @contract.included_rounds { :extra_request } else { :change_request }
+    kind = if @rounds > @allowance() { :extra_request } else { :change_request }
   }
 
-  @complaints.push(Complaint { id: objection.id, part: objection.part, kind, round })
+  @complaints.push(ObjectionStatus {
+    id: objection.id,
+    part: objection.part,
+    criterion: objection.criterion,
+    note: objection.note,
+    raised_on: @today,
+    kind,
+    round,
+    outcome: none,
+    closed_on: none,
+  })
+
+  true
+}
+
+// Returns whether that's a new version.
+fn Track.hand_over(edit self, part: Str) -> Bool {
+  if @accepted.has(part) { return false }
+  @delivered[part] = @today
+  true
 }
 
 // Returns false if the entry can't have happened.
-fn Model.record(edit self, entry: Entry) -> Bool {
+fn Track.record(edit self, entry: Entry) -> Bool {
   var is_fresh = not @is_clients_turn()
   match entry {
-    :delivery(work) => for part in work.parts else part_ids {
-      @delivered.add(part)
-      if not @accepted.has(part) { is_fresh = true }
+    :delivery(work) => {
+      parts = work.parts else @part_ids()
+      if parts.any(part => not @part_ids().has(part)) { return false }
+      for part in parts {
+        if @hand_over(part) { is_fresh = true }
+      }
     }
-    :objection(objection) => @object(objection)
+    :objection(objection) => {
+      if not (@part_ids().has(objection.part) and @object(objection)) { return false }
+    }
     :fix(closing) | :withdrawal(closing) => {
-      at = @complaints.find_where(it => it.id == closing.objection and it.is_open) else return false
-      @complaints[at].is_open = false
-      if entry is :fix(_) and not @accepted.has(@complaints[at].part) { is_fresh = true }
+      at = @complaints.find_where(it => it.id == closing.objection and it.outcome is none)
+        else return false
+      @complaints[at].outcome = if entry is :fix(_) { :fixed } else { :withdrawn }
+      @complaints[at].closed_on = @today
+      part = @complaints[at].part
+      if entry is :fix(_) and @delivered.has(part) and @hand_over(part) { is_fresh = true }
     }
     :sign_off(work) => {
-      parts = work.parts else part_ids
+      parts = work.parts else @part_ids()
       if parts.any(part => not @delivered.has(part)) { return false }
       @accept(parts, :sign_off)
     }
     :launch(launch) => {
-      parts = launch.parts else part_ids
+      parts = launch.parts else @part_ids()
       if parts.any(part => not @delivered.has(part)) { return false }
       if @contract.live_use_is_acceptance and launch.by == :client { @accept(parts, :live_use) }
     }
@@ -111,78 +159,186 @@ fn Model.record(edit self, entry: Entry) -> Bool {
 
   if is_fresh and @is_clients_turn() and not @countdowns.any(it => it.start == @today) {
     has_round = @countdowns.is_empty() and @rounds > 0
-    @countdowns.push(Countdown { start: @today, days_left: @contract.review_days, has_round })
+    days_left = @deliverable.review_days else @contract.review_days
+    @countdowns.push(Countdown { start: @today, days_left, has_round })
   }
 
   true
 }
 
-fn Model.stage(self) -> Stage {
-  if @accepted.size == 2 {
+fn Track.stage(self) -> Stage {
+  if @is_accepted() {
     return if @owes_a_fix() { :accepted_with_fixes_owed } else { :accepted }
   }
 
-  if @delivered.size < 2 { return :awaiting_delivery }
+  if not @is_delivered() { return :awaiting_delivery }
   if not @is_clients_turn() { return :awaiting_fixes }
   if @countdowns.all(it => it.is_over) { :review_overdue } else { :in_review }
 }
 
-fn expect_same(project: Project, model: Model) {
-  current = status.of(project, model.today)
-  app = current.deliverables[1]
-  expect app.stage == model.stage()
-  if model.owes_a_fix() { expect app.turn == :agency }
-  expect app.rounds.used + app.rounds.extra == model.rounds
-  expect app.objections.map(it => (it.id, it.kind, it.round, it.outcome is none))
-    == model.complaints.map(it => (it.id, it.kind, it.round, it.is_open))
-
-  for part in app.parts {
-    expect part.accepted_on == model.accepted.get(part.id)?.0
-    expect part.accepted_by == model.accepted.get(part.id)?.1
+// Lets a copy of the newest countdown run out.
+fn Track.deadline(self) -> Date? {
+  if not @is_clients_turn() { return none }
+  var countdown = try @countdowns.last(), day = @today
+  while not countdown.is_over {
+    day = day_after(day)
+    countdown.tick(day, @contract)
   }
 
-  last_accepted = model.accepted.values().map(it => it.0).max()
-  expect current.milestones[0].invoiceable_from
-    == if model.accepted.size == 2 { last_accepted } else { none }
-  expect current.deliverables[0].stage == :awaiting_delivery
-    and current.deliverables[0].objections.is_empty()
+  countdown.last_counted
 }
 
-// "app" is the deliverable that's modeled. Nothing happens to "other".
+fn Track.accepted_on(self) -> Date? {
+  if @is_accepted() { @accepted.values().map(it => it.0).max() } else { none }
+}
+
+fn Track.status(self) -> DeliverableStatus {
+  is_finished = @is_accepted() and not @owes_a_fix()
+  DeliverableStatus {
+    id: @deliverable.id,
+    stage: @stage(),
+    turn: if is_finished { none } else if @is_clients_turn() { :client } else { :agency },
+    review_ends_on: @deadline(),
+    accepted_on: @accepted_on(),
+    rounds: Rounds {
+      included: @allowance(),
+      used: @rounds_with(:change_request),
+      extra: @rounds_with(:extra_request),
+    },
+    parts: @part_ids().map(id => PartStatus {
+      id,
+      delivered_on: @delivered.get(id),
+      accepted_on: @accepted.get(id)?.0,
+      accepted_by: @accepted.get(id)?.1,
+    }),
+    objections: @complaints,
+  }
+}
+
+fn Track.rounds_with(self, kind: Kind) -> Size {
+  Set.of(@complaints.filter_map(it => if it.kind == kind { it.round } else { none })).size
+}
+
+data Model { contract: Contract, today: Date, tracks: List<Track> }
+
+fn Model.new(agreed: Contract, today: Date) -> Model {
+  tracks = agreed.deliverables.map(deliverable => Track { contract: agreed, deliverable, today })
+  Model { contract: agreed, today, tracks }
+}
+
+fn Model.next_day(edit self) {
+  @today = day_after(@today)
+  for edit track in @tracks { track.next_day() }
+}
+
+fn Track.has_heard(self, id: Str) -> Bool { @complaints.any(it => it.id == id) }
+
+// Returns false if the entry can't have happened.
+fn Model.record(edit self, entry: Entry) -> Bool {
+  if entry is :objection(objection) and @tracks.any(it => it.has_heard(objection.id)) {
+    return false
+  }
+
+  at = @tracks.find_where(track => match entry {
+    :delivery(work) | :sign_off(work) => work.deliverable == track.deliverable.id
+    :launch(launch) => launch.deliverable == track.deliverable.id
+    :objection(objection) => objection.deliverable == track.deliverable.id
+    :fix(closing) | :withdrawal(closing) => track.has_heard(closing.objection)
+  }) else return false
+
+  @tracks[at].record(entry)
+}
+
+fn Model.status(self) -> Status {
+  Status {
+    project: @contract.project,
+    date: @today,
+    currency: @contract.currency,
+    deliverables: @tracks.map(track => track.status()),
+    milestones: @contract.milestones.map(milestone => @invoice(milestone)),
+  }
+}
+
+fn Model.invoice(self, milestone: Milestone) -> MilestoneStatus {
+  var days = List<Date>(), waiting_for = List<Id>()
+  for track in @tracks {
+    if not milestone.deliverables.has(track.deliverable.id) { continue }
+    match track.accepted_on() {
+      some(day) => days.push(day)
+      none => waiting_for.push(track.deliverable.id)
+    }
+  }
+
+  invoiceable_from = if days.size == milestone.deliverables.size { days.max() } else { none }
+  MilestoneStatus { id: milestone.id, amount: milestone.amount, invoiceable_from, waiting_for }
+}
+
+// One or more of the ids, in any order.
+fn some_of(edit rng: random.Rng, take ids: List<Id>) -> List<Id> {
+  rng.shuffle(edit ids)
+  ids.truncate(1 + rng.below(ids.size))
+  ids
+}
+
+// Deliverables share the names of their parts. Each part has a criterion that's named after it, and
+// one that they all have.
+fn random_deliverable(edit rng: random.Rng, id: Id) -> Deliverable {
+  Deliverable {
+    id,
+    parts: some_of(edit rng, ["a", "b", "c"]).map(part => contract.Part {
+      id: part,
+      criteria: Map.of_pairs([("agreed", "It works"), (part, "It's quick")]),
+    }),
+    review_days: if rng.below(2) == 0 { 1 + rng.below(7) } else { none },
+    included_rounds: if rng.below(2) == 0 { rng.below(4) } else { none },
+  }
+}
+
 fn random_contract(edit rng: random.Rng) -> Contract {
-  parts = part_ids.map(id => contract.Part { id, criteria: Map.of_pairs([("agreed", "It works")]) })
+  ids = some_of(edit rng, ["design", "app", "admin"])
   Contract {
     project: "Model",
     currency: "EUR",
     review_days: 1 + rng.below(5),
     business_days_only: rng.below(2) == 0,
-    holidays: [date("2027-03-09"), date("2027-03-13"), date("2027-03-15")],
+    holidays: [date("2027-03-15"), date("2027-03-09"), date("2027-03-13")],
     included_rounds: rng.below(4),
     silence_is_acceptance: rng.below(3) > 0,
     live_use_is_acceptance: rng.below(2) == 0,
-    deliverables: [Deliverable { id: "other", parts }, Deliverable { id: "app", parts }],
-    milestones: [Milestone { id: "release", amount: 1, deliverables: ["app"] }],
+    deliverables: ids.map(id => random_deliverable(edit rng, id)),
+    milestones: some_of(edit rng, ["alpha", "beta", "release"]).map(id => Milestone {
+      id,
+      amount: Money(rng.below(1000)),
+      deliverables: some_of(edit rng, ids),
+    }),
   }
+}
+
+fn rarely_mistyped(edit rng: random.Rng, id: Id) -> Id {
+  if rng.below(50) == 0 { "0" } else { id }
 }
 
 // Acceptances are rare and fixes are common, so that a run goes through several rounds.
 fn random_entry(edit rng: random.Rng, model: Model) -> Entry {
   day = model.today
-  part = part_ids[rng.below(2)]
-  parts: log.PartIds? = if rng.below(3) == 0 { none } else { [part] }
-  open = model.complaints.filter(it => it.is_open)
-  target = if open.is_empty() { 0 } else { rng.below(open.size) }
-  closing = Closing { date: day, objection: open.get(target)?.id else "0" }
-  objection = log.Objection { date: day, id: "{model.complaints.size}", deliverable: "app", part }
-  match rng.below(40) {
-    0 => :sign_off(Work { date: day, deliverable: "app", parts })
-    1 => :launch(Launch { date: day, deliverable: "app", parts, by: :client })
-    2 => :launch(Launch { date: day, deliverable: "app", parts, by: :agency })
-    3..=9 => :delivery(Work { date: day, deliverable: "app", parts })
-    10..=13 => :objection(log.Objection { ..objection, criterion: "agreed" })
-    14..=15 => :objection(log.Objection { ..objection, criterion: "invented" })
-    16..=21 => :objection(objection)
-    22..=25 => :withdrawal(closing)
+  track = model.tracks[rng.below(model.tracks.size)]
+  deliverable = rarely_mistyped(edit rng, track.deliverable.id)
+  named = some_of(edit rng, track.part_ids()).map(id => rarely_mistyped(edit rng, id))
+  parts: log.PartIds? = if rng.below(4) == 0 { none } else { named }
+  open = track.complaints.filter(it => it.outcome is none)
+  closing = Closing { date: day, objection: rng.choice(open)?.id else "0" }
+  id = rarely_mistyped(edit rng, "{model.tracks.sum(it => it.complaints.size)}")
+  objection = log.Objection { date: day, id, deliverable, part: named[0], note: "Note {id}" }
+  match rng.below(42) {
+    0 => :sign_off(Work { date: day, deliverable, parts })
+    1 => :launch(Launch { date: day, deliverable, parts, by: :client })
+    2 => :launch(Launch { date: day, deliverable, parts, by: :agency })
+    3..=9 => :delivery(Work { date: day, deliverable, parts })
+    10..=12 => :objection(log.Objection { ..objection, criterion: "agreed" })
+    13..=15 => :objection(log.Objection { ..objection, criterion: "a" })
+    16..=17 => :objection(log.Objection { ..objection, criterion: "invented" })
+    18..=22 => :objection(objection)
+    23..=26 => :withdrawal(closing)
     else => :fix(closing)
   }
 }
@@ -192,20 +348,21 @@ fn was_recorded(edit project: Project, entry: Entry) -> Bool {
   true
 }
 
-// Returns the model as it ended.
+// Takes some 40 days, with 40 entries for each deliverable. Returns the model as it ended.
 fn compare(seed: u64) -> Model {
   var rng = random.new(seed)
   agreed = random_contract(edit rng)
-  var project = Project.new(agreed), model = Model { contract: agreed, today: date("2027-03-01") }
-  for _ in 0..80 {
-    if rng.below(2) == 0 {
+  var project = Project.new(agreed), model = Model.new(agreed, date("2027-03-01"))
+  steps_a_day = 1 + agreed.deliverables.size
+  for _ in 0..40 * steps_a_day {
+    if rng.below(steps_a_day) == 0 {
       model.next_day()
     } else {
       entry = random_entry(edit rng, model)
       expect was_recorded(edit project, entry) == model.record(entry)
     }
 
-    expect_same(project, model)
+    expect status.of(project, model.today) == model.status()
   }
 
   model
@@ -215,8 +372,19 @@ test "the library agrees with the model" (seed: u64) { _ = compare(seed) }
 
 test "the runs reach every stage, kind of objection and way to accept" {
   ends = List.filled_by(300, seed => compare(u64(seed)))
-  expect Stage.all.all(stage => ends.any(end => end.stage() == stage))
-  expect Kind.all.all(kind => ends.any(end => end.complaints.any(it => it.kind == kind)))
-  expect Basis.all.all(basis => ends.any(end => end.accepted.any((_, it) => it.1 == basis)))
-  expect ends.any(end => end.rounds >= 4)
+  tracks = ends.flat_map(end => end.tracks)
+  expect Stage.all.all(stage => tracks.any(track => track.stage() == stage))
+  expect Kind.all.all(kind => tracks.any(track => track.complaints.any(it => it.kind == kind)))
+  expect Basis.all.all(basis => tracks.any(track => track.accepted.any((_, it) => it.1 == basis)))
+  expect tracks.any(track => track.rounds >= 4)
+
+  // Of the milestones over two deliverables, one is half earned, and one was earned on two days.
+  days = ends.flat_map(end => end.contract.milestones.map(milestone => {
+    end.tracks
+      .filter(it => milestone.deliverables.has(it.deliverable.id))
+      .map(it => it.accepted_on())
+  }))
+
+  expect days.any(it => it is [some(_), none])
+  expect days.any(it => it is [some(first), some(second)] and first > second)
 }
