@@ -1,5 +1,6 @@
 // Compares the library with a plain model that lives through the project a day at a time, and
 // counts down each review period. The model calls none of the library's rules.
+import json
 import random
 import time { Date }
 import ./contract { Contract, Deliverable, Id, Milestone, Money }
@@ -387,4 +388,38 @@ test "the runs reach every stage, kind of objection and way to accept" {
 
   expect days.any(it => it is [some(_), none])
   expect days.any(it => it is [some(first), some(second)] and first > second)
+}
+
+// Writes the days' entries as a log, in any order that keeps each day's own.
+fn jumbled_log(edit rng: random.Rng, take days: List<List<Entry>>) -> Text {
+  var text = ""
+  while days.any(entries => not entries.is_empty()) {
+    at = rng.below(days.size)
+    if not days[at].is_empty() { text.add("{json.encode(days[at].remove(0))}\n") }
+  }
+
+  text
+}
+
+test "files with a jumbled log give the model's status for each past day" (seed: u64) {
+  var rng = random.new(seed)
+  var model = Model.new(random_contract(edit rng), date("2027-03-01"))
+  var days = List<List<Entry>>(), statuses = List<Status>()
+  for _ in 0..20 {
+    var entries = List<Entry>()
+    for _ in 0..rng.below(6) {
+      entry = random_entry(edit rng, model)
+      if model.record(entry) { entries.push(entry) }
+    }
+
+    days.push(entries)
+    statuses.push(model.status())
+    model.next_day()
+  }
+
+  agreed = contract.parse(json.encode(model.contract))
+  lines = log.parse(jumbled_log(edit rng, days))
+  for expected in statuses {
+    expect status.of(project.replay(agreed, lines, expected.date), expected.date) == expected
+  }
 }
