@@ -22,7 +22,8 @@ None.
 - Included rounds are for each deliverable, since each has its own review periods.
 - An early fix doesn't cut a round short. It can start a new period, but a round that has begun still
   covers every change request up to the last day of the period in which it began. Otherwise the agency
-  could use up the client's rounds by fixing each request at once.
+  could use up the client's rounds by fixing each request at once. So for rule 2, a request in two
+  overlapping periods counts towards the earlier one if that has a round, and else towards the later.
 - A change request that comes before the first review period counts towards that period. One that
   comes after a period has ended, and before the next begins, counts towards the one that ended.
 - A round stays used even if its requests are withdrawn.

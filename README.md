@@ -67,8 +67,9 @@ To take entries as they happen, call `project.Project.new(contract)` and then `r
 
 ## What's proved
 - A fix never uses a round, and nor does an objection that cites its part's agreed criterion.
-- A change request about a part under review joins the open round, or else begins exactly one. No
-  review period has two rounds, even where periods overlap.
+- A change request about a part under review joins the open round, or else begins exactly one. Two
+  rounds never begin within one review period. Where periods overlap, the requests made during the
+  later one can still show in two rounds: the one that was open when it began, and its own.
 - Silence accepts only under its clause, and only after a review period of the full length, in which
   every part was with the client and no valid objection was open on any of them, accepted or not.
   Then it always does. An objection on the last day is in time.

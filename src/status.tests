@@ -148,3 +148,16 @@ test "a defect holds up no other deliverable" {
   expect status.deliverables[2].stage == :accepted
   expect status.deliverables[2].accepted_on == on("05-11")
 }
+
+// The first period ends on May 17, and the second runs from May 10 to May 24.
+test "where periods overlap, a request counts towards the earlier one while its round is open" {
+  entries = entry("05-03", `"event": "delivery", "deliverable": "app"`)
+    + app_entry("05-04", "objection", `"id": "H-1", "part": "tickets"`)
+    + entry("05-10", `"event": "fix", "objection": "H-1"`)
+    + app_entry("05-17", "objection", `"id": "H-2", "part": "tickets"`)
+    + app_entry("05-18", "objection", `"id": "H-3", "part": "tickets"`)
+    + app_entry("05-24", "objection", `"id": "H-4", "part": "timetable"`)
+  status = of(project.replay(harbor_contract(), log.parse(entries), on("05-24")), on("05-24"))
+  expect status.deliverables[1].objections.map(it => it.round) == [1, 1, 2, 2]
+  expect status.deliverables[1].rounds == Rounds { included: 2, used: 2, extra: 0 }
+}
