@@ -3,7 +3,7 @@ import time
 import ./calendar { Day, first_day }
 import ./contract { Contract, Deliverable }
 import ./log { BadLine, Entry, Line }
-import ./part { Outcome }
+import ./part { Closure, Objection, Outcome }
 import ./review { Event, Ground, Review, keeps_acceptances }
 
 // An objection as it was logged, and where to find its state.
@@ -18,11 +18,53 @@ pub type Project {
   claim @reviews.size == @contract.deliverables.size
   claim every review in @reviews { review.today <= @today }
 
+  claim every at, review in @reviews { review.parts.size == @contract.deliverables[at].parts.size }
+
+  // An id leads to an objection of its own, on the part that the log named.
+  claim every id, filed in @objections {
+    filed.entry.id == id and is_in_place(filed, @contract, @reviews)
+  }
+
+  claim every id, filed in @objections {
+    every other_id, other in @objections {
+      id == other_id or not filed.is_at(other.deliverable, other.part, other.position)
+    }
+  }
+
+  // No objection is without an id, so none can hold up a review unseen.
+  claim every at, review in @reviews {
+    every part in 0..review.parts.size {
+      every position in 0..review.parts[part].objections.size {
+        any _, filed in @objections { filed.is_at(at, part, position) }
+      }
+    }
+  }
+
   // No entry reopens or redates an acceptance.
   claim every method {
     @reviews.size == (old @reviews).size
       and every at, review in @reviews { keeps_acceptances((old @reviews)[at].parts, review.parts) }
   }
+
+// The objection's state in these reviews.
+pub spec fn Filed.state_in(self, reviews: [Review]) -> Objection? {
+  review = try reviews.get(@deliverable)
+  part = try review.parts.get(@part)
+  part.objections.get(@position)
+}
+
+spec fn Filed.is_at(self, deliverable: Int, part: Int, position: Int) -> Bool {
+  @deliverable == deliverable and @part == part and @position == position
+}
+
+spec fn is_in_place(filed: Filed, contract: Contract, reviews: [Review]) -> Bool {
+  contract.deliverables.get(filed.deliverable) is some(deliverable)
+    and deliverable.id == filed.entry.deliverable
+    and deliverable.parts.get(filed.part) is some(part)
+    and part.id == filed.entry.part
+    and filed.state_in(reviews) is some(objection)
+    and objection.raised_on == filed.entry.date.day_number()
+}
 
 // Why an entry can't be recorded.
 pub type Refusal =
@@ -89,6 +131,27 @@ pub fn Project.record(edit self, entry: Entry) {
     uses_no_round(old @reviews, @reviews)
   }
 
+  // An objection is kept as it was logged, under an id that's new. No other entry adds one.
+  claim if succeeds {
+    if entry is :objection(objection) {
+      not (old @objections).has(objection.id)
+        and @objections.get(objection.id)?.entry == objection
+        and @objections.size == (old @objections).size + 1
+    } else {
+      identical(@objections, old @objections)
+    }
+  }
+
+  // A fix or a withdrawal closes the objection that it names. Every other stays as it was.
+  claim if succeeds {
+    every id, filed in old @objections {
+      @objections.get(id) == filed
+        and filed.state_in(old @reviews) is some(before)
+        and filed.state_in(@reviews)
+          == Objection { ..before, closure: before.closure else closure_by(entry, id) }
+    }
+  }
+
   day = entry.date().day_number()
   if day < @today { fail Refusal.out_of_order(time.Date.from_day_number(@today)) }
 
@@ -102,6 +165,16 @@ pub fn Project.record(edit self, entry: Entry) {
   if entry is :objection(objection) and event is :objection(part, _) {
     position = @reviews[at].parts[part].objections.size - 1
     @objections[objection.id] = Filed { entry: objection, deliverable: at, part, position }
+  }
+}
+
+// How the entry closes the objection with this id, if it does.
+spec fn closure_by(entry: Entry, id: Text) -> Closure? {
+  day = entry.date().day_number()
+  match entry {
+    :fix(closing) if closing.objection == id => Closure { day, outcome: :fixed }
+    :withdrawal(closing) if closing.objection == id => Closure { day, outcome: :withdrawn }
+    else => none
   }
 }
 

@@ -201,6 +201,22 @@ pub fn Review.record(edit self, day: Day, event: Event) {
       }
   }
 
+  // A fix or a withdrawal closes the objection that it names. Every other stays as it was.
+  claim if succeeds {
+    every at, part in @parts {
+      before = (old @parts)[at].objections
+      match event {
+        :objection(named, _) if named == at => before.is_prefix_of(part.objections)
+        :closure(named, position, outcome) if named == at => {
+          closed = Objection { ..before[position], closure: Closure { day, outcome } }
+          before[position].closure is none
+            and part.objections == before.with_item_at(position, closed)
+        }
+        else => part.objections == before
+      }
+    }
+  }
+
   // A wish about a part that's under review is in the open round, or else begins exactly one.
   claim if succeeds and event is :objection(at, :wish) and @parts[at].is_under_review() {
     @schedule.rounds.size
