@@ -17,6 +17,9 @@ pub data Calendar { business_days_only: Bool = false, holidays: Set<Day> = Set()
 pub data Period { start: Day, last_day: Day } where start < last_day
 
 fn Calendar.counts(self, day: Day) -> Bool {
+  // Day 0 was a Thursday, so days 2 and 3 were a weekend.
+  claim result == not (@holidays.has(day) or (@business_days_only and day.floor_mod(7) is 2 | 3))
+
   is_weekend = time.Date.from_day_number(day).weekday() >= 6
   not @holidays.has(day) and not (@business_days_only and is_weekend)
 }

@@ -1,7 +1,7 @@
 // What the agency and the client agreed. README.md describes the JSON form.
 import json { Json }
 import time
-import ./calendar { Calendar, ReviewDays }
+import ./calendar { Calendar, Day, ReviewDays }
 import ./review { Terms }
 
 pub type Id = Text where not it.is_blank(), "can't be blank"
@@ -46,8 +46,30 @@ Flaw is Shown {
 // An unknown field is refused, since a misspelled clause would otherwise be left out unnoticed.
 pub fn parse(source: [u8]) -> Contract { json.decode_strict<Contract>(source) }
 
+// Whether each name means one thing, and every deliverable and milestone has work.
+pub spec fn Contract.is_sound(self) -> Bool {
+  are_distinct(@deliverables.map(deliverable => deliverable.id))
+    and (every deliverable in @deliverables {
+      deliverable.parts.size > 0 and are_distinct(deliverable.parts.map(part => part.id))
+    })
+    and are_distinct(@milestones.map(milestone => milestone.id))
+    and every milestone in @milestones {
+      milestone.deliverables.size > 0
+        and are_distinct(milestone.deliverables)
+        and every id in milestone.deliverables { @deliverables.any(known => known.id == id) }
+    }
+}
+
+spec fn are_distinct(ids: [Id]) -> Bool {
+  every later in 0..ids.size {
+    every earlier in 0..later { ids[earlier] != ids[later] }
+  }
+}
+
 // Fails if a name is ambiguous or unknown, or if something would count as accepted with no work.
 pub fn Contract.check(self) {
+  claim succeeds == @is_sound()
+
   refuse_repeats(
     @deliverables.map(deliverable => deliverable.id),
     "the contract has the deliverable",
@@ -76,14 +98,34 @@ pub fn Contract.check(self) {
 }
 
 fn refuse_repeats(ids: [Id], opening: Str) {
+  claim succeeds == are_distinct(ids)
+
   var seen = Set<Text>()
-  for id in ids {
+  for at, id in ids {
+    invariant every other: Text {
+      seen.has(other) == any earlier in 0..at { ids[earlier] == other }
+    }
+
     if seen.has(id) { fail Flaw { sentence: "{opening} '{id}' twice" } }
     seen.add(id)
   }
 }
 
+// Whether these are the deliverable's own terms where it has any, and otherwise the contract's.
+pub spec fn Contract.sets_terms(self, deliverable: Deliverable, terms: Terms) -> Bool {
+  terms.review_days == (deliverable.review_days else @review_days)
+    and terms.included_rounds == (deliverable.included_rounds else @included_rounds)
+    and terms.silence_is_acceptance == @silence_is_acceptance
+    and terms.live_use_is_acceptance == @live_use_is_acceptance
+    and terms.calendar.business_days_only == @business_days_only
+    and every day: Day {
+      terms.calendar.holidays.has(day) == @holidays.any(holiday => holiday.day_number() == day)
+    }
+}
+
 pub fn Contract.terms_of(self, deliverable: Deliverable) -> Terms {
+  claim @sets_terms(deliverable, result)
+
   Terms {
     calendar: Calendar {
       business_days_only: @business_days_only,

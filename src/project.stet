@@ -18,7 +18,15 @@ pub type Project {
   claim @reviews.size == @contract.deliverables.size
   claim every review in @reviews { review.today <= @today }
 
-  claim every at, review in @reviews { review.parts.size == @contract.deliverables[at].parts.size }
+  claim @contract.is_sound()
+
+  // Each review has the parts and the terms that the contract gives its deliverable.
+  claim every at, review in @reviews {
+    deliverable = @contract.deliverables[at]
+    review.parts.size == deliverable.parts.size and @contract.sets_terms(deliverable, review.terms)
+  }
+
+  claim every method { identical(@contract, old @contract) }
 
   // An id leads to an objection of its own, on the part that the log named.
   claim every id, filed in @objections {
@@ -98,6 +106,18 @@ Refusal is Shown {
 
 // Fails with a contract.Flaw if the contract doesn't make sense.
 pub fn Project.new(take contract: Contract) -> Project {
+  claim succeeds == contract.is_sound()
+  claim if succeeds {
+    identical(result.contract, contract)
+      and result.objections.is_empty()
+      and result.today == first_day
+      and every review in result.reviews {
+        review.schedule.rounds.is_empty()
+          and review.schedule.periods.is_empty()
+          and review.parts.all(part => part.delivered_on is none)
+      }
+  }
+
   contract.check()
   reviews = contract.deliverables.map(
     deliverable => Review.new(contract.terms_of(deliverable), deliverable.parts.size)
