@@ -1,7 +1,7 @@
 // Applies the log to the contract. It turns names into positions, and leaves the rules to Review.
 import time
 import ./calendar { Day, first_day }
-import ./contract { Contract, Deliverable }
+import ./contract { Contract, Deliverable, Id }
 import ./log { BadLine, Entry, Line }
 import ./part { Closure, Objection, Outcome }
 import ./review { Event, Ground, Review, keeps_acceptances }
@@ -151,6 +151,17 @@ pub fn Project.record(edit self, entry: Entry) {
     uses_no_round(old @reviews, @reviews)
   }
 
+  // Any other objection to a part under review joins the open round, or else begins exactly one.
+  claim if succeeds and entry is :objection(logged) {
+    @objections.get(logged.id) is some(filed) and was_heard(filed, old self, self)
+  }
+
+  // An entry touches no deliverable but its own.
+  claim every at, review in @reviews {
+    (old self).subject_of(entry) == @contract.deliverables[at].id
+      or identical(review, (old @reviews)[at])
+  }
+
   // An objection is kept as it was logged, under an id that's new. No other entry adds one.
   claim if succeeds {
     if entry is :objection(objection) {
@@ -188,6 +199,31 @@ pub fn Project.record(edit self, entry: Entry) {
   }
 }
 
+// The id of the deliverable that the entry is about.
+spec fn Project.subject_of(self, entry: Entry) -> Text? {
+  match entry {
+    :delivery(work) | :sign_off(work) => work.deliverable
+    :launch(launch) => launch.deliverable
+    :objection(objection) => objection.deliverable
+    :fix(closing) | :withdrawal(closing) => @objections.get(closing.objection)?.entry.deliverable
+  }
+}
+
+// Whether the objection that was just filed has the right kind and round.
+spec fn was_heard(filed: Filed, before: Project, after: Project) -> Bool {
+  ground = ground_in(before.contract, filed.entry)
+  filed.state_in(after.reviews) is some(objection)
+    and before.reviews.get(filed.deliverable) is some(review)
+    and review.parts.get(filed.part) is some(part)
+    and review.hears_as(
+      part,
+      ground,
+      filed.entry.date.day_number(),
+      objection,
+      after.reviews[filed.deliverable].schedule.rounds.size,
+    )
+}
+
 // How the entry closes the objection with this id, if it does.
 spec fn closure_by(entry: Entry, id: Text) -> Closure? {
   day = entry.date().day_number()
@@ -213,8 +249,43 @@ spec fn cites_agreed_criterion(contract: Contract, objection: log.Objection) -> 
   }
 }
 
+spec fn ground_in(contract: Contract, objection: log.Objection) -> Ground {
+  if cites_agreed_criterion(contract, objection) { :agreed_criterion } else { :wish }
+}
+
+// Whether the event says by positions in this deliverable just what the entry says by names.
+spec fn Project.means(self, entry: Entry, at: Size, event: Event) -> Bool {
+  deliverable = @contract.deliverables.get(at) else return false
+  @subject_of(entry) == deliverable.id and match entry {
+    :delivery(work) => event is :delivery(parts) and are_named(deliverable, work.parts, parts)
+    :sign_off(work) => event is :sign_off(parts) and are_named(deliverable, work.parts, parts)
+    :launch(launch) => event is :launch(parts, party)
+      and party == launch.by
+      and are_named(deliverable, launch.parts, parts)
+    :objection(objection) => event is :objection(part, ground)
+      and deliverable.parts.get(part)?.id == objection.part
+      and ground == ground_in(@contract, objection)
+      and not @objections.has(objection.id)
+    :fix(closing) | :withdrawal(closing) => event is :closure(part, position, outcome)
+      and @objections.get(closing.objection) is some(filed)
+      and filed.is_at(at, part, position)
+      and (outcome is :fixed) == (entry is :fix(_))
+  }
+}
+
+spec fn are_named(deliverable: Deliverable, ids: log.PartIds?, positions: Set<Size>) -> Bool {
+  every at, part in deliverable.parts { positions.has(at) == includes(ids, part.id) }
+}
+
+// An entry that lists no parts is about them all.
+spec fn includes(ids: log.PartIds?, id: Id) -> Bool {
+  if ids is some(listed) { listed.has(id) } else { true }
+}
+
 // Returns the position of the deliverable that the entry is about, and what happens to it.
 fn Project.resolve(self, entry: Entry) -> (Size, Event) {
+  claim if succeeds { @means(entry, result.0, result.1) }
+
   match entry {
     :delivery(work) => {
       (at, parts) = @find_parts(work.deliverable, work.parts)
@@ -270,11 +341,23 @@ fn find_part(deliverable: Deliverable, id: Str) -> Size {
 }
 
 fn Project.find_parts(self, deliverable_id: Str, part_ids: log.PartIds?) -> (Size, Set<Size>) {
+  claim if succeeds {
+    @contract.deliverables.get(result.0) is some(found)
+      and found.id == deliverable_id
+      and are_named(found, part_ids, result.1)
+  }
+
   at = @find_deliverable(deliverable_id)
   deliverable = @contract.deliverables[at]
   var parts = Set<Size>()
   match part_ids {
-    some(ids) => for id in ids { parts.add(find_part(deliverable, id)) }
+    some(ids) => for done, id in ids {
+      invariant every position, part in deliverable.parts {
+        parts.has(position) == ids[..done].has(part.id)
+      }
+
+      parts.add(find_part(deliverable, id))
+    }
     none => for part in 0..deliverable.parts.size { parts.add(part) }
   }
 

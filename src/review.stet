@@ -56,10 +56,28 @@ pub type Review {
       and every part in @parts { part.is_clear_since(period.start) }
   }
 
+  // Every change request is in the round that was open when it was made, and is an extra one just
+  // if that round isn't included. No other objection is in a round.
+  claim every part in @parts {
+    every objection in part.objections {
+      objection.raised_on <= @today
+        and is_in_its_round(objection, @schedule, @terms.included_rounds)
+    }
+  }
+
   // What's accepted stays accepted, with the same dates and for the same reason.
   claim every method {
     identical(@terms, old @terms) and keeps_acceptances(old @parts, @parts)
   }
+
+spec fn is_in_its_round(objection: Objection, schedule: Schedule, included: Int) -> Bool {
+  match objection.kind {
+    :change_request | :extra_request => objection.round is some(number)
+      and schedule.covers(number, objection.raised_on)
+      and (objection.kind is :extra_request) == (number > included)
+    :defect | :before_delivery | :after_acceptance => objection.round is none
+  }
+}
 
 pub spec fn keeps_acceptances(before: [Part], after: [Part]) -> Bool {
   after.size == before.size and every at, part in before {
@@ -88,6 +106,15 @@ pub fn Review.deadline(self) -> Day? {
   claim (result is not none) == is_with_client(@parts)
 
   if is_with_client(@parts) { @schedule.periods.last()?.last_day } else { none }
+}
+
+// How one of its parts will stand on this day, if the client stays silent until then.
+pub spec fn Review.acceptance_by(self, part: Part, day: Day) -> Acceptance? {
+  if @terms.silence_is_acceptance and @deadline() is some(deadline) and deadline < day {
+    part.acceptance else Acceptance { day: deadline + 1, basis: :silence }
+  } else {
+    part.acceptance
+  }
 }
 
 // Lets time pass, so that a review period may run out.
@@ -170,9 +197,35 @@ spec fn accepts(terms: Terms, event: Event, part: Size, basis: Basis) -> Bool {
   }
 }
 
+// Whether this is what a new objection to the part becomes, and `rounds` is how many are then used.
+pub spec fn Review.hears_as(
+  self,
+  part: Part,
+  ground: Ground,
+  day: Day,
+  objection: Objection,
+  rounds: Int,
+) -> Bool {
+  if objection.raised_on != day or objection.closure is not none { return false }
+
+  is_free = objection.round is none and rounds == @schedule.rounds.size
+  if part.delivered_on is none { return objection.kind is :before_delivery and is_free }
+  if @acceptance_by(part, day) is not none {
+    return objection.kind is :after_acceptance and is_free
+  }
+
+  if ground is :agreed_criterion { return objection.kind is :defect and is_free }
+
+  rounds == @schedule.rounds.size + (if @schedule.has_open_round(day) { 0 } else { 1 })
+    and objection.round is some(number)
+    and number == rounds
+    and objection.kind
+      == if rounds <= @terms.included_rounds { :change_request } else { :extra_request }
+}
+
 pub fn Review.record(edit self, day: Day, event: Event) {
   require @has_subject_of(event)
-  claim if fails { identical(self, old self) }
+  claim if fails { identical(self, old self) } else { @today == day }
 
   // Only a new wish can use a round. A defect never does, and nor does a fix.
   claim if event is not :objection(_, :wish) { @schedule.rounds == old @schedule.rounds }
@@ -221,6 +274,12 @@ pub fn Review.record(edit self, day: Day, event: Event) {
   claim if succeeds and event is :objection(at, :wish) and @parts[at].is_under_review() {
     @schedule.rounds.size
       == (old @schedule).rounds.size + if (old @schedule).has_open_round(day) { 0 } else { 1 }
+  }
+
+  // Every objection gets its right kind, and is in the round that it used, if any.
+  claim if succeeds and event is :objection(at, ground) {
+    @parts[at].objections.last() is some(objection)
+      and (old self).hears_as((old @parts)[at], ground, day, objection, @schedule.rounds.size)
   }
 
   // A defect in a part that's under review is always the agency's to fix, with or without rounds.

@@ -13,9 +13,16 @@ pub type Schedule { pub readonly periods: List<Period> = [], pub readonly rounds
     every earlier in 0..later { @periods[earlier].last_day <= @periods[later].last_day }
   }
 
-  // No review period has two rounds.
+  // No two rounds count towards the same review period.
   claim every later in 0..@rounds.size {
     every earlier in 0..later { @rounds[earlier].period < @rounds[later].period }
+  }
+
+  // A round begins only when the period of every earlier one is over.
+  claim every later in 0..@rounds.size {
+    every earlier in 0..later {
+      @periods[@rounds[earlier].period].last_day < @rounds[later].begun_on
+    }
   }
 
   // However periods overlap, the client never starts two rounds within the days of any one.
@@ -45,6 +52,19 @@ pub spec fn Schedule.is_dated_by(self, day: Day) -> Bool {
     and every round in @rounds { round.begun_on <= day }
 }
 
+// Whether a request made on this day belongs in the round with this number, from 1. That round had
+// begun and was still open, and the period of every earlier round was over.
+pub spec fn Schedule.covers(self, number: Int, day: Day) -> Bool {
+  @rounds.get(number - 1) is some(round)
+    and round.begun_on <= day
+    and (if @periods.get(round.period + 1) is some(next) {
+      day <= next.start or day <= @periods[round.period].last_day
+    })
+    and every earlier in 0..number - 1 {
+      @periods.get(@rounds[earlier].period) is some(period) and period.last_day < day
+    }
+}
+
 // Work that's handed over twice in a day has just one review period.
 pub fn Schedule.begin_period(edit self, period: Period) {
   proved require @is_dated_by(period.start)
@@ -68,7 +88,7 @@ pub fn Schedule.has_open_round(self, day: Day) -> Bool {
 pub fn Schedule.take_request(edit self, day: Day) -> Size {
   proved require @is_dated_by(day)
   claim @is_dated_by(day) and @periods == old @periods
-  claim result == @rounds.size and result >= 1
+  claim result == @rounds.size and result >= 1 and @covers(result, day)
   claim @rounds
     == if (old self).has_open_round(day) {
       old @rounds
