@@ -13,6 +13,8 @@ pub table Kind     | is_valid: Bool {
   after_acceptance | false
 }
 
+claim every kind: Kind { kind.is_valid == (kind is :defect | :change_request) }
+
 pub type Outcome = fixed | withdrawn
 pub data Closure { day: Day, outcome: Outcome }
 
@@ -75,6 +77,12 @@ pub spec fn Part.is_clear_since(self, day: Day) -> Bool {
   @delivered_on is some(delivered) and delivered <= day and every objection in @objections {
     if objection.kind.is_valid { objection.closure is some(closure) and closure.day <= day }
   }
+}
+
+// Whether this version was handed over on that day, or a valid objection was closed on it.
+pub spec fn Part.was_renewed_on(self, day: Day) -> Bool {
+  @delivered_on == day
+    or any objection in @objections { objection.kind.is_valid and objection.closure?.day == day }
 }
 
 pub fn Part.deliver(edit self, day: Day) {

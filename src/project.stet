@@ -3,7 +3,7 @@ import time
 import ./calendar { Day, first_day }
 import ./contract { Contract, Deliverable, Id }
 import ./log { BadLine, Entry, Line }
-import ./part { Closure, Objection, Outcome }
+import ./part { Acceptance, Closure, Objection, Outcome, Part }
 import ./review { Event, Ground, Review, keeps_acceptances }
 
 // An objection as it was logged, and where to find its state.
@@ -141,7 +141,7 @@ pub fn replay(take contract: Contract, lines: [Line], through: time.Date) -> Pro
 
 // Entries have to come in order of date.
 pub fn Project.record(edit self, entry: Entry) {
-  claim if fails { identical(self, old self) }
+  claim if fails { identical(self, old self) } else { @today == entry.date().day_number() }
 
   // No entry but an objection can use a round, so a fix never does.
   claim if entry is not :objection(_) { uses_no_round(old @reviews, @reviews) }
@@ -160,6 +160,15 @@ pub fn Project.record(edit self, entry: Entry) {
   claim every at, review in @reviews {
     (old self).subject_of(entry) == @contract.deliverables[at].id
       or identical(review, (old @reviews)[at])
+  }
+
+  // There it delivers or accepts just the parts that it names, unless silence has come first.
+  claim every at, deliverable in @contract.deliverables {
+    if succeeds and (old self).subject_of(entry) == deliverable.id {
+      every position, part in @reviews[at].parts {
+        (old self).leaves_part(entry, at, position, part)
+      }
+    }
   }
 
   // An objection is kept as it was logged, under an id that's new. No other entry adds one.
@@ -187,6 +196,16 @@ pub fn Project.record(edit self, entry: Entry) {
   if day < @today { fail Refusal.out_of_order(time.Date.from_day_number(@today)) }
 
   (at, event) = @resolve(entry)
+  prove every other, deliverable in @contract.deliverables {
+    (@subject_of(entry) == deliverable.id) == (other == at)
+  }
+
+  prove if entry is :fix(closing) and event is :closure(fixed, _, _) {
+    every position, part in @contract.deliverables[at].parts {
+      (@objections.get(closing.objection)?.entry.part == part.id) == (position == fixed)
+    }
+  }
+
   @reviews[at].record(day, event) catch refusal {
     fail explain(refusal, @contract.deliverables[at])
   }
@@ -207,6 +226,37 @@ spec fn Project.subject_of(self, entry: Entry) -> Text? {
     :objection(objection) => objection.deliverable
     :fix(closing) | :withdrawal(closing) => @objections.get(closing.objection)?.entry.deliverable
   }
+}
+
+// Whether the entry leaves the part at this position with these dates and this reason.
+spec fn Project.leaves_part(self, entry: Entry, at: Int, position: Int, part: Part) -> Bool {
+  require 0 <= at < @reviews.size and 0 <= position < @reviews[at].parts.size
+
+  id = @contract.deliverables[at].parts[position].id
+  was = @reviews[at].parts[position]
+  day = entry.date().day_number()
+  if @reviews[at].acceptance_by(was, day) is some(earlier) {
+    return part.acceptance == earlier and part.delivered_on == was.delivered_on
+  }
+
+  is_handed_over = match entry {
+    :delivery(work) => includes(work.parts, id)
+    :fix(closing) =>
+      @objections.get(closing.objection)?.entry.part == id and was.delivered_on is not none
+    else => false
+  }
+
+  acceptance: Acceptance? = match entry {
+    :sign_off(work) if includes(work.parts, id) => Acceptance { day, basis: :sign_off }
+    :launch(launch)
+      if includes(launch.parts, id)
+        and launch.by is :client
+        and @contract.live_use_is_acceptance => Acceptance { day, basis: :live_use }
+    else => none
+  }
+
+  part.acceptance == acceptance
+    and part.delivered_on == if is_handed_over { day } else { was.delivered_on }
 }
 
 // Whether the objection that was just filed has the right kind and round.

@@ -56,6 +56,12 @@ pub type Review {
       and every part in @parts { part.is_clear_since(period.start) }
   }
 
+  // And nothing but a new version, or the closing of a valid objection, has put it off.
+  claim if is_with_client(@parts) {
+    @schedule.periods.last() is some(period)
+      and any part in @parts { part.was_renewed_on(period.start) }
+  }
+
   // Every change request is in the round that was open when it was made, and is an extra one just
   // if that round isn't included. No other objection is in a round.
   claim every part in @parts {
@@ -243,6 +249,31 @@ pub fn Review.record(edit self, day: Day, event: Event) {
     if succeeds
         and (accepts(@terms, event, at, :sign_off) or accepts(@terms, event, at, :live_use)) {
       part.acceptance is not none
+    }
+  }
+
+  // Silence comes first, with its own date, if the period ran out before this day.
+  claim if succeeds {
+    every at, part in @parts {
+      match (old self).acceptance_by((old @parts)[at], day) {
+        some(earlier) => part.acceptance == earlier
+        none => part.acceptance?.basis != :silence
+      }
+    }
+  }
+
+  // A part's delivery date is that of its latest delivery or fix before it was accepted.
+  claim if succeeds {
+    every at, part in @parts {
+      was = (old @parts)[at]
+      is_handed_over = (event is :delivery(named) and named.has(at))
+        or (event is :closure(fixed, _, :fixed) and fixed == at and was.delivered_on is not none)
+      part.delivered_on
+        == if is_handed_over and (old self).acceptance_by(was, day) is none {
+          day
+        } else {
+          was.delivered_on
+        }
     }
   }
 
