@@ -80,6 +80,13 @@ pub fn of(project: Project, date: Date) -> Status {
       }
   }
 
+  // Each deliverable shows its own dates, reasons, turn, deadline and rounds.
+  claim if succeeds {
+    every at, deliverable in result.deliverables {
+      shows_review(deliverable, project, at, date.day_number())
+    }
+  }
+
   // While a valid objection is open, it's the agency's turn and silence accepts nothing.
   claim if succeeds {
     every at, deliverable in result.deliverables {
@@ -94,6 +101,19 @@ pub fn of(project: Project, date: Date) -> Status {
         (result.milestones[at].invoiceable_from is not none)
           == is_earned(milestone, result.deliverables)
       }
+  }
+
+  // It's for the agreed amount, from the day that the last of its work was accepted.
+  claim if succeeds {
+    every at, milestone in project.contract.milestones {
+      shows_invoice(result.milestones[at], milestone, result.deliverables)
+    }
+  }
+
+  claim if succeeds {
+    result.project == project.contract.project
+      and result.currency == project.contract.currency
+      and result.date == date
   }
 
   day = date.day_number()
@@ -146,11 +166,74 @@ spec fn is_held_up(deliverable: DeliverableStatus) -> Bool {
     and every part in deliverable.parts { part.accepted_by != :silence }
 }
 
+spec fn shows_review(shown: DeliverableStatus, project: Project, at: Int, day: Day) -> Bool {
+  review = project.reviews.get(at) else return false
+  agreed = project.contract.deliverables[at]
+  included = agreed.included_rounds else project.contract.included_rounds
+  shown.parts.size == review.parts.size
+    and (every position, part in shown.parts {
+      part.id == agreed.parts[position].id and shows_part(part, review.parts[position], review, day)
+    })
+    and is_dated_by_last_part(shown)
+    and shows_turn(shown, has_open_objection(review), day)
+    and (if shown.review_ends_on is some(last) { is_deadline(last.day_number(), review) })
+    and shows_rounds(shown.rounds, review.schedule.rounds.size, included)
+}
+
+spec fn shows_part(shown: PartStatus, part: Part, review: Review, day: Day) -> Bool {
+  acceptance = review.acceptance_by(part, day)
+  shown.delivered_on?.day_number() == part.delivered_on
+    and shown.accepted_on?.day_number() == acceptance?.day
+    and shown.accepted_by == acceptance?.basis
+}
+
+spec fn is_dated_by_last_part(shown: DeliverableStatus) -> Bool {
+  last = shown.accepted_on else return true
+  (any part in shown.parts { part.accepted_on == last }) and every part in shown.parts {
+    part.accepted_on is some(date) and date.day_number() <= last.day_number()
+  }
+}
+
+spec fn shows_turn(shown: DeliverableStatus, is_fix_owed: Bool, day: Day) -> Bool {
+  state = (shown.stage, shown.turn, shown.review_ends_on)
+  if shown.parts.any(part => part.delivered_on is none) {
+    state is (:awaiting_delivery, some(:agency), none)
+  } else if is_all_accepted(shown) and is_fix_owed {
+    state is (:accepted_with_fixes_owed, some(:agency), none)
+  } else if is_all_accepted(shown) {
+    state is (:accepted, none, none)
+  } else if is_fix_owed {
+    state is (:awaiting_fixes, some(:agency), none)
+  } else {
+    state is (stage, some(:client), some(last))
+      and stage == if day <= last.day_number() { :in_review } else { :review_overdue }
+  }
+}
+
+// Whether a full period ends on this day, counting from the latest new version or the latest
+// closing of a valid objection.
+spec fn is_deadline(day: Day, review: Review) -> Bool {
+  review.schedule.periods.last() is some(period)
+    and period.last_day == day
+    and review.terms.calendar.is_full(period, review.terms.review_days)
+    and (every part in review.parts { part.is_clear_since(period.start) })
+    and any part in review.parts { part.was_renewed_on(period.start) }
+}
+
+// No round is extra until all the included ones are used.
+spec fn shows_rounds(shown: Rounds, begun: Int, included: Int) -> Bool {
+  shown.included == included
+    and shown.used + shown.extra == begun
+    and shown.used <= included
+    and (shown.extra == 0 or shown.used == included)
+}
+
 fn deliverable_status(project: Project, at: Size, day: Day) -> DeliverableStatus {
   proved require at < project.reviews.size and project.today <= day
   claim result.id == project.contract.deliverables[at].id
     and shows_acceptances(result, project.reviews[at], day)
   claim if has_open_objection(project.reviews[at]) { is_held_up(result) }
+  claim shows_review(result, project, at, day)
 
   var review = copy project.reviews[at]
   review.advance_to(day)
@@ -166,6 +249,12 @@ fn deliverable_status(project: Project, at: Size, day: Day) -> DeliverableStatus
       accepted_by: part.acceptance?.basis,
     })
   }
+
+  prove has_open_objection(project.reviews[at]) == review.parts.any(part => part.has_fixes_owed())
+  prove parts.any(part => part.delivered_on is none)
+    == review.parts.any(part => part.delivered_on is none)
+  prove parts.any(part => part.accepted_on is none)
+    == review.parts.any(part => part.acceptance is none)
 
   DeliverableStatus {
     id: deliverable.id,
@@ -183,7 +272,13 @@ fn deliverable_status(project: Project, at: Size, day: Day) -> DeliverableStatus
   }
 }
 
-fn date_of(day: Day?) -> Date? { Date.from_day_number(try day) }
+fn date_of(day: Day?) -> Date? {
+  claim result?.day_number() == day
+
+  number = try day
+  proof time.date_round_trip_from_day(number)
+  Date.from_day_number(number)
+}
 
 fn stage_of(review: Review) -> Stage {
   // It's the client's turn exactly when there's a review period for them to answer in.
@@ -208,6 +303,11 @@ fn stage_of(review: Review) -> Stage {
 
 fn accepted_on(parts: [Part]) -> Day? {
   claim (result is not none) == (parts.size > 0 and parts.all(part => part.acceptance is not none))
+  claim if result is some(last) {
+    (any part in parts { part.acceptance?.day == last }) and every part in parts {
+      part.acceptance is some(acceptance) and acceptance.day <= last
+    }
+  }
 
   if parts.any(part => part.acceptance is none) { return none }
   parts.filter_map(part => part.acceptance?.day).max()
@@ -242,12 +342,28 @@ spec fn is_earned(milestone: Milestone, deliverables: [DeliverableStatus]) -> Bo
     }
 }
 
+spec fn shows_invoice(
+  shown: MilestoneStatus,
+  milestone: Milestone,
+  deliverables: [DeliverableStatus],
+) -> Bool {
+  needed = deliverables.filter(deliverable => milestone.deliverables.has(deliverable.id))
+  shown.id == milestone.id
+    and shown.amount == milestone.amount
+    and shown.waiting_for == needed.filter(work => work.accepted_on is none).map(work => work.id)
+    and if shown.invoiceable_from is some(from) {
+      (any work in needed { work.accepted_on == from })
+        and every work in needed { work.accepted_on is some(date) and date <= from }
+    }
+}
+
 fn milestone_status(milestone: Milestone, deliverables: [DeliverableStatus]) -> MilestoneStatus {
   proved require every deliverable in deliverables {
     (deliverable.accepted_on is not none) == is_all_accepted(deliverable)
   }
 
   claim (result.invoiceable_from is not none) == is_earned(milestone, deliverables)
+  claim shows_invoice(result, milestone, deliverables)
 
   needed = deliverables.filter(deliverable => milestone.deliverables.has(deliverable.id))
   waiting_for =
