@@ -87,6 +87,13 @@ pub fn of(project: Project, date: Date) -> Status {
     }
   }
 
+  // And its own objections, each once and in order, with its kind, its round and how it was closed.
+  claim if succeeds {
+    every deliverable in result.deliverables {
+      shows_objections(deliverable.objections, deliverable.id, project)
+    }
+  }
+
   // While a valid objection is open, it's the agency's turn and silence accepts nothing.
   claim if succeeds {
     every at, deliverable in result.deliverables {
@@ -228,12 +235,31 @@ spec fn shows_rounds(shown: Rounds, begun: Int, included: Int) -> Bool {
     and (shown.extra == 0 or shown.used == included)
 }
 
+spec fn shows_objections(shown: [ObjectionStatus], deliverable: Id, project: Project) -> Bool {
+  own = project.objections.values().filter(filed => filed.entry.deliverable == deliverable)
+  shown.size == own.size and every at, filed in own { shows_objection(shown[at], filed, project) }
+}
+
+spec fn shows_objection(shown: ObjectionStatus, filed: Filed, project: Project) -> Bool {
+  objection = filed.state_in(project.reviews) else return false
+  shown.id == filed.entry.id
+    and shown.part == filed.entry.part
+    and shown.criterion == filed.entry.criterion
+    and shown.note == filed.entry.note
+    and shown.raised_on == filed.entry.date
+    and shown.kind == objection.kind
+    and shown.round == objection.round
+    and shown.outcome == objection.closure?.outcome
+    and shown.closed_on?.day_number() == objection.closure?.day
+}
+
 fn deliverable_status(project: Project, at: Size, day: Day) -> DeliverableStatus {
   proved require at < project.reviews.size and project.today <= day
   claim result.id == project.contract.deliverables[at].id
     and shows_acceptances(result, project.reviews[at], day)
   claim if has_open_objection(project.reviews[at]) { is_held_up(result) }
   claim shows_review(result, project, at, day)
+  claim shows_objections(result.objections, result.id, project)
 
   var review = copy project.reviews[at]
   review.advance_to(day)
@@ -264,11 +290,7 @@ fn deliverable_status(project: Project, at: Size, day: Day) -> DeliverableStatus
     accepted_on: date_of(accepted_on(review.parts)),
     rounds: rounds_of(review),
     parts,
-    objections: project.objections.filter_map((_, filed) => if filed.deliverable == at {
-      objection_status(filed, review)
-    } else {
-      none
-    }),
+    objections: objections_of(project, at),
   }
 }
 
@@ -317,6 +339,30 @@ fn rounds_of(review: Review) -> Rounds {
   included = review.terms.included_rounds
   used = min(review.schedule.rounds.size, included)
   Rounds { included, used, extra: review.schedule.rounds.size - used }
+}
+
+fn objections_of(project: Project, at: Size) -> List<ObjectionStatus> {
+  proved require at < project.reviews.size
+  claim shows_objections(result, project.contract.deliverables[at].id, project)
+
+  spec id = project.contract.deliverables[at].id
+  spec all = project.objections.values()
+  spec var done = 0
+  var shown = List<ObjectionStatus>()
+  for _, filed in project.objections {
+    invariant 0 <= done <= all.size
+    invariant shown.size == all[..done].filter(it => it.entry.deliverable == id).size
+    invariant every position, own in all[..done].filter(it => it.entry.deliverable == id) {
+      shows_objection(shown[position], own, project)
+    }
+
+    prove filed == all[done]
+    prove (filed.deliverable == at) == (filed.entry.deliverable == id)
+    if filed.deliverable == at { shown.push(objection_status(filed, project.reviews[at])) }
+    spec done += 1
+  }
+
+  shown
 }
 
 fn objection_status(filed: Filed, review: Review) -> ObjectionStatus {
