@@ -38,11 +38,20 @@ pub spec fn Calendar.is_full(self, period: Period, days: Int) -> Bool {
   @days_counted(period.start, period.last_day) == days and @counts(period.last_day)
 }
 
+// Whether a period from this day would end by the year 9999.
+pub spec fn Calendar.has_room(self, start: Day, days: Int) -> Bool {
+  @days_counted(start, final_day) >= days
+}
+
 // Returns none if the period would run past the year 9999.
 pub fn Calendar.period_from(self, start: Day, days: ReviewDays) -> Period? {
   claim match result {
     some(period) => period.start == start and @is_full(period, days)
     none => @days_counted(start, final_day) < days
+  }
+
+  claim (result is not none) == @has_room(start, days) by {
+    if result is some(period) { counts_add_up(self, start, period.last_day, final_day) }
   }
 
   var day = start, counted = 0

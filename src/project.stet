@@ -143,6 +143,11 @@ pub fn replay(take contract: Contract, lines: [Line], through: time.Date) -> Pro
 pub fn Project.record(edit self, entry: Entry) {
   claim if fails { identical(self, old self) } else { @today == entry.date().day_number() }
 
+  // An entry is refused only if it's bad, and then always.
+  claim succeeds == any at in 0..@reviews.size {
+    (old self).has_names_of(entry, at) and (old self).is_ready_for(entry, at)
+  }
+
   // No entry but an objection can use a round, so a fix never does.
   claim if entry is not :objection(_) { uses_no_round(old @reviews, @reviews) }
 
@@ -225,6 +230,44 @@ spec fn Project.subject_of(self, entry: Entry) -> Text? {
     :launch(launch) => launch.deliverable
     :objection(objection) => objection.deliverable
     :fix(closing) | :withdrawal(closing) => @objections.get(closing.objection)?.entry.deliverable
+  }
+}
+
+// Whether the entry is about this deliverable, and every name in it fits.
+spec fn Project.has_names_of(self, entry: Entry, at: Int) -> Bool {
+  deliverable = @contract.deliverables.get(at) else return false
+  @subject_of(entry) == deliverable.id and match entry {
+    :delivery(work) | :sign_off(work) => has_parts(deliverable, work.parts)
+    :launch(launch) => has_parts(deliverable, launch.parts)
+    :objection(objection) => not @objections.has(objection.id) and any part in deliverable.parts {
+      part.id == objection.part
+        and if objection.criterion is some(cited) {
+          part.criteria.has(cited) or deliverable.parts.all(other => not other.criteria.has(cited))
+        }
+    }
+    :fix(_) | :withdrawal(_) => true
+  }
+}
+
+spec fn has_parts(deliverable: Deliverable, ids: log.PartIds?) -> Bool {
+  listed = ids else return true
+  every id in listed { deliverable.parts.any(part => part.id == id) }
+}
+
+// Whether the entry can come next in this deliverable's review.
+spec fn Project.is_ready_for(self, entry: Entry, at: Int) -> Bool {
+  review = @reviews.get(at) else return false
+  day = entry.date().day_number()
+  day >= @today and review.terms.calendar.has_room(day, review.terms.review_days) and match entry {
+    :delivery(_) | :objection(_) => true
+    :sign_off(log.Work { parts, .. })
+      | :launch(log.Launch { parts, .. }) => every position, part in review.parts {
+        if includes(parts, @contract.deliverables[at].parts[position].id) {
+          part.delivered_on is not none
+        }
+      }
+    :fix(closing) | :withdrawal(closing) => @objections.get(closing.objection) is some(filed)
+      and filed.state_in(@reviews)?.closure is none
   }
 }
 
@@ -334,7 +377,13 @@ spec fn includes(ids: log.PartIds?, id: Id) -> Bool {
 
 // Returns the position of the deliverable that the entry is about, and what happens to it.
 fn Project.resolve(self, entry: Entry) -> (Size, Event) {
-  claim if succeeds { @means(entry, result.0, result.1) }
+  claim if succeeds {
+    @means(entry, result.0, result.1) and @has_names_of(entry, result.0)
+  }
+
+  claim if fails {
+    every at in 0..@reviews.size { not @has_names_of(entry, at) }
+  }
 
   match entry {
     :delivery(work) => {
@@ -394,7 +443,12 @@ fn Project.find_parts(self, deliverable_id: Str, part_ids: log.PartIds?) -> (Siz
   claim if succeeds {
     @contract.deliverables.get(result.0) is some(found)
       and found.id == deliverable_id
+      and has_parts(found, part_ids)
       and are_named(found, part_ids, result.1)
+  } else {
+    not @contract.deliverables.any(
+      known => known.id == deliverable_id and has_parts(known, part_ids)
+    )
   }
 
   at = @find_deliverable(deliverable_id)

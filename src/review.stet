@@ -194,6 +194,18 @@ fn Review.has_subject_of(self, event: Event) -> Bool {
   }
 }
 
+pub spec fn is_possible(parts: [Part], event: Event) -> Bool {
+  match event {
+    :delivery(_) | :objection(_, _) => true
+    :closure(at, position, _) => parts.get(at) is some(part)
+      and part.objections.get(position) is some(objection)
+      and objection.closure is none
+    :sign_off(named) | :launch(named, _) => every at, part in parts {
+      if named.has(at) { part.delivered_on is not none }
+    }
+  }
+}
+
 spec fn accepts(terms: Terms, event: Event, part: Size, basis: Basis) -> Bool {
   match basis {
     :sign_off => event is :sign_off(named) and named.has(part)
@@ -232,6 +244,12 @@ pub spec fn Review.hears_as(
 pub fn Review.record(edit self, day: Day, event: Event) {
   require @has_subject_of(event)
   claim if fails { identical(self, old self) } else { @today == day }
+
+  // Only what can't have happened is refused.
+  claim succeeds
+    == (day >= old @today
+      and @terms.calendar.has_room(day, @terms.review_days)
+      and is_possible(old @parts, event))
 
   // Only a new wish can use a round. A defect never does, and nor does a fix.
   claim if event is not :objection(_, :wish) { @schedule.rounds == old @schedule.rounds }
