@@ -128,8 +128,26 @@ pub fn Project.new(take contract: Contract) -> Project {
 // Records the lines that are dated `through` or earlier, by date. Those of one day keep their
 // order.
 pub fn replay(take contract: Contract, lines: [Line], through: time.Date) -> Project {
+  claim if succeeds {
+    identical(result.contract, contract) and result.today <= through.day_number()
+  }
+
+  // No objection that's been made by then is left out, wherever it stands in the log.
+  claim if succeeds {
+    every line in lines {
+      if line.entry.date() <= through { result.has_heard(line.entry) }
+    }
+  }
+
+  // Nor is one closed, unless the log has its fix or its withdrawal.
+  claim if succeeds { result.is_closed_only_by(lines) }
+
   var project = Project.new(contract)
-  for line in lines.sorted_by(line => line.entry.date()) {
+  in_order = lines.sorted_by(line => line.entry.date())
+  for at, line in in_order {
+    invariant every done in 0..at { project.has_heard(in_order[done].entry) }
+    invariant project.is_closed_only_by(in_order)
+
     if line.entry.date() > through { break }
     project.record(line.entry) catch refusal {
       fail BadLine { number: line.number, reason: refusal.text() }
@@ -137,6 +155,19 @@ pub fn replay(take contract: Contract, lines: [Line], through: time.Date) -> Pro
   }
 
   project
+}
+
+// Whether the entry is on file, if it's an objection.
+spec fn Project.has_heard(self, entry: Entry) -> Bool {
+  if entry is :objection(objection) { @objections.get(objection.id)?.entry == objection }
+}
+
+spec fn Project.is_closed_only_by(self, lines: [Line]) -> Bool {
+  every id, filed in @objections {
+    if filed.state_in(@reviews)?.closure is some(closure) {
+      any line in lines { closure_by(line.entry, id) == closure }
+    }
+  }
 }
 
 // Entries have to come in order of date.
