@@ -71,6 +71,13 @@ pub type Review {
     }
   }
 
+  // The client never loses a round that they asked nothing in.
+  claim every at in 0..@schedule.rounds.size {
+    any part in @parts {
+      any objection in part.objections { objection.round == at + 1 }
+    }
+  }
+
   // What's accepted stays accepted, with the same dates and for the same reason.
   claim every method {
     identical(@terms, old @terms) and keeps_acceptances(old @parts, @parts)

@@ -2,7 +2,7 @@
 import json { Json }
 import time { Date }
 import ./calendar { Day }
-import ./contract { Amount, Id, Milestone }
+import ./contract { Amount, Contract, Id, Milestone }
 import ./part { Basis, Kind, Outcome, Part }
 import ./project { Filed, Project }
 import ./review { Party, Review }
@@ -101,6 +101,13 @@ pub fn of(project: Project, date: Date) -> Status {
     }
   }
 
+  // The client is never told that silence accepted work while a valid objection was still open.
+  claim if succeeds {
+    every deliverable in result.deliverables {
+      is_fair_about_silence(deliverable, project.contract)
+    }
+  }
+
   // A milestone can be invoiced when all of its work is accepted, and never before.
   claim if succeeds {
     result.milestones.size == project.contract.milestones.size
@@ -130,6 +137,12 @@ pub fn of(project: Project, date: Date) -> Status {
 
   var deliverables = List<DeliverableStatus>()
   for at in 0..project.reviews.size { deliverables.push(deliverable_status(project, at, day)) }
+
+  prove every at, deliverable in deliverables {
+    is_fair_about_silence(deliverable, project.contract)
+  } by {
+    silence_is_fair(deliverable, project, at, day)
+  }
 
   milestones =
     project.contract.milestones.map(milestone => milestone_status(milestone, deliverables))
@@ -171,6 +184,25 @@ spec fn is_held_up(deliverable: DeliverableStatus) -> Bool {
   deliverable.turn == :agency
     and deliverable.review_ends_on is none
     and every part in deliverable.parts { part.accepted_by != :silence }
+}
+
+// This reads only what the client can see, and so shares no rule with the code.
+spec fn is_fair_about_silence(shown: DeliverableStatus, contract: Contract) -> Bool {
+  every part in shown.parts {
+    if part.accepted_by == :silence {
+      contract.silence_is_acceptance
+        and (every other in shown.parts { is_before(other.delivered_on, part.accepted_on) })
+        and every objection in shown.objections {
+          if objection.kind is :defect | :change_request {
+            is_before(objection.closed_on, part.accepted_on)
+          }
+        }
+    }
+  }
+}
+
+spec fn is_before(first: Date?, second: Date?) -> Bool {
+  first is some(earlier) and second is some(later) and earlier.day_number() < later.day_number()
 }
 
 spec fn shows_review(shown: DeliverableStatus, project: Project, at: Int, day: Day) -> Bool {
@@ -251,6 +283,34 @@ spec fn shows_objection(shown: ObjectionStatus, filed: Filed, project: Project) 
     and shown.round == objection.round
     and shown.outcome == objection.closure?.outcome
     and shown.closed_on?.day_number() == objection.closure?.day
+}
+
+proof fn silence_is_fair(shown: DeliverableStatus, project: Project, at: Size, day: Day) {
+  require shows_review(shown, project, at, day), shown.id == project.contract.deliverables[at].id
+  require shows_objections(shown.objections, shown.id, project)
+  claim is_fair_about_silence(shown, project.contract)
+
+  review = project.reviews[at]
+  if shown.parts.any(part => part.accepted_by == :silence) {
+    prove review.schedule.periods.size > 0
+    period = review.schedule.periods[review.schedule.periods.size - 1]
+    prove every part in review.parts { part.is_clear_since(period.start) }
+    prove every part in shown.parts {
+      if part.accepted_by == :silence {
+        part.accepted_on is some(date) and period.start < date.day_number()
+      }
+    }
+
+    prove every filed in project.objections.values() {
+      if filed.entry.deliverable == shown.id { filed.deliverable == at }
+    }
+
+    prove every objection in shown.objections {
+      if objection.kind.is_valid {
+        objection.closed_on is some(date) and date.day_number() <= period.start
+      }
+    }
+  }
 }
 
 fn deliverable_status(project: Project, at: Size, day: Day) -> DeliverableStatus {
