@@ -1,7 +1,7 @@
 // These tests run the real main on a simulated machine.
 import time
 import server/scenarios { CommandResult, run_command, write_file }
-import ./samples { contract_text, log_text }
+import ./samples { contract_text, date, harbor_contract, harbor_log, log_text }
 
 const example_report: [u8] = embed "../example/report.txt"
 
@@ -29,6 +29,9 @@ test "the status as JSON" with scenarios {
   with_example(() => {
     output = run_command("contract log --on 2027-04-07 --json").stdout
     expect json.decode<status.Status>(output).deliverables[1].turn == :client
+    day = date("2027-04-07")
+    expect json.decode<status.Status>(output)
+      == status.of(project.replay(harbor_contract(), harbor_log(), day), day)
     expect output.contains(`"invoiceable_from": "2027-03-17"`)
     expect output.contains(`"invoiceable_from": null`)
     expect output.contains(`"amount": 24500.50`)

@@ -33,6 +33,15 @@ test "a criterion that was never agreed is pointed out" {
   expect report.contains("change request, round 1 (D9 isn't an agreed criterion)  open")
 }
 
+test "an early objection is noted, and a milestone names all that it waits for" {
+  early = log.parse(
+    `{"date": "2027-03-02", "event": "objection", "id": "X", "deliverable": "app", "part": "tickets"}`
+  )
+  report = report_on("2027-03-02", harbor_contract(), early)
+  expect report.contains("\n    X  tickets  raised before delivery  noted\n")
+  expect report.ends_with("\n  release  EUR 24,500.50  waiting for app, admin\n")
+}
+
 test "text from the files can't forge a line" {
   var contract = harbor_contract()
   contract.project = "App\nforged"

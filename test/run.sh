@@ -31,3 +31,8 @@ expect_text err 'bad: line 1'
 
 expect_exit 2 "$PROGRAM" "$example/contract.json" missing
 expect_text err 'no such file or folder'
+
+if [ -w /dev/full ]; then
+  expect_exit 3 sh -c '"$@" > /dev/full' sh "$PROGRAM" "$example/contract.json" /dev/null
+  expect_text err 'the output is incomplete'
+fi
