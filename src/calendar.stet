@@ -50,9 +50,7 @@ pub fn Calendar.period_from(self, start: Day, days: ReviewDays) -> Period? {
     none => @days_counted(start, final_day) < days
   }
 
-  claim (result is not none) == @has_room(start, days) by {
-    if result is some(period) { counts_add_up(self, start, period.last_day, final_day) }
-  }
+  claim (result is not none) == @has_room(start, days)
 
   var day = start, counted = 0
   while day < final_day {

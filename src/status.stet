@@ -292,14 +292,8 @@ proof fn silence_is_fair(shown: DeliverableStatus, project: Project, at: Size, d
 
   review = project.reviews[at]
   if shown.parts.any(part => part.accepted_by == :silence) {
-    prove review.schedule.periods.size > 0
     period = review.schedule.periods[review.schedule.periods.size - 1]
     prove every part in review.parts { part.is_clear_since(period.start) }
-    prove every part in shown.parts {
-      if part.accepted_by == :silence {
-        part.accepted_on is some(date) and period.start < date.day_number()
-      }
-    }
 
     prove every filed in project.objections.values() {
       if filed.entry.deliverable == shown.id { filed.deliverable == at }
@@ -336,6 +330,14 @@ fn deliverable_status(project: Project, at: Size, day: Day) -> DeliverableStatus
     })
   }
 
+  // This step and the next keep the proof within the ordinary search.
+  prove every position, part in parts {
+    shows_part(part, project.reviews[at].parts[position], project.reviews[at], day)
+  }
+
+  // Time can end the client's turn, but doesn't move their deadline.
+  prove if review.deadline() is some(last) { is_deadline(last, project.reviews[at]) }
+
   prove has_open_objection(project.reviews[at]) == review.parts.any(part => part.has_fixes_owed())
   prove parts.any(part => part.delivered_on is none)
     == review.parts.any(part => part.delivered_on is none)
@@ -357,9 +359,7 @@ fn deliverable_status(project: Project, at: Size, day: Day) -> DeliverableStatus
 fn date_of(day: Day?) -> Date? {
   claim result?.day_number() == day
 
-  number = try day
-  proof time.date_round_trip_from_day(number)
-  Date.from_day_number(number)
+  Date.from_day_number(try day)
 }
 
 fn stage_of(review: Review) -> Stage {
