@@ -345,6 +345,14 @@ pub fn Review.record(edit self, day: Day, event: Event) {
     @parts[at].holds_up_review()
   }
 
+  // Rounds go by periods, so none is rewritten, and one begins only for the client to answer in.
+  claim @schedule.periods == old @schedule.periods
+    or (is_with_client(@parts)
+      and @schedule.periods.last() is some(newest)
+      and newest.start == day
+      and (old @schedule).periods.last() != newest
+      and @schedule.periods == old @schedule.periods + [newest])
+
   // No review period begins while a valid objection is open.
   claim if @parts.any(part => part.has_fixes_owed()) { @schedule.periods == old @schedule.periods }
 
