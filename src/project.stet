@@ -54,26 +54,6 @@ pub type Project {
       and every at, review in @reviews { keeps_acceptances((old @reviews)[at].parts, review.parts) }
   }
 
-// The objection's state in these reviews.
-pub spec fn Filed.state_in(self, reviews: [Review]) -> Objection? {
-  review = try reviews.get(@deliverable)
-  part = try review.parts.get(@part)
-  part.objections.get(@position)
-}
-
-spec fn Filed.is_at(self, deliverable: Int, part: Int, position: Int) -> Bool {
-  @deliverable == deliverable and @part == part and @position == position
-}
-
-spec fn is_in_place(filed: Filed, contract: Contract, reviews: [Review]) -> Bool {
-  contract.deliverables.get(filed.deliverable) is some(deliverable)
-    and deliverable.id == filed.entry.deliverable
-    and deliverable.parts.get(filed.part) is some(part)
-    and part.id == filed.entry.part
-    and filed.state_in(reviews) is some(objection)
-    and objection.raised_on == filed.entry.date.day_number()
-}
-
 // Why an entry can't be recorded.
 pub type Refusal =
   | out_of_order(latest: time.Date)
@@ -157,19 +137,6 @@ pub fn replay(take contract: Contract, lines: [Line], through: time.Date) -> Pro
   project
 }
 
-// Whether the entry is on file, if it's an objection.
-spec fn Project.has_heard(self, entry: Entry) -> Bool {
-  if entry is :objection(objection) { @objections.get(objection.id)?.entry == objection }
-}
-
-spec fn Project.is_closed_only_by(self, lines: [Line]) -> Bool {
-  every id, filed in @objections {
-    if filed.state_in(@reviews)?.closure is some(closure) {
-      any line in lines { closure_by(line.entry, id) == closure }
-    }
-  }
-}
-
 // Entries have to come in order of date.
 pub fn Project.record(edit self, entry: Entry) {
   claim if fails { identical(self, old self) } else { @today == entry.date().day_number() }
@@ -251,6 +218,143 @@ pub fn Project.record(edit self, entry: Entry) {
   if entry is :objection(objection) and event is :objection(part, _) {
     position = @reviews[at].parts[part].objections.size - 1
     @objections[objection.id] = Filed { entry: objection, deliverable: at, part, position }
+  }
+}
+
+// Returns the position of the deliverable that the entry is about, and what happens to it.
+fn Project.resolve(self, entry: Entry) -> (Size, Event) {
+  claim if succeeds {
+    @means(entry, result.0, result.1) and @has_names_of(entry, result.0)
+  }
+
+  claim if fails {
+    every at in 0..@reviews.size { not @has_names_of(entry, at) }
+  }
+
+  match entry {
+    :delivery(work) => {
+      (at, parts) = @find_parts(work.deliverable, work.parts)
+      (at, :delivery(parts))
+    }
+    :sign_off(work) => {
+      (at, parts) = @find_parts(work.deliverable, work.parts)
+      (at, :sign_off(parts))
+    }
+    :launch(launch) => {
+      (at, parts) = @find_parts(launch.deliverable, launch.parts)
+      (at, :launch(parts, launch.by))
+    }
+    :objection(objection) => @resolve_objection(objection)
+    :fix(closing) => @resolve_closing(closing.objection, :fixed)
+    :withdrawal(closing) => @resolve_closing(closing.objection, :withdrawn)
+  }
+}
+
+fn Project.resolve_objection(self, objection: log.Objection) -> (Size, Event) {
+  if @objections.has(objection.id) { fail Refusal.repeated_objection(objection.id) }
+  at = @find_deliverable(objection.deliverable)
+  deliverable = @contract.deliverables[at]
+  part = find_part(deliverable, objection.part)
+  (at, :objection(part, ground_of(deliverable, part, objection.criterion)))
+}
+
+// A criterion that was never agreed is a wish. Another part's is refused, since the log has then
+// probably named the wrong part, and a guess would cost the client a round for a defect.
+fn ground_of(deliverable: Deliverable, part: Size, cited: Text?) -> Ground {
+  criterion = cited else return :wish
+  if deliverable.parts[part].criteria.has(criterion) { return :agreed_criterion }
+  if deliverable.parts.first_where(other => other.criteria.has(criterion)) is some(owner) {
+    fail Refusal.criterion_of_another_part(criterion, owner.id)
+  }
+
+  :wish
+}
+
+fn Project.resolve_closing(self, id: Str, outcome: Outcome) -> (Size, Event) {
+  filed = @objections.get(id) else fail Refusal.unknown_objection(id)
+  (filed.deliverable, :closure(filed.part, filed.position, outcome))
+}
+
+fn Project.find_deliverable(self, id: Str) -> Size {
+  @contract.deliverables.find_where(deliverable => deliverable.id == id)
+    else fail Refusal.unknown_deliverable(id)
+}
+
+fn find_part(deliverable: Deliverable, id: Str) -> Size {
+  deliverable.parts.find_where(part => part.id == id)
+    else fail Refusal.unknown_part(deliverable.id, id)
+}
+
+fn Project.find_parts(self, deliverable_id: Str, part_ids: log.PartIds?) -> (Size, Set<Size>) {
+  claim if succeeds {
+    @contract.deliverables.get(result.0) is some(found)
+      and found.id == deliverable_id
+      and has_parts(found, part_ids)
+      and are_named(found, part_ids, result.1)
+  } else {
+    not @contract.deliverables.any(
+      known => known.id == deliverable_id and has_parts(known, part_ids)
+    )
+  }
+
+  at = @find_deliverable(deliverable_id)
+  deliverable = @contract.deliverables[at]
+  var parts = Set<Size>()
+  match part_ids {
+    some(ids) => for done, id in ids {
+      invariant every position, part in deliverable.parts {
+        parts.has(position) == ids[..done].has(part.id)
+      }
+
+      parts.add(find_part(deliverable, id))
+    }
+    none => for part in 0..deliverable.parts.size { parts.add(part) }
+  }
+
+  (at, parts)
+}
+
+fn explain(refusal: review.Refusal, deliverable: Deliverable) -> Refusal {
+  match refusal {
+    :out_of_order => panic("no review is ahead of its project")
+    :past_the_calendar => :past_the_calendar
+    :not_delivered(part) => :not_delivered(deliverable.id, deliverable.parts[part].id)
+    :already_closed => :already_closed
+  }
+}
+
+// The rest of this file is for the claims above, and never runs.
+
+// The objection's state in these reviews.
+pub spec fn Filed.state_in(self, reviews: [Review]) -> Objection? {
+  review = try reviews.get(@deliverable)
+  part = try review.parts.get(@part)
+  part.objections.get(@position)
+}
+
+spec fn Filed.is_at(self, deliverable: Int, part: Int, position: Int) -> Bool {
+  @deliverable == deliverable and @part == part and @position == position
+}
+
+spec fn is_in_place(filed: Filed, contract: Contract, reviews: [Review]) -> Bool {
+  contract.deliverables.get(filed.deliverable) is some(deliverable)
+    and deliverable.id == filed.entry.deliverable
+    and deliverable.parts.get(filed.part) is some(part)
+    and part.id == filed.entry.part
+    and filed.state_in(reviews) is some(objection)
+    and objection.raised_on == filed.entry.date.day_number()
+}
+
+// Whether the entry is on file, if it's an objection.
+spec fn Project.has_heard(self, entry: Entry) -> Bool {
+  if entry is :objection(objection) { @objections.get(objection.id)?.entry == objection }
+}
+
+spec fn Project.is_closed_only_by(self, lines: [Line]) -> Bool {
+  every id, filed in @objections {
+    if filed.state_in(@reviews)?.closure is some(closure) {
+      any line in lines { closure_by(line.entry, id) == closure }
+    }
   }
 }
 
@@ -404,106 +508,4 @@ spec fn are_named(deliverable: Deliverable, ids: log.PartIds?, positions: Set<Si
 // An entry that lists no parts is about them all.
 spec fn includes(ids: log.PartIds?, id: Id) -> Bool {
   if ids is some(listed) { listed.has(id) } else { true }
-}
-
-// Returns the position of the deliverable that the entry is about, and what happens to it.
-fn Project.resolve(self, entry: Entry) -> (Size, Event) {
-  claim if succeeds {
-    @means(entry, result.0, result.1) and @has_names_of(entry, result.0)
-  }
-
-  claim if fails {
-    every at in 0..@reviews.size { not @has_names_of(entry, at) }
-  }
-
-  match entry {
-    :delivery(work) => {
-      (at, parts) = @find_parts(work.deliverable, work.parts)
-      (at, :delivery(parts))
-    }
-    :sign_off(work) => {
-      (at, parts) = @find_parts(work.deliverable, work.parts)
-      (at, :sign_off(parts))
-    }
-    :launch(launch) => {
-      (at, parts) = @find_parts(launch.deliverable, launch.parts)
-      (at, :launch(parts, launch.by))
-    }
-    :objection(objection) => @resolve_objection(objection)
-    :fix(closing) => @resolve_closing(closing.objection, :fixed)
-    :withdrawal(closing) => @resolve_closing(closing.objection, :withdrawn)
-  }
-}
-
-fn Project.resolve_objection(self, objection: log.Objection) -> (Size, Event) {
-  if @objections.has(objection.id) { fail Refusal.repeated_objection(objection.id) }
-  at = @find_deliverable(objection.deliverable)
-  deliverable = @contract.deliverables[at]
-  part = find_part(deliverable, objection.part)
-  (at, :objection(part, ground_of(deliverable, part, objection.criterion)))
-}
-
-// A criterion that was never agreed is a wish. Another part's is refused, since the log has then
-// probably named the wrong part, and a guess would cost the client a round for a defect.
-fn ground_of(deliverable: Deliverable, part: Size, cited: Text?) -> Ground {
-  criterion = cited else return :wish
-  if deliverable.parts[part].criteria.has(criterion) { return :agreed_criterion }
-  if deliverable.parts.first_where(other => other.criteria.has(criterion)) is some(owner) {
-    fail Refusal.criterion_of_another_part(criterion, owner.id)
-  }
-
-  :wish
-}
-
-fn Project.resolve_closing(self, id: Str, outcome: Outcome) -> (Size, Event) {
-  filed = @objections.get(id) else fail Refusal.unknown_objection(id)
-  (filed.deliverable, :closure(filed.part, filed.position, outcome))
-}
-
-fn Project.find_deliverable(self, id: Str) -> Size {
-  @contract.deliverables.find_where(deliverable => deliverable.id == id)
-    else fail Refusal.unknown_deliverable(id)
-}
-
-fn find_part(deliverable: Deliverable, id: Str) -> Size {
-  deliverable.parts.find_where(part => part.id == id)
-    else fail Refusal.unknown_part(deliverable.id, id)
-}
-
-fn Project.find_parts(self, deliverable_id: Str, part_ids: log.PartIds?) -> (Size, Set<Size>) {
-  claim if succeeds {
-    @contract.deliverables.get(result.0) is some(found)
-      and found.id == deliverable_id
-      and has_parts(found, part_ids)
-      and are_named(found, part_ids, result.1)
-  } else {
-    not @contract.deliverables.any(
-      known => known.id == deliverable_id and has_parts(known, part_ids)
-    )
-  }
-
-  at = @find_deliverable(deliverable_id)
-  deliverable = @contract.deliverables[at]
-  var parts = Set<Size>()
-  match part_ids {
-    some(ids) => for done, id in ids {
-      invariant every position, part in deliverable.parts {
-        parts.has(position) == ids[..done].has(part.id)
-      }
-
-      parts.add(find_part(deliverable, id))
-    }
-    none => for part in 0..deliverable.parts.size { parts.add(part) }
-  }
-
-  (at, parts)
-}
-
-fn explain(refusal: review.Refusal, deliverable: Deliverable) -> Refusal {
-  match refusal {
-    :out_of_order => panic("no review is ahead of its project")
-    :past_the_calendar => :past_the_calendar
-    :not_delivered(part) => :not_delivered(deliverable.id, deliverable.parts[part].id)
-    :already_closed => :already_closed
-  }
 }

@@ -83,23 +83,6 @@ pub type Review {
     identical(@terms, old @terms) and keeps_acceptances(old @parts, @parts)
   }
 
-spec fn is_in_its_round(objection: Objection, schedule: Schedule, included: Int) -> Bool {
-  match objection.kind {
-    :change_request | :extra_request => objection.round is some(number)
-      and schedule.covers(number, objection.raised_on)
-      and (objection.kind is :extra_request) == (number > included)
-    :defect | :before_delivery | :after_acceptance => objection.round is none
-  }
-}
-
-pub spec fn keeps_acceptances(before: [Part], after: [Part]) -> Bool {
-  after.size == before.size and every at, part in before {
-    if part.acceptance is not none {
-      after[at].acceptance == part.acceptance and after[at].delivered_on == part.delivered_on
-    }
-  }
-}
-
 pub fn Review.new(terms: Terms, part_count: Size) -> Review {
   Review {
     terms,
@@ -119,15 +102,6 @@ pub fn Review.deadline(self) -> Day? {
   claim (result is not none) == is_with_client(@parts)
 
   if is_with_client(@parts) { @schedule.periods.last()?.last_day } else { none }
-}
-
-// How one of its parts will stand on this day, if the client stays silent until then.
-pub spec fn Review.acceptance_by(self, part: Part, day: Day) -> Acceptance? {
-  if @terms.silence_is_acceptance and @deadline() is some(deadline) and deadline < day {
-    part.acceptance else Acceptance { day: deadline + 1, basis: :silence }
-  } else {
-    part.acceptance
-  }
 }
 
 // Lets time pass, so that a review period may run out.
@@ -199,53 +173,6 @@ fn Review.has_subject_of(self, event: Event) -> Bool {
     :closure(at, position, _) => at < @parts.size and position < @parts[at].objections.size
     :delivery(_) | :sign_off(_) | :launch(_, _) => true
   }
-}
-
-pub spec fn is_possible(parts: [Part], event: Event) -> Bool {
-  match event {
-    :delivery(_) | :objection(_, _) => true
-    :closure(at, position, _) => parts.get(at) is some(part)
-      and part.objections.get(position) is some(objection)
-      and objection.closure is none
-    :sign_off(named) | :launch(named, _) => every at, part in parts {
-      if named.has(at) { part.delivered_on is not none }
-    }
-  }
-}
-
-spec fn accepts(terms: Terms, event: Event, part: Size, basis: Basis) -> Bool {
-  match basis {
-    :sign_off => event is :sign_off(named) and named.has(part)
-    :live_use =>
-      terms.live_use_is_acceptance and event is :launch(named, :client) and named.has(part)
-    :silence => false
-  }
-}
-
-// Whether this is what a new objection to the part becomes, and `rounds` is how many are then used.
-pub spec fn Review.hears_as(
-  self,
-  part: Part,
-  ground: Ground,
-  day: Day,
-  objection: Objection,
-  rounds: Int,
-) -> Bool {
-  if objection.raised_on != day or objection.closure is not none { return false }
-
-  is_free = objection.round is none and rounds == @schedule.rounds.size
-  if part.delivered_on is none { return objection.kind is :before_delivery and is_free }
-  if @acceptance_by(part, day) is not none {
-    return objection.kind is :after_acceptance and is_free
-  }
-
-  if ground is :agreed_criterion { return objection.kind is :defect and is_free }
-
-  rounds == @schedule.rounds.size + (if @schedule.has_open_round(day) { 0 } else { 1 })
-    and objection.round is some(number)
-    and number == rounds
-    and objection.kind
-      == if rounds <= @terms.included_rounds { :change_request } else { :extra_request }
 }
 
 pub fn Review.record(edit self, day: Day, event: Event) {
@@ -454,4 +381,79 @@ fn accept(edit parts: List<Part>, named: Set<Size>, acceptance: Acceptance) {
   for at, edit part in parts {
     if named.has(at) { part.accept(acceptance) }
   }
+}
+
+// The rest of this file is for the claims above, and never runs.
+
+spec fn is_in_its_round(objection: Objection, schedule: Schedule, included: Int) -> Bool {
+  match objection.kind {
+    :change_request | :extra_request => objection.round is some(number)
+      and schedule.covers(number, objection.raised_on)
+      and (objection.kind is :extra_request) == (number > included)
+    :defect | :before_delivery | :after_acceptance => objection.round is none
+  }
+}
+
+pub spec fn keeps_acceptances(before: [Part], after: [Part]) -> Bool {
+  after.size == before.size and every at, part in before {
+    if part.acceptance is not none {
+      after[at].acceptance == part.acceptance and after[at].delivered_on == part.delivered_on
+    }
+  }
+}
+
+// How one of its parts will stand on this day, if the client stays silent until then.
+pub spec fn Review.acceptance_by(self, part: Part, day: Day) -> Acceptance? {
+  if @terms.silence_is_acceptance and @deadline() is some(deadline) and deadline < day {
+    part.acceptance else Acceptance { day: deadline + 1, basis: :silence }
+  } else {
+    part.acceptance
+  }
+}
+
+pub spec fn is_possible(parts: [Part], event: Event) -> Bool {
+  match event {
+    :delivery(_) | :objection(_, _) => true
+    :closure(at, position, _) => parts.get(at) is some(part)
+      and part.objections.get(position) is some(objection)
+      and objection.closure is none
+    :sign_off(named) | :launch(named, _) => every at, part in parts {
+      if named.has(at) { part.delivered_on is not none }
+    }
+  }
+}
+
+spec fn accepts(terms: Terms, event: Event, part: Size, basis: Basis) -> Bool {
+  match basis {
+    :sign_off => event is :sign_off(named) and named.has(part)
+    :live_use =>
+      terms.live_use_is_acceptance and event is :launch(named, :client) and named.has(part)
+    :silence => false
+  }
+}
+
+// Whether this is what a new objection to the part becomes, and `rounds` is how many are then used.
+pub spec fn Review.hears_as(
+  self,
+  part: Part,
+  ground: Ground,
+  day: Day,
+  objection: Objection,
+  rounds: Int,
+) -> Bool {
+  if objection.raised_on != day or objection.closure is not none { return false }
+
+  is_free = objection.round is none and rounds == @schedule.rounds.size
+  if part.delivered_on is none { return objection.kind is :before_delivery and is_free }
+  if @acceptance_by(part, day) is not none {
+    return objection.kind is :after_acceptance and is_free
+  }
+
+  if ground is :agreed_criterion { return objection.kind is :defect and is_free }
+
+  rounds == @schedule.rounds.size + (if @schedule.has_open_round(day) { 0 } else { 1 })
+    and objection.round is some(number)
+    and number == rounds
+    and objection.kind
+      == if rounds <= @terms.included_rounds { :change_request } else { :extra_request }
 }

@@ -155,6 +155,161 @@ pub fn of(project: Project, date: Date) -> Status {
   }
 }
 
+fn deliverable_status(project: Project, at: Size, day: Day) -> DeliverableStatus {
+  proved require at < project.reviews.size and project.today <= day
+  claim result.id == project.contract.deliverables[at].id
+    and shows_acceptances(result, project.reviews[at], day)
+  claim if has_open_objection(project.reviews[at]) { is_held_up(result) }
+  claim shows_review(result, project, at, day)
+  claim shows_objections(result.objections, result.id, project)
+
+  var review = copy project.reviews[at]
+  review.advance_to(day)
+
+  deliverable = project.contract.deliverables[at]
+  stage = stage_of(review)
+  var parts = List<PartStatus>()
+  for position, part in review.parts {
+    parts.push(PartStatus {
+      id: deliverable.parts[position].id,
+      delivered_on: date_of(part.delivered_on),
+      accepted_on: date_of(part.acceptance?.day),
+      accepted_by: part.acceptance?.basis,
+    })
+  }
+
+  // This step and the next keep the proof within the ordinary search.
+  prove every position, part in parts {
+    shows_part(part, project.reviews[at].parts[position], project.reviews[at], day)
+  }
+
+  // Time can end the client's turn, but doesn't move their deadline.
+  prove if review.deadline() is some(last) { is_deadline(last, project.reviews[at]) }
+
+  prove has_open_objection(project.reviews[at]) == review.parts.any(part => part.has_fixes_owed())
+  prove parts.any(part => part.delivered_on is none)
+    == review.parts.any(part => part.delivered_on is none)
+  prove parts.any(part => part.accepted_on is none)
+    == review.parts.any(part => part.acceptance is none)
+
+  DeliverableStatus {
+    id: deliverable.id,
+    stage,
+    turn: stage.turn,
+    review_ends_on: date_of(review.deadline()),
+    accepted_on: date_of(accepted_on(review.parts)),
+    rounds: rounds_of(review),
+    parts,
+    objections: objections_of(project, at),
+  }
+}
+
+fn date_of(day: Day?) -> Date? {
+  claim result?.day_number() == day
+
+  Date.from_day_number(try day)
+}
+
+fn stage_of(review: Review) -> Stage {
+  // It's the client's turn exactly when there's a review period for them to answer in.
+  claim (result.turn == :client) == (review.deadline() is not none)
+
+  // It's nobody's turn only when there's nothing left to do.
+  claim (result.turn is none)
+    == review.parts.all(part => part.acceptance is not none and not part.has_fixes_owed())
+
+  if review.deadline() is some(deadline) {
+    return if review.today <= deadline { :in_review } else { :review_overdue }
+  }
+
+  if review.parts.any(part => part.delivered_on is none) { return :awaiting_delivery }
+  if review.parts.any(part => part.acceptance is none) { return :awaiting_fixes }
+  if review.parts.any(part => part.has_fixes_owed()) {
+    :accepted_with_fixes_owed
+  } else {
+    :accepted
+  }
+}
+
+fn accepted_on(parts: [Part]) -> Day? {
+  claim (result is not none) == (parts.size > 0 and parts.all(part => part.acceptance is not none))
+  claim if result is some(last) {
+    (any part in parts { part.acceptance?.day == last }) and every part in parts {
+      part.acceptance is some(acceptance) and acceptance.day <= last
+    }
+  }
+
+  if parts.any(part => part.acceptance is none) { return none }
+  parts.filter_map(part => part.acceptance?.day).max()
+}
+
+fn rounds_of(review: Review) -> Rounds {
+  included = review.terms.included_rounds
+  used = min(review.schedule.rounds.size, included)
+  Rounds { included, used, extra: review.schedule.rounds.size - used }
+}
+
+fn objections_of(project: Project, at: Size) -> List<ObjectionStatus> {
+  proved require at < project.reviews.size
+  claim shows_objections(result, project.contract.deliverables[at].id, project)
+
+  spec id = project.contract.deliverables[at].id
+  spec all = project.objections.values()
+  spec var done = 0
+  var shown = List<ObjectionStatus>()
+  for _, filed in project.objections {
+    invariant 0 <= done <= all.size
+    invariant shown.size == all[..done].filter(it => it.entry.deliverable == id).size
+    invariant every position, own in all[..done].filter(it => it.entry.deliverable == id) {
+      shows_objection(shown[position], own, project)
+    }
+
+    prove filed == all[done]
+    prove (filed.deliverable == at) == (filed.entry.deliverable == id)
+    if filed.deliverable == at { shown.push(objection_status(filed, project.reviews[at])) }
+    spec done += 1
+  }
+
+  shown
+}
+
+fn objection_status(filed: Filed, review: Review) -> ObjectionStatus {
+  objection = review.parts[filed.part].objections[filed.position]
+  ObjectionStatus {
+    id: filed.entry.id,
+    part: filed.entry.part,
+    criterion: filed.entry.criterion,
+    note: filed.entry.note,
+    raised_on: filed.entry.date,
+    kind: objection.kind,
+    round: objection.round,
+    outcome: objection.closure?.outcome,
+    closed_on: date_of(objection.closure?.day),
+  }
+}
+
+fn milestone_status(milestone: Milestone, deliverables: [DeliverableStatus]) -> MilestoneStatus {
+  proved require every deliverable in deliverables {
+    (deliverable.accepted_on is not none) == is_all_accepted(deliverable)
+  }
+
+  claim (result.invoiceable_from is not none) == is_earned(milestone, deliverables)
+  claim shows_invoice(result, milestone, deliverables)
+
+  needed = deliverables.filter(deliverable => milestone.deliverables.has(deliverable.id))
+  waiting_for =
+    needed.filter(deliverable => deliverable.accepted_on is none).map(deliverable => deliverable.id)
+  latest = needed.filter_map(deliverable => deliverable.accepted_on).max()
+  MilestoneStatus {
+    id: milestone.id,
+    amount: milestone.amount,
+    invoiceable_from: if waiting_for.is_empty() { latest } else { none },
+    waiting_for,
+  }
+}
+
+// The rest of this file is for the claims above, and never runs.
+
 // Whether just those parts show as accepted that already were, or that silence accepts by this day,
 // and the deliverable does when they all do.
 spec fn shows_acceptances(shown: DeliverableStatus, review: Review, day: Day) -> Bool {
@@ -307,139 +462,6 @@ proof fn silence_is_fair(shown: DeliverableStatus, project: Project, at: Size, d
   }
 }
 
-fn deliverable_status(project: Project, at: Size, day: Day) -> DeliverableStatus {
-  proved require at < project.reviews.size and project.today <= day
-  claim result.id == project.contract.deliverables[at].id
-    and shows_acceptances(result, project.reviews[at], day)
-  claim if has_open_objection(project.reviews[at]) { is_held_up(result) }
-  claim shows_review(result, project, at, day)
-  claim shows_objections(result.objections, result.id, project)
-
-  var review = copy project.reviews[at]
-  review.advance_to(day)
-
-  deliverable = project.contract.deliverables[at]
-  stage = stage_of(review)
-  var parts = List<PartStatus>()
-  for position, part in review.parts {
-    parts.push(PartStatus {
-      id: deliverable.parts[position].id,
-      delivered_on: date_of(part.delivered_on),
-      accepted_on: date_of(part.acceptance?.day),
-      accepted_by: part.acceptance?.basis,
-    })
-  }
-
-  // This step and the next keep the proof within the ordinary search.
-  prove every position, part in parts {
-    shows_part(part, project.reviews[at].parts[position], project.reviews[at], day)
-  }
-
-  // Time can end the client's turn, but doesn't move their deadline.
-  prove if review.deadline() is some(last) { is_deadline(last, project.reviews[at]) }
-
-  prove has_open_objection(project.reviews[at]) == review.parts.any(part => part.has_fixes_owed())
-  prove parts.any(part => part.delivered_on is none)
-    == review.parts.any(part => part.delivered_on is none)
-  prove parts.any(part => part.accepted_on is none)
-    == review.parts.any(part => part.acceptance is none)
-
-  DeliverableStatus {
-    id: deliverable.id,
-    stage,
-    turn: stage.turn,
-    review_ends_on: date_of(review.deadline()),
-    accepted_on: date_of(accepted_on(review.parts)),
-    rounds: rounds_of(review),
-    parts,
-    objections: objections_of(project, at),
-  }
-}
-
-fn date_of(day: Day?) -> Date? {
-  claim result?.day_number() == day
-
-  Date.from_day_number(try day)
-}
-
-fn stage_of(review: Review) -> Stage {
-  // It's the client's turn exactly when there's a review period for them to answer in.
-  claim (result.turn == :client) == (review.deadline() is not none)
-
-  // It's nobody's turn only when there's nothing left to do.
-  claim (result.turn is none)
-    == review.parts.all(part => part.acceptance is not none and not part.has_fixes_owed())
-
-  if review.deadline() is some(deadline) {
-    return if review.today <= deadline { :in_review } else { :review_overdue }
-  }
-
-  if review.parts.any(part => part.delivered_on is none) { return :awaiting_delivery }
-  if review.parts.any(part => part.acceptance is none) { return :awaiting_fixes }
-  if review.parts.any(part => part.has_fixes_owed()) {
-    :accepted_with_fixes_owed
-  } else {
-    :accepted
-  }
-}
-
-fn accepted_on(parts: [Part]) -> Day? {
-  claim (result is not none) == (parts.size > 0 and parts.all(part => part.acceptance is not none))
-  claim if result is some(last) {
-    (any part in parts { part.acceptance?.day == last }) and every part in parts {
-      part.acceptance is some(acceptance) and acceptance.day <= last
-    }
-  }
-
-  if parts.any(part => part.acceptance is none) { return none }
-  parts.filter_map(part => part.acceptance?.day).max()
-}
-
-fn rounds_of(review: Review) -> Rounds {
-  included = review.terms.included_rounds
-  used = min(review.schedule.rounds.size, included)
-  Rounds { included, used, extra: review.schedule.rounds.size - used }
-}
-
-fn objections_of(project: Project, at: Size) -> List<ObjectionStatus> {
-  proved require at < project.reviews.size
-  claim shows_objections(result, project.contract.deliverables[at].id, project)
-
-  spec id = project.contract.deliverables[at].id
-  spec all = project.objections.values()
-  spec var done = 0
-  var shown = List<ObjectionStatus>()
-  for _, filed in project.objections {
-    invariant 0 <= done <= all.size
-    invariant shown.size == all[..done].filter(it => it.entry.deliverable == id).size
-    invariant every position, own in all[..done].filter(it => it.entry.deliverable == id) {
-      shows_objection(shown[position], own, project)
-    }
-
-    prove filed == all[done]
-    prove (filed.deliverable == at) == (filed.entry.deliverable == id)
-    if filed.deliverable == at { shown.push(objection_status(filed, project.reviews[at])) }
-    spec done += 1
-  }
-
-  shown
-}
-
-fn objection_status(filed: Filed, review: Review) -> ObjectionStatus {
-  objection = review.parts[filed.part].objections[filed.position]
-  ObjectionStatus {
-    id: filed.entry.id,
-    part: filed.entry.part,
-    criterion: filed.entry.criterion,
-    note: filed.entry.note,
-    raised_on: filed.entry.date,
-    kind: objection.kind,
-    round: objection.round,
-    outcome: objection.closure?.outcome,
-    closed_on: date_of(objection.closure?.day),
-  }
-}
-
 // Whether the milestone has work, and every part of it is accepted.
 spec fn is_earned(milestone: Milestone, deliverables: [DeliverableStatus]) -> Bool {
   (any deliverable in deliverables { milestone.deliverables.has(deliverable.id) })
@@ -461,24 +483,4 @@ spec fn shows_invoice(
       (any work in needed { work.accepted_on == from })
         and every work in needed { work.accepted_on is some(date) and date <= from }
     }
-}
-
-fn milestone_status(milestone: Milestone, deliverables: [DeliverableStatus]) -> MilestoneStatus {
-  proved require every deliverable in deliverables {
-    (deliverable.accepted_on is not none) == is_all_accepted(deliverable)
-  }
-
-  claim (result.invoiceable_from is not none) == is_earned(milestone, deliverables)
-  claim shows_invoice(result, milestone, deliverables)
-
-  needed = deliverables.filter(deliverable => milestone.deliverables.has(deliverable.id))
-  waiting_for =
-    needed.filter(deliverable => deliverable.accepted_on is none).map(deliverable => deliverable.id)
-  latest = needed.filter_map(deliverable => deliverable.accepted_on).max()
-  MilestoneStatus {
-    id: milestone.id,
-    amount: milestone.amount,
-    invoiceable_from: if waiting_for.is_empty() { latest } else { none },
-    waiting_for,
-  }
 }
