@@ -66,25 +66,60 @@ pub fn ready_to_invoice(contract_json: Str, log_lines: Str, today: Date) -> List
 To take entries as they happen, call `project.Project.new(contract)` and then `record(entry)`.
 
 ## What's proved
-- A fix never uses a round, and nor does an objection that cites its part's agreed criterion.
-- A change request about a part under review joins the open round, or else begins exactly one. Two
-  rounds never begin within one review period. Where periods overlap, the requests made during the
-  later one can still show in two rounds: the one that was open when it began, and its own.
+The proofs begin with a contract and entries that have been read, and stop at the `Status` that
+`status.of` returns. They're about calls that return, and don't rule out a panic.
+
+**Rounds**
+- A fix never uses a round, and nor does an objection that cites its part's agreed criterion. No round
+  is used without a change request in it.
+- A change request about a part under review joins the open round, or else begins exactly one. It's
+  shown in that round, and is an extra request exactly when that round isn't included.
+- Two rounds never begin within one review period. Where periods overlap, the requests made during the
+  later one can still show in two rounds: the one that was open when it began, and the next.
+
+**Review and acceptance**
+- Each deliverable is reviewed on its own terms where it has any, and otherwise on the contract's.
+  That includes which days count.
 - Silence accepts only under its clause, and only after a review period of the full length, in which
   every part was with the client and no valid objection was open on any of them, accepted or not.
-  Then it always does. An objection on the last day is in time.
+  Then it always does, on the day after. An objection on the last day is in time.
 - While a valid objection is open on a deliverable, it's the agency's turn, there's no review deadline
   and no review period begins. A full one begins on the day that the last is closed, if every part is
   delivered and any is left to accept.
 - Apart from silence, a part is accepted only by a sign-off, or by the client's launch under the live
-  use clause. Nothing is accepted that wasn't delivered.
+  use clause, and on the day of it. Nothing is accepted that wasn't delivered.
 - No later entry reopens an accepted part, or changes its delivery date, its acceptance date or the
-  reason. An entry that's refused changes nothing.
-- A milestone can be invoiced exactly when every part of its deliverables is accepted.
+  reason.
+
+**Entries**
+- A delivery, a sign-off or a launch applies to just the parts that it names. No entry touches another
+  deliverable.
+- A fix or a withdrawal closes the objection that it names. Nothing else ever changes an objection.
+- `Project.record` refuses an entry exactly when it's dated before the latest, or is bad as NOTES.md
+  describes. An entry that's refused changes nothing.
+- `Project.new` refuses a contract exactly when an id is repeated or unknown, or a deliverable or a
+  milestone has no work.
+- A replay leaves out no objection that was made by its day, and closes none unless the log has its
+  fix or its withdrawal.
+
+**The status**
+- Each part shows its delivery date, its acceptance date and the reason. A deliverable is accepted on
+  the day that its last part was.
+- The stage and the turn follow from what's delivered, accepted and open. The review deadline is the
+  last day of a full period from the latest new version, or the latest closing of a valid objection if
+  that came later.
+- The used and extra rounds add up to those begun, and none is extra until the included ones are used.
+- Each objection is listed once, under its own deliverable, with its kind, round, outcome and dates.
+- A milestone can be invoiced exactly when every part of its deliverables is accepted, from the day
+  that the last was, and for the agreed amount. Until then it lists those that it waits for.
 
 ## What's only tested
-Reading and checking the two files, putting the log in order, finding the terms, parts and objection
-that an entry is about, closing that objection, and telling which days are weekends and holidays. So
-are the dates, counts and other turns that the status shows, its wording and the command. Random
-projects are compared with a separate day-by-day model, and logs of 100,000 entries run through the
-command.
+- Reading the two files, which includes refusing an unknown field. Blank ids and numbers that are out
+  of range are checked at run time, as they're read.
+- That a replay records the other entries too, each once and in order, and that objections are listed
+  in the order they were raised.
+- The reason that's given for a refusal, the report's wording, the JSON and the command.
+
+Random projects are compared with a separate day-by-day model, on every field of the status. They have
+up to three deliverables of up to three parts, with terms of their own, milestones over several of
+them, mistyped entries and logs that are out of order. Logs of 100,000 entries run through the command.
