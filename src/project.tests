@@ -37,6 +37,11 @@ test "another part's criterion is refused" {
   expect refusal_of(objection_citing("T1")) == "the criterion 'T1' belongs to the part 'timetable'"
 }
 
+test "another deliverable's criterion is refused" {
+  expect refusal_of(objection_citing("R1"))
+    == "the criterion 'R1' belongs to the deliverable 'admin'"
+}
+
 test "an entry that doesn't fit the contract or the log so far is refused" {
   (fields, message) = each(
     (`"event": "delivery", "deliverable": "web"`, "the contract has no deliverable 'web'"),
