@@ -86,10 +86,15 @@ fn Track.request_change(edit self) {
   @rounds += 1
 }
 
-// Returns false if it cites a criterion that only other parts have.
+// Returns false if it cites a criterion that only other parts have, in any deliverable.
 fn Track.object(edit self, objection: log.Objection) -> Bool {
-  owners = @deliverable.parts.filter(it => it.criteria.any((id, _) => objection.criterion == id))
-  if not owners.is_empty() and owners.all(it => it.id != objection.part) { return false }
+  owners = @contract.deliverables.flat_map(work => {
+    work.parts
+      .filter(it => it.criteria.any((id, _) => objection.criterion == id))
+      .map(it => (work.id, it.id))
+  })
+
+  if not owners.is_empty() and not owners.has((@deliverable.id, objection.part)) { return false }
 
   var kind = Kind.defect, round: Size? = none
   if not @delivered.has(objection.part) {

@@ -48,6 +48,13 @@ pub type Project {
     }
   }
 
+  // Citing an agreed criterion never costs the client a round, wherever the log has put it.
+  claim every _, filed in @objections {
+    if filed.entry.criterion is some(cited) and is_agreed_anywhere(@contract, cited) {
+      filed.state_in(@reviews)?.round is none
+    }
+  }
+
   // No entry reopens or redates an acceptance.
   claim every method {
     @reviews.size == (old @reviews).size
@@ -465,6 +472,12 @@ spec fn closure_by(entry: Entry, id: Text) -> Closure? {
 spec fn uses_no_round(before: [Review], after: [Review]) -> Bool {
   after.size == before.size
     and every at, review in after { review.schedule.rounds == before[at].schedule.rounds }
+}
+
+spec fn is_agreed_anywhere(contract: Contract, criterion: Text) -> Bool {
+  any deliverable in contract.deliverables {
+    any part in deliverable.parts { part.criteria.has(criterion) }
+  }
 }
 
 spec fn cites_agreed_criterion(contract: Contract, objection: log.Objection) -> Bool {
