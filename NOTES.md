@@ -45,8 +45,9 @@ None.
   report are left out with a warning, and aren't checked against the contract.
 - One bad entry stops the report, since any answer without it could be wrong. An entry is bad if it
   has an unknown field, names an unknown deliverable, part or objection, reuses an objection's id,
-  closes an objection twice, signs off or launches an undelivered part, or cites a criterion of another
-  part of the same deliverable. So is one from which a review period would run past the year 9999.
+  closes an objection twice, signs off or launches an undelivered part, or cites a criterion that only
+  other parts have, in any deliverable. So is one from which a review period would run past the year
+  9999.
 - Ids are compared exactly, including their case. An objection's id is unique in the project.
 - Every deliverable needs a part, and every milestone a deliverable, so a deposit isn't a milestone.
 - Amounts have at most two decimal places. Invoices that have been sent aren't tracked.

@@ -70,8 +70,8 @@ The proofs begin with a contract and entries that have been read, and stop at th
 `status.of` returns. They're about calls that return, and don't rule out a panic.
 
 **Rounds**
-- A fix never uses a round, and nor does an objection that cites its part's agreed criterion. No round
-  is used without a change request in it.
+- A fix never uses a round, and nor does an objection that cites any criterion in the contract. No
+  round is used without a change request in it.
 - A change request about a part under review joins the open round, or else begins exactly one. It's
   shown in that round, and is an extra request exactly when that round isn't included.
 - Two rounds never begin within one review period. Where periods overlap, the requests made during the

@@ -19,6 +19,10 @@ pub data Deliverable {
   included_rounds: Size? = none,
 }
 
+pub fn Deliverable.has_criterion(self, id: Str) -> Bool {
+  @parts.any(part => part.criteria.has(id))
+}
+
 pub data Milestone { id: Id, amount: Amount, deliverables: List<Id> }
 
 pub data Contract {

@@ -69,6 +69,7 @@ pub type Refusal =
   | unknown_part(deliverable: Text, id: Text)
   | not_delivered(deliverable: Text, part: Text)
   | criterion_of_another_part(criterion: Text, part: Text)
+  | criterion_of_another_deliverable(criterion: Text, deliverable: Text)
   | repeated_objection(id: Text)
   | unknown_objection(id: Text)
   | already_closed
@@ -84,6 +85,8 @@ Refusal is Shown {
         "the part '{part}' of '{deliverable}' hasn't been delivered"
       :criterion_of_another_part(criterion, part) =>
         "the criterion '{criterion}' belongs to the part '{part}'"
+      :criterion_of_another_deliverable(criterion, deliverable) =>
+        "the criterion '{criterion}' belongs to the deliverable '{deliverable}'"
       :repeated_objection(id) => "there's already an objection '{id}'"
       :unknown_objection(id) => "no objection '{id}' has been raised yet"
       :already_closed => "that objection has already been fixed or withdrawn"
@@ -216,6 +219,12 @@ pub fn Project.record(edit self, entry: Entry) {
     }
   }
 
+  prove if entry is :objection(objection)
+      and objection.criterion is some(cited)
+      and is_agreed_anywhere(@contract, cited) {
+    event is :objection(_, :agreed_criterion)
+  }
+
   @reviews[at].record(day, event) catch refusal {
     fail explain(refusal, @contract.deliverables[at])
   }
@@ -224,6 +233,15 @@ pub fn Project.record(edit self, entry: Entry) {
 
   if entry is :objection(objection) and event is :objection(part, _) {
     position = @reviews[at].parts[part].objections.size - 1
+    prove every other, review in @reviews {
+      every its_part in 0..review.parts.size {
+        every place in 0..review.parts[its_part].objections.size {
+          (other == at and its_part == part and place == position)
+            or any _, filed in @objections { filed.is_at(other, its_part, place) }
+        }
+      }
+    }
+
     @objections[objection.id] = Filed { entry: objection, deliverable: at, part, position }
   }
 }
@@ -262,16 +280,20 @@ fn Project.resolve_objection(self, objection: log.Objection) -> (Size, Event) {
   at = @find_deliverable(objection.deliverable)
   deliverable = @contract.deliverables[at]
   part = find_part(deliverable, objection.part)
-  (at, :objection(part, ground_of(deliverable, part, objection.criterion)))
+  (at, :objection(part, ground_of(@contract, deliverable, part, objection.criterion)))
 }
 
 // A criterion that was never agreed is a wish. Another part's is refused, since the log has then
 // probably named the wrong part, and a guess would cost the client a round for a defect.
-fn ground_of(deliverable: Deliverable, part: Size, cited: Text?) -> Ground {
+fn ground_of(contract: Contract, deliverable: Deliverable, part: Size, cited: Text?) -> Ground {
   criterion = cited else return :wish
   if deliverable.parts[part].criteria.has(criterion) { return :agreed_criterion }
   if deliverable.parts.first_where(other => other.criteria.has(criterion)) is some(owner) {
     fail Refusal.criterion_of_another_part(criterion, owner.id)
+  }
+
+  if contract.deliverables.first_where(other => other.has_criterion(criterion)) is some(owner) {
+    fail Refusal.criterion_of_another_deliverable(criterion, owner.id)
   }
 
   :wish
@@ -384,7 +406,7 @@ spec fn Project.has_names_of(self, entry: Entry, at: Int) -> Bool {
     :objection(objection) => not @objections.has(objection.id) and any part in deliverable.parts {
       part.id == objection.part
         and if objection.criterion is some(cited) {
-          part.criteria.has(cited) or deliverable.parts.all(other => not other.criteria.has(cited))
+          part.criteria.has(cited) or not is_agreed_anywhere(@contract, cited)
         }
     }
     :fix(_) | :withdrawal(_) => true
@@ -475,6 +497,8 @@ spec fn uses_no_round(before: [Review], after: [Review]) -> Bool {
 }
 
 spec fn is_agreed_anywhere(contract: Contract, criterion: Text) -> Bool {
+  opaque
+
   any deliverable in contract.deliverables {
     any part in deliverable.parts { part.criteria.has(criterion) }
   }
