@@ -26,3 +26,14 @@ test "a bad entry is refused with its line number" {
 
   expect parse("{delivery}\n{bad}\n") fails BadLine { number: 2, .. }
 }
+
+fn message_for(source: Str) -> Text {
+  _ = parse(source) catch bad { return bad.text() }
+  "read"
+}
+
+test "an unknown field is blamed on its own line" {
+  misspelled = `{"date": "2027-03-01", "event": "sign_off", "deliverable": "app", "part": "a"}`
+  expect message_for("{delivery}\n{misspelled}\n")
+    == "line 2: part isn't allowed here. Did you mean parts?"
+}
