@@ -37,3 +37,14 @@ test "an unknown field is blamed on its own line" {
   expect message_for("{delivery}\n{misspelled}\n")
     == "line 2: part isn't allowed here. Did you mean parts?"
 }
+
+type Skipped = Int where 0 <= it <= 20
+
+test "a message names the bad line and no other" (skipped: Skipped, at: Size, cut: Bool) {
+  var entry = copy log_text.split('\n').list()[each(0..15)]
+  if cut { _ = entry.remove(at % entry.size) } else { entry.insert(at % entry.size, 'x') }
+  _ = parse(concat(["\n".repeat(skipped), entry])) catch bad {
+    expect bad.text().starts_with("line {skipped + 1}: ") and bad.text().count("line ") == 1
+    return
+  }
+}
