@@ -64,7 +64,11 @@ pub fn parse(source: [u8]) -> List<Line> {
   for text in source.split('\n') {
     number += 1
     if text.trim().is_empty() { continue }
-    entry = json.decode_strict<Entry>(text) catch e { fail BadLine { number, reason: "{e}" } }
+    entry = json.decode_strict<Entry>(text) catch e {
+      // The decoder sees one line at a time, so it places an unknown field on its own line 1.
+      fail BadLine { number, reason: "{e}".trim_prefix("line 1: ") }
+    }
+
     lines.push(Line { number, entry })
   }
 
