@@ -48,3 +48,9 @@ test "a message names the bad line and no other" (skipped: Skipped, at: Size, cu
     return
   }
 }
+
+test "a byte-order mark changes nothing, whatever the first line is" {
+  first = each("", " ", "\r", delivery)
+  source = "{first}{each("", "\n", "\n{delivery}")}"
+  expect parse("\u{feff}{source}") == parse(source)
+}
