@@ -4,6 +4,8 @@ import time
 import ./contract { Id }
 import ./review { Party }
 
+const byte_order_mark = "\u{feff}"
+
 pub type PartIds = List<Id>
   where not it.is_empty(), "can't be empty; leave it out to mean every part"
 
@@ -61,7 +63,7 @@ BadLine is Shown {
 // An unknown field is refused, since a misspelled `criterion` would turn a defect into a wish.
 pub fn parse(source: [u8]) -> List<Line> {
   var lines = List<Line>(), number = 0
-  for text in source.split('\n') {
+  for text in (source.strip_prefix(byte_order_mark) else source).split('\n') {
     number += 1
     if text.trim().is_empty() { continue }
     entry = json.decode_strict<Entry>(text) catch e {
