@@ -39,6 +39,11 @@ test "a misspelled clause, a repeated criterion or an impossible value is refuse
   expect edited(before, after) fails json.Error { .. }
 }
 
+test "no id can be blank" {
+  id = each(`"admin"`, `"refunds"`, `"R1"`, `"release"`)
+  expect edited(id, each(`""`, `" "`)) fails json.Error { .. }
+}
+
 test "names have to be known and unambiguous" {
   expect flaw_in(edited(`"id": "admin"`, `"id": "app"`))
     == "the contract has the deliverable 'app' twice"
