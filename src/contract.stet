@@ -9,7 +9,7 @@ pub type Money = Decimal(2)
 pub type Amount = Money where it >= 0, "can't be negative"
 
 // `criteria` gives the wording of each acceptance criterion by its id.
-pub data Part { id: Id, criteria: Map<Text, Text> = Map() }
+pub data Part { id: Id, criteria: Map<Id, Text> = Map() }
 
 // It can have its own review period and rounds, in place of the contract's.
 pub data Deliverable {
