@@ -45,29 +45,28 @@ next has begun. [NOTES.md](NOTES.md) has the finer rules, which you should compa
 contract.
 
 ## The library
-Only src/main.stet reads files or the clock. From another module in src/:
+[rounds.stet](rounds.stet) lists its types and calls, none of which reads a file or the clock. In
+another project, run `stet add DIR agency/rounds`, where DIR is this folder, and then:
 
 ```stet
 import time { Date }
-import ./contract
-import ./log
-import ./project
-import ./status
+import agency/rounds
 
 pub fn ready_to_invoice(contract_json: Str, log_lines: Str, today: Date) -> List<Text> {
-  so_far = project.replay(contract.parse(contract_json), log.parse(log_lines), through: today)
-  status.of(so_far, today).milestones.filter_map(milestone => {
+  contract = rounds.parse_contract(contract_json)
+  so_far = rounds.replay(contract, rounds.parse_log(log_lines), through: today)
+  rounds.status_of(so_far, today).milestones.filter_map(milestone => {
     _ = try milestone.invoiceable_from
     "{milestone.id}: {milestone.amount}"
   })
 }
 ```
 
-To take entries as they happen, call `project.Project.new(contract)` and then `record(entry)`.
+To take entries as they happen, call `rounds.Project.new(contract)` and then `record(entry)`.
 
 ## What's proved
 The proofs begin with a contract and entries that have been read, and stop at the `Status` that
-`status.of` returns. They're about calls that return, and don't rule out a panic.
+`status_of` returns. They're about calls that return, and don't rule out a panic.
 
 **Rounds**
 - A fix never uses a round, and nor does an objection that cites any criterion in the contract. No

@@ -71,7 +71,7 @@ spec fn are_distinct(ids: [Id]) -> Bool {
 }
 
 // Fails if a name is ambiguous or unknown, or if something would count as accepted with no work.
-pub fn Contract.check(self) {
+pub fn Contract.check(self) fails Flaw {
   claim succeeds == @is_sound()
 
   refuse_repeats(
@@ -116,7 +116,7 @@ fn refuse_repeats(ids: [Id], opening: Str) {
 }
 
 // Whether these are the deliverable's own terms where it has any, and otherwise the contract's.
-pub spec fn Contract.sets_terms(self, deliverable: Deliverable, terms: Terms) -> Bool {
+internal spec fn Contract.sets_terms(self, deliverable: Deliverable, terms: Terms) -> Bool {
   terms.review_days == (deliverable.review_days else @review_days)
     and terms.included_rounds == (deliverable.included_rounds else @included_rounds)
     and terms.silence_is_acceptance == @silence_is_acceptance
@@ -127,7 +127,7 @@ pub spec fn Contract.sets_terms(self, deliverable: Deliverable, terms: Terms) ->
     }
 }
 
-pub fn Contract.terms_of(self, deliverable: Deliverable) -> Terms {
+internal fn Contract.terms_of(self, deliverable: Deliverable) -> Terms {
   claim @sets_terms(deliverable, result)
 
   Terms {

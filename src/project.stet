@@ -1,7 +1,7 @@
 // Applies the log to the contract. It turns names into positions, and leaves the rules to Review.
 import time
 import ./calendar { Day, first_day }
-import ./contract { Contract, Deliverable, Id }
+import ./contract { Contract, Deliverable, Flaw, Id }
 import ./log { BadLine, Entry, Line }
 import ./part { Acceptance, Closure, Objection, Outcome, Part }
 import ./review { Event, Ground, Review, keeps_acceptances }
@@ -11,9 +11,9 @@ pub data Filed { entry: log.Objection, deliverable: Size, part: Size, position: 
 
 pub type Project {
   pub readonly contract: Contract,
-  pub readonly today: Day,                    // the date of the latest entry
-  pub readonly reviews: List<Review>,         // one for each of the contract's deliverables
-  pub readonly objections: Map<Text, Filed>,  // by id, in the order they were raised
+  pub readonly today: Day,                         // the date of the latest entry
+  internal readonly reviews: List<Review>,         // one for each of the contract's deliverables
+  internal readonly objections: Map<Text, Filed>,  // by id, in the order they were raised
 }
   claim @reviews.size == @contract.deliverables.size
   claim every review in @reviews { review.today <= @today }
@@ -95,7 +95,7 @@ Refusal is Shown {
 }
 
 // Fails with a contract.Flaw if the contract doesn't make sense.
-pub fn Project.new(take contract: Contract) -> Project {
+pub fn Project.new(take contract: Contract) -> Project fails Flaw {
   claim succeeds == contract.is_sound()
   claim if succeeds {
     identical(result.contract, contract)
@@ -148,7 +148,7 @@ pub fn replay(take contract: Contract, lines: [Line], through: time.Date) -> Pro
 }
 
 // Entries have to come in order of date.
-pub fn Project.record(edit self, entry: Entry) {
+pub fn Project.record(edit self, entry: Entry) fails Refusal {
   claim if fails { identical(self, old self) } else { @today == entry.date().day_number() }
 
   // An entry is refused only if it's bad, and then always.

@@ -1,6 +1,6 @@
 // Uses the library as another project would, and so sees only what it makes public.
-import time { Date }
 import rounds
+import time { Date }
 
 const contract_json: [u8] = embed "../example/contract.json"
 const log_lines: [u8] = embed "../example/log.jsonl"

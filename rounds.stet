@@ -1,0 +1,68 @@
+// Tracks deliverables through submissions, objections and silence. README.md describes the files.
+pub module
+
+import json
+import time { Date }
+import ./src/calendar
+import ./src/contract
+import ./src/log
+import ./src/part
+import ./src/project
+import ./src/report
+import ./src/review
+import ./src/status
+
+// What was agreed.
+pub type Contract = contract.Contract
+pub type Deliverable = contract.Deliverable
+pub type Part = contract.Part
+pub type Milestone = contract.Milestone
+pub type ReviewDays = calendar.ReviewDays
+pub type Id = contract.Id
+pub type Money = contract.Money
+pub type Amount = contract.Amount
+
+// What happened.
+pub type Line = log.Line
+pub type Entry = log.Entry
+pub type Work = log.Work
+pub type Objection = log.Objection
+pub type Closing = log.Closing
+pub type Launch = log.Launch
+pub type PartIds = log.PartIds
+pub type Party = review.Party
+
+// To take entries as they happen, call `Project.new(contract)` and then `record(entry)`.
+pub type Project = project.Project
+
+// Where it stands.
+pub type Status = status.Status
+pub type DeliverableStatus = status.DeliverableStatus
+pub type PartStatus = status.PartStatus
+pub type ObjectionStatus = status.ObjectionStatus
+pub type MilestoneStatus = status.MilestoneStatus
+pub type Stage = status.Stage
+pub type Rounds = status.Rounds
+pub type Basis = part.Basis
+pub type Kind = part.Kind
+pub type Outcome = part.Outcome
+
+// Why a call fails.
+pub type Flaw = contract.Flaw
+pub type BadLine = log.BadLine
+pub type Refusal = project.Refusal
+pub type TooEarly = status.TooEarly
+
+pub fn parse_contract(source: [u8]) -> Contract fails json.Error { contract.parse(source) }
+
+pub fn parse_log(source: [u8]) -> List<Line> fails BadLine { log.parse(source) }
+
+// Records the lines that are dated `through` or earlier, and leaves out the rest.
+pub fn replay(take agreed: Contract, lines: [Line], through: Date) -> Project fails Flaw | BadLine {
+  project.replay(agreed, lines, through)
+}
+
+// The day isn't over yet, so a review period that ends on it is still running.
+pub fn status_of(so_far: Project, date: Date) -> Status fails TooEarly { status.of(so_far, date) }
+
+pub fn report_text(current: Status) -> Text { report.text(current) }
