@@ -98,8 +98,8 @@ The proofs begin with a contract and entries that have been read, and stop at th
   describes. An entry that's refused changes nothing.
 - `Project.new` refuses a contract exactly when an id is repeated or unknown, or a deliverable or a
   milestone has no work.
-- A replay leaves out no objection that was made by its day, and closes none unless the log has its
-  fix or its withdrawal.
+- A replay records every entry up to its day, and none that isn't in the log. It loses no objection,
+  and closes none unless the log has its fix or its withdrawal.
 
 **The status**
 - Each part shows its delivery date, its acceptance date and the reason. A deliverable is accepted on
@@ -115,8 +115,8 @@ The proofs begin with a contract and entries that have been read, and stop at th
 ## What's only tested
 - Reading the two files, which includes refusing an unknown field. Blank ids and numbers that are out
   of range are checked at run time, as they're read.
-- That a replay records the other entries too, each once and in order, and that objections are listed
-  in the order they were raised.
+- That a replay records each line just once and keeps a day's lines in order, and that objections are
+  listed in the order they were raised.
 - The reason that's given for a refusal, the report's wording, the JSON and the command.
 
 Random projects are compared with a separate day-by-day model, on every field of the status. They have

@@ -122,6 +122,16 @@ pub fn replay(take contract: Contract, lines: [Line], through: time.Date) -> Pro
     identical(result.contract, contract) and result.today <= through.day_number()
   }
 
+  // Nothing is recorded that the log doesn't have, such as a sign-off that was never given.
+  claim before Project.record(_, recorded) { lines.any(line => line.entry == recorded) }
+
+  // Nothing up to that day is skipped, such as a new version that gave the client more time.
+  claim if succeeds {
+    every line in lines {
+      if line.entry.date() <= through { Project.record(entry: line.entry) returned _ }
+    }
+  }
+
   // No objection that's been made by then is left out, wherever it stands in the log.
   claim if succeeds {
     every line in lines {
@@ -136,6 +146,7 @@ pub fn replay(take contract: Contract, lines: [Line], through: time.Date) -> Pro
   in_order = lines.sorted_by(line => line.entry.date())
   for at, line in in_order {
     invariant every done in 0..at { project.has_heard(in_order[done].entry) }
+    invariant every done in 0..at { Project.record(entry: in_order[done].entry) returned _ }
     invariant project.is_closed_only_by(in_order)
 
     if line.entry.date() > through { break }
