@@ -1,7 +1,25 @@
 # Notes
 
 ## Open questions about the spec
-None.
+Each gives what the program does today. The dates are in 2027, with the example's app delivered on
+May 3, so that its first review period ends on May 17.
+
+1. **May one period's change requests be in two rounds, where periods overlap?** They can be. A request
+   on May 4 is fixed on May 10, which starts a period to May 24. Requests on May 17 and 18 are both in
+   that period, but in rounds 1 and 2. With one included round, the second has to be quoted. That
+   follows the settled rule on early fixes, but not the letter of rule 2. The alternatives are that a
+   fix ends the earlier period, so that quick fixes use up the client's rounds, or that a round lasts
+   through every period in which it takes a request, so that one round could go on for ever.
+2. **Should a round that begins after its period has ended stay open for a while?** It closes as soon
+   as the next period begins. With a defect open since May 4, the client requests a change on May 25,
+   and the agency fixes both at once. Another request on May 25 uses a second round. The alternative
+   is that such a round stays open for the length of a period.
+3. **Should a withdrawal alone lead to another round?** It can. A request on May 4 is withdrawn on
+   May 5, which starts a period to May 19. A request on May 18 uses round 2, though the agency has
+   revised nothing. The alternative is that a round stays open until a new version is handed over.
+4. **Is an objection early if it's logged above a delivery of the same day?** Yes, so it holds nothing
+   up, and silence can accept the part with that defect unfixed. The alternative is to read each
+   day's first deliveries before its objections.
 
 ## Rules that must always hold
 1. Fixing a failure against agreed criteria never uses a revision round.
@@ -37,12 +55,12 @@ None.
 - A sign-off, or the client's launch under the live use clause, accepts a part even with objections
   open. If that accepts every part, the milestone can be invoiced, with the fixes still owed.
 - Delivering again closes no objection. Each needs its own fix or withdrawal.
-- Fixing an extra request about a part that's under review hands over a new version, and so begins a
-  new review period, unless the review is held up.
+- Fixing an extra request or an early objection hands over a new version if its part is under review,
+  and so begins a new review period, unless the review is held up.
 - Without the silence clause, a review that has run out stays the client's turn, and a late objection
   is still heard.
 - The log is read by date, and within a day in the order of its lines. Entries after the day of the
-  report are left out with a warning, and aren't checked against the contract.
+  report are left out, and aren't checked against the contract. Only the command warns of them.
 - One bad entry stops the report, since any answer without it could be wrong. An entry is bad if it
   has an unknown field, names an unknown deliverable, part or objection, reuses an objection's id,
   closes an objection twice, signs off or launches an undelivered part, or cites a criterion that only

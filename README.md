@@ -9,7 +9,7 @@ milestones can be invoiced.
 
 That prints [example/report.txt](example/report.txt). Without `--on`, it reports on today, and
 `--json` prints the status as JSON. It exits with 1 for a mistake in a file, with 2 for a wrong option
-or a file that can't be read, and with 3 if output was lost.
+or a file that can't be read, and with 3 if output was lost. A closed pipe ends it quietly, with 141.
 
 ## The contract
 A JSON object, like [example/contract.json](example/contract.json).

@@ -87,7 +87,7 @@ pub fn of(project: Project, date: Date) -> Status {
     }
   }
 
-  // And its own objections, each once and in order, with its kind, its round and how it was closed.
+  // And its own objections, each once, with its kind, its round and how it was closed.
   claim if succeeds {
     every deliverable in result.deliverables {
       shows_objections(deliverable.objections, deliverable.id, project)
