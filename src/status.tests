@@ -161,3 +161,41 @@ test "where periods overlap, a request counts towards the earlier one while its 
   expect status.deliverables[1].objections.map(it => it.round) == [1, 1, 2, 2]
   expect status.deliverables[1].rounds == Rounds { included: 2, used: 2, extra: 0 }
 }
+
+fn app_on(day: Str, entries: Str, contract: Contract = harbor_contract()) -> DeliverableStatus {
+  of(project.replay(contract, log.parse(entries), on(day)), on(day)).deliverables[1]
+}
+
+fn app_delivery(day: Str) -> Text { entry(day, `"event": "delivery", "deliverable": "app"`) }
+
+fn defect(day: Str, id: Str) -> Text {
+  app_entry(day, "objection", "\"id\": \"{id}\", \"part\": \"tickets\", \"criterion\": \"K1\"")
+}
+
+fn request(day: Str, id: Str) -> Text {
+  app_entry(day, "objection", "\"id\": \"{id}\", \"part\": \"tickets\"")
+}
+
+fn fix(day: Str, id: Str) -> Text { entry(day, "\"event\": \"fix\", \"objection\": \"{id}\"") }
+
+test "a defect on the day of delivery is heard, though it stands above the delivery" {
+  app = app_on("05-18", defect("05-03", "A") + app_delivery("05-03"))
+  expect app.objections.map(it => (it.kind, it.outcome)) == [(:defect, none)]
+  expect app.turn == :agency and app.rounds.used == 0
+  expect app.parts.map(part => part.accepted_on) == [none, none]
+}
+
+test "a defect from the day before delivery is early" {
+  app = app_on("05-18", defect("05-02", "A") + app_delivery("05-03"))
+  expect app.objections.map(it => it.kind) == [:before_delivery]
+  expect app.parts.map(part => part.accepted_by) == [:silence, :silence]
+  expect app.accepted_on == on("05-18")
+}
+
+test "a request's fix moves below the delivery with it" {
+  app = app_on("05-04", request("05-03", "A") + fix("05-03", "A") + app_delivery("05-03"))
+  expect app.objections.map(it => (it.kind, it.round)) == [(:change_request, 1)]
+  expect app.objections[0].outcome == :fixed and app.objections[0].closed_on == on("05-03")
+  expect app.review_ends_on == on("05-17")
+  expect app.rounds == Rounds { included: 2, used: 1, extra: 0 }
+}
