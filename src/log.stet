@@ -51,6 +51,13 @@ pub fn Entry.date(self) -> time.Date {
   }
 }
 
+// Whether this is a delivery of the part that the objection is about.
+internal spec fn Entry.delivers_part_of(self, objection: Objection) -> Bool {
+  self is :delivery(work)
+    and work.deliverable == objection.deliverable
+    and if work.parts is some(listed) { listed.has(objection.part) }
+}
+
 // An entry and where it stands in the log, counting from 1.
 pub data Line { number: Int, entry: Entry }
 

@@ -406,25 +406,70 @@ fn jumbled_log(edit rng: random.Rng, take days: List<List<Entry>>) -> Text {
   text
 }
 
-test "files with a jumbled log give the model's status for each past day" (seed: u64) {
-  var rng = random.new(seed)
-  var model = Model.new(random_contract(edit rng), date("2027-03-01"))
-  var days = List<List<Entry>>(), statuses = List<Status>()
-  for _ in 0..20 {
-    var entries = List<Entry>()
-    for _ in 0..rng.below(6) {
-      entry = random_entry(edit rng, model)
-      if model.record(entry) { entries.push(entry) }
-    }
+fn Model.is_first_delivery(self, work: Work, objection: log.Objection) -> Bool {
+  track = @tracks.first_where(it => it.deliverable.id == work.deliverable) else return false
+  objection.deliverable == work.deliverable
+    and (work.parts else track.part_ids()).has(objection.part)
+    and not track.delivered.has(objection.part)
+}
 
-    days.push(entries)
-    statuses.push(model.status())
-    model.next_day()
+fn is_about(entry: Entry, ids: [Id]) -> Bool {
+  match entry {
+    :objection(objection) => ids.has(objection.id)
+    :fix(closing) | :withdrawal(closing) => ids.has(closing.objection)
+    else => false
+  }
+}
+
+// Today's lines as a replay reads them. A part's first delivery pulls down the objections to it
+// that stand above it, with their fixes and withdrawals.
+fn Model.as_read(self, entries: [Entry]) -> List<Entry> {
+  var above = List<Entry>(), so_far = copy self
+  for entry in entries {
+    above.push(entry)
+    :delivery(work) = entry else continue
+    ids = above.filter_map(it => match it {
+      :objection(objection) if so_far.is_first_delivery(work, objection) => some(objection.id)
+      else => none
+    })
+
+    above = above.filter(it => not is_about(it, ids)) + above.filter(it => is_about(it, ids))
+    expect so_far.record(entry)
   }
 
-  agreed = contract.parse(json.encode(model.contract))
+  above
+}
+
+// One model says which entries can be written next, and another reads each day when it's over.
+fn compare_replay(seed: u64, day_count: Size, most_a_day: Size) {
+  var rng = random.new(seed)
+  var writer = Model.new(random_contract(edit rng), date("2027-03-01")), reader = copy writer
+  var days = List<List<Entry>>(), statuses = List<Status>()
+  for _ in 0..day_count {
+    var entries = List<Entry>()
+    for _ in 0..rng.below(most_a_day + 1) {
+      entry = random_entry(edit rng, writer)
+      if writer.record(entry) { entries.push(entry) }
+    }
+
+    for entry in reader.as_read(entries) { expect reader.record(entry) }
+    days.push(entries)
+    statuses.push(reader.status())
+    writer.next_day()
+    reader.next_day()
+  }
+
+  agreed = contract.parse(json.encode(reader.contract))
   lines = log.parse(jumbled_log(edit rng, days))
   for expected in statuses {
     expect status.of(project.replay(agreed, lines, expected.date), expected.date) == expected
   }
+}
+
+test "files with a jumbled log give the model's status for each past day" (seed: u64) {
+  compare_replay(seed, day_count: 20, most_a_day: 5)
+}
+
+test "so do busy days, on which objections often stand above a first delivery" (seed: u64) {
+  compare_replay(seed, day_count: 3, most_a_day: 40)
 }

@@ -142,6 +142,17 @@ pub fn replay(take contract: Contract, lines: [Line], through: time.Date) -> Pro
   // Nor is one closed, unless the log has its fix or its withdrawal.
   claim if succeeds { result.is_closed_only_by(lines) }
 
+  // Nor does one count as early if its part was delivered by its day, wherever the two lines stand.
+  claim if succeeds {
+    every _, filed in result.objections {
+      if filed.state_in(result.reviews)?.kind == :before_delivery {
+        every line in lines {
+          if line.entry.delivers_part_of(filed.entry) { filed.entry.date < line.entry.date() }
+        }
+      }
+    }
+  }
+
   var project = Project.new(contract)
   in_order = lines.sorted_by(line => line.entry.date())
   for at, line in in_order {
