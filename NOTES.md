@@ -17,9 +17,6 @@ May 3, so that its first review period ends on May 17.
 3. **Should a withdrawal alone lead to another round?** It can. A request on May 4 is withdrawn on
    May 5, which starts a period to May 19. A request on May 18 uses round 2, though the agency has
    revised nothing. The alternative is that a round stays open until a new version is handed over.
-4. **Is an objection early if it's logged above a delivery of the same day?** Yes, so it holds nothing
-   up, and silence can accept the part with that defect unfixed. The alternative is to read each
-   day's first deliveries before its objections.
 
 ## Rules that must always hold
 1. Fixing a failure against agreed criteria never uses a revision round.
@@ -31,6 +28,8 @@ May 3, so that its first review period ends on May 17.
    the clause that accepts it.
 6. A milestone can be invoiced when all of its work is accepted, and never before.
 7. While a valid objection is open on a deliverable, it's the agency's turn.
+8. In a replayed log, no objection counts as early if it's dated on or after the day of its part's
+   first delivery.
 
 ## Other rules
 - A valid objection is a defect, or a change request in an included round. A request beyond those is
@@ -59,8 +58,8 @@ May 3, so that its first review period ends on May 17.
   and so begins a new review period, unless the review is held up.
 - Without the silence clause, a review that has run out stays the client's turn, and a late objection
   is still heard.
-- The log is read by date, and within a day in the order of its lines. Entries after the day of the
-  report are left out, and aren't checked against the contract. Only the command warns of them.
+- Entries after the day of the report are left out, and aren't checked against the contract. Only the
+  command warns of them.
 - One bad entry stops the report, since any answer without it could be wrong. An entry is bad if it
   has an unknown field, names an unknown deliverable, part or objection, reuses an objection's id,
   closes an objection twice, signs off or launches an undelivered part, or cites a criterion that only

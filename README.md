@@ -38,6 +38,11 @@ One JSON object on each line, like [example/log.jsonl](example/log.jsonl). Each 
 | `sign_off` | `deliverable`, `parts` | The client accepts. |
 | `launch` | `deliverable`, `parts`, `by` | The work goes live, by the `client` or the `agency`. |
 
+The log is read by date, and within a day in the order of its lines, with one exception. An objection
+that's dated the day of its part's first delivery, and stands above it, is read just below that
+delivery. Any fix or withdrawal of it that stands above the delivery moves too, and the moved lines keep
+their order. Messages give each line's number in the file.
+
 A review period begins when every part is delivered and no valid objection is open, even on a part
 that has since been accepted. It begins afresh with each new version, and when the last such objection
 is fixed or withdrawn. A round stays open for more change requests until its period is over and the
@@ -62,7 +67,9 @@ pub fn ready_to_invoice(contract_json: Str, log_lines: Str, today: Date) -> List
 }
 ```
 
-To take entries as they happen, call `rounds.Project.new(contract)` and then `record(entry)`.
+To take entries as they happen, call `rounds.Project.new(contract)` and then `record(entry)`. Entries
+that are recorded one at a time are taken in the order given, so an objection that's recorded before its
+part's first delivery is early, even on the same day.
 
 ## What's proved
 The proofs begin with a contract and entries that have been read, and stop at the `Status` that
@@ -100,6 +107,8 @@ The proofs begin with a contract and entries that have been read, and stop at th
   milestone has no work.
 - A replay records every entry up to its day, and none that isn't in the log. It loses no objection,
   and closes none unless the log has its fix or its withdrawal.
+- In a replay, no objection counts as early if it's dated on or after the day of its part's first
+  delivery.
 
 **The status**
 - Each part shows its delivery date, its acceptance date and the reason. A deliverable is accepted on
@@ -115,8 +124,8 @@ The proofs begin with a contract and entries that have been read, and stop at th
 ## What's only tested
 - Reading the two files, which includes refusing an unknown field. Blank ids and numbers that are out
   of range are checked at run time, as they're read.
-- That a replay records each line just once and keeps a day's lines in order, and that objections are
-  listed in the order they were raised.
+- That a replay records each line just once, exactly where it reads a moved line, that the day's other
+  lines keep their order, and that objections are listed in the order they were read.
 - The reason that's given for a refusal, the report's wording, the JSON and the command.
 
 Random projects are compared with a separate day-by-day model, on every field of the status. They have

@@ -3,6 +3,7 @@ import time
 import ./calendar { Day, first_day }
 import ./contract { Contract, Deliverable, Flaw, Id }
 import ./log { BadLine, Entry, Line }
+import ./order
 import ./part { Acceptance, Closure, Objection, Outcome, Part }
 import ./review { Event, Ground, Review, keeps_acceptances }
 
@@ -115,8 +116,7 @@ pub fn Project.new(take contract: Contract) -> Project fails Flaw {
   Project { contract, today: first_day, reviews, objections: Map() }
 }
 
-// Records the lines that are dated `through` or earlier, by date. Those of one day keep their
-// order.
+// Records the lines that are dated `through` or earlier, as `order.as_read` arranges them.
 pub fn replay(take contract: Contract, lines: [Line], through: time.Date) -> Project {
   claim if succeeds {
     identical(result.contract, contract) and result.today <= through.day_number()
@@ -154,11 +154,17 @@ pub fn replay(take contract: Contract, lines: [Line], through: time.Date) -> Pro
   }
 
   var project = Project.new(contract)
-  in_order = lines.sorted_by(line => line.entry.date())
+  in_order = order.as_read(lines)
   for at, line in in_order {
     invariant every done in 0..at { project.has_heard(in_order[done].entry) }
     invariant every done in 0..at { Project.record(entry: in_order[done].entry) returned _ }
     invariant project.is_closed_only_by(in_order)
+    invariant every done in 0..at { project.has_received(in_order[done].entry) }
+    invariant every _, filed in project.objections {
+      if filed.state_in(project.reviews)?.kind == :before_delivery {
+        not order.is_delivered_in_time(filed.entry, lines)
+      }
+    }
 
     if line.entry.date() > through { break }
     project.record(line.entry) catch refusal {
@@ -399,6 +405,18 @@ spec fn is_in_place(filed: Filed, contract: Contract, reviews: [Review]) -> Bool
 // Whether the entry is on file, if it's an objection.
 spec fn Project.has_heard(self, entry: Entry) -> Bool {
   if entry is :objection(objection) { @objections.get(objection.id)?.entry == objection }
+}
+
+// Whether the parts that the entry names are with the client, if it's a delivery.
+spec fn Project.has_received(self, entry: Entry) -> Bool {
+  :delivery(work) = entry else return true
+  every at, deliverable in @contract.deliverables {
+    every position, part in deliverable.parts {
+      if deliverable.id == work.deliverable and includes(work.parts, part.id) {
+        @reviews[at].parts[position].delivered_on is not none
+      }
+    }
+  }
 }
 
 spec fn Project.is_closed_only_by(self, lines: [Line]) -> Bool {
