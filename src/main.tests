@@ -76,3 +76,35 @@ test "a missing file or a bad date exits with 2" with scenarios {
     expect run_command("contract log --on 2027-02-30").exit_code == 2
   })
 }
+
+// The app includes no rounds, and line 2 is an objection that cites this criterion.
+fn run_citing(criterion: Str) -> CommandResult {
+  write_file(
+    "contract",
+    contract_text.replace(`"id": "app",`, `"id": "app", "included_rounds": 0,`),
+  )
+  delivery = `{"date": "2027-05-03", "event": "delivery", "deliverable": "app"}`
+  objection = `"event": "objection", "id": "A", "deliverable": "app", "part": "tickets"`
+  write_file(
+    "log",
+    "{delivery}\n\{\"date\": \"2027-05-04\", {objection}, \"criterion\": \"{criterion}\"}",
+  )
+
+  run_command("contract log --on 2027-05-18")
+}
+
+test "a criterion in the wrong case, or with spaces around it, stops the report" with scenarios {
+  with_example(() => {
+    (cited, agreed) = each(("k1", "K1"), ("K1 ", "K1"), ("r1", "R1"))
+    expect run_citing(cited)
+      == refused(1, "log: line 2: the criterion '{cited}' is written '{agreed}' in the contract")
+  })
+}
+
+test "any other unknown criterion is a wish" with scenarios {
+  with_example(() => {
+    result = run_citing("K9")
+    expect result.exit_code == 0
+    expect result.stdout.contains("extra request, round 1 (K9 isn't an agreed criterion)")
+  })
+}
