@@ -86,7 +86,11 @@ fn Track.request_change(edit self) {
   @rounds += 1
 }
 
-// Returns false if it cites a criterion that only other parts have, in any deliverable.
+// No criterion in these tests has a space inside it.
+fn plain_spelling(id: Str) -> Text { id.replace(" ", "").replace("\u{a0}", "").upper_ascii() }
+
+// Returns false if it cites a criterion that only other parts have, in any deliverable, or gets the
+// case of one or the spaces around it wrong.
 fn Track.object(edit self, objection: log.Objection) -> Bool {
   owners = @contract.deliverables.flat_map(work => {
     work.parts
@@ -95,6 +99,10 @@ fn Track.object(edit self, objection: log.Objection) -> Bool {
   })
 
   if not owners.is_empty() and not owners.has((@deliverable.id, objection.part)) { return false }
+  if owners.is_empty() and objection.criterion is some(cited) {
+    agreed = @contract.deliverables.flat_map(work => work.parts.flat_map(it => it.criteria.keys()))
+    if agreed.any(id => plain_spelling(id) == plain_spelling(cited)) { return false }
+  }
 
   var kind = Kind.defect, round: Size? = none
   if not @delivered.has(objection.part) {
@@ -286,14 +294,25 @@ fn some_of(edit rng: random.Rng, take ids: List<Id>) -> List<Id> {
   ids
 }
 
-// Deliverables share the names of their parts. Each part has a criterion that's named after it, and
-// one that they all have.
+fn any_spelling(edit rng: random.Rng, id: Str) -> Id {
+  spaces = ["", "", "", " ", "  ", "\u{a0}"]
+  capitals = rng.below(id.size + 1)
+  letters = "{id[..capitals].upper_ascii()}{id[capitals..]}"
+  "{spaces[rng.below(spaces.size)]}{letters}{spaces[rng.below(spaces.size)]}"
+}
+
+// Deliverables share the names of their parts. Each part has a criterion that's named after it, one
+// that they all have, and its own spelling of a third.
 fn random_deliverable(edit rng: random.Rng, id: Id) -> Deliverable {
   Deliverable {
     id,
     parts: some_of(edit rng, ["a", "b", "c"]).map(part => contract.Part {
       id: part,
-      criteria: Map.of_pairs([("agreed", "It works"), (part, "It's quick")]),
+      criteria: Map.of_pairs([
+        ("agreed", "It works"),
+        (part, "It's quick"),
+        (any_spelling(edit rng, "k"), "It's safe"),
+      ]),
     }),
     review_days: if rng.below(2) == 0 { 1 + rng.below(7) } else { none },
     included_rounds: if rng.below(2) == 0 { rng.below(4) } else { none },
@@ -335,7 +354,7 @@ fn random_entry(edit rng: random.Rng, model: Model) -> Entry {
   closing = Closing { date: day, objection: rng.choice(open)?.id else "0" }
   id = rarely_mistyped(edit rng, "{model.tracks.sum(it => it.complaints.size)}")
   objection = log.Objection { date: day, id, deliverable, part: named[0], note: "Note {id}" }
-  match rng.below(42) {
+  match rng.below(46) {
     0 => :sign_off(Work { date: day, deliverable, parts })
     1 => :launch(Launch { date: day, deliverable, parts, by: :client })
     2 => :launch(Launch { date: day, deliverable, parts, by: :agency })
@@ -345,6 +364,10 @@ fn random_entry(edit rng: random.Rng, model: Model) -> Entry {
     16..=17 => :objection(log.Objection { ..objection, criterion: "invented" })
     18..=22 => :objection(objection)
     23..=26 => :withdrawal(closing)
+    27..=30 => {
+      cited = ["k", "k", "agreed", "a", "invented"][rng.below(5)]
+      :objection(log.Objection { ..objection, criterion: any_spelling(edit rng, cited) })
+    }
     else => :fix(closing)
   }
 }

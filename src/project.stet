@@ -1,5 +1,6 @@
 // Applies the log to the contract. It turns names into positions, and leaves the rules to Review.
 import time
+import unicode
 import ./calendar { Day, first_day }
 import ./contract { Contract, Deliverable, Flaw, Id }
 import ./log { BadLine, Entry, Line }
@@ -52,6 +53,13 @@ pub type Project {
   // Citing an agreed criterion never costs the client a round, wherever the log has put it.
   claim every _, filed in @objections {
     if filed.entry.criterion is some(cited) and is_agreed_anywhere(@contract, cited) {
+      filed.state_in(@reviews)?.round is none
+    }
+  }
+
+  // Nor does citing it in another case, or with other spaces around it.
+  claim every _, filed in @objections {
+    if filed.entry.criterion is some(cited) and resembles_agreed(@contract, cited) {
       filed.state_in(@reviews)?.round is none
     }
   }
@@ -541,6 +549,16 @@ spec fn is_agreed_anywhere(contract: Contract, criterion: Text) -> Bool {
 
   any deliverable in contract.deliverables {
     any part in deliverable.parts { part.criteria.has(criterion) }
+  }
+}
+
+spec fn resembles_agreed(contract: Contract, cited: Text) -> Bool {
+  opaque
+
+  any deliverable in contract.deliverables {
+    any part in deliverable.parts {
+      any id, _ in part.criteria { unicode.trim(id).equals_no_case_ascii(unicode.trim(cited)) }
+    }
   }
 }
 
