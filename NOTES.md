@@ -17,6 +17,9 @@ May 3, so that its first review period ends on May 17.
 3. **Should a withdrawal alone lead to another round?** It can. A request on May 4 is withdrawn on
    May 5, which starts a period to May 19. A request on May 18 uses round 2, though the agency has
    revised nothing. The alternative is that a round stays open until a new version is handed over.
+4. **What counts as a space at either end of a criterion?** Any Unicode white space does, such as a tab
+   or a no-break space, since logs are pasted from mail. The alternative is that only the plain space
+   does, so that "K1" with a no-break space after it would be a change request.
 
 ## Rules that must always hold
 1. Fixing a failure against agreed criteria never uses a revision round.
@@ -30,6 +33,8 @@ May 3, so that its first review period ends on May 17.
 7. While a valid objection is open on a deliverable, it's the agency's turn.
 8. In a replayed log, no objection counts as early if it's dated on or after the day of its part's
    first delivery.
+9. An objection that cites an agreed criterion never uses a round, whatever its case or the spaces
+   around it.
 
 ## Other rules
 - A valid objection is a defect, or a change request in an included round. A request beyond those is
@@ -63,9 +68,9 @@ May 3, so that its first review period ends on May 17.
 - One bad entry stops the report, since any answer without it could be wrong. An entry is bad if it
   has an unknown field, names an unknown deliverable, part or objection, reuses an objection's id,
   closes an objection twice, signs off or launches an undelivered part, or cites a criterion that only
-  other parts have, in any deliverable. So is one from which a review period would run past the year
-  9999.
-- Ids are compared exactly, including their case. An objection's id is unique in the project.
+  other parts have, in any deliverable. So is one that cites a misspelled criterion, as README.md
+  describes, or from which a review period would run past the year 9999.
+- Otherwise ids are compared exactly, including their case. An objection's id is unique in the project.
 - Every deliverable needs a part, and every milestone a deliverable, so a deposit isn't a milestone.
 - Amounts have at most two decimal places. Invoices that have been sent aren't tracked.
 - "Today" is the date in the user's time zone.

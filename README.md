@@ -38,6 +38,10 @@ One JSON object on each line, like [example/log.jsonl](example/log.jsonl). Each 
 | `sign_off` | `deliverable`, `parts` | The client accepts. |
 | `launch` | `deliverable`, `parts`, `by` | The work goes live, by the `client` or the `agency`. |
 
+An objection is refused if its criterion isn't agreed exactly, but matches one anywhere in the contract
+once the case of the letters A to Z, and spaces at either end, are ignored. The message gives an agreed
+id that it matches. An exact id always wins, so a contract may have both "K1" and "k1".
+
 The log is read by date, and within a day in the order of its lines, with one exception. An objection
 that's dated the day of its part's first delivery, and stands above it, is read just below that
 delivery. Any fix or withdrawal of it that stands above the delivery moves too, and the moved lines keep
@@ -76,8 +80,8 @@ The proofs begin with a contract and entries that have been read, and stop at th
 `status_of` returns. They're about calls that return, and don't rule out a panic.
 
 **Rounds**
-- A fix never uses a round, and nor does an objection that cites any criterion in the contract. No
-  round is used without a change request in it.
+- A fix never uses a round, and nor does an objection that cites any criterion in the contract, whatever
+  the case of its letters A to Z or the spaces around it. No round is used without a change request in it.
 - A change request about a part under review joins the open round, or else begins exactly one. It's
   shown in that round, and is an extra request exactly when that round isn't included.
 - Two rounds never begin within one review period. Where periods overlap, the requests made during the

@@ -1,12 +1,12 @@
 // Applies the log to the contract. It turns names into positions, and leaves the rules to Review.
 import time
-import unicode
 import ./calendar { Day, first_day }
 import ./contract { Contract, Deliverable, Flaw, Id }
 import ./log { BadLine, Entry, Line }
 import ./order
 import ./part { Acceptance, Closure, Objection, Outcome, Part }
 import ./review { Event, Ground, Review, keeps_acceptances }
+import ./spelling { Spellings, is_agreed_anywhere, resembles_agreed }
 
 // An objection as it was logged, and where to find its state.
 pub data Filed { entry: log.Objection, deliverable: Size, part: Size, position: Size }
@@ -16,11 +16,13 @@ pub type Project {
   pub readonly today: Day,                         // the date of the latest entry
   internal readonly reviews: List<Review>,         // one for each of the contract's deliverables
   internal readonly objections: Map<Text, Filed>,  // by id, in the order they were raised
+  spellings: Spellings,
 }
   claim @reviews.size == @contract.deliverables.size
   claim every review in @reviews { review.today <= @today }
 
   claim @contract.is_sound()
+  claim @spellings.are_of(@contract)
 
   // Each review has the parts and the terms that the contract gives its deliverable.
   claim every at, review in @reviews {
@@ -79,6 +81,7 @@ pub type Refusal =
   | not_delivered(deliverable: Text, part: Text)
   | criterion_of_another_part(criterion: Text, part: Text)
   | criterion_of_another_deliverable(criterion: Text, deliverable: Text)
+  | misspelled_criterion(cited: Text, agreed: Text)
   | repeated_objection(id: Text)
   | unknown_objection(id: Text)
   | already_closed
@@ -96,6 +99,8 @@ Refusal is Shown {
         "the criterion '{criterion}' belongs to the part '{part}'"
       :criterion_of_another_deliverable(criterion, deliverable) =>
         "the criterion '{criterion}' belongs to the deliverable '{deliverable}'"
+      :misspelled_criterion(cited, agreed) =>
+        "the criterion '{cited}' is written '{agreed}' in the contract"
       :repeated_objection(id) => "there's already an objection '{id}'"
       :unknown_objection(id) => "no objection '{id}' has been raised yet"
       :already_closed => "that objection has already been fixed or withdrawn"
@@ -121,7 +126,8 @@ pub fn Project.new(take contract: Contract) -> Project fails Flaw {
   reviews = contract.deliverables.map(
     deliverable => Review.new(contract.terms_of(deliverable), deliverable.parts.size)
   )
-  Project { contract, today: first_day, reviews, objections: Map() }
+  spellings = Spellings.new(contract)
+  Project { contract, today: first_day, reviews, objections: Map(), spellings }
 }
 
 // Records the lines that are dated `through` or earlier, as `order.as_read` arranges them.
@@ -257,7 +263,7 @@ pub fn Project.record(edit self, entry: Entry) fails Refusal {
 
   prove if entry is :objection(objection)
       and objection.criterion is some(cited)
-      and is_agreed_anywhere(@contract, cited) {
+      and (is_agreed_anywhere(@contract, cited) or resembles_agreed(@contract, cited)) {
     event is :objection(_, :agreed_criterion)
   }
 
@@ -316,20 +322,25 @@ fn Project.resolve_objection(self, objection: log.Objection) -> (Size, Event) {
   at = @find_deliverable(objection.deliverable)
   deliverable = @contract.deliverables[at]
   part = find_part(deliverable, objection.part)
-  (at, :objection(part, ground_of(@contract, deliverable, part, objection.criterion)))
+  (at, :objection(part, @ground_of(deliverable, part, objection.criterion)))
 }
 
 // A criterion that was never agreed is a wish. Another part's is refused, since the log has then
-// probably named the wrong part, and a guess would cost the client a round for a defect.
-fn ground_of(contract: Contract, deliverable: Deliverable, part: Size, cited: Text?) -> Ground {
+// probably named the wrong part, and a guess would cost the client a round for a defect. So is one
+// that differs from an agreed one only in its case or the spaces around it.
+fn Project.ground_of(self, deliverable: Deliverable, part: Size, cited: Text?) -> Ground {
   criterion = cited else return :wish
   if deliverable.parts[part].criteria.has(criterion) { return :agreed_criterion }
   if deliverable.parts.first_where(other => other.criteria.has(criterion)) is some(owner) {
     fail Refusal.criterion_of_another_part(criterion, owner.id)
   }
 
-  if contract.deliverables.first_where(other => other.has_criterion(criterion)) is some(owner) {
+  if @contract.deliverables.first_where(other => other.has_criterion(criterion)) is some(owner) {
     fail Refusal.criterion_of_another_deliverable(criterion, owner.id)
+  }
+
+  if @spellings.agreed_like(criterion) is some(agreed) {
+    fail Refusal.misspelled_criterion(criterion, agreed)
   }
 
   :wish
@@ -454,7 +465,8 @@ spec fn Project.has_names_of(self, entry: Entry, at: Int) -> Bool {
     :objection(objection) => not @objections.has(objection.id) and any part in deliverable.parts {
       part.id == objection.part
         and if objection.criterion is some(cited) {
-          part.criteria.has(cited) or not is_agreed_anywhere(@contract, cited)
+          part.criteria.has(cited)
+            or not (is_agreed_anywhere(@contract, cited) or resembles_agreed(@contract, cited))
         }
     }
     :fix(_) | :withdrawal(_) => true
@@ -542,24 +554,6 @@ spec fn closure_by(entry: Entry, id: Text) -> Closure? {
 spec fn uses_no_round(before: [Review], after: [Review]) -> Bool {
   after.size == before.size
     and every at, review in after { review.schedule.rounds == before[at].schedule.rounds }
-}
-
-spec fn is_agreed_anywhere(contract: Contract, criterion: Text) -> Bool {
-  opaque
-
-  any deliverable in contract.deliverables {
-    any part in deliverable.parts { part.criteria.has(criterion) }
-  }
-}
-
-spec fn resembles_agreed(contract: Contract, cited: Text) -> Bool {
-  opaque
-
-  any deliverable in contract.deliverables {
-    any part in deliverable.parts {
-      any id, _ in part.criteria { unicode.trim(id).equals_no_case_ascii(unicode.trim(cited)) }
-    }
-  }
 }
 
 spec fn cites_agreed_criterion(contract: Contract, objection: log.Objection) -> Bool {

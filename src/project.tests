@@ -42,6 +42,38 @@ test "another deliverable's criterion is refused" {
     == "the criterion 'R1' belongs to the deliverable 'admin'"
 }
 
+test "a criterion is refused with any spaces around it" {
+  cited = each("  k1", "K1\t", "\u{a0}K1\u{a0}")
+  expect refusal_of(objection_citing(cited))
+    == "the criterion '{cited}' is written 'K1' in the contract"
+}
+
+// The same project, where the tickets have one more criterion.
+fn started_with(criterion: Id) -> Project {
+  var contract = harbor_contract()
+  contract.deliverables[1].parts[1].criteria[criterion] = "It works"
+  replay(contract, harbor_log(), date("2027-03-22"))
+}
+
+test "an exact id wins, and only the case of A to Z and the spaces at either end are ignored" {
+  (agreed, cited, kind) = each<(Id, Str, Kind)>(
+    ("k1", "k1", :defect),
+    ("k1", "K1", :defect),
+    ("t1", "t1", :defect),
+    ("K2", "K 2", :change_request),
+    ("É1", "é1", :change_request),
+  )
+
+  var project = started_with(agreed)
+  project.record(objection_citing(cited))
+  expect project.reviews[1].parts[1].objections[0].kind == kind
+}
+
+test "spaces around the contract's own id are ignored too" {
+  var project = started_with(" K2")
+  expect project.record(objection_citing("K2")) fails :misspelled_criterion("K2", " K2")
+}
+
 test "an entry that doesn't fit the contract or the log so far is refused" {
   (fields, message) = each(
     (`"event": "delivery", "deliverable": "web"`, "the contract has no deliverable 'web'"),
