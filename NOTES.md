@@ -1,29 +1,14 @@
 # Notes
 
 ## Open questions about the spec
-Each gives what the program does today. The dates are in 2027, with the example's app delivered on
-May 3, so that its first review period ends on May 17.
-
-1. **May one period's change requests be in two rounds, where periods overlap?** They can be. A request
-   on May 4 is fixed on May 10, which starts a period to May 24. Requests on May 17 and 18 are both in
-   that period, but in rounds 1 and 2. With one included round, the second has to be quoted. That
-   follows the settled rule on early fixes, but not the letter of rule 2. The alternatives are that a
-   fix ends the earlier period, so that quick fixes use up the client's rounds, or that a round lasts
-   through every period in which it takes a request, so that one round could go on for ever.
-2. **Should a round that begins after its period has ended stay open for a while?** It closes as soon
-   as the next period begins. With a defect open since May 4, the client requests a change on May 25,
-   and the agency fixes both at once. Another request on May 25 uses a second round. The alternative
-   is that such a round stays open for the length of a period.
-3. **Should a withdrawal alone lead to another round?** It can. A request on May 4 is withdrawn on
-   May 5, which starts a period to May 19. A request on May 18 uses round 2, though the agency has
-   revised nothing. The alternative is that a round stays open until a new version is handed over.
-4. **What counts as a space at either end of a criterion?** Any Unicode white space does, such as a tab
+1. **What counts as a space at either end of a criterion?** Any Unicode white space does, such as a tab
    or a no-break space, since logs are pasted from mail. The alternative is that only the plain space
    does, so that "K1" with a no-break space after it would be a change request.
 
 ## Rules that must always hold
 1. Fixing a failure against agreed criteria never uses a revision round.
-2. All change requests within one review period use exactly one round.
+2. All change requests within one review period use exactly one round. For counting rounds, a day
+   belongs to one period: the earlier, where that has a round.
 3. Silence counts as acceptance only after a complete delivery and a full review period with no
    valid objection open on any part of the deliverable, accepted or not.
 4. What has been accepted stays accepted, with the same delivery date, acceptance date and reason.
@@ -35,6 +20,8 @@ May 3, so that its first review period ends on May 17.
    first delivery.
 9. An objection that cites an agreed criterion never uses a round, whatever its case or the spaces
    around it.
+10. While a round's last day is shown, a change request on a part under review joins that round up to
+    that day, and never after it.
 
 ## Other rules
 - A valid objection is a defect, or a change request in an included round. A request beyond those is
@@ -44,11 +31,17 @@ May 3, so that its first review period ends on May 17.
 - Included rounds are for each deliverable, since each has its own review periods.
 - An early fix doesn't cut a round short. It can start a new period, but a round that has begun still
   covers every change request up to the last day of the period in which it began. Otherwise the agency
-  could use up the client's rounds by fixing each request at once. So for rule 2, a request in two
-  overlapping periods counts towards the earlier one if that has a round, and else towards the later.
+  could use up the client's rounds by fixing each request at once. So the requests made during the
+  new period can be in two rounds.
 - A change request that comes before the first review period counts towards that period. One that
   comes after a period has ended, and before the next begins, counts towards the one that ended.
-- A round stays used even if its requests are withdrawn.
+- A round that begins after its period has ended closes when the next period begins, even on the same
+  day.
+- A round stays used even if its requests are withdrawn. A period that follows a withdrawal counts like
+  any other, so it can have a round of its own though nothing was revised.
+- The latest round's last day is shown, whether it's included or extra, once another period has begun on
+  a later day than its own did, and until that last day is over. It's shown during a hold-up too, but
+  not once every part is accepted.
 - An objection that's first raised before its part's delivery, or after its acceptance, is listed. It
   uses no round and holds nothing up, even if the part is delivered later. Warranties aren't tracked.
 - An open valid objection holds up its whole deliverable's review, even after its own part is signed
