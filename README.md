@@ -53,6 +53,10 @@ is fixed or withdrawn. A round stays open for more change requests until its per
 next has begun. [NOTES.md](NOTES.md) has the finer rules, which you should compare with your own
 contract.
 
+So a round can close before the review ends. Each deliverable's `rounds`, in the status and the JSON, has
+`open_until`: the last day on which a change request still joins the latest round. It's null with no
+round, with no later period yet, after that day, or once every part is accepted.
+
 ## The library
 [rounds.stet](rounds.stet) lists its types and calls, none of which reads a file or the clock. In
 another project, run `stet add DIR agency/rounds`, where DIR is this folder, and then:

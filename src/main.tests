@@ -34,6 +34,7 @@ test "the status as JSON" with scenarios {
       == status.of(project.replay(harbor_contract(), harbor_log(), day), day)
     expect output.contains(`"invoiceable_from": "2027-03-17"`)
     expect output.contains(`"invoiceable_from": null`)
+    expect output.replace(" ", "").contains("\"extra\":1,\n\"open_until\":null\n")
     expect output.contains(`"amount": 24500.50`)
   })
 }

@@ -190,10 +190,23 @@ fn Track.stage(self) -> Stage {
   if @countdowns.all(it => it.is_over) { :review_overdue } else { :in_review }
 }
 
-// Lets a copy of the newest countdown run out.
 fn Track.deadline(self) -> Date? {
   if not @is_clients_turn() { return none }
-  var countdown = try @countdowns.last(), day = @today
+  @last_day_of(try @countdowns.last())
+}
+
+fn Track.round_open_until(self) -> Date? {
+  own = try @countdowns.last_where(it => it.has_round)
+  if @is_accepted() or own.is_over or not @countdowns.any(it => it.start > own.start) {
+    return none
+  }
+
+  @last_day_of(own)
+}
+
+// Lets a copy of the countdown run out.
+fn Track.last_day_of(self, running: Countdown) -> Date? {
+  var countdown = running, day = @today
   while not countdown.is_over {
     day = day_after(day)
     countdown.tick(day, @contract)
@@ -218,6 +231,7 @@ fn Track.status(self) -> DeliverableStatus {
       included: @allowance(),
       used: @rounds_with(:change_request),
       extra: @rounds_with(:extra_request),
+      open_until: @round_open_until(),
     },
     parts: @part_ids().map(id => PartStatus {
       id,
@@ -406,6 +420,10 @@ test "the runs reach every stage, kind of objection and way to accept" {
   expect Kind.all.all(kind => tracks.any(track => track.complaints.any(it => it.kind == kind)))
   expect Basis.all.all(basis => tracks.any(track => track.accepted.any((_, it) => it.1 == basis)))
   expect tracks.any(track => track.rounds >= 4)
+
+  // A round's last day is shown for an extra round, and during a hold-up.
+  closing = tracks.filter(track => track.round_open_until() is not none)
+  expect closing.any(it => it.rounds > it.allowance()) and closing.any(it => it.owes_a_fix())
 
   // Of the milestones over two deliverables, one is half earned, and one was earned on two days.
   days = ends.flat_map(end => end.contract.milestones.map(milestone => {

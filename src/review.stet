@@ -104,6 +104,12 @@ pub fn Review.deadline(self) -> Day? {
   if is_with_client(@parts) { @schedule.periods.last()?.last_day } else { none }
 }
 
+// The latest round's last day, until it's over or there's nothing left to ask a change in.
+pub fn Review.round_open_until(self) -> Day? {
+  last_day = try @schedule.last_day_of_round()
+  if @today <= last_day and @parts.any(part => part.acceptance is none) { last_day } else { none }
+}
+
 // Lets time pass, so that a review period may run out.
 pub fn Review.advance_to(edit self, day: Day) {
   proved require day >= @today

@@ -84,6 +84,12 @@ pub fn Schedule.has_open_round(self, day: Day) -> Bool {
   round.period + 1 >= @periods.size or day <= @periods[round.period].last_day
 }
 
+// The last day on which a request joins the latest round. It has none until the next period begins.
+pub fn Schedule.last_day_of_round(self) -> Day? {
+  round = try @rounds.last()
+  if round.period + 1 < @periods.size { @periods[round.period].last_day } else { none }
+}
+
 // Returns the number, from 1, of the round that a change request on this day is part of.
 pub fn Schedule.take_request(edit self, day: Day) -> Size {
   proved require @is_dated_by(day)

@@ -31,7 +31,12 @@ pub data ObjectionStatus {
 }
 
 // `used` counts only included rounds, and `extra` those that came after them.
-pub data Rounds { included: Size, used: Size, extra: Size }
+pub data Rounds {
+  included: Size,
+  used: Size,
+  extra: Size,
+  open_until: Date? = none,  // the last day on which a change request joins the latest round
+}
 
 pub data DeliverableStatus {
   id: Id,
@@ -62,6 +67,7 @@ pub data Status {
 // Every field is always written, so that a reader sees one shape.
 pub Status is Json
 pub DeliverableStatus is Json { writes_null = true }
+pub Rounds is Json { writes_null = true }
 pub PartStatus is Json { writes_null = true }
 pub ObjectionStatus is Json { writes_null = true }
 pub MilestoneStatus is Json { writes_null = true }
@@ -246,7 +252,12 @@ fn accepted_on(parts: [Part]) -> Day? {
 fn rounds_of(review: Review) -> Rounds {
   included = review.terms.included_rounds
   used = min(review.schedule.rounds.size, included)
-  Rounds { included, used, extra: review.schedule.rounds.size - used }
+  Rounds {
+    included,
+    used,
+    extra: review.schedule.rounds.size - used,
+    open_until: date_of(review.round_open_until()),
+  }
 }
 
 fn objections_of(project: Project, at: Size) -> List<ObjectionStatus> {

@@ -197,5 +197,62 @@ test "a request's fix moves below the delivery with it" {
   expect app.objections.map(it => (it.kind, it.round)) == [(:change_request, 1)]
   expect app.objections[0].outcome == :fixed and app.objections[0].closed_on == on("05-03")
   expect app.review_ends_on == on("05-17")
-  expect app.rounds == Rounds { included: 2, used: 1, extra: 0 }
+  expect app.rounds == Rounds { included: 2, used: 1, extra: 0, open_until: none }
+}
+
+fn with_app_rounds(included: Size) -> Contract {
+  var contract = harbor_contract()
+  contract.deliverables[1].included_rounds = included
+  contract
+}
+
+// Round 1 begins in the period that ends on May 17.
+fn requested() -> Text { app_delivery("05-03") + request("05-04", "A") }
+
+test "a round's last day is given from when the next period begins until it's over" {
+  entries = requested() + fix("05-10", "A")
+  contract = with_app_rounds(each(0, 1))
+  expect app_on("05-05", entries, contract).rounds.open_until is none
+  expect app_on("05-10", entries, contract).review_ends_on == on("05-24")
+  expect app_on("05-10", entries, contract).rounds.open_until == on("05-17")
+  expect app_on("05-17", entries, contract).rounds.open_until == on("05-17")
+  expect app_on("05-18", entries, contract).rounds.open_until is none
+}
+
+test "a request joins the round on its last day, and not on the next" {
+  entries = requested() + fix("05-10", "A") + request("05-17", "B") + request("05-18", "C")
+  held_up = app_on("05-17", entries, with_app_rounds(1))
+  expect held_up.objections[1].round == 1 and held_up.turn == :agency
+  expect held_up.rounds.open_until == on("05-17")
+
+  app = app_on("05-18", entries, with_app_rounds(1))
+  expect app.objections[2].kind == :extra_request and app.objections[2].round == 2
+  expect app.rounds.open_until is none
+}
+
+test "a period that follows a withdrawal closes the round like any other" {
+  entries =
+    requested() + entry("05-05", `"event": "withdrawal", "objection": "A"`) + request("05-18", "B")
+  app = app_on("05-05", entries)
+  expect app.review_ends_on == on("05-19") and app.rounds.open_until == on("05-17")
+  expect app_on("05-18", entries).objections[1].round == 2
+}
+
+test "a round has no last day once every part is accepted" {
+  entries = requested() + fix("05-10", "A")
+  one_part = app_entry("05-11", "sign_off", `"parts": ["tickets"]`)
+  expect app_on("05-11", entries + one_part).rounds.open_until == on("05-17")
+
+  whole = entry("05-11", `"event": "sign_off", "deliverable": "app"`)
+  expect app_on("05-11", entries + whole).rounds.open_until is none
+}
+
+test "a round that begins late closes when the next period begins" {
+  entries = app_delivery("05-03")
+    + defect("05-04", "A")
+    + request("05-25", "B")
+    + fix("05-25", "A")
+    + fix("05-25", "B")
+  expect app_on("05-25", entries).rounds.open_until is none
+  expect app_on("05-25", entries + request("05-25", "C")).objections[2].round == 2
 }
