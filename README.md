@@ -55,7 +55,8 @@ contract.
 
 So a round can close before the review ends. Each deliverable's `rounds`, in the status and the JSON, has
 `open_until`: the last day on which a change request still joins the latest round. It's null with no
-round, with no later period yet, after that day, or once every part is accepted.
+round, with no later period yet, after that day, or once every part is accepted. When it's given, the
+report has a line such as `Round 1 takes change requests until 2027-05-17`.
 
 ## The library
 [rounds.stet](rounds.stet) lists its types and calls, none of which reads a file or the clock. In

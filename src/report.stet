@@ -11,6 +11,7 @@ pub fn text(status: Status) -> Text {
     out.add("\n")
     out.add(line("{deliverable.id}: {stage_text(deliverable)}"))
     out.add(line("  {rounds_text(deliverable.rounds)}"))
+    if open_round_text(deliverable.rounds) is some(open) { out.add(line("  {open}")) }
     out.add(section("Parts", deliverable.parts.map(part_row), "  "))
     out.add(section("Objections", deliverable.objections.map(objection_row), "  "))
   }
@@ -51,6 +52,11 @@ fn stage_text(deliverable: DeliverableStatus) -> Text {
 fn rounds_text(rounds: Rounds) -> Text {
   included = "Included rounds used: {rounds.used} of {rounds.included}"
   if rounds.extra == 0 { included } else { "{included}, and {rounds.extra} extra" }
+}
+
+fn open_round_text(rounds: Rounds) -> Text? {
+  last_day = try rounds.open_until
+  "Round {rounds.used + rounds.extra} takes change requests until {last_day}"
 }
 
 table basis_text(basis: Basis) -> Str {

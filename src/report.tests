@@ -1,4 +1,4 @@
-import ./contract { Contract }
+import ./contract { Contract, Id }
 import ./log
 import ./project
 import ./samples { date, harbor_contract, harbor_log, log_text }
@@ -47,4 +47,34 @@ test "text from the files can't forge a line" {
   contract.project = "App\nforged"
   report = report_on("2027-03-02", contract, log.parse(log_text.replace("Gray", `\nforged\u001b`)))
   expect not report.contains("\nforged") and not report.contains("\u{1b}")
+}
+
+fn fixed_request(id: Id, raised_on: Str, fixed_on: Str) -> List<log.Entry> {
+  [
+    :objection(log.Objection { date: date(raised_on), id, deliverable: "app", part: "tickets" }),
+    :fix(log.Closing { date: date(fixed_on), objection: id }),
+  ]
+}
+
+// The app includes one round, and a request in it is fixed on May 10, before these entries.
+fn report_after_a_fix(day: Str, later: [log.Entry]) -> Text {
+  var contract = harbor_contract()
+  contract.deliverables[1].included_rounds = 1
+  delivery = log.Entry.delivery(log.Work { date: date("2027-05-03"), deliverable: "app" })
+  entries = [delivery] + fixed_request("A", "2027-05-04", "2027-05-10") + later
+  report_on(day, contract, entries.map(entry => log.Line { number: 1, entry }))
+}
+
+test "a round's last day is shown under the rounds used" {
+  expect report_after_a_fix("2027-05-10", []).contains(
+    "\n  Included rounds used: 1 of 1\n  Round 1 takes change requests until 2027-05-17\n  Parts\n"
+  )
+
+  expect report_after_a_fix("2027-05-19", fixed_request("B", "2027-05-18", "2027-05-19"))
+    .contains("1 of 1, and 1 extra\n  Round 2 takes change requests until 2027-05-24\n")
+}
+
+test "an accepted deliverable has no line for an open round" {
+  sign_off = log.Entry.sign_off(log.Work { date: date("2027-05-11"), deliverable: "app" })
+  expect not report_after_a_fix("2027-05-11", [sign_off]).contains("takes change requests")
 }
