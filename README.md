@@ -126,6 +126,8 @@ The proofs begin with a contract and entries that have been read, and stop at th
   last day of a full period from the latest new version, or the latest closing of a valid objection if
   that came later.
 - The used and extra rounds add up to those begun, and none is extra until the included ones are used.
+- A round's last day is shown exactly when NOTES.md says. A change request about a part under review
+  joins that round up to that day, and never after it. No entry moves that day.
 - Each objection is listed once, under its own deliverable, with its kind, round, outcome and dates.
 - A milestone can be invoiced exactly when every part of its deliverables is accepted, from the day
   that the last was, and for the agreed amount. Until then it lists those that it waits for.

@@ -286,6 +286,12 @@ pub fn Review.record(edit self, day: Day, event: Event) {
       and (old @schedule).periods.last() != newest
       and @schedule.periods == old @schedule.periods + [newest])
 
+  // Once a round has a last day, nothing moves it.
+  claim if (old @schedule).last_day_of_round() is some(last) {
+    @schedule.last_day_of_round() == last
+      or (day > last and @schedule.rounds.size > (old @schedule).rounds.size)
+  }
+
   // No review period begins while a valid objection is open.
   claim if @parts.any(part => part.has_fixes_owed()) { @schedule.periods == old @schedule.periods }
 
@@ -320,6 +326,12 @@ pub fn Review.record(edit self, day: Day, event: Event) {
   if begins_review and is_with_client(@parts) {
     prove every earlier in @schedule.periods { earlier.last_day <= period.last_day } by {
       later_start_never_ends_sooner(@terms.calendar, earlier, period, @terms.review_days)
+    }
+
+    prove every same_day in @schedule.periods {
+      if same_day.start == period.start { period.last_day <= same_day.last_day }
+    } by {
+      later_start_never_ends_sooner(@terms.calendar, period, same_day, @terms.review_days)
     }
 
     @schedule.begin_period(period)

@@ -13,6 +13,11 @@ pub type Schedule { pub readonly periods: List<Period> = [], pub readonly rounds
     every earlier in 0..later { @periods[earlier].last_day <= @periods[later].last_day }
   }
 
+  // Each begins on a later day than those before it.
+  claim every later in 0..@periods.size {
+    every earlier in 0..later { @periods[earlier].start < @periods[later].start }
+  }
+
   // No two rounds count towards the same review period.
   claim every later in 0..@rounds.size {
     every earlier in 0..later { @rounds[earlier].period < @rounds[later].period }
@@ -69,6 +74,7 @@ pub spec fn Schedule.covers(self, number: Int, day: Day) -> Bool {
 pub fn Schedule.begin_period(edit self, period: Period) {
   proved require @is_dated_by(period.start)
   proved require every earlier in @periods { earlier.last_day <= period.last_day }
+  proved require if @periods.last()?.start == period.start { @periods.last() == period }
   claim @periods
     == if (old @periods).last() == period { old @periods } else { old @periods + [period] }
 
@@ -86,6 +92,10 @@ pub fn Schedule.has_open_round(self, day: Day) -> Bool {
 
 // The last day on which a request joins the latest round. It has none until the next period begins.
 pub fn Schedule.last_day_of_round(self) -> Day? {
+  claim if result is some(last) {
+    every day: Day { @has_open_round(day) == (day <= last) }
+  }
+
   round = try @rounds.last()
   if round.period + 1 < @periods.size { @periods[round.period].last_day } else { none }
 }

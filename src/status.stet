@@ -6,6 +6,7 @@ import ./contract { Amount, Contract, Id, Milestone }
 import ./part { Basis, Kind, Outcome, Part }
 import ./project { Filed, Project }
 import ./review { Party, Review }
+import ./schedule { Schedule }
 
 pub table Stage            | turn: Party? {
   awaiting_delivery        | :agency
@@ -100,6 +101,20 @@ pub fn of(project: Project, date: Date) -> Status {
     }
   }
 
+  // A round's last day is shown just while the client needs the warning.
+  claim if succeeds {
+    every at, deliverable in result.deliverables {
+      shows_open_round(deliverable, project.reviews[at].schedule, date.day_number())
+    }
+  }
+
+  // A change request joins that round up to the day that's shown, and never after it.
+  claim if succeeds {
+    every at, deliverable in result.deliverables {
+      closes_as_shown(deliverable.rounds, project.reviews[at].schedule)
+    }
+  }
+
   // While a valid objection is open, it's the agency's turn and silence accepts nothing.
   claim if succeeds {
     every at, deliverable in result.deliverables {
@@ -168,6 +183,8 @@ fn deliverable_status(project: Project, at: Size, day: Day) -> DeliverableStatus
   claim if has_open_objection(project.reviews[at]) { is_held_up(result) }
   claim shows_review(result, project, at, day)
   claim shows_objections(result.objections, result.id, project)
+  claim shows_open_round(result, project.reviews[at].schedule, day)
+  claim closes_as_shown(result.rounds, project.reviews[at].schedule)
 
   var review = copy project.reviews[at]
   review.advance_to(day)
@@ -431,6 +448,23 @@ spec fn shows_rounds(shown: Rounds, begun: Int, included: Int) -> Bool {
     and shown.used + shown.extra == begun
     and shown.used <= included
     and (shown.extra == 0 or shown.used == included)
+}
+
+spec fn shows_open_round(shown: DeliverableStatus, schedule: Schedule, day: Day) -> Bool {
+  if schedule.rounds.last() is some(round)
+      and schedule.periods.get(round.period) is some(own)
+      and (any other in schedule.periods { other.start > own.start })
+      and day <= own.last_day
+      and not is_all_accepted(shown) {
+    shown.rounds.open_until?.day_number() == own.last_day
+  } else {
+    shown.rounds.open_until is none
+  }
+}
+
+spec fn closes_as_shown(shown: Rounds, schedule: Schedule) -> Bool {
+  last = shown.open_until else return true
+  every day: Day { schedule.has_open_round(day) == (day <= last.day_number()) }
 }
 
 spec fn shows_objections(shown: [ObjectionStatus], deliverable: Id, project: Project) -> Bool {
