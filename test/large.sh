@@ -46,3 +46,29 @@ awk 'BEGIN {
 
 "$PROGRAM" "$(dirname "$0")/../example/contract.json" log.jsonl --on 2027-05-24 > out
 grep -qx "app: the client's turn, to review by 2027-06-07" out
+
+# 50,000 objections and their fixes stand above that day's delivery. Each cites an unknown criterion,
+# and so is looked for among 10,000 agreed ones.
+awk 'BEGIN {
+  printf "{\"project\": \"Large\", \"currency\": \"EUR\", \"review_days\": 14, \"included_rounds\": 1,"
+  printf "\"deliverables\": [{\"id\": \"app\", \"parts\": [{\"id\": \"p\", \"criteria\": {"
+  for (c = 0; c < 10000; c++) printf "%s\"C%d\": \"Works\"", c ? "," : "", c
+  print "}}]}]}"
+}' > contract.json
+
+awk 'BEGIN {
+  for (n = 0; n < 50000; n++) {
+    printf "{\"date\": \"2027-05-03\", \"event\": \"objection\", \"id\": \"%d\",", n
+    printf "\"deliverable\": \"app\", \"part\": \"p\", \"criterion\": \"X%d\"}\n", n
+    printf "{\"date\": \"2027-05-03\", \"event\": \"fix\", \"objection\": \"%d\"}\n", n
+  }
+  print "{\"date\": \"2027-05-10\", \"event\": \"delivery\", \"deliverable\": \"app\"}"
+  print "{\"date\": \"2027-05-03\", \"event\": \"delivery\", \"deliverable\": \"app\"}"
+}' > log.jsonl
+
+"$PROGRAM" contract.json log.jsonl --on 2027-05-10 > out
+test "$(grep -c 'change request, round 1 .* fixed on 2027-05-03$' out)" = 50000
+grep -qx '  Round 1 takes change requests until 2027-05-17' out
+
+"$PROGRAM" contract.json log.jsonl --on 2027-05-10 --json > out
+grep -q '"open_until": "2027-05-17"' out
