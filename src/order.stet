@@ -31,22 +31,36 @@ internal fn as_read(lines: [Line]) -> List<Line> {
     }
   }
 
-  places = places_of(lines)
-  var positions = List.filled_by(lines.size, at => at)
-  spec unsorted = positions
-  positions.sort_by(at => places[at])
-  proof permutation_map(positions, unsorted, at => lines[at])
-  prove identical(unsorted.map(at => lines[at]), lines)
-  prove every at in 0..lines.size { unsorted[at] == at and positions.has(at) }
-  prove every at, position in positions {
-    every other in 0..lines.size {
+  positions = sorted_positions(places_of(lines))
+  in_order = List.filled_by(lines.size, at => lines[positions[at]])
+  proof permutation_map(positions, range_list(0, lines.size), at => lines[at])
+  prove identical(range_list(0, lines.size).map(at => lines[at]), lines)
+  prove identical(positions.map(at => lines[at]), in_order)
+  in_order
+}
+
+// Those that share a place keep their order.
+fn sorted_positions(places: [Place]) -> List<Int> {
+  claim result.size == places.size and every position in result { 0 <= position < places.size }
+  claim is_permutation(result, range_list(0, places.size))
+  claim every later, position in result {
+    every earlier in 0..later { places[result[earlier]].day <= places[position].day }
+  }
+
+  claim every at, position in result {
+    every other in 0..places.size {
       if places[other] < places[position] {
-        any above in 0..at { positions[above] == other }
+        any above in 0..at { result[above] == other }
       }
     }
   }
 
-  positions.map(at => lines[at])
+  var positions = List.filled_by(places.size, at => at)
+  spec unsorted = positions
+  prove identical(unsorted, range_list(0, places.size))
+  positions.sort_by(at => places[at])
+  prove every at in 0..places.size { unsorted[at] == at and positions.has(at) }
+  positions
 }
 
 fn day_of(line: Line) -> Day { line.entry.date().day_number() }
