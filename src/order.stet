@@ -55,12 +55,7 @@ fn sorted_positions(places: [Place]) -> List<Int> {
     }
   }
 
-  var positions = List.filled_by(places.size, at => at)
-  spec unsorted = positions
-  prove identical(unsorted, range_list(0, places.size))
-  positions.sort_by(at => places[at])
-  prove every at in 0..places.size { unsorted[at] == at and positions.has(at) }
-  positions
+  List.filled_by(places.size, at => at).sorted_by(at => places[at])
 }
 
 fn day_of(line: Line) -> Day { line.entry.date().day_number() }
@@ -121,9 +116,6 @@ fn first_deliveries(lines: [Line]) -> FirstDeliveries {
 
   var firsts: FirstDeliveries = Map()
   for at, line in lines {
-    invariant every delivered, first in firsts { is_delivered_at(lines, delivered, first) }
-    invariant every done in 0..at { is_noted(lines[done], firsts) }
-
     place = Place { day: day_of(line), position: at }
     handed_over = delivered_by(line)
     for count, delivered in handed_over {

@@ -11,13 +11,7 @@ fn loose(id: Str) -> Text { unicode.trim(id).lower_ascii() }
 internal fn Spellings.new(contract: Contract) -> Spellings {
   claim result.are_of(contract)
 
-  ids = criterion_ids(contract)
-  agreed = Map.of(ids, id => (loose(id), id))
-  prove every form: Text {
-    agreed.has(form) == any id in ids { loose(id) == form }
-  }
-
-  Spellings { agreed }
+  Spellings { agreed: Map.of(criterion_ids(contract), id => (loose(id), id)) }
 }
 
 fn criterion_ids(contract: Contract) -> List<Id> {

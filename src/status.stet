@@ -267,6 +267,9 @@ fn accepted_on(parts: [Part]) -> Day? {
 }
 
 fn rounds_of(review: Review) -> Rounds {
+  claim shows_rounds(result, review.schedule.rounds.size, review.terms.included_rounds)
+  claim result.open_until?.day_number() == review.round_open_until()
+
   included = review.terms.included_rounds
   used = min(review.schedule.rounds.size, included)
   Rounds {
