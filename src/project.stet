@@ -181,6 +181,18 @@ pub fn replay(take contract: Contract, lines: [Line], through: time.Date) -> Pro
     }
 
     if line.entry.date() > through { break }
+
+    // An objection that's in time finds its part delivered.
+    prove if line.entry is :objection(objection) and order.is_delivered_in_time(objection, lines) {
+      every which, deliverable in project.contract.deliverables {
+        every position, part in deliverable.parts {
+          if deliverable.id == objection.deliverable and part.id == objection.part {
+            project.reviews[which].parts[position].delivered_on is not none
+          }
+        }
+      }
+    }
+
     project.record(line.entry) catch refusal {
       fail BadLine { number: line.number, reason: refusal.text() }
     }
