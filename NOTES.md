@@ -1,9 +1,7 @@
 # Notes
 
 ## Open questions about the spec
-1. **What counts as a space at either end of a criterion?** Any Unicode white space does, such as a tab
-   or a no-break space, since logs are pasted from mail. The alternative is that only the plain space
-   does, so that "K1" with a no-break space after it would be a change request.
+None.
 
 ## Rules that must always hold
 1. Fixing a failure against agreed criteria never uses a revision round.
@@ -22,10 +20,23 @@
    around it.
 10. While a round's last day is shown, a change request on a part under review joins that round up to
     that day, and never after it.
+11. An extra is charged only at the price that the client approved, and only once it's done and its
+    part is accepted.
+12. The client is never charged for an objection that cites an agreed criterion, or for a request in
+    an included round.
+13. No milestone or extra is invoiced twice, or before it can be.
 
 ## Other rules
-- A valid objection is a defect, or a change request in an included round. A request beyond those is
-  counted in an extra round and listed to be quoted, but holds nothing up.
+- A valid objection is a defect, a change request in an included round, or an extra from its approval
+  on. A request beyond the included rounds is counted in an extra round and listed to be quoted, but
+  holds nothing up until it's approved.
+- An extra is a quoted objection. Approval changes neither its kind nor its round, and undoes no
+  acceptance. So one that comes on the day after the review period finds that silence has come first.
+- An extra that's withdrawn after approval isn't charged, but still shows its price and its approval.
+- Extras are listed in the order in which their first quotes were read, which for a moved quote is
+  below the delivery.
+- An invoice is judged where it stands in its day, so it has to be below a fix or a sign-off that it
+  needs. It can't be changed or taken back.
 - The program doesn't judge whether a criterion really failed. An objection that cites an agreed
   criterion is a defect until the agency logs a fix or the client withdraws it.
 - Included rounds are for each deliverable, since each has its own review periods.
@@ -43,7 +54,8 @@
   a later day than its own did, and until that last day is over. It's shown during a hold-up too, but
   not once every part is accepted.
 - An objection that's first raised before its part's delivery, or after its acceptance, is listed. It
-  uses no round and holds nothing up, even if the part is delivered later. Warranties aren't tracked.
+  uses no round, and holds nothing up unless it's approved as an extra, even if the part is delivered
+  later. Warranties aren't tracked.
 - An open valid objection holds up its whole deliverable's review, even after its own part is signed
   off or accepted by live use. No review period begins, and silence accepts nothing. Other
   deliverables aren't affected.
@@ -62,8 +74,13 @@
   has an unknown field, names an unknown deliverable, part or objection, reuses an objection's id,
   closes an objection twice, signs off or launches an undelivered part, or cites a criterion that only
   other parts have, in any deliverable. So is one that cites a misspelled criterion, as README.md
-  describes, or from which a review period would run past the year 9999.
+  describes, or a quote, an approval or an invoice that README.md's rules refuse. So is any entry but
+  a quote or an invoice from which a review period would run past the year 9999.
+- Any Unicode white space counts as a space at either end of a criterion, such as a tab or a no-break
+  space.
 - Otherwise ids are compared exactly, including their case. An objection's id is unique in the project.
+  A milestone, an objection and an invoice may share an id.
 - Every deliverable needs a part, and every milestone a deliverable, so a deposit isn't a milestone.
-- Amounts have at most two decimal places. Invoices that have been sent aren't tracked.
+- Amounts have at most two decimal places, and may be 0. A total that's too large to hold stops the
+  report.
 - "Today" is the date in the user's time zone.
