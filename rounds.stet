@@ -5,6 +5,7 @@ import json
 import time { Date }
 import ./src/calendar
 import ./src/contract
+import ./src/extras
 import ./src/log
 import ./src/part
 import ./src/project
@@ -29,6 +30,7 @@ pub type Work = log.Work
 pub type Objection = log.Objection
 pub type Closing = log.Closing
 pub type Launch = log.Launch
+pub type Quote = log.Quote
 pub type PartIds = log.PartIds
 pub type Party = review.Party
 
@@ -41,6 +43,8 @@ pub type DeliverableStatus = status.DeliverableStatus
 pub type PartStatus = status.PartStatus
 pub type ObjectionStatus = status.ObjectionStatus
 pub type MilestoneStatus = status.MilestoneStatus
+pub type ExtraStatus = extras.ExtraStatus
+pub type ExtraState = extras.ExtraState
 pub type Stage = status.Stage
 pub type Rounds = status.Rounds
 pub type Basis = part.Basis

@@ -1,7 +1,7 @@
 // The project log, which has one JSON object on each line. README.md describes them.
 import json { Json }
 import time
-import ./contract { Id }
+import ./contract { Amount, Id }
 import ./review { Party }
 
 const byte_order_mark = "\u{feff}"
@@ -32,6 +32,8 @@ pub data Objection {
 
 pub data Closing { date: time.Date, objection: Id, note: Text = "" }
 
+pub data Quote { date: time.Date, objection: Id, amount: Amount, note: Text = "" }
+
 pub type Entry =
   | delivery(Work)
   | objection(Objection)
@@ -39,6 +41,7 @@ pub type Entry =
   | withdrawal(Closing)
   | sign_off(Work)
   | launch(Launch)
+  | quote(Quote)
 
 pub Entry is Json { tag = :member("event") }
 
@@ -48,6 +51,7 @@ pub fn Entry.date(self) -> time.Date {
     :objection(objection) => objection.date
     :fix(closing) | :withdrawal(closing) => closing.date
     :launch(launch) => launch.date
+    :quote(quote) => quote.date
   }
 }
 

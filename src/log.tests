@@ -22,6 +22,9 @@ test "a bad entry is refused with its line number" {
     `{"date": "2027-03-01", "event": "delivery", "deliverable": "app", "parts": []}`,
     `{"date": "2027-03-01", "event": "sign_off", "deliverable": "app", "part": "tickets"}`,
     `{"date": "2027-03-01", "event": "launch", "deliverable": "app"}`,
+    `{"date": "2027-03-01", "event": "quote", "objection": "A"}`,
+    `{"date": "2027-03-01", "event": "quote", "objection": "A", "amount": -1}`,
+    `{"date": "2027-03-01", "event": "quote", "objection": "A", "amount": 1.005}`,
   )
 
   expect parse("{delivery}\n{bad}\n") fails BadLine { number: 2, .. }

@@ -4,7 +4,8 @@ import json
 import random
 import time { Date }
 import ./contract { Contract, Deliverable, Id, Milestone, Money }
-import ./log { Closing, Entry, Launch, Work }
+import ./extras { ExtraState, ExtraStatus }
+import ./log { Closing, Entry, Launch, Quote, Work }
 import ./part { Basis, Kind }
 import ./project { Project }
 import ./samples { date }
@@ -137,6 +138,13 @@ fn Track.hand_over(edit self, part: Str) -> Bool {
   true
 }
 
+fn Track.can_quote(self, id: Str) -> Bool {
+  open = @complaints.first_where(it => it.id == id and it.outcome is none) else return false
+  is_agreed = @deliverable.parts.any(part => part.criteria.any((it, _) => open.criterion == it))
+  open.kind is :extra_request
+    or (open.kind is :before_delivery | :after_acceptance and not is_agreed)
+}
+
 // Returns false if the entry can't have happened.
 fn Track.record(edit self, entry: Entry) -> Bool {
   var is_fresh = not @is_clients_turn()
@@ -169,6 +177,7 @@ fn Track.record(edit self, entry: Entry) -> Bool {
       if parts.any(part => not @delivered.has(part)) { return false }
       if @contract.live_use_is_acceptance and launch.by == :client { @accept(parts, :live_use) }
     }
+    :quote(quote) => return @can_quote(quote.objection)
   }
 
   if is_fresh and @is_clients_turn() and not @countdowns.any(it => it.start == @today) {
@@ -247,7 +256,7 @@ fn Track.rounds_with(self, kind: Kind) -> Size {
   Set.of(@complaints.filter_map(it => if it.kind == kind { it.round } else { none })).size
 }
 
-data Model { contract: Contract, today: Date, tracks: List<Track> }
+data Model { contract: Contract, today: Date, tracks: List<Track>, quotes: List<Quote> = [] }
 
 fn Model.new(agreed: Contract, today: Date) -> Model {
   tracks = agreed.deliverables.map(deliverable => Track { contract: agreed, deliverable, today })
@@ -272,9 +281,12 @@ fn Model.record(edit self, entry: Entry) -> Bool {
     :launch(launch) => launch.deliverable == track.deliverable.id
     :objection(objection) => objection.deliverable == track.deliverable.id
     :fix(closing) | :withdrawal(closing) => track.has_heard(closing.objection)
+    :quote(quote) => track.has_heard(quote.objection)
   }) else return false
 
-  @tracks[at].record(entry)
+  if not @tracks[at].record(entry) { return false }
+  if entry is :quote(quote) { @quotes.push(quote) }
+  true
 }
 
 fn Model.status(self) -> Status {
@@ -283,11 +295,31 @@ fn Model.status(self) -> Status {
     date: @today,
     currency: @contract.currency,
     deliverables: @tracks.map(track => track.status()),
-    milestones: @contract.milestones.map(milestone => @invoice(milestone)),
+    milestones: @contract.milestones.map(milestone => @milestone(milestone)),
+    extras: @extras(),
   }
 }
 
-fn Model.invoice(self, milestone: Milestone) -> MilestoneStatus {
+fn Model.extras(self) -> List<ExtraStatus> {
+  var ids = List<Id>()
+  for quote in @quotes { ids.push_unique(quote.objection) }
+  ids.map(id => @extra(id) else panic("it was quoted"))
+}
+
+fn Model.extra(self, id: Id) -> ExtraStatus? {
+  quote = try @quotes.last_where(it => it.objection == id)
+  track = try @tracks.first_where(it => it.has_heard(id))
+  complaint = try track.complaints.first_where(it => it.id == id)
+  ExtraStatus {
+    id,
+    deliverable: track.deliverable.id,
+    amount: quote.amount,
+    quoted_on: quote.date,
+    state: if complaint.outcome is none { :quoted } else { :not_charged },
+  }
+}
+
+fn Model.milestone(self, milestone: Milestone) -> MilestoneStatus {
   var days = List<Date>(), waiting_for = List<Id>()
   for track in @tracks {
     if not milestone.deliverables.has(track.deliverable.id) { continue }
@@ -368,7 +400,7 @@ fn random_entry(edit rng: random.Rng, model: Model) -> Entry {
   closing = Closing { date: day, objection: rng.choice(open)?.id else "0" }
   id = rarely_mistyped(edit rng, "{model.tracks.sum(it => it.complaints.size)}")
   objection = log.Objection { date: day, id, deliverable, part: named[0], note: "Note {id}" }
-  match rng.below(46) {
+  match rng.below(56) {
     0 => :sign_off(Work { date: day, deliverable, parts })
     1 => :launch(Launch { date: day, deliverable, parts, by: :client })
     2 => :launch(Launch { date: day, deliverable, parts, by: :agency })
@@ -382,6 +414,11 @@ fn random_entry(edit rng: random.Rng, model: Model) -> Entry {
       cited = ["k", "k", "agreed", "a", "invented"][rng.below(5)]
       :objection(log.Objection { ..objection, criterion: any_spelling(edit rng, cited) })
     }
+    31..=40 => :quote(Quote {
+      date: day,
+      objection: closing.objection,
+      amount: Money.units(rng.below(99_999)),
+    })
     else => :fix(closing)
   }
 }
@@ -420,6 +457,7 @@ test "the runs reach every stage, kind of objection and way to accept" {
   expect Kind.all.all(kind => tracks.any(track => track.complaints.any(it => it.kind == kind)))
   expect Basis.all.all(basis => tracks.any(track => track.accepted.any((_, it) => it.1 == basis)))
   expect tracks.any(track => track.rounds >= 4)
+  expect ExtraState.all.all(state => ends.any(end => end.extras().any(it => it.state == state)))
 
   // A round's last day is shown for an extra round, and during a hold-up.
   closing = tracks.filter(track => track.round_open_until() is not none)
@@ -458,12 +496,13 @@ fn is_about(entry: Entry, ids: [Id]) -> Bool {
   match entry {
     :objection(objection) => ids.has(objection.id)
     :fix(closing) | :withdrawal(closing) => ids.has(closing.objection)
+    :quote(quote) => ids.has(quote.objection)
     else => false
   }
 }
 
 // Today's lines as a replay reads them. A part's first delivery pulls down the objections to it
-// that stand above it, with their fixes and withdrawals.
+// that stand above it, with the lines that answer them.
 fn Model.as_read(self, entries: [Entry]) -> List<Entry> {
   var above = List<Entry>(), so_far = copy self
   for entry in entries {
@@ -481,6 +520,22 @@ fn Model.as_read(self, entries: [Entry]) -> List<Entry> {
   above
 }
 
+fn Model.first_refused(self, entries: [Entry]) -> Entry? {
+  var so_far = copy self
+  for entry in @as_read(entries) {
+    if not so_far.record(entry) { return entry }
+  }
+
+  none
+}
+
+// The position of the entry that stops the library's replay.
+fn refused_at(agreed: Contract, entries: [Entry], today: Date) -> Int {
+  lines = List.filled_by(entries.size, at => log.Line { number: at, entry: entries[at] })
+  _ = project.replay(agreed, lines, today) catch log.BadLine(bad) { return bad.number }
+  panic("the library took a log that the model refuses")
+}
+
 // One model says which entries can be written next, and another reads each day when it's over.
 fn compare_replay(seed: u64, day_count: Size, most_a_day: Size) {
   var rng = random.new(seed)
@@ -491,6 +546,13 @@ fn compare_replay(seed: u64, day_count: Size, most_a_day: Size) {
     for _ in 0..rng.below(most_a_day + 1) {
       entry = random_entry(edit rng, writer)
       if writer.record(entry) { entries.push(entry) }
+    }
+
+    // A move can put a quoted request in an included round. The replay has to blame the same line.
+    while reader.first_refused(entries) is some(refused) {
+      earlier = days.flat_map(it => it)
+      at = refused_at(reader.contract, earlier + entries, reader.today)
+      expect entries.remove(at - earlier.size) == refused
     }
 
     for entry in reader.as_read(entries) { expect reader.record(entry) }

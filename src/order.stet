@@ -18,7 +18,7 @@ type FirstDeliveries = Map<Delivered, Place>
 type Moves = Map<(Day, Id), Size>
 
 // Lines are read by date, and those of one day keep their order, with one exception. An objection
-// above its part's first delivery is read just below it, along with any fix or withdrawal of it.
+// above its part's first delivery is read just below it, along with the lines that answer it.
 internal fn as_read(lines: [Line]) -> List<Line> {
   claim result.size == lines.size and is_permutation(result, lines)
   claim every later, line in result {
@@ -80,6 +80,7 @@ fn place_of(line: Line, at: Size, firsts: FirstDeliveries, moves: Moves) -> Plac
   delivery = match line.entry {
     :objection(objection) => first_delivery_on_its_day(objection, firsts)
     :fix(closing) | :withdrawal(closing) => moves.get((day, closing.objection))
+    :quote(quote) => moves.get((day, quote.objection))
     :delivery(_) | :sign_off(_) | :launch(_) => none
   }
 

@@ -2,7 +2,8 @@
 import time
 import ./calendar { Day, first_day }
 import ./contract { Contract, Deliverable, Flaw, Id }
-import ./log { BadLine, Entry, Line }
+import ./ledger { Ledger }
+import ./log { BadLine, Entry, Line, Quote }
 import ./order
 import ./part { Acceptance, Closure, Objection, Outcome, Part }
 import ./review { Event, Ground, Review, keeps_acceptances }
@@ -16,6 +17,7 @@ pub type Project {
   pub readonly today: Day,                         // the date of the latest entry
   internal readonly reviews: List<Review>,         // one for each of the contract's deliverables
   internal readonly objections: Map<Text, Filed>,  // by id, in the order they were raised
+  internal readonly ledger: Ledger,
   spellings: Spellings,
 }
   claim @reviews.size == @contract.deliverables.size
@@ -85,6 +87,8 @@ pub type Refusal =
   | repeated_objection(id: Text)
   | unknown_objection(id: Text)
   | already_closed
+  | covered_by_criterion(id: Text, criterion: Text)
+  | covered_by_round(id: Text)
 
 Refusal is Shown {
   fn text(self) -> Text {
@@ -104,6 +108,9 @@ Refusal is Shown {
       :repeated_objection(id) => "there's already an objection '{id}'"
       :unknown_objection(id) => "no objection '{id}' has been raised yet"
       :already_closed => "that objection has already been fixed or withdrawn"
+      :covered_by_criterion(id, criterion) =>
+        "the objection '{id}' cites the agreed criterion '{criterion}', so it can't be quoted"
+      :covered_by_round(id) => "the objection '{id}' is in an included round, so it can't be quoted"
     }
   }
 }
@@ -127,7 +134,14 @@ pub fn Project.new(take contract: Contract) -> Project fails Flaw {
     deliverable => Review.new(contract.terms_of(deliverable), deliverable.parts.size)
   )
   spellings = Spellings.new(contract)
-  Project { contract, today: first_day, reviews, objections: Map(), spellings }
+  Project {
+    contract,
+    today: first_day,
+    reviews,
+    objections: Map(),
+    ledger: Ledger.new(),
+    spellings,
+  }
 }
 
 // Records the lines that are dated `through` or earlier, as `order.as_read` arranges them.
@@ -206,8 +220,11 @@ pub fn Project.record(edit self, entry: Entry) fails Refusal {
   claim if fails { identical(self, old self) } else { @today == entry.date().day_number() }
 
   // An entry is refused only if it's bad, and then always.
-  claim succeeds == any at in 0..@reviews.size {
-    (old self).has_names_of(entry, at) and (old self).is_ready_for(entry, at)
+  claim succeeds == match entry {
+    :quote(quote) => (old self).allows_quote(quote)
+    else => any at in 0..@reviews.size {
+      (old self).has_names_of(entry, at) and (old self).is_ready_for(entry, at)
+    }
   }
 
   // No entry but an objection can use a round, so a fix never does.
@@ -262,6 +279,8 @@ pub fn Project.record(edit self, entry: Entry) fails Refusal {
   day = entry.date().day_number()
   if day < @today { fail Refusal.out_of_order(time.Date.from_day_number(@today)) }
 
+  if entry is :quote(quote) { return @record_quote(quote) }
+
   (at, event) = @resolve(entry)
   prove every other, deliverable in @contract.deliverables {
     (@subject_of(entry) == deliverable.id) == (other == at)
@@ -300,8 +319,31 @@ pub fn Project.record(edit self, entry: Entry) fails Refusal {
   }
 }
 
+fn Project.record_quote(edit self, quote: Quote) {
+  proved require quote.date.day_number() >= @today
+
+  id = quote.objection
+  filed = @find_objection(id)
+  criteria = @contract.deliverables[filed.deliverable].parts[filed.part].criteria
+  if filed.entry.criterion is some(cited) and criteria.has(cited) {
+    fail Refusal.covered_by_criterion(id, cited)
+  }
+
+  objection = @state_of(filed)
+  if objection.kind is :change_request { fail Refusal.covered_by_round(id) }
+  if objection.closure is not none { fail Refusal.already_closed }
+
+  @ledger.add_quote(quote)
+  @today = quote.date.day_number()
+}
+
+internal fn Project.state_of(self, filed: Filed) -> Objection {
+  @reviews[filed.deliverable].parts[filed.part].objections[filed.position]
+}
+
 // Returns the position of the deliverable that the entry is about, and what happens to it.
 fn Project.resolve(self, entry: Entry) -> (Size, Event) {
+  proved require entry is not :quote(_)
   claim if succeeds {
     @means(entry, result.0, result.1) and @has_names_of(entry, result.0)
   }
@@ -326,6 +368,7 @@ fn Project.resolve(self, entry: Entry) -> (Size, Event) {
     :objection(objection) => @resolve_objection(objection)
     :fix(closing) => @resolve_closing(closing.objection, :fixed)
     :withdrawal(closing) => @resolve_closing(closing.objection, :withdrawn)
+    :quote(_) => panic("this entry is for the ledger, and not for a review")
   }
 }
 
@@ -359,8 +402,12 @@ fn Project.ground_of(self, deliverable: Deliverable, part: Size, cited: Text?) -
 }
 
 fn Project.resolve_closing(self, id: Str, outcome: Outcome) -> (Size, Event) {
-  filed = @objections.get(id) else fail Refusal.unknown_objection(id)
+  filed = @find_objection(id)
   (filed.deliverable, :closure(filed.part, filed.position, outcome))
+}
+
+fn Project.find_objection(self, id: Str) -> read Filed {
+  @objections.get(id) else fail Refusal.unknown_objection(id)
 }
 
 fn Project.find_deliverable(self, id: Str) -> Size {
@@ -458,13 +505,14 @@ spec fn Project.is_closed_only_by(self, lines: [Line]) -> Bool {
   }
 }
 
-// The id of the deliverable that the entry is about.
+// The id of the deliverable whose review the entry is for.
 spec fn Project.subject_of(self, entry: Entry) -> Text? {
   match entry {
     :delivery(work) | :sign_off(work) => work.deliverable
     :launch(launch) => launch.deliverable
     :objection(objection) => objection.deliverable
     :fix(closing) | :withdrawal(closing) => @objections.get(closing.objection)?.entry.deliverable
+    :quote(_) => none
   }
 }
 
@@ -482,6 +530,7 @@ spec fn Project.has_names_of(self, entry: Entry, at: Int) -> Bool {
         }
     }
     :fix(_) | :withdrawal(_) => true
+    :quote(_) => false
   }
 }
 
@@ -504,7 +553,24 @@ spec fn Project.is_ready_for(self, entry: Entry, at: Int) -> Bool {
       }
     :fix(closing) | :withdrawal(closing) => @objections.get(closing.objection) is some(filed)
       and filed.state_in(@reviews)?.closure is none
+    :quote(_) => false
   }
+}
+
+// Whether the objection is for work that the contract doesn't already cover.
+spec fn Project.is_chargeable(self, filed: Filed) -> Bool {
+  filed.state_in(@reviews) is some(objection)
+    and objection.kind is :extra_request | :before_delivery | :after_acceptance
+    and if filed.entry.criterion is some(cited) {
+      not is_agreed_anywhere(@contract, cited) and not resembles_agreed(@contract, cited)
+    }
+}
+
+spec fn Project.allows_quote(self, quote: Quote) -> Bool {
+  quote.date.day_number() >= @today
+    and @objections.get(quote.objection) is some(filed)
+    and @is_chargeable(filed)
+    and filed.state_in(@reviews)?.closure is none
 }
 
 // Whether the entry leaves the part at this position with these dates and this reason.
@@ -599,6 +665,7 @@ spec fn Project.means(self, entry: Entry, at: Size, event: Event) -> Bool {
       and @objections.get(closing.objection) is some(filed)
       and filed.is_at(at, part, position)
       and (outcome is :fixed) == (entry is :fix(_))
+    :quote(_) => false
   }
 }
 

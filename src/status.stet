@@ -3,6 +3,7 @@ import json { Json }
 import time { Date }
 import ./calendar { Day }
 import ./contract { Amount, Contract, Id, Milestone }
+import ./extras { ExtraStatus }
 import ./part { Basis, Kind, Outcome, Part }
 import ./project { Filed, Project }
 import ./review { Party, Review }
@@ -63,6 +64,7 @@ pub data Status {
   currency: Text,
   deliverables: List<DeliverableStatus>,
   milestones: List<MilestoneStatus>,
+  extras: List<ExtraStatus>,
 }
 
 // Every field is always written, so that a reader sees one shape.
@@ -173,6 +175,7 @@ pub fn of(project: Project, date: Date) -> Status {
     currency: project.contract.currency,
     deliverables,
     milestones,
+    extras: extras.of(project),
   }
 }
 
