@@ -31,6 +31,7 @@ pub type Objection = log.Objection
 pub type Closing = log.Closing
 pub type Launch = log.Launch
 pub type Quote = log.Quote
+pub type Approval = log.Approval
 pub type PartIds = log.PartIds
 pub type Party = review.Party
 

@@ -10,6 +10,12 @@ pub type ReviewDays = Int where it >= 1
 pub const first_day = -719_528
 const final_day = 2_932_896
 
+pub fn date_of(day: Day?) -> time.Date? {
+  claim result?.day_number() == day
+
+  time.Date.from_day_number(try day)
+}
+
 // Holidays never count. Saturdays and Sundays count unless only business days do.
 pub data Calendar { business_days_only: Bool = false, holidays: Set<Day> = Set() }
 

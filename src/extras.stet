@@ -1,34 +1,51 @@
 // Where each quoted objection stands, for the status.
 import json { Json }
 import time { Date }
+import ./calendar { Day, date_of }
 import ./contract { Amount, Id }
 import ./log { Quote }
+import ./part { Objection }
 import ./project { Project }
 
-pub type ExtraState = quoted | not_charged
+pub type ExtraState = quoted | approved | done | invoiceable | not_charged
 
 pub data ExtraStatus {
   id: Id,  // its objection's
   deliverable: Id,
   amount: Amount,
   quoted_on: Date,
+  approved_on: Date?,
   state: ExtraState,
+  invoiceable_from: Date?,
 }
 
 pub ExtraStatus is Json { writes_null = true }
 
-internal fn of(project: Project) -> List<ExtraStatus> {
-  project.ledger.quotes.values().map(quote => extra_status(project, quote))
+internal fn of(project: Project, day: Day) -> List<ExtraStatus> {
+  project.ledger.quotes.values().map(quote => extra_status(project, quote, day))
 }
 
-fn extra_status(project: Project, quote: Quote) -> ExtraStatus {
+fn extra_status(project: Project, quote: Quote, day: Day) -> ExtraStatus {
   filed = project.objections.get(quote.objection) else panic("only an objection is quoted")
   objection = project.state_of(filed)
+  invoiceable_from = project.extra_invoiceable_from(filed, day)
   ExtraStatus {
     id: quote.objection,
     deliverable: filed.entry.deliverable,
     amount: quote.amount,
     quoted_on: quote.date,
-    state: if objection.closure is none { :quoted } else { :not_charged },
+    approved_on: date_of(objection.approved_on),
+    state: if invoiceable_from is not none { :invoiceable } else { progress_of(objection) },
+    invoiceable_from: date_of(invoiceable_from),
+  }
+}
+
+// The state of an extra that can't be invoiced.
+fn progress_of(objection: Objection) -> ExtraState {
+  match (objection.approved_on, objection.closure?.outcome) {
+    (none, none) => :quoted
+    (some(_), none) => :approved
+    (some(_), some(:fixed)) => :done
+    (none, some(:fixed)) | (_, some(:withdrawn)) => :not_charged
   }
 }

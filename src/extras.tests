@@ -1,5 +1,4 @@
-import ./contract { Contract }
-import ./log { Closing, Entry, Line, PartIds, Work }
+import ./log { Approval, Closing, Entry, Line, Work }
 import ./samples { date, harbor_contract }
 import ./status { Status }
 
@@ -14,6 +13,10 @@ fn objection(day: Str, id: Id = "A", criterion: Id? = none) -> Entry {
 
 fn quote(day: Str, amount: Amount, id: Id = "A") -> Entry {
   :quote(Quote { date: on(day), objection: id, amount })
+}
+
+fn approval(day: Str, id: Id = "A") -> Entry {
+  :approval(Approval { date: on(day), objection: id })
 }
 
 fn fix(day: Str) -> Entry { :fix(Closing { date: on(day), objection: "A" }) }
@@ -46,7 +49,7 @@ test "a later quote replaces the price, and quoting holds nothing up" {
 test "an extra that's closed without approval isn't charged" {
   closed = quoted_twice() + [each(fix("05-19"), withdrawal("05-19"))]
   expect status_on("05-19", closed).extras[0].state == :not_charged
-  expect refusal_of(closed + [quote("05-20", 1)])
+  expect refusal_of(closed + [each(quote("05-20", 1), approval("05-20"))])
     == "line 6: that objection has already been fixed or withdrawn"
 }
 
@@ -77,4 +80,92 @@ test "nor can a request in an included round, or one that's unknown" {
 test "a request above its day's delivery isn't quoted as an early one" {
   expect refusal_of([objection("05-03"), quote("05-03", 250), delivery()], included_rounds: 1)
     == "line 2: the objection 'A' is in an included round, so it can't be quoted"
+}
+
+// The approval comes on the review period's last day.
+fn approved() -> List<Entry> { requested([quote("05-06", 1200.50), approval("05-17")]) }
+
+test "an approved extra holds up the review, and keeps its kind and round" {
+  shown = status_on("05-18", approved())
+  app = shown.deliverables[1]
+  expect app.turn == :agency and app.parts.map(it => it.accepted_on) == [none, none]
+  expect app.objections.map(it => (it.kind, it.round)) == [(:extra_request, 1)]
+  expect app.rounds == status.Rounds { included: 0, used: 0, extra: 1 }
+  expect shown.extras[0].state == :approved and shown.extras[0].approved_on == on("05-17")
+}
+
+test "its fix begins a review, and it can be invoiced once its part is accepted" {
+  done = status_on("05-20", approved() + [fix("05-20")])
+  expect done.extras[0].state == :done and done.deliverables[1].review_ends_on == on("06-03")
+
+  accepted = status_on("06-04", approved() + [fix("05-20")])
+  expect accepted.deliverables[1].parts.map(it => it.accepted_by) == [:silence, :silence]
+  expect accepted.extras[0].state == :invoiceable
+  expect accepted.extras[0].invoiceable_from == on("06-04")
+}
+
+test "its withdrawal begins a review too, and it's never charged" {
+  entries = approved() + [withdrawal("05-20")]
+  expect status_on("05-20", entries).deliverables[1].review_ends_on == on("06-03")
+
+  extra = status_on(each("05-20", "06-04"), entries).extras[0]
+  expect extra.state == :not_charged and extra.invoiceable_from is none
+}
+
+test "an approval needs a quote, and settles the price for good" {
+  expect refusal_of(requested([approval("05-05")]))
+    == "line 3: the objection 'A' hasn't been quoted"
+  expect refusal_of(approved() + [each(quote("05-17", 2000), approval("05-17"))])
+    == "line 5: that objection's price has already been approved"
+}
+
+// The approval is a day too late to stop silence.
+fn approved_late() -> List<Entry> {
+  requested([delivery("admin"), quote("05-06", 1200.50), approval("05-18"), fix("05-25")])
+}
+
+test "an approval undoes no acceptance, and the extra can then be invoiced from its fix" {
+  shown = status_on("05-18", approved_late())
+  expect shown.deliverables[1].stage == :accepted_with_fixes_owed
+  expect shown.deliverables[1].parts.map(it => it.accepted_by) == [:silence, :silence]
+  expect shown.milestones[1].invoiceable_from == on("05-18")
+  expect status_on("05-25", approved_late()).extras[0].invoiceable_from == on("05-25")
+}
+
+fn with_tickets_signed_off() -> List<Entry> {
+  sign_off = Entry.sign_off(Work { date: on("05-10"), deliverable: "app", parts: ["tickets"] })
+  requested([quote("05-05", 400), approval("05-06"), fix("05-07"), sign_off])
+    + [objection("05-11", "B"), quote("05-11", 300, "B"), approval("05-12", "B")]
+}
+
+test "an extra waits only for its own part's acceptance" {
+  shown = status_on("05-10", with_tickets_signed_off())
+  expect shown.extras[0].invoiceable_from == on("05-10")
+  expect shown.deliverables[1].stage == :in_review
+  expect shown.deliverables[1].review_ends_on == on("05-21")
+}
+
+test "an approved extra on an accepted part holds up the rest" {
+  app = status_on("05-24", with_tickets_signed_off()).deliverables[1]
+  expect app.turn == :agency and app.parts[0].accepted_on is none
+  expect app.objections[1].kind == :after_acceptance and app.objections[1].round is none
+}
+
+test "an early request that's approved holds up the review, and uses no round" {
+  entries = [objection("04-20"), quote("04-21", 900), approval("04-22"), delivery(), fix("05-19")]
+  app = status_on("05-18", entries).deliverables[1]
+  expect app.turn == :agency and app.parts.map(it => it.accepted_on) == [none, none]
+  expect app.rounds == status.Rounds { included: 0, used: 0, extra: 0 }
+
+  shown = status_on("06-03", entries)
+  expect shown.deliverables[1].parts.map(it => it.accepted_by) == [:silence, :silence]
+  expect shown.extras[0].invoiceable_from == on("06-03")
+}
+
+test "a quote and an approval move below the delivery with their objection" {
+  entries = [objection("05-03"), quote("05-03", 250), approval("05-03"), fix("05-03"), delivery()]
+  shown = status_on("05-03", entries)
+  expect shown.deliverables[1].objections.map(it => (it.kind, it.round)) == [(:extra_request, 1)]
+  expect shown.extras[0].state == :done
+  expect status_on("05-18", entries).extras[0].invoiceable_from == on("05-18")
 }

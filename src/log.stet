@@ -33,6 +33,7 @@ pub data Objection {
 pub data Closing { date: time.Date, objection: Id, note: Text = "" }
 
 pub data Quote { date: time.Date, objection: Id, amount: Amount, note: Text = "" }
+pub data Approval { date: time.Date, objection: Id, note: Text = "" }
 
 pub type Entry =
   | delivery(Work)
@@ -42,6 +43,7 @@ pub type Entry =
   | sign_off(Work)
   | launch(Launch)
   | quote(Quote)
+  | approval(Approval)
 
 pub Entry is Json { tag = :member("event") }
 
@@ -52,6 +54,7 @@ pub fn Entry.date(self) -> time.Date {
     :fix(closing) | :withdrawal(closing) => closing.date
     :launch(launch) => launch.date
     :quote(quote) => quote.date
+    :approval(approval) => approval.date
   }
 }
 

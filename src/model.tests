@@ -5,7 +5,7 @@ import random
 import time { Date }
 import ./contract { Contract, Deliverable, Id, Milestone, Money }
 import ./extras { ExtraState, ExtraStatus }
-import ./log { Closing, Entry, Launch, Quote, Work }
+import ./log { Approval, Closing, Entry, Launch, Quote, Work }
 import ./part { Basis, Kind }
 import ./project { Project }
 import ./samples { date }
@@ -43,6 +43,7 @@ data Track {
   delivered: Map<Text, Date> = Map(),
   accepted: Map<Text, (Date, Basis)> = Map(),
   complaints: List<ObjectionStatus> = [],
+  approved: Map<Text, Date> = Map(),
   countdowns: List<Countdown> = [],
   rounds: Size = 0,
 }
@@ -53,7 +54,9 @@ fn Track.is_accepted(self) -> Bool { @accepted.size == @deliverable.parts.size }
 fn Track.allowance(self) -> Size { @deliverable.included_rounds else @contract.included_rounds }
 
 fn Track.owes_a_fix(self) -> Bool {
-  @complaints.any(it => it.outcome is none and it.kind is :defect | :change_request)
+  @complaints.any(
+    it => it.outcome is none and (it.kind is :defect | :change_request or @approved.has(it.id))
+  )
 }
 
 fn Track.is_clients_turn(self) -> Bool {
@@ -177,7 +180,15 @@ fn Track.record(edit self, entry: Entry) -> Bool {
       if parts.any(part => not @delivered.has(part)) { return false }
       if @contract.live_use_is_acceptance and launch.by == :client { @accept(parts, :live_use) }
     }
-    :quote(quote) => return @can_quote(quote.objection)
+    :quote(quote) => return @can_quote(quote.objection) and not @approved.has(quote.objection)
+    :approval(approval) => {
+      id = approval.objection
+      if @approved.has(id) or not @complaints.any(it => it.id == id and it.outcome is none) {
+        return false
+      }
+
+      @approved[id] = @today
+    }
   }
 
   if is_fresh and @is_clients_turn() and not @countdowns.any(it => it.start == @today) {
@@ -282,6 +293,8 @@ fn Model.record(edit self, entry: Entry) -> Bool {
     :objection(objection) => objection.deliverable == track.deliverable.id
     :fix(closing) | :withdrawal(closing) => track.has_heard(closing.objection)
     :quote(quote) => track.has_heard(quote.objection)
+    :approval(approval) =>
+      track.has_heard(approval.objection) and @quotes.any(it => it.objection == approval.objection)
   }) else return false
 
   if not @tracks[at].record(entry) { return false }
@@ -310,12 +323,23 @@ fn Model.extra(self, id: Id) -> ExtraStatus? {
   quote = try @quotes.last_where(it => it.objection == id)
   track = try @tracks.first_where(it => it.has_heard(id))
   complaint = try track.complaints.first_where(it => it.id == id)
+  var state: ExtraState = if complaint.outcome is none { :quoted } else { :not_charged }
+  var invoiceable_from: Date? = none
+  if track.approved.has(id) and complaint.outcome is none { state = :approved }
+  if track.approved.has(id) and complaint.outcome == :fixed { state = :done }
+  if state is :done and track.accepted.get(complaint.part) is some((accepted_on, _)) {
+    state = :invoiceable
+    invoiceable_from = max(accepted_on, complaint.closed_on else panic("it was fixed"))
+  }
+
   ExtraStatus {
     id,
     deliverable: track.deliverable.id,
     amount: quote.amount,
     quoted_on: quote.date,
-    state: if complaint.outcome is none { :quoted } else { :not_charged },
+    approved_on: track.approved.get(id),
+    state,
+    invoiceable_from,
   }
 }
 
@@ -400,7 +424,9 @@ fn random_entry(edit rng: random.Rng, model: Model) -> Entry {
   closing = Closing { date: day, objection: rng.choice(open)?.id else "0" }
   id = rarely_mistyped(edit rng, "{model.tracks.sum(it => it.complaints.size)}")
   objection = log.Objection { date: day, id, deliverable, part: named[0], note: "Note {id}" }
-  match rng.below(56) {
+  quoted = model.quotes.last()?.objection else "0"
+  priced = if rng.below(2) == 0 { quoted } else { closing.objection }
+  match rng.below(66) {
     0 => :sign_off(Work { date: day, deliverable, parts })
     1 => :launch(Launch { date: day, deliverable, parts, by: :client })
     2 => :launch(Launch { date: day, deliverable, parts, by: :agency })
@@ -414,11 +440,9 @@ fn random_entry(edit rng: random.Rng, model: Model) -> Entry {
       cited = ["k", "k", "agreed", "a", "invented"][rng.below(5)]
       :objection(log.Objection { ..objection, criterion: any_spelling(edit rng, cited) })
     }
-    31..=40 => :quote(Quote {
-      date: day,
-      objection: closing.objection,
-      amount: Money.units(rng.below(99_999)),
-    })
+    31..=40 =>
+      :quote(Quote { date: day, objection: priced, amount: Money.units(rng.below(99_999)) })
+    41..=50 => :approval(Approval { date: day, objection: priced })
     else => :fix(closing)
   }
 }
@@ -497,6 +521,7 @@ fn is_about(entry: Entry, ids: [Id]) -> Bool {
     :objection(objection) => ids.has(objection.id)
     :fix(closing) | :withdrawal(closing) => ids.has(closing.objection)
     :quote(quote) => ids.has(quote.objection)
+    :approval(approval) => ids.has(approval.objection)
     else => false
   }
 }

@@ -81,6 +81,7 @@ fn place_of(line: Line, at: Size, firsts: FirstDeliveries, moves: Moves) -> Plac
     :objection(objection) => first_delivery_on_its_day(objection, firsts)
     :fix(closing) | :withdrawal(closing) => moves.get((day, closing.objection))
     :quote(quote) => moves.get((day, quote.objection))
+    :approval(approval) => moves.get((day, approval.objection))
     :delivery(_) | :sign_off(_) | :launch(_) => none
   }
 

@@ -1,10 +1,10 @@
 // A part of a deliverable: the smallest thing that's delivered, objected to or accepted.
-import ./calendar { Day }
+import ./calendar { Day, Period }
 
 pub type Basis = sign_off | silence | live_use
 pub data Acceptance { day: Day, basis: Basis }
 
-// Only a valid objection holds up the review, and has to be fixed.
+// `is_valid` says whether an objection is valid as soon as it's raised.
 pub table Kind     | is_valid: Bool {
   defect           | true   // It cites an agreed criterion.
   change_request   | true   // It's a new wish, in an included round.
@@ -18,10 +18,19 @@ claim every kind: Kind { kind.is_valid == (kind is :defect | :change_request) }
 pub type Outcome = fixed | withdrawn
 pub data Closure { day: Day, outcome: Outcome }
 
-// `round` counts from 1.
-pub data Objection { raised_on: Day, kind: Kind, round: Size? = none, closure: Closure? = none }
+// `round` counts from 1. `approved_on` is when the client agreed to pay for it as an extra.
+pub data Objection {
+  raised_on: Day,
+  kind: Kind,
+  round: Size? = none,
+  approved_on: Day? = none,
+  closure: Closure? = none,
+}
 
-pub fn Objection.is_owed(self) -> Bool { @kind.is_valid and @closure is none }
+// Only a valid objection holds up the review, and has to be fixed.
+pub fn Objection.is_valid(self) -> Bool { @kind.is_valid or @approved_on is not none }
+
+pub fn Objection.is_owed(self) -> Bool { @is_valid() and @closure is none }
 
 pub type Part {
   // When the version that's under review, or that was accepted, was handed over.
@@ -68,21 +77,34 @@ pub spec fn Part.is_dated_by(self, day: Day) -> Bool {
   (if @delivered_on is some(delivered) { delivered <= day })
     and (if @acceptance is some(acceptance) { acceptance.day <= day })
     and every objection in @objections {
-      if objection.closure is some(closure) { closure.day <= day }
+      (if objection.approved_on is some(approved) { approved <= day })
+        and if objection.closure is some(closure) { closure.day <= day }
     }
 }
 
 // Whether the client has had this version ever since that day, with no valid objection open.
 pub spec fn Part.is_clear_since(self, day: Day) -> Bool {
   @delivered_on is some(delivered) and delivered <= day and every objection in @objections {
-    if objection.kind.is_valid { objection.closure is some(closure) and closure.day <= day }
+    if objection.is_valid() { objection.closure is some(closure) and closure.day <= day }
   }
+}
+
+// The same, up to the period's last day. An extra may have been approved since.
+pub spec fn Part.was_clear_during(self, period: Period) -> Bool {
+  @delivered_on is some(delivered)
+    and delivered <= period.start
+    and every objection in @objections {
+      if objection.kind.is_valid
+          or (objection.approved_on is some(day) and day <= period.last_day) {
+        objection.closure is some(closure) and closure.day <= period.start
+      }
+    }
 }
 
 // Whether this version was handed over on that day, or a valid objection was closed on it.
 pub spec fn Part.was_renewed_on(self, day: Day) -> Bool {
   @delivered_on == day
-    or any objection in @objections { objection.kind.is_valid and objection.closure?.day == day }
+    or any objection in @objections { objection.is_valid() and objection.closure?.day == day }
 }
 
 pub fn Part.deliver(edit self, day: Day) {
@@ -98,6 +120,14 @@ pub fn Part.accept(edit self, acceptance: Acceptance) {
 pub fn Part.add_objection(edit self, objection: Objection) {
   if objection.is_owed() { @fixes_owed += 1 }
   @objections.push(objection)
+}
+
+pub fn Part.approve_objection(edit self, position: Size, day: Day) {
+  require position < @objections.size
+  proved require @objections[position].closure is none
+
+  if not @objections[position].is_owed() { @fixes_owed += 1 }
+  @objections[position].approved_on = day
 }
 
 // A fix hands over a new version of a part that's under review.

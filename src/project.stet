@@ -89,6 +89,8 @@ pub type Refusal =
   | already_closed
   | covered_by_criterion(id: Text, criterion: Text)
   | covered_by_round(id: Text)
+  | not_quoted(id: Text)
+  | already_approved
 
 Refusal is Shown {
   fn text(self) -> Text {
@@ -111,6 +113,8 @@ Refusal is Shown {
       :covered_by_criterion(id, criterion) =>
         "the objection '{id}' cites the agreed criterion '{criterion}', so it can't be quoted"
       :covered_by_round(id) => "the objection '{id}' is in an included round, so it can't be quoted"
+      :not_quoted(id) => "the objection '{id}' hasn't been quoted"
+      :already_approved => "that objection's price has already been approved"
     }
   }
 }
@@ -266,13 +270,17 @@ pub fn Project.record(edit self, entry: Entry) fails Refusal {
     }
   }
 
-  // A fix or a withdrawal closes the objection that it names. Every other stays as it was.
+  // A fix or a withdrawal closes the objection that it names, and an approval only dates its own.
+  // Every other stays as it was.
   claim if succeeds {
     every id, filed in old @objections {
       @objections.get(id) == filed
         and filed.state_in(old @reviews) is some(before)
-        and filed.state_in(@reviews)
-          == Objection { ..before, closure: before.closure else closure_by(entry, id) }
+        and filed.state_in(@reviews) == Objection {
+          ..before,
+          approved_on: before.approved_on else approval_by(entry, id),
+          closure: before.closure else closure_by(entry, id),
+        }
     }
   }
 
@@ -332,6 +340,7 @@ fn Project.record_quote(edit self, quote: Quote) {
   objection = @state_of(filed)
   if objection.kind is :change_request { fail Refusal.covered_by_round(id) }
   if objection.closure is not none { fail Refusal.already_closed }
+  if objection.approved_on is not none { fail Refusal.already_approved }
 
   @ledger.add_quote(quote)
   @today = quote.date.day_number()
@@ -339,6 +348,14 @@ fn Project.record_quote(edit self, quote: Quote) {
 
 internal fn Project.state_of(self, filed: Filed) -> Objection {
   @reviews[filed.deliverable].parts[filed.part].objections[filed.position]
+}
+
+// The later of an approved extra's fix and its part's acceptance, if both have come by this day.
+internal fn Project.extra_invoiceable_from(self, filed: Filed, day: Day) -> Day? {
+  objection = @state_of(filed)
+  closure = try objection.closure
+  if objection.approved_on is none or closure.outcome is :withdrawn { return none }
+  max(closure.day, try @reviews[filed.deliverable].part_accepted_on(filed.part, day))
 }
 
 // Returns the position of the deliverable that the entry is about, and what happens to it.
@@ -368,6 +385,7 @@ fn Project.resolve(self, entry: Entry) -> (Size, Event) {
     :objection(objection) => @resolve_objection(objection)
     :fix(closing) => @resolve_closing(closing.objection, :fixed)
     :withdrawal(closing) => @resolve_closing(closing.objection, :withdrawn)
+    :approval(approval) => @resolve_approval(approval.objection)
     :quote(_) => panic("this entry is for the ledger, and not for a review")
   }
 }
@@ -404,6 +422,12 @@ fn Project.ground_of(self, deliverable: Deliverable, part: Size, cited: Text?) -
 fn Project.resolve_closing(self, id: Str, outcome: Outcome) -> (Size, Event) {
   filed = @find_objection(id)
   (filed.deliverable, :closure(filed.part, filed.position, outcome))
+}
+
+fn Project.resolve_approval(self, id: Id) -> (Size, Event) {
+  filed = @find_objection(id)
+  if not @ledger.quotes.has(id) { fail Refusal.not_quoted(id) }
+  (filed.deliverable, :approval(filed.part, filed.position))
 }
 
 fn Project.find_objection(self, id: Str) -> read Filed {
@@ -455,6 +479,7 @@ fn explain(refusal: review.Refusal, deliverable: Deliverable) -> Refusal {
     :past_the_calendar => :past_the_calendar
     :not_delivered(part) => :not_delivered(deliverable.id, deliverable.parts[part].id)
     :already_closed => :already_closed
+    :already_approved => :already_approved
   }
 }
 
@@ -512,6 +537,7 @@ spec fn Project.subject_of(self, entry: Entry) -> Text? {
     :launch(launch) => launch.deliverable
     :objection(objection) => objection.deliverable
     :fix(closing) | :withdrawal(closing) => @objections.get(closing.objection)?.entry.deliverable
+    :approval(approval) => @objections.get(approval.objection)?.entry.deliverable
     :quote(_) => none
   }
 }
@@ -530,6 +556,7 @@ spec fn Project.has_names_of(self, entry: Entry, at: Int) -> Bool {
         }
     }
     :fix(_) | :withdrawal(_) => true
+    :approval(approval) => @ledger.quotes.has(approval.objection)
     :quote(_) => false
   }
 }
@@ -553,6 +580,7 @@ spec fn Project.is_ready_for(self, entry: Entry, at: Int) -> Bool {
       }
     :fix(closing) | :withdrawal(closing) => @objections.get(closing.objection) is some(filed)
       and filed.state_in(@reviews)?.closure is none
+    :approval(approval) => @is_open_and_unapproved(approval.objection)
     :quote(_) => false
   }
 }
@@ -570,7 +598,14 @@ spec fn Project.allows_quote(self, quote: Quote) -> Bool {
   quote.date.day_number() >= @today
     and @objections.get(quote.objection) is some(filed)
     and @is_chargeable(filed)
-    and filed.state_in(@reviews)?.closure is none
+    and @is_open_and_unapproved(quote.objection)
+}
+
+spec fn Project.is_open_and_unapproved(self, id: Id) -> Bool {
+  @objections.get(id) is some(filed)
+    and filed.state_in(@reviews) is some(objection)
+    and objection.closure is none
+    and objection.approved_on is none
 }
 
 // Whether the entry leaves the part at this position with these dates and this reason.
@@ -629,6 +664,15 @@ spec fn closure_by(entry: Entry, id: Text) -> Closure? {
   }
 }
 
+// The day on which the entry approves the objection with this id, if it does.
+spec fn approval_by(entry: Entry, id: Text) -> Day? {
+  if entry is :approval(approval) and approval.objection == id {
+    approval.date.day_number()
+  } else {
+    none
+  }
+}
+
 spec fn uses_no_round(before: [Review], after: [Review]) -> Bool {
   after.size == before.size
     and every at, review in after { review.schedule.rounds == before[at].schedule.rounds }
@@ -665,6 +709,9 @@ spec fn Project.means(self, entry: Entry, at: Size, event: Event) -> Bool {
       and @objections.get(closing.objection) is some(filed)
       and filed.is_at(at, part, position)
       and (outcome is :fixed) == (entry is :fix(_))
+    :approval(approval) => event is :approval(part, position)
+      and @objections.get(approval.objection) is some(filed)
+      and filed.is_at(at, part, position)
     :quote(_) => false
   }
 }

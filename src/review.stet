@@ -20,11 +20,17 @@ pub type Ground = agreed_criterion | wish
 pub type Event =
   | delivery(parts: Set<Size>)
   | objection(part: Size, ground: Ground)
+  | approval(part: Size, objection: Size)
   | closure(part: Size, objection: Size, outcome: Outcome)
   | sign_off(parts: Set<Size>)
   | launch(parts: Set<Size>, by: Party)
 
-pub type Refusal = out_of_order | past_the_calendar | not_delivered(part: Size) | already_closed
+pub type Refusal =
+  | out_of_order
+  | past_the_calendar
+  | not_delivered(part: Size)
+  | already_closed
+  | already_approved
 
 pub type Review {
   pub readonly terms: Terms,
@@ -45,7 +51,7 @@ pub type Review {
         and @schedule.periods.last() is some(period)
         and acceptance.day == period.last_day + 1
         and every other in @parts {
-          other.acceptance is not none and other.is_clear_since(period.start)
+          other.acceptance is not none and other.was_clear_during(period)
         }
     }
   }
@@ -110,6 +116,21 @@ pub fn Review.round_open_until(self) -> Day? {
   if @today <= last_day and @parts.any(part => part.acceptance is none) { last_day } else { none }
 }
 
+// The day of a part's acceptance, as it will stand on `day` if the client stays silent until then.
+pub fn Review.part_accepted_on(self, at: Size, day: Day) -> Day? {
+  require at < @parts.size
+  claim result == @acceptance_by(@parts[at], day)?.day
+
+  @parts[at].acceptance?.day else @silence_by(day)
+}
+
+// The day on which silence accepts what's left, if that's no later than `day`.
+fn Review.silence_by(self, day: Day) -> Day? {
+  if not @terms.silence_is_acceptance { return none }
+  deadline = try @deadline()
+  if deadline < day { deadline + 1 } else { none }
+}
+
 // Lets time pass, so that a review period may run out.
 pub fn Review.advance_to(edit self, day: Day) {
   proved require day >= @today
@@ -132,9 +153,9 @@ pub fn Review.advance_to(edit self, day: Day) {
       and part.objections == (old @parts)[at].objections
   }
 
-  if @terms.silence_is_acceptance and @deadline() is some(deadline) and deadline < day {
+  if @silence_by(day) is some(accepted_on) {
     for edit part in @parts {
-      part.accept(Acceptance { day: deadline + 1, basis: :silence })
+      part.accept(Acceptance { day: accepted_on, basis: :silence })
     }
   }
 
@@ -145,7 +166,11 @@ fn hands_over_new_version(parts: [Part], event: Event) -> Bool {
   match event {
     :delivery(named) => any at, part in parts { named.has(at) and part.acceptance is none }
     :closure(at, _, :fixed) => parts[at].is_under_review()
-    :closure(_, _, :withdrawn) | :objection(_, _) | :sign_off(_) | :launch(_, _) => false
+    :closure(_, _, :withdrawn)
+      | :objection(_, _)
+      | :approval(_, _)
+      | :sign_off(_)
+      | :launch(_, _) => false
   }
 }
 
@@ -165,6 +190,11 @@ fn Review.refusal(self, day: Day, event: Event) -> Refusal? {
   if day < @today { return :out_of_order }
   match event {
     :delivery(_) | :objection(_, _) => none
+    :approval(at, position) => {
+      objection = @parts[at].objections[position]
+      if objection.closure is not none { return :already_closed }
+      if objection.approved_on is none { none } else { :already_approved }
+    }
     :closure(at, position, _) => {
       if @parts[at].objections[position].closure is none { none } else { :already_closed }
     }
@@ -176,7 +206,8 @@ fn Review.refusal(self, day: Day, event: Event) -> Refusal? {
 fn Review.has_subject_of(self, event: Event) -> Bool {
   match event {
     :objection(at, _) => at < @parts.size
-    :closure(at, position, _) => at < @parts.size and position < @parts[at].objections.size
+    :approval(at, position) | :closure(at, position, _) =>
+      at < @parts.size and position < @parts[at].objections.size
     :delivery(_) | :sign_off(_) | :launch(_, _) => true
   }
 }
@@ -243,12 +274,17 @@ pub fn Review.record(edit self, day: Day, event: Event) {
       }
   }
 
-  // A fix or a withdrawal closes the objection that it names. Every other stays as it was.
+  // A fix or a withdrawal closes the objection that it names, and an approval only dates its own.
+  // Every other stays as it was.
   claim if succeeds {
     every at, part in @parts {
       before = (old @parts)[at].objections
       match event {
         :objection(named, _) if named == at => before.is_prefix_of(part.objections)
+        :approval(named, position) if named == at => {
+          approved = Objection { ..before[position], approved_on: day }
+          part.objections == before.with_item_at(position, approved)
+        }
         :closure(named, position, outcome) if named == at => {
           closed = Objection { ..before[position], closure: Closure { day, outcome } }
           before[position].closure is none
@@ -315,6 +351,7 @@ pub fn Review.record(edit self, day: Day, event: Event) {
       objection = classify(@parts[at], ground, day, edit @schedule, @terms.included_rounds)
       @parts[at].add_objection(objection)
     }
+    :approval(at, position) => @parts[at].approve_objection(position, day)
     :closure(at, position, outcome) =>
       @parts[at].close_objection(position, Closure { day, outcome })
     :sign_off(named) => accept(edit @parts, named, Acceptance { day, basis: :sign_off })
@@ -432,6 +469,10 @@ pub spec fn Review.acceptance_by(self, part: Part, day: Day) -> Acceptance? {
 pub spec fn is_possible(parts: [Part], event: Event) -> Bool {
   match event {
     :delivery(_) | :objection(_, _) => true
+    :approval(at, position) => parts.get(at) is some(part)
+      and part.objections.get(position) is some(objection)
+      and objection.closure is none
+      and objection.approved_on is none
     :closure(at, position, _) => parts.get(at) is some(part)
       and part.objections.get(position) is some(objection)
       and objection.closure is none
@@ -460,6 +501,7 @@ pub spec fn Review.hears_as(
   rounds: Int,
 ) -> Bool {
   if objection.raised_on != day or objection.closure is not none { return false }
+  if objection.approved_on is not none { return false }
 
   is_free = objection.round is none and rounds == @schedule.rounds.size
   if part.delivered_on is none { return objection.kind is :before_delivery and is_free }

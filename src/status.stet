@@ -1,7 +1,7 @@
 // Where a project stands on one day: what's accepted, whose turn it is and what can be invoiced.
 import json { Json }
 import time { Date }
-import ./calendar { Day }
+import ./calendar { Day, date_of }
 import ./contract { Amount, Contract, Id, Milestone }
 import ./extras { ExtraStatus }
 import ./part { Basis, Kind, Outcome, Part }
@@ -117,7 +117,7 @@ pub fn of(project: Project, date: Date) -> Status {
     }
   }
 
-  // While a valid objection is open, it's the agency's turn and silence accepts nothing.
+  // While a defect or a change request is open, it's the agency's turn and silence accepts nothing.
   claim if succeeds {
     every at, deliverable in result.deliverables {
       if has_open_objection(project.reviews[at]) { is_held_up(deliverable) }
@@ -175,7 +175,7 @@ pub fn of(project: Project, date: Date) -> Status {
     currency: project.contract.currency,
     deliverables,
     milestones,
-    extras: extras.of(project),
+    extras: extras.of(project, day),
   }
 }
 
@@ -212,7 +212,7 @@ fn deliverable_status(project: Project, at: Size, day: Day) -> DeliverableStatus
   // Time can end the client's turn, but doesn't move their deadline.
   prove if review.deadline() is some(last) { is_deadline(last, project.reviews[at]) }
 
-  prove has_open_objection(project.reviews[at]) == review.parts.any(part => part.has_fixes_owed())
+  prove owes_work(project.reviews[at]) == review.parts.any(part => part.has_fixes_owed())
   prove parts.any(part => part.delivered_on is none)
     == review.parts.any(part => part.delivered_on is none)
   prove parts.any(part => part.accepted_on is none)
@@ -228,12 +228,6 @@ fn deliverable_status(project: Project, at: Size, day: Day) -> DeliverableStatus
     parts,
     objections: objections_of(project, at),
   }
-}
-
-fn date_of(day: Day?) -> Date? {
-  claim result?.day_number() == day
-
-  Date.from_day_number(try day)
 }
 
 fn stage_of(review: Review) -> Stage {
@@ -369,6 +363,14 @@ spec fn has_open_objection(review: Review) -> Bool {
   }
 }
 
+spec fn owes_work(review: Review) -> Bool {
+  has_open_objection(review) or any part in review.parts {
+    any objection in part.objections {
+      objection.approved_on is not none and objection.closure is none
+    }
+  }
+}
+
 spec fn is_held_up(deliverable: DeliverableStatus) -> Bool {
   deliverable.turn == :agency
     and deliverable.review_ends_on is none
@@ -403,7 +405,7 @@ spec fn shows_review(shown: DeliverableStatus, project: Project, at: Int, day: D
       part.id == agreed.parts[position].id and shows_part(part, review.parts[position], review, day)
     })
     and is_dated_by_last_part(shown)
-    and shows_turn(shown, has_open_objection(review), day)
+    and shows_turn(shown, owes_work(review), day)
     and (if shown.review_ends_on is some(last) { is_deadline(last.day_number(), review) })
     and shows_rounds(shown.rounds, review.schedule.rounds.size, included)
 }
@@ -499,7 +501,7 @@ proof fn silence_is_fair(shown: DeliverableStatus, project: Project, at: Size, d
   review = project.reviews[at]
   if shown.parts.any(part => part.accepted_by == :silence) {
     period = review.schedule.periods[review.schedule.periods.size - 1]
-    prove every part in review.parts { part.is_clear_since(period.start) }
+    prove every part in review.parts { part.was_clear_during(period) }
 
     prove every filed in project.objections.values() {
       if filed.entry.deliverable == shown.id { filed.deliverable == at }
