@@ -32,6 +32,7 @@ pub type Closing = log.Closing
 pub type Launch = log.Launch
 pub type Quote = log.Quote
 pub type Approval = log.Approval
+pub type Invoice = log.Invoice
 pub type PartIds = log.PartIds
 pub type Party = review.Party
 
@@ -56,6 +57,7 @@ pub type Outcome = part.Outcome
 pub type Flaw = contract.Flaw
 pub type BadLine = log.BadLine
 pub type Refusal = project.Refusal
+pub type Item = log.Item
 pub type TooEarly = status.TooEarly
 
 pub fn parse_contract(source: [u8]) -> Contract fails json.Error { contract.parse(source) }

@@ -64,7 +64,7 @@ pub spec fn Contract.is_sound(self) -> Bool {
     }
 }
 
-spec fn are_distinct(ids: [Id]) -> Bool {
+internal spec fn are_distinct(ids: [Id]) -> Bool {
   every later in 0..ids.size {
     every earlier in 0..later { ids[earlier] != ids[later] }
   }

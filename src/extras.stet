@@ -7,7 +7,7 @@ import ./log { Quote }
 import ./part { Objection }
 import ./project { Project }
 
-pub type ExtraState = quoted | approved | done | invoiceable | not_charged
+pub type ExtraState = quoted | approved | done | invoiceable | invoiced | not_charged
 
 pub data ExtraStatus {
   id: Id,  // its objection's
@@ -17,6 +17,8 @@ pub data ExtraStatus {
   approved_on: Date?,
   state: ExtraState,
   invoiceable_from: Date?,
+  invoice: Id?,
+  invoiced_on: Date?,
 }
 
 pub ExtraStatus is Json { writes_null = true }
@@ -29,14 +31,25 @@ fn extra_status(project: Project, quote: Quote, day: Day) -> ExtraStatus {
   filed = project.objections.get(quote.objection) else panic("only an objection is quoted")
   objection = project.state_of(filed)
   invoiceable_from = project.extra_invoiceable_from(filed, day)
+  charge = project.ledger.charges.get(:extra(quote.objection))
+  state: ExtraState = if charge is not none {
+    :invoiced
+  } else if invoiceable_from is not none {
+    :invoiceable
+  } else {
+    progress_of(objection)
+  }
+
   ExtraStatus {
     id: quote.objection,
     deliverable: filed.entry.deliverable,
     amount: quote.amount,
     quoted_on: quote.date,
     approved_on: date_of(objection.approved_on),
-    state: if invoiceable_from is not none { :invoiceable } else { progress_of(objection) },
+    state,
     invoiceable_from: date_of(invoiceable_from),
+    invoice: charge?.invoice,
+    invoiced_on: charge?.date,
   }
 }
 

@@ -19,7 +19,7 @@ fn approval(day: Str, id: Id = "A") -> Entry {
   :approval(Approval { date: on(day), objection: id })
 }
 
-fn fix(day: Str) -> Entry { :fix(Closing { date: on(day), objection: "A" }) }
+fn fix(day: Str, id: Id = "A") -> Entry { :fix(Closing { date: on(day), objection: id }) }
 fn withdrawal(day: Str) -> Entry { :withdrawal(Closing { date: on(day), objection: "A" }) }
 
 // The app is delivered in line 1, and request A is line 2.
@@ -168,4 +168,74 @@ test "a quote and an approval move below the delivery with their objection" {
   expect shown.deliverables[1].objections.map(it => (it.kind, it.round)) == [(:extra_request, 1)]
   expect shown.extras[0].state == :done
   expect status_on("05-18", entries).extras[0].invoiceable_from == on("05-18")
+}
+
+fn invoice(day: Str, id: Id, milestones: List<Id> = [], extras: List<Id> = []) -> Entry {
+  :invoice(log.Invoice { date: on(day), id, milestones, extras })
+}
+
+fn invoiced() -> List<Entry> {
+  approved_late() + [invoice("05-26", "N-1", ["release"], ["A"])]
+}
+
+test "an invoice marks just its items, and leaves the day they could be invoiced from" {
+  shown = status_on("05-26", invoiced())
+  expect shown.milestones.map(it => (it.invoiceable_from, it.invoice, it.invoiced_on))
+    == [(none, none, none), (on("05-18"), "N-1", on("05-26"))]
+  expect shown.extras.map(it => (it.state, it.invoiceable_from, it.invoice, it.invoiced_on))
+    == [(:invoiced, on("05-25"), "N-1", on("05-26"))]
+}
+
+// N-0 is line 5, above the approval.
+fn with_release_invoiced(day: Str) -> List<Entry> {
+  invoiced()[..4] + [invoice(day, "N-0", ["release"])] + invoiced()[4..]
+}
+
+test "silence earns a milestone on the day after the review, and it's invoiced only once" {
+  expect refusal_of(with_release_invoiced("05-17"))
+    == "line 5: the milestone 'release' can't be invoiced at this point in the log"
+  expect status_on("05-18", with_release_invoiced("05-18")).milestones[1].invoice == "N-0"
+  expect refusal_of(with_release_invoiced("05-18"))
+    == "line 8: the milestone 'release' has already been invoiced as 'N-0'"
+}
+
+test "a refused invoice names the item at fault" {
+  (refused, reason) = each(
+    (
+      invoice("05-24", "N-2", [], ["A"]),
+      "the extra 'A' can't be invoiced at this point in the log",
+    ),
+    (invoice("05-25", "N-2", [], ["A", "A"]), "the invoice names the extra 'A' twice"),
+    (
+      invoice("05-25", "N-2", ["release", "release"]),
+      "the invoice names the milestone 'release' twice",
+    ),
+    (invoice("05-25", "N-2"), "the invoice 'N-2' names no milestone or extra"),
+    (invoice("05-25", "N-2", ["release", "final"]), "there's no milestone 'final'"),
+    (invoice("05-25", "N-2", [], ["release"]), "there's no extra 'release'"),
+    (invoice("05-26", "N-2", [], ["A"]), "the extra 'A' has already been invoiced as 'N-1'"),
+    (invoice("05-26", "N-1", ["design"]), "there's already an invoice 'N-1'"),
+  )
+
+  expect refusal_of(invoiced() + [refused]) == "line 8: {reason}"
+}
+
+test "an invoice has to stand below the fix that it needs" {
+  expect refusal_of([invoice("05-25", "N-1", [], ["A"])] + approved_late())
+    == "line 1: the extra 'A' can't be invoiced at this point in the log"
+  expect refusal_of(approved_late() + [invoice("05-25", "N-1", [], ["A"])]) == "replayed"
+}
+
+test "a milestone and an extra that share an id are invoiced apart" {
+  entries = invoiced() + [
+    objection("05-27", "release"),
+    quote("05-27", 50, "release"),
+    approval("05-27", "release"),
+    fix("05-27", "release"),
+    invoice("05-28", "N-2", [], ["release"]),
+  ]
+  expect status_on("05-27", entries).extras[1].state == :invoiceable
+
+  shown = status_on("05-28", entries)
+  expect shown.milestones[1].invoice == "N-1" and shown.extras[1].invoice == "N-2"
 }

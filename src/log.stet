@@ -35,6 +35,38 @@ pub data Closing { date: time.Date, objection: Id, note: Text = "" }
 pub data Quote { date: time.Date, objection: Id, amount: Amount, note: Text = "" }
 pub data Approval { date: time.Date, objection: Id, note: Text = "" }
 
+// `extras` has the ids of their objections.
+pub data Invoice {
+  date: time.Date,
+  id: Id,
+  milestones: List<Id> = [],
+  extras: List<Id> = [],
+  note: Text = "",
+}
+
+// Something that an invoice names. A milestone and an extra may share an id.
+pub type Item = milestone(Id) | extra(Id)
+
+pub Item is Shown {
+  fn text(self) -> Text {
+    match self {
+      :milestone(id) => "milestone '{id}'"
+      :extra(id) => "extra '{id}'"
+    }
+  }
+}
+
+internal fn Invoice.items(self) -> List<Item> {
+  @milestones.map(id => Item.milestone(id)) + @extras.map(id => Item.extra(id))
+}
+
+internal spec fn Invoice.names(self, item: Item) -> Bool {
+  match item {
+    :milestone(id) => @milestones.has(id)
+    :extra(id) => @extras.has(id)
+  }
+}
+
 pub type Entry =
   | delivery(Work)
   | objection(Objection)
@@ -44,6 +76,7 @@ pub type Entry =
   | launch(Launch)
   | quote(Quote)
   | approval(Approval)
+  | invoice(Invoice)
 
 pub Entry is Json { tag = :member("event") }
 
@@ -55,6 +88,7 @@ pub fn Entry.date(self) -> time.Date {
     :launch(launch) => launch.date
     :quote(quote) => quote.date
     :approval(approval) => approval.date
+    :invoice(invoice) => invoice.date
   }
 }
 

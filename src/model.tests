@@ -5,7 +5,7 @@ import random
 import time { Date }
 import ./contract { Contract, Deliverable, Id, Milestone, Money }
 import ./extras { ExtraState, ExtraStatus }
-import ./log { Approval, Closing, Entry, Launch, Quote, Work }
+import ./log { Approval, Closing, Entry, Invoice, Launch, Quote, Work }
 import ./part { Basis, Kind }
 import ./project { Project }
 import ./samples { date }
@@ -189,6 +189,7 @@ fn Track.record(edit self, entry: Entry) -> Bool {
 
       @approved[id] = @today
     }
+    :invoice(_) => panic("an invoice has no track")
   }
 
   if is_fresh and @is_clients_turn() and not @countdowns.any(it => it.start == @today) {
@@ -267,7 +268,13 @@ fn Track.rounds_with(self, kind: Kind) -> Size {
   Set.of(@complaints.filter_map(it => if it.kind == kind { it.round } else { none })).size
 }
 
-data Model { contract: Contract, today: Date, tracks: List<Track>, quotes: List<Quote> = [] }
+data Model {
+  contract: Contract,
+  today: Date,
+  tracks: List<Track>,
+  quotes: List<Quote> = [],
+  invoices: List<Invoice> = [],
+}
 
 fn Model.new(agreed: Contract, today: Date) -> Model {
   tracks = agreed.deliverables.map(deliverable => Track { contract: agreed, deliverable, today })
@@ -281,8 +288,24 @@ fn Model.next_day(edit self) {
 
 fn Track.has_heard(self, id: Str) -> Bool { @complaints.any(it => it.id == id) }
 
+// Each name has to match an item of its own, among those that today's status shows as ready.
+fn Model.send(edit self, invoice: Invoice) -> Bool {
+  now = @status()
+  named = invoice.milestones.size + invoice.extras.size
+  matched = now.extras.count(it => invoice.extras.has(it.id) and it.state is :invoiceable)
+    + now.milestones.count(it => invoice.milestones.has(it.id) and is_ready(it))
+  if named == 0 or matched != named or @invoices.any(it => it.id == invoice.id) { return false }
+  @invoices.push(invoice)
+  true
+}
+
+fn is_ready(milestone: MilestoneStatus) -> Bool {
+  milestone.waiting_for.is_empty() and milestone.invoiced_on is none
+}
+
 // Returns false if the entry can't have happened.
 fn Model.record(edit self, entry: Entry) -> Bool {
+  if entry is :invoice(invoice) { return @send(invoice) }
   if entry is :objection(objection) and @tracks.any(it => it.has_heard(objection.id)) {
     return false
   }
@@ -295,6 +318,7 @@ fn Model.record(edit self, entry: Entry) -> Bool {
     :quote(quote) => track.has_heard(quote.objection)
     :approval(approval) =>
       track.has_heard(approval.objection) and @quotes.any(it => it.objection == approval.objection)
+    :invoice(_) => false
   }) else return false
 
   if not @tracks[at].record(entry) { return false }
@@ -332,6 +356,8 @@ fn Model.extra(self, id: Id) -> ExtraStatus? {
     invoiceable_from = max(accepted_on, complaint.closed_on else panic("it was fixed"))
   }
 
+  sent = @invoices.first_where(it => it.extras.has(id))
+  if sent is not none { state = :invoiced }
   ExtraStatus {
     id,
     deliverable: track.deliverable.id,
@@ -340,6 +366,8 @@ fn Model.extra(self, id: Id) -> ExtraStatus? {
     approved_on: track.approved.get(id),
     state,
     invoiceable_from,
+    invoice: sent?.id,
+    invoiced_on: sent?.date,
   }
 }
 
@@ -354,7 +382,15 @@ fn Model.milestone(self, milestone: Milestone) -> MilestoneStatus {
   }
 
   invoiceable_from = if days.size == milestone.deliverables.size { days.max() } else { none }
-  MilestoneStatus { id: milestone.id, amount: milestone.amount, invoiceable_from, waiting_for }
+  sent = @invoices.first_where(it => it.milestones.has(milestone.id))
+  MilestoneStatus {
+    id: milestone.id,
+    amount: milestone.amount,
+    invoiceable_from,
+    waiting_for,
+    invoice: sent?.id,
+    invoiced_on: sent?.date,
+  }
 }
 
 // One or more of the ids, in any order.
@@ -413,6 +449,21 @@ fn rarely_mistyped(edit rng: random.Rng, id: Id) -> Id {
   if rng.below(50) == 0 { "0" } else { id }
 }
 
+// Up to two of the ids, which may be the same.
+fn few_of(edit rng: random.Rng, ids: [Id]) -> List<Id> {
+  if ids.is_empty() { return [] }
+  List.filled_by(rng.below(5) / 2, _ => rarely_mistyped(edit rng, ids[rng.below(ids.size)]))
+}
+
+fn random_invoice(edit rng: random.Rng, model: Model) -> Invoice {
+  Invoice {
+    date: model.today,
+    id: "N-{rng.below(8)}",
+    milestones: few_of(edit rng, model.contract.milestones.map(it => it.id)),
+    extras: few_of(edit rng, model.quotes.map(it => it.objection)),
+  }
+}
+
 // Acceptances are rare and fixes are common, so that a run goes through several rounds.
 fn random_entry(edit rng: random.Rng, model: Model) -> Entry {
   day = model.today
@@ -426,7 +477,7 @@ fn random_entry(edit rng: random.Rng, model: Model) -> Entry {
   objection = log.Objection { date: day, id, deliverable, part: named[0], note: "Note {id}" }
   quoted = model.quotes.last()?.objection else "0"
   priced = if rng.below(2) == 0 { quoted } else { closing.objection }
-  match rng.below(66) {
+  match rng.below(76) {
     0 => :sign_off(Work { date: day, deliverable, parts })
     1 => :launch(Launch { date: day, deliverable, parts, by: :client })
     2 => :launch(Launch { date: day, deliverable, parts, by: :agency })
@@ -443,6 +494,7 @@ fn random_entry(edit rng: random.Rng, model: Model) -> Entry {
     31..=40 =>
       :quote(Quote { date: day, objection: priced, amount: Money.units(rng.below(99_999)) })
     41..=50 => :approval(Approval { date: day, objection: priced })
+    51..=60 => :invoice(random_invoice(edit rng, model))
     else => :fix(closing)
   }
 }
@@ -452,12 +504,12 @@ fn was_recorded(edit project: Project, entry: Entry) -> Bool {
   true
 }
 
-// Takes some 40 days, with 40 entries for each deliverable. Returns the model as it ended.
+// Takes some 40 days, with 80 entries for each deliverable. Returns the model as it ended.
 fn compare(seed: u64) -> Model {
   var rng = random.new(seed)
   agreed = random_contract(edit rng)
   var project = Project.new(agreed), model = Model.new(agreed, date("2027-03-01"))
-  steps_a_day = 1 + agreed.deliverables.size
+  steps_a_day = 1 + 2 * agreed.deliverables.size
   for _ in 0..40 * steps_a_day {
     if rng.below(steps_a_day) == 0 {
       model.next_day()
@@ -595,9 +647,9 @@ fn compare_replay(seed: u64, day_count: Size, most_a_day: Size) {
 }
 
 test "files with a jumbled log give the model's status for each past day" (seed: u64) {
-  compare_replay(seed, day_count: 20, most_a_day: 5)
+  compare_replay(seed, day_count: 20, most_a_day: 8)
 }
 
 test "so do busy days, on which objections often stand above a first delivery" (seed: u64) {
-  compare_replay(seed, day_count: 3, most_a_day: 40)
+  compare_replay(seed, day_count: 3, most_a_day: 66)
 }

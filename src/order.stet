@@ -82,7 +82,7 @@ fn place_of(line: Line, at: Size, firsts: FirstDeliveries, moves: Moves) -> Plac
     :fix(closing) | :withdrawal(closing) => moves.get((day, closing.objection))
     :quote(quote) => moves.get((day, quote.objection))
     :approval(approval) => moves.get((day, approval.objection))
-    :delivery(_) | :sign_off(_) | :launch(_) => none
+    :delivery(_) | :sign_off(_) | :launch(_) | :invoice(_) => none
   }
 
   if delivery is some(position) and at < position { return Place { day, position, is_below: true } }

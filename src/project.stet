@@ -1,9 +1,9 @@
 // Applies the log to the contract. It turns names into positions, and leaves the rules to Review.
 import time
 import ./calendar { Day, first_day }
-import ./contract { Contract, Deliverable, Flaw, Id }
+import ./contract { Contract, Deliverable, Flaw, Id, are_distinct }
 import ./ledger { Ledger }
-import ./log { BadLine, Entry, Line, Quote }
+import ./log { BadLine, Entry, Invoice, Item, Line, Quote }
 import ./order
 import ./part { Acceptance, Closure, Objection, Outcome, Part }
 import ./review { Event, Ground, Review, keeps_acceptances }
@@ -91,6 +91,12 @@ pub type Refusal =
   | covered_by_round(id: Text)
   | not_quoted(id: Text)
   | already_approved
+  | repeated_invoice(id: Text)
+  | empty_invoice(id: Text)
+  | unknown_item(Item)
+  | repeated_item(Item)
+  | already_invoiced(item: Item, invoice: Text)
+  | not_invoiceable(Item)
 
 Refusal is Shown {
   fn text(self) -> Text {
@@ -115,6 +121,12 @@ Refusal is Shown {
       :covered_by_round(id) => "the objection '{id}' is in an included round, so it can't be quoted"
       :not_quoted(id) => "the objection '{id}' hasn't been quoted"
       :already_approved => "that objection's price has already been approved"
+      :repeated_invoice(id) => "there's already an invoice '{id}'"
+      :empty_invoice(id) => "the invoice '{id}' names no milestone or extra"
+      :unknown_item(item) => "there's no {item}"
+      :repeated_item(item) => "the invoice names the {item} twice"
+      :already_invoiced(item, invoice) => "the {item} has already been invoiced as '{invoice}'"
+      :not_invoiceable(item) => "the {item} can't be invoiced at this point in the log"
     }
   }
 }
@@ -226,6 +238,7 @@ pub fn Project.record(edit self, entry: Entry) fails Refusal {
   // An entry is refused only if it's bad, and then always.
   claim succeeds == match entry {
     :quote(quote) => (old self).allows_quote(quote)
+    :invoice(invoice) => (old self).allows_invoice(invoice)
     else => any at in 0..@reviews.size {
       (old self).has_names_of(entry, at) and (old self).is_ready_for(entry, at)
     }
@@ -288,6 +301,7 @@ pub fn Project.record(edit self, entry: Entry) fails Refusal {
   if day < @today { fail Refusal.out_of_order(time.Date.from_day_number(@today)) }
 
   if entry is :quote(quote) { return @record_quote(quote) }
+  if entry is :invoice(invoice) { return @record_invoice(invoice) }
 
   (at, event) = @resolve(entry)
   prove every other, deliverable in @contract.deliverables {
@@ -346,6 +360,48 @@ fn Project.record_quote(edit self, quote: Quote) {
   @today = quote.date.day_number()
 }
 
+fn Project.record_invoice(edit self, invoice: Invoice) {
+  proved require invoice.date.day_number() >= @today
+
+  day = invoice.date.day_number()
+  items = invoice.items()
+  if @ledger.invoice_ids.has(invoice.id) { fail Refusal.repeated_invoice(invoice.id) }
+  if items.is_empty() { fail Refusal.empty_invoice(invoice.id) }
+
+  var seen = Set<Item>()
+  for item in items {
+    if seen.has(item) { fail Refusal.repeated_item(item) }
+    @check_item(item, day)
+    seen.add(item)
+  }
+
+  @ledger.add_invoice(invoice)
+  @today = day
+}
+
+// Fails unless the item can go on an invoice of this day.
+fn Project.check_item(self, item: Item, day: Day) {
+  if @ledger.charges.get(item) is some(charge) {
+    fail Refusal.already_invoiced(item, charge.invoice)
+  }
+
+  is_ready = match item {
+    :milestone(id) => {
+      milestone = @contract.milestones.first_where(known => known.id == id)
+        else fail Refusal.unknown_item(item)
+      every at, deliverable in @contract.deliverables {
+        not milestone.deliverables.has(deliverable.id) or @reviews[at].is_accepted_by(day)
+      }
+    }
+    :extra(id) => {
+      if not @ledger.quotes.has(id) { fail Refusal.unknown_item(item) }
+      @extra_invoiceable_from(@find_objection(id), day) is not none
+    }
+  }
+
+  if not is_ready { fail Refusal.not_invoiceable(item) }
+}
+
 internal fn Project.state_of(self, filed: Filed) -> Objection {
   @reviews[filed.deliverable].parts[filed.part].objections[filed.position]
 }
@@ -360,7 +416,7 @@ internal fn Project.extra_invoiceable_from(self, filed: Filed, day: Day) -> Day?
 
 // Returns the position of the deliverable that the entry is about, and what happens to it.
 fn Project.resolve(self, entry: Entry) -> (Size, Event) {
-  proved require entry is not :quote(_)
+  proved require entry is not :quote(_) | :invoice(_)
   claim if succeeds {
     @means(entry, result.0, result.1) and @has_names_of(entry, result.0)
   }
@@ -386,7 +442,7 @@ fn Project.resolve(self, entry: Entry) -> (Size, Event) {
     :fix(closing) => @resolve_closing(closing.objection, :fixed)
     :withdrawal(closing) => @resolve_closing(closing.objection, :withdrawn)
     :approval(approval) => @resolve_approval(approval.objection)
-    :quote(_) => panic("this entry is for the ledger, and not for a review")
+    :quote(_) | :invoice(_) => panic("this entry is for the ledger, and not for a review")
   }
 }
 
@@ -538,7 +594,7 @@ spec fn Project.subject_of(self, entry: Entry) -> Text? {
     :objection(objection) => objection.deliverable
     :fix(closing) | :withdrawal(closing) => @objections.get(closing.objection)?.entry.deliverable
     :approval(approval) => @objections.get(approval.objection)?.entry.deliverable
-    :quote(_) => none
+    :quote(_) | :invoice(_) => none
   }
 }
 
@@ -557,7 +613,7 @@ spec fn Project.has_names_of(self, entry: Entry, at: Int) -> Bool {
     }
     :fix(_) | :withdrawal(_) => true
     :approval(approval) => @ledger.quotes.has(approval.objection)
-    :quote(_) => false
+    :quote(_) | :invoice(_) => false
   }
 }
 
@@ -581,7 +637,7 @@ spec fn Project.is_ready_for(self, entry: Entry, at: Int) -> Bool {
     :fix(closing) | :withdrawal(closing) => @objections.get(closing.objection) is some(filed)
       and filed.state_in(@reviews)?.closure is none
     :approval(approval) => @is_open_and_unapproved(approval.objection)
-    :quote(_) => false
+    :quote(_) | :invoice(_) => false
   }
 }
 
@@ -599,6 +655,46 @@ spec fn Project.allows_quote(self, quote: Quote) -> Bool {
     and @objections.get(quote.objection) is some(filed)
     and @is_chargeable(filed)
     and @is_open_and_unapproved(quote.objection)
+}
+
+spec fn Project.allows_invoice(self, invoice: Invoice) -> Bool {
+  day = invoice.date.day_number()
+  day >= @today
+    and not @ledger.invoice_ids.has(invoice.id)
+    and invoice.milestones.size + invoice.extras.size > 0
+    and are_distinct(invoice.milestones)
+    and are_distinct(invoice.extras)
+    and every item: Item {
+      if invoice.names(item) { not @ledger.charges.has(item) and @is_due(item, day) }
+    }
+}
+
+// Whether the item exists, and its work was done and accepted by this day.
+internal spec fn Project.is_due(self, item: Item, day: Day) -> Bool {
+  match item {
+    :milestone(id) => any milestone in @contract.milestones {
+      milestone.id == id and every at, review in @reviews {
+        if milestone.deliverables.has(@contract.deliverables[at].id) {
+          every part in review.parts { was_accepted_by(review, part, day) }
+        }
+      }
+    }
+    :extra(id) => @objections.get(id) is some(filed)
+      and filed.state_in(@reviews) is some(objection)
+      and objection.approved_on is not none
+      and objection.closure is some(closure)
+      and closure.outcome is :fixed
+      and closure.day <= day
+      and was_accepted_by(
+        @reviews[filed.deliverable],
+        @reviews[filed.deliverable].parts[filed.part],
+        day,
+      )
+  }
+}
+
+spec fn was_accepted_by(review: Review, part: Part, day: Day) -> Bool {
+  review.acceptance_by(part, day) is some(acceptance) and acceptance.day <= day
 }
 
 spec fn Project.is_open_and_unapproved(self, id: Id) -> Bool {
@@ -712,7 +808,7 @@ spec fn Project.means(self, entry: Entry, at: Size, event: Event) -> Bool {
     :approval(approval) => event is :approval(part, position)
       and @objections.get(approval.objection) is some(filed)
       and filed.is_at(at, part, position)
-    :quote(_) => false
+    :quote(_) | :invoice(_) => false
   }
 }
 

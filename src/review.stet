@@ -124,6 +124,11 @@ pub fn Review.part_accepted_on(self, at: Size, day: Day) -> Day? {
   @parts[at].acceptance?.day else @silence_by(day)
 }
 
+// Whether every part will be accepted by then.
+pub fn Review.is_accepted_by(self, day: Day) -> Bool {
+  @parts.all(part => part.acceptance is not none) or @silence_by(day) is not none
+}
+
 // The day on which silence accepts what's left, if that's no later than `day`.
 fn Review.silence_by(self, day: Day) -> Day? {
   if not @terms.silence_is_acceptance { return none }

@@ -4,6 +4,7 @@ import time { Date }
 import ./calendar { Day, date_of }
 import ./contract { Amount, Contract, Id, Milestone }
 import ./extras { ExtraStatus }
+import ./ledger { Ledger }
 import ./part { Basis, Kind, Outcome, Part }
 import ./project { Filed, Project }
 import ./review { Party, Review }
@@ -56,6 +57,8 @@ pub data MilestoneStatus {
   amount: Amount,
   invoiceable_from: Date?,
   waiting_for: List<Id>,  // its deliverables that aren't accepted yet
+  invoice: Id?,
+  invoiced_on: Date?,
 }
 
 pub data Status {
@@ -167,8 +170,9 @@ pub fn of(project: Project, date: Date) -> Status {
     silence_is_fair(deliverable, project, at, day)
   }
 
-  milestones =
-    project.contract.milestones.map(milestone => milestone_status(milestone, deliverables))
+  milestones = project.contract.milestones.map(
+    milestone => milestone_status(milestone, deliverables, project.ledger)
+  )
   Status {
     project: project.contract.project,
     date,
@@ -316,7 +320,11 @@ fn objection_status(filed: Filed, review: Review) -> ObjectionStatus {
   }
 }
 
-fn milestone_status(milestone: Milestone, deliverables: [DeliverableStatus]) -> MilestoneStatus {
+fn milestone_status(
+  milestone: Milestone,
+  deliverables: [DeliverableStatus],
+  ledger: Ledger,
+) -> MilestoneStatus {
   proved require every deliverable in deliverables {
     (deliverable.accepted_on is not none) == is_all_accepted(deliverable)
   }
@@ -328,11 +336,14 @@ fn milestone_status(milestone: Milestone, deliverables: [DeliverableStatus]) -> 
   waiting_for =
     needed.filter(deliverable => deliverable.accepted_on is none).map(deliverable => deliverable.id)
   latest = needed.filter_map(deliverable => deliverable.accepted_on).max()
+  charge = ledger.charges.get(:milestone(milestone.id))
   MilestoneStatus {
     id: milestone.id,
     amount: milestone.amount,
     invoiceable_from: if waiting_for.is_empty() { latest } else { none },
     waiting_for,
+    invoice: charge?.invoice,
+    invoiced_on: charge?.date,
   }
 }
 
