@@ -47,6 +47,7 @@ pub type ObjectionStatus = status.ObjectionStatus
 pub type MilestoneStatus = status.MilestoneStatus
 pub type ExtraStatus = extras.ExtraStatus
 pub type ExtraState = extras.ExtraState
+pub type Totals = status.Totals
 pub type Stage = status.Stage
 pub type Rounds = status.Rounds
 pub type Basis = part.Basis
@@ -59,6 +60,7 @@ pub type BadLine = log.BadLine
 pub type Refusal = project.Refusal
 pub type Item = log.Item
 pub type TooEarly = status.TooEarly
+pub type TotalTooLarge = status.TotalTooLarge
 
 pub fn parse_contract(source: [u8]) -> Contract fails json.Error { contract.parse(source) }
 
@@ -70,6 +72,8 @@ pub fn replay(take agreed: Contract, lines: [Line], through: Date) -> Project fa
 }
 
 // The day isn't over yet, so a review period that ends on it is still running.
-pub fn status_of(so_far: Project, date: Date) -> Status fails TooEarly { status.of(so_far, date) }
+pub fn status_of(so_far: Project, date: Date) -> Status fails TooEarly | TotalTooLarge {
+  status.of(so_far, date)
+}
 
 pub fn report_text(current: Status) -> Text { report.text(current) }

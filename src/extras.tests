@@ -1,6 +1,6 @@
 import ./log { Approval, Closing, Entry, Line, Work }
 import ./samples { date, harbor_contract }
-import ./status { Status }
+import ./status { Status, Totals }
 
 // The days below are in 2027, and are written as MM-DD.
 fn on(day: Str) -> Date { date("2027-{day}") }
@@ -238,4 +238,20 @@ test "a milestone and an extra that share an id are invoiced apart" {
 
   shown = status_on("05-28", entries)
   expect shown.milestones[1].invoice == "N-1" and shown.extras[1].invoice == "N-2"
+}
+
+test "the totals sum what can be invoiced and what has been, and nothing is in both" {
+  (day, entries, ready, sent) = each<(Str, List<Entry>, Amount, Amount)>(
+    ("05-18", quoted_twice(), 0, 0),
+    ("05-20", approved() + [fix("05-20")], 0, 0),
+    ("06-04", approved() + [fix("05-20")], 1200.50, 0),
+    ("06-04", approved() + [withdrawal("05-20")], 0, 0),
+    ("05-25", invoiced(), 25701, 0),
+    ("05-26", invoiced(), 0, 25701),
+    ("05-18", with_release_invoiced("05-18"), 0, 24500.50),
+    ("05-25", with_release_invoiced("05-18"), 1200.50, 24500.50),
+    ("05-24", with_tickets_signed_off(), 400, 0),
+  )
+
+  expect status_on(day, entries).totals == Totals { ready_to_invoice: ready, invoiced: sent }
 }

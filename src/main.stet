@@ -11,7 +11,7 @@ import ./project
 import ./report
 import ./status
 
-// Shows what the client has accepted, whose turn it is and which milestones can be invoiced.
+// Shows what the client has accepted, whose turn it is and what can be invoiced.
 data Options {
   contract: cli.File,
   log: cli.File,
@@ -55,7 +55,16 @@ fn run(options: Options) {
     io.print_error("rounds: left out {later.with_noun("entry", "entries")} dated after {date}")
   }
 
-  current = status.of(replayed, date) catch _ { panic("the replay stopped at this date") }
+  current = status.of(replayed, date) catch e {
+    match e {
+      status.TooEarly(_) => panic("the replay stopped at this date")
+      status.TotalTooLarge(_) => fail Failure {
+        exit_code: 1,
+        message: "the amounts add up to a total that's too large to hold",
+      }
+    }
+  }
+
   output = if options.json {
     json.pretty(json.encode(current)) + "\n"
   } else {

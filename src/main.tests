@@ -109,3 +109,21 @@ test "any other unknown criterion is a wish" with scenarios {
     expect result.stdout.contains("extra request, round 1 (K9 isn't an agreed criterion)")
   })
 }
+
+test "a total that's too large to hold exits with 1" with scenarios {
+  with_example(() => {
+    invoice =
+      `{"date": "2027-04-21", "event": "invoice", "id": "N", "milestones": ["design", "release"]}`
+    write_file("log", concat([log_text, each("", invoice)]))
+
+    // With the release, this makes the largest total there is.
+    write_file("contract", contract_text.replace("8000", "92233720368523257.57"))
+    expect run_command("contract log --on 2027-04-21 --json").stdout
+      .contains(": 92233720368547758.07")
+
+    write_file("contract", contract_text.replace("8000", "92233720368523257.58"))
+    expect run_command("contract log --on 2027-04-20").stdout.contains("waiting for app")
+    expect run_command("contract log --on 2027-04-21")
+      == refused(1, "the amounts add up to a total that's too large to hold")
+  })
+}

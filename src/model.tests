@@ -10,7 +10,7 @@ import ./part { Basis, Kind }
 import ./project { Project }
 import ./samples { date }
 import ./status {
-  DeliverableStatus, MilestoneStatus, ObjectionStatus, PartStatus, Rounds, Stage, Status,
+  DeliverableStatus, MilestoneStatus, ObjectionStatus, PartStatus, Rounds, Stage, Status, Totals,
 }
 
 data Countdown {
@@ -327,13 +327,23 @@ fn Model.record(edit self, entry: Entry) -> Bool {
 }
 
 fn Model.status(self) -> Status {
+  milestones = @contract.milestones.map(milestone => @milestone(milestone))
+  quoted = @extras()
+  earned: Money = milestones.filter(it => it.waiting_for.is_empty()).sum(it => it.amount)
+    + quoted.filter(it => it.state is :invoiceable | :invoiced).sum(it => it.amount)
+  invoiced: Money = @invoices.sum(sent => {
+    milestones.filter(it => sent.milestones.has(it.id)).sum(it => it.amount)
+      + quoted.filter(it => sent.extras.has(it.id)).sum(it => it.amount)
+  })
+
   Status {
     project: @contract.project,
     date: @today,
     currency: @contract.currency,
     deliverables: @tracks.map(track => track.status()),
-    milestones: @contract.milestones.map(milestone => @milestone(milestone)),
-    extras: @extras(),
+    milestones,
+    extras: quoted,
+    totals: Totals { ready_to_invoice: earned - invoiced, invoiced },
   }
 }
 

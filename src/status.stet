@@ -2,7 +2,7 @@
 import json { Json }
 import time { Date }
 import ./calendar { Day, date_of }
-import ./contract { Amount, Contract, Id, Milestone }
+import ./contract { Amount, Contract, Id, Milestone, Money }
 import ./extras { ExtraStatus }
 import ./ledger { Ledger }
 import ./part { Basis, Kind, Outcome, Part }
@@ -61,6 +61,9 @@ pub data MilestoneStatus {
   invoiced_on: Date?,
 }
 
+// Each sums milestones and extras, and nothing is in both.
+pub data Totals { ready_to_invoice: Money, invoiced: Money }
+
 pub data Status {
   project: Text,
   date: Date,
@@ -68,6 +71,7 @@ pub data Status {
   deliverables: List<DeliverableStatus>,
   milestones: List<MilestoneStatus>,
   extras: List<ExtraStatus>,
+  totals: Totals,
 }
 
 // Every field is always written, so that a reader sees one shape.
@@ -80,6 +84,9 @@ pub MilestoneStatus is Json { writes_null = true }
 
 // The status was asked for a day before the project's latest entry. Replay the log to that day.
 pub data TooEarly { latest: Date }
+
+// The amounts in one of the totals add up to more than Money can hold.
+pub data TotalTooLarge {}
 
 // The day isn't over yet, so a review period that ends on it is still running.
 pub fn of(project: Project, date: Date) -> Status {
@@ -173,13 +180,16 @@ pub fn of(project: Project, date: Date) -> Status {
   milestones = project.contract.milestones.map(
     milestone => milestone_status(milestone, deliverables, project.ledger)
   )
+  quoted = extras.of(project, day)
+  totals = totals_of(milestones, quoted)
   Status {
     project: project.contract.project,
     date,
     currency: project.contract.currency,
     deliverables,
     milestones,
-    extras: extras.of(project, day),
+    extras: quoted,
+    totals,
   }
 }
 
@@ -344,6 +354,27 @@ fn milestone_status(
     waiting_for,
     invoice: charge?.invoice,
     invoiced_on: charge?.date,
+  }
+}
+
+fn totals_of(milestones: [MilestoneStatus], quoted: [ExtraStatus]) -> Totals {
+  var totals = Totals { ready_to_invoice: 0, invoiced: 0 }
+  for milestone in milestones {
+    totals.add(milestone.amount, milestone.invoiceable_from, milestone.invoiced_on)
+  }
+
+  for extra in quoted {
+    totals.add(extra.amount, extra.invoiceable_from, extra.invoiced_on)
+  }
+
+  totals
+}
+
+fn Totals.add(edit self, amount: Amount, invoiceable_from: Date?, invoiced_on: Date?) {
+  if invoiced_on is not none {
+    @invoiced = @invoiced.checked_add(amount) else fail TotalTooLarge {}
+  } else if invoiceable_from is not none {
+    @ready_to_invoice = @ready_to_invoice.checked_add(amount) else fail TotalTooLarge {}
   }
 }
 
