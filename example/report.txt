@@ -27,3 +27,5 @@ admin: accepted on 2027-04-02
 Milestones
   design   EUR 8,000.00   can be invoiced from 2027-03-17
   release  EUR 24,500.50  waiting for app
+
+Ready to invoice: EUR 8,000.00. Invoiced: EUR 0.00.

@@ -1,4 +1,5 @@
 import ./log { Approval, Closing, Entry, Line, Work }
+import ./report
 import ./samples { date, harbor_contract }
 import ./status { Status, Totals }
 
@@ -184,6 +185,8 @@ test "an invoice marks just its items, and leaves the day they could be invoiced
     == [(none, none, none), (on("05-18"), "N-1", on("05-26"))]
   expect shown.extras.map(it => (it.state, it.invoiceable_from, it.invoice, it.invoiced_on))
     == [(:invoiced, on("05-25"), "N-1", on("05-26"))]
+  expect report.text(shown).count("  invoiced on 2027-05-26 as N-1\n") == 2
+  expect report.text(shown).ends_with("\n\nReady to invoice: EUR 0.00. Invoiced: EUR 25,701.00.\n")
 }
 
 // N-0 is line 5, above the approval.

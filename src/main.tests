@@ -1,7 +1,7 @@
 // These tests run the real main on a simulated machine.
 import time
 import server/scenarios { CommandResult, run_command, write_file }
-import ./samples { contract_text, date, harbor_contract, harbor_log, log_text }
+import ./samples { billing_lines, contract_text, date, harbor_contract, harbor_log, log_text }
 
 const example_report: [u8] = embed "../example/report.txt"
 
@@ -125,5 +125,31 @@ test "a total that's too large to hold exits with 1" with scenarios {
     expect run_command("contract log --on 2027-04-20").stdout.contains("waiting for app")
     expect run_command("contract log --on 2027-04-21")
       == refused(1, "the amounts add up to a total that's too large to hold")
+  })
+}
+
+fn billing_json(day: Str) -> Text {
+  write_file("log", concat([log_text, billing_lines]))
+  run_command("contract log --on {day} --json").stdout.replace(" ", "").replace("\n", "")
+}
+
+test "the JSON ends with the extras and the totals, and has null for what doesn't apply"
+    with scenarios {
+  with_example(() => {
+    expect billing_json("2027-04-08").ends_with(
+      `"waiting_for":["app"],"invoice":null,"invoiced_on":null}],`
+        + `"extras":[{"id":"H-4","deliverable":"design","amount":1200.50,"quoted_on":"2027-04-08",`
+        + `"approved_on":null,"state":"quoted","invoiceable_from":null,"invoice":null,`
+        + `"invoiced_on":null}],"totals":{"ready_to_invoice":8000.00,"invoiced":0.00}}`
+    )
+    expect billing_json("2027-04-22").count(`"invoice":"N-1","invoiced_on":"2027-04-22"}`) == 2
+  })
+}
+
+test "an invoice that leaves out both lists stops the report" with scenarios {
+  with_example(() => {
+    write_file("log", `{"date": "2027-04-08", "event": "invoice", "id": "N-1"}`)
+    expect run_command("contract log --on 2027-04-08")
+      == refused(1, "log: line 1: the invoice 'N-1' names no milestone or extra")
   })
 }

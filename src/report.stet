@@ -2,10 +2,13 @@
 import printf { replace_control_chars }
 import time { Date }
 import unicode
+import ./contract { Id, Money }
+import ./extras { ExtraState, ExtraStatus }
 import ./part { Basis }
 import ./status { DeliverableStatus, MilestoneStatus, ObjectionStatus, PartStatus, Rounds, Status }
 
 pub fn text(status: Status) -> Text {
+  extra_states = Map.of(status.extras, extra => (extra.id, extra.state))
   var out = line("{status.project}, on {status.date}")
   for deliverable in status.deliverables {
     out.add("\n")
@@ -13,15 +16,24 @@ pub fn text(status: Status) -> Text {
     out.add(line("  {rounds_text(deliverable.rounds)}"))
     if open_round_text(deliverable.rounds) is some(open) { out.add(line("  {open}")) }
     out.add(section("Parts", deliverable.parts.map(part_row), "  "))
-    out.add(section("Objections", deliverable.objections.map(objection_row), "  "))
+    rows = deliverable.objections.map(objection => objection_row(objection, extra_states))
+    out.add(section("Objections", rows, "  "))
   }
 
-  if not status.milestones.is_empty() { out.add("\n") }
-  out + section(
-    "Milestones",
-    status.milestones.map(milestone => milestone_row(milestone, status.currency)),
-    "",
-  )
+  out + billing_text(status)
+}
+
+fn billing_text(status: Status) -> Text {
+  milestones = status.milestones.map(milestone => milestone_row(milestone, status.currency))
+  quoted = status.extras.map(extra => extra_row(extra, status.currency))
+  if milestones.is_empty() and quoted.is_empty() { return "" }
+
+  var out = "\n"
+  if not milestones.is_empty() { out.add(section("Milestones", milestones, "") + "\n") }
+  if not quoted.is_empty() { out.add(section("Extras", quoted, "") + "\n") }
+  ready = money_text(status.totals.ready_to_invoice, status.currency)
+  invoiced = money_text(status.totals.invoiced, status.currency)
+  out + line("Ready to invoice: {ready}. Invoiced: {invoiced}.")
 }
 
 // Names come from files, so they mustn't be able to forge a line or control the terminal.
@@ -73,9 +85,10 @@ fn part_row(part: PartStatus) -> List<Text> {
   [part.id, if part.delivered_on is some(date) { "delivered on {date}" } else { "not delivered" }]
 }
 
-fn objection_row(objection: ObjectionStatus) -> List<Text> {
+fn objection_row(objection: ObjectionStatus, extra_states: Map<Id, ExtraState>) -> List<Text> {
   state = match objection.outcome {
     some(outcome) => "{outcome.name} on {date_text(objection.closed_on)}"
+    none if extra_states.get(objection.id) is some(extra_state) => extra_state.name
     none => match objection.kind {
       :defect | :change_request => "open"
       :extra_request => "to be quoted"
@@ -104,11 +117,32 @@ fn kind_text(objection: ObjectionStatus) -> Text {
   text
 }
 
+fn money_text(amount: Money, currency: Str) -> Text { "{currency} {amount.text().with_commas()}" }
+
+fn invoiced_text(invoice: Id?, date: Date?) -> Text {
+  id = invoice else panic("this state always has an invoice")
+  "invoiced on {date_text(date)} as {id}"
+}
+
 fn milestone_row(milestone: MilestoneStatus, currency: Str) -> List<Text> {
   state = match milestone.invoiceable_from {
+    _ if milestone.invoice is not none => invoiced_text(milestone.invoice, milestone.invoiced_on)
     some(date) => "can be invoiced from {date}"
     none => "waiting for {milestone.waiting_for.join(", ")}"
   }
 
-  [milestone.id, "{currency} {milestone.amount.text().with_commas()}", state]
+  [milestone.id, money_text(milestone.amount, currency), state]
+}
+
+fn extra_row(extra: ExtraStatus, currency: Str) -> List<Text> {
+  state: Text = match extra.state {
+    :quoted => "waiting for approval"
+    :approved => "waiting for the work"
+    :done => "waiting for acceptance"
+    :invoiceable => "can be invoiced from {date_text(extra.invoiceable_from)}"
+    :invoiced => invoiced_text(extra.invoice, extra.invoiced_on)
+    :not_charged => "not charged"
+  }
+
+  [extra.id, money_text(extra.amount, currency), state]
 }

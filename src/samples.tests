@@ -6,6 +6,9 @@ import ./log { Line }
 pub const contract_text: [u8] = embed "../example/contract.json"
 pub const log_text: [u8] = embed "../example/log.jsonl"
 
+// These lines go on from the log, and take its extra request from a quote to an invoice.
+pub const billing_lines: [u8] = embed "../example/billing.jsonl"
+
 pub fn harbor_contract() -> Contract { contract.parse(contract_text) }
 pub fn harbor_log() -> List<Line> { log.parse(log_text) }
 
