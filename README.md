@@ -1,15 +1,16 @@
 # Client Acceptance Rounds
 
 A library, with a small command, that reads an app agency's contract and project log. It says what
-the client has accepted, how many included revision rounds they've used, whose turn it is and which
-milestones can be invoiced.
+the client has accepted, how many included revision rounds they've used, whose turn it is, and which
+milestones and extra work can be invoiced or have been.
 
     stet build
     tmp/main example/contract.json example/log.jsonl --on 2027-04-07
 
 That prints [example/report.txt](example/report.txt). Without `--on`, it reports on today, and
-`--json` prints the status as JSON. It exits with 1 for a mistake in a file, with 2 for a wrong option
-or a file that can't be read, and with 3 if output was lost. A closed pipe ends it quietly, with 141.
+`--json` prints the status as JSON. It exits with 1 for a mistake in a file or a total that's too large
+to hold, with 2 for a wrong option or a file that can't be read, and with 3 if output was lost. A closed
+pipe ends it quietly, with 141.
 
 ## The contract
 A JSON object, like [example/contract.json](example/contract.json).
@@ -37,6 +38,9 @@ One JSON object on each line, like [example/log.jsonl](example/log.jsonl). Each 
 | `withdrawal` | `objection` | The client drops the objection. |
 | `sign_off` | `deliverable`, `parts` | The client accepts. |
 | `launch` | `deliverable`, `parts`, `by` | The work goes live, by the `client` or the `agency`. |
+| `quote` | `objection`, `amount` | The agency prices an objection, which makes it an *extra*. |
+| `approval` | `objection` | The client agrees to its latest price. |
+| `invoice` | `id`, `milestones`, `extras` | The agency invoices them. Either list may be left out. |
 
 An objection is refused if its criterion isn't agreed exactly, but matches one anywhere in the contract
 once the case of the letters A to Z, and spaces at either end, are ignored. The message gives an agreed
@@ -44,8 +48,8 @@ id that it matches. An exact id always wins, so a contract may have both "K1" an
 
 The log is read by date, and within a day in the order of its lines, with one exception. An objection
 that's dated the day of its part's first delivery, and stands above it, is read just below that
-delivery. Any fix or withdrawal of it that stands above the delivery moves too, and the moved lines keep
-their order. Messages give each line's number in the file.
+delivery. Any quote, approval, fix or withdrawal of it that stands above the delivery moves too, and the
+moved lines keep their order. Messages give each line's number in the file.
 
 A review period begins when every part is delivered and no valid objection is open, even on a part
 that has since been accepted. It begins afresh with each new version, and when the last such objection
@@ -58,6 +62,37 @@ So a round can close before the review ends. Each deliverable's `rounds`, in the
 round, with no later period yet, after that day, or once every part is accepted. When it's given, the
 report has a line such as `Round 1 takes change requests until 2027-05-17`.
 
+## Extras and invoices
+[example/billing.jsonl](example/billing.jsonl) has four lines to add to the example's log. They take its
+extra request from a quote to an invoice.
+
+- A **quote** is for an open extra request, or an open objection that was raised before delivery or after
+  acceptance and cites no agreed criterion. Any other is refused. A later quote replaces the price, but
+  is refused after approval. Quoting holds nothing up.
+- An **approval** is refused unless the objection is open, quoted and not yet approved. From then until
+  it's fixed or withdrawn, the extra is a valid objection, so it's the agency's turn and silence accepts
+  nothing.
+- An approved, fixed extra can be invoiced from the later of its fix and its own part's acceptance. One
+  that's withdrawn, or fixed without approval, is never charged.
+- An **invoice** is refused if it reuses an invoice's id, names nothing, or names anything that's unknown,
+  repeated, already invoiced or not invoiceable at that point in the log. Acceptance by silence counts.
+
+In the status and the JSON, each milestone has `invoice` (the id) and `invoiced_on`. Invoicing leaves its
+`invoiceable_from` as it was. `extras` is in the order of their first quotes, and each has `id`,
+`deliverable`, `amount` and `quoted_on` (both from the latest quote), `approved_on`, `state`,
+`invoiceable_from`, `invoice` and `invoiced_on`. Fields that don't apply are null.
+
+| `state` | In the report |
+|-|-|
+| `quoted` | waiting for approval |
+| `approved` | waiting for the work |
+| `done` | waiting for acceptance |
+| `invoiceable` | can be invoiced from 2027-05-25 |
+| `invoiced` | invoiced on 2027-05-26 as N-1 |
+| `not_charged` | not charged |
+
+`totals` has `ready_to_invoice` and `invoiced`. Each sums milestones and extras, and nothing is in both.
+
 ## The library
 [rounds.stet](rounds.stet) lists its types and calls, none of which reads a file or the clock. In
 another project, run `stet add DIR agency/rounds`, where DIR is this folder, and then:
@@ -69,12 +104,16 @@ import agency/rounds
 pub fn ready_to_invoice(contract_json: Str, log_lines: Str, today: Date) -> List<Text> {
   contract = rounds.parse_contract(contract_json)
   so_far = rounds.replay(contract, rounds.parse_log(log_lines), through: today)
-  rounds.status_of(so_far, today).milestones.filter_map(milestone => {
-    _ = try milestone.invoiceable_from
-    "{milestone.id}: {milestone.amount}"
-  })
+  status = rounds.status_of(so_far, today)
+  milestones =
+    status.milestones.filter(it => it.invoiceable_from is not none and it.invoice is none)
+  extras = status.extras.filter(it => it.state is :invoiceable)
+  milestones.map(it => "{it.id}: {it.amount}") + extras.map(it => "{it.id}: {it.amount}")
 }
 ```
+
+That lists the milestones and extras that are still to be invoiced. Payments, tax and credit notes aren't
+tracked.
 
 To take entries as they happen, call `rounds.Project.new(contract)` and then `record(entry)`. Entries
 that are recorded one at a time are taken in the order given, so an objection that's recorded before its
