@@ -72,3 +72,28 @@ grep -qx '  Round 1 takes change requests until 2027-05-17' out
 
 "$PROGRAM" contract.json log.jsonl --on 2027-05-10 --json > out
 grep -q '"open_until": "2027-05-17"' out
+
+# 25,000 extras are quoted, approved and fixed. Half get an invoice each, and the rest share one.
+sed 's/"included_rounds": 2/"included_rounds": 0/' "$(dirname "$0")/../example/contract.json" > contract.json
+awk 'BEGIN {
+  print "{\"date\": \"2027-05-03\", \"event\": \"delivery\", \"deliverable\": \"app\"}"
+  for (n = 0; n < 25000; n++) {
+    printf "{\"date\": \"2027-05-04\", \"event\": \"objection\", \"id\": \"%d\",", n
+    print "\"deliverable\": \"app\", \"part\": \"tickets\"}"
+    printf "{\"date\": \"2027-05-05\", \"event\": \"quote\", \"objection\": \"%d\", \"amount\": 0.10}\n", n
+    printf "{\"date\": \"2027-05-06\", \"event\": \"approval\", \"objection\": \"%d\"}\n", n
+    printf "{\"date\": \"2027-05-20\", \"event\": \"fix\", \"objection\": \"%d\"}\n", n
+    if (n % 2)
+      printf "{\"date\": \"2027-06-04\", \"event\": \"invoice\", \"id\": \"N-%d\", \"extras\": [\"%d\"]}\n", n, n
+  }
+  printf "{\"date\": \"2027-06-05\", \"event\": \"invoice\", \"id\": \"rest\", \"extras\": ["
+  for (n = 0; n < 25000; n += 2) printf "%s\"%d\"", n ? "," : "", n
+  print "]}"
+}' > log.jsonl
+
+"$PROGRAM" contract.json log.jsonl --on 2027-06-05 > out
+test "$(grep -c 'invoiced on 2027-06-05 as rest$' out)" = 12500
+test "$(tail -n 1 out)" = 'Ready to invoice: EUR 0.00. Invoiced: EUR 2,500.00.'
+
+"$PROGRAM" contract.json log.jsonl --on 2027-06-05 --json > out
+test "$(grep -c '"state": "invoiced"' out)" = 25000
