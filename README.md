@@ -145,10 +145,23 @@ The proofs begin with a contract and entries that have been read, and stop at th
 - No later entry reopens an accepted part, or changes its delivery date, its acceptance date or the
   reason.
 
+**Extras and invoices**
+- An extra is shown and totalled at its latest quote's price, and no entry changes that once it's approved.
+- It can be invoiced exactly when it's approved, fixed and its own part is accepted, from the later of the
+  fix and the acceptance.
+- No extra is a defect or a request in an included round, or cites any criterion in the contract.
+- An invoice marks just what it names. No milestone or extra is invoiced twice, or on a day before the one
+  that it can be invoiced from.
+- A quote or an invoice changes no review. An approval uses no round, and makes its extra a valid objection
+  in all that's said above.
+- `invoiced` is the exact sum of what's on an invoice, and `ready_to_invoice` of the rest that can be.
+  `status_of` fails only if one of them is too large to hold, or its day is before the latest entry.
+
 **Entries**
 - A delivery, a sign-off or a launch applies to just the parts that it names. No entry touches another
   deliverable.
-- A fix or a withdrawal closes the objection that it names. Nothing else ever changes an objection.
+- A fix or a withdrawal closes the objection that it names, and an approval marks its own as approved.
+  Nothing else ever changes an objection.
 - `Project.record` refuses an entry exactly when it's dated before the latest, or is bad as NOTES.md
   describes. An entry that's refused changes nothing.
 - `Project.new` refuses a contract exactly when an id is repeated or unknown, or a deliverable or a
@@ -170,14 +183,16 @@ The proofs begin with a contract and entries that have been read, and stop at th
 - Each objection is listed once, under its own deliverable, with its kind, round, outcome and dates.
 - A milestone can be invoiced exactly when every part of its deliverables is accepted, from the day
   that the last was, and for the agreed amount. Until then it lists those that it waits for.
+- Each extra is listed once, with its state and dates. Each milestone and extra shows its own invoice.
 
 ## What's only tested
 - Reading the two files, which includes refusing an unknown field. Blank ids and numbers that are out
   of range are checked at run time, as they're read.
 - That a replay records each line just once, exactly where it reads a moved line, that the day's other
-  lines keep their order, and that objections are listed in the order they were read.
+  lines keep their order, and that objections and extras are listed in the order they were read.
 - The reason that's given for a refusal, the report's wording, the JSON and the command.
 
 Random projects are compared with a separate day-by-day model, on every field of the status. They have
 up to three deliverables of up to three parts, with terms of their own, milestones over several of
-them, mistyped entries and logs that are out of order. Logs of 100,000 entries run through the command.
+them, extras, invoices, mistyped entries and logs that are out of order. Logs of 100,000 entries run
+through the command.

@@ -1,7 +1,7 @@
 // The project log, which has one JSON object on each line. README.md describes them.
 import json { Json }
 import time
-import ./contract { Amount, Id }
+import ./contract { Amount, Id, are_distinct }
 import ./review { Party }
 
 const byte_order_mark = "\u{feff}"
@@ -57,7 +57,16 @@ pub Item is Shown {
 }
 
 internal fn Invoice.items(self) -> List<Item> {
-  @milestones.map(id => Item.milestone(id)) + @extras.map(id => Item.extra(id))
+  claim every item: Item { result.has(item) == @names(item) }
+  claim result.size == @milestones.size + @extras.size
+  claim (are_distinct(@milestones) and are_distinct(@extras)) == every later in 0..result.size {
+    every earlier in 0..later { result[earlier] != result[later] }
+  }
+
+  items = @milestones.map(id => Item.milestone(id)) + @extras.map(id => Item.extra(id))
+  prove every at, id in @milestones { items[at] == :milestone(id) }
+  prove every at, id in @extras { items[@milestones.size + at] == :extra(id) }
+  items
 }
 
 internal spec fn Invoice.names(self, item: Item) -> Bool {

@@ -74,6 +74,42 @@ pub type Project {
       and every at, review in @reviews { keeps_acceptances((old @reviews)[at].parts, review.parts) }
   }
 
+  // A defect cites a criterion of its own part, and nothing on file cites another's.
+  claim every _, filed in @objections {
+    if filed.state_in(@reviews)?.kind == :defect or cites_any_criterion(@contract, filed.entry) {
+      cites_agreed_criterion(@contract, filed.entry)
+    }
+  }
+
+  // Nothing that the contract already covers has a price.
+  claim every id, quote in @ledger.quotes {
+    quote.objection == id and @objections.get(id) is some(filed) and @is_chargeable(filed)
+  }
+
+  // Nothing is approved without a price.
+  claim every _, filed in @objections {
+    if filed.state_in(@reviews)?.approved_on is not none { @ledger.quotes.has(filed.entry.id) }
+  }
+
+  // And no entry changes a price that's been approved.
+  claim every method {
+    every _, filed in old @objections {
+      if filed.state_in(old @reviews)?.approved_on is not none {
+        @ledger.quotes.get(filed.entry.id) == (old @ledger).quotes.get(filed.entry.id)
+      }
+    }
+  }
+
+  // Nothing was invoiced before its work was done and accepted.
+  claim every item, charge in @ledger.charges {
+    charge.date.day_number() <= @today and @is_due(item, charge.date.day_number())
+  }
+
+  // What's invoiced stays on its invoice, and so is never put on another.
+  claim every method {
+    every item, charge in (old @ledger).charges { @ledger.charges.get(item) == charge }
+  }
+
 // Why an entry can't be recorded.
 pub type Refusal =
   | out_of_order(latest: time.Date)
@@ -137,6 +173,8 @@ pub fn Project.new(take contract: Contract) -> Project fails Flaw {
   claim if succeeds {
     identical(result.contract, contract)
       and result.objections.is_empty()
+      and result.ledger.invoice_ids.is_empty()
+      and result.ledger.charges.is_empty()
       and result.today == first_day
       and every review in result.reviews {
         review.schedule.rounds.is_empty()
@@ -297,6 +335,15 @@ pub fn Project.record(edit self, entry: Entry) fails Refusal {
     }
   }
 
+  // A quote sets just its own price, and an invoice marks just what it names.
+  claim if succeeds {
+    match entry {
+      :quote(quote) => @ledger.is_after_quote(old @ledger, quote)
+      :invoice(invoice) => @ledger.is_after_invoice(old @ledger, invoice)
+      else => identical(@ledger, old @ledger)
+    }
+  }
+
   day = entry.date().day_number()
   if day < @today { fail Refusal.out_of_order(time.Date.from_day_number(@today)) }
 
@@ -343,6 +390,9 @@ pub fn Project.record(edit self, entry: Entry) fails Refusal {
 
 fn Project.record_quote(edit self, quote: Quote) {
   proved require quote.date.day_number() >= @today
+  claim succeeds == (old self).allows_quote(quote)
+  claim if fails { identical(self, old self) } else { @today == quote.date.day_number() }
+  claim if succeeds { @ledger.is_after_quote(old @ledger, quote) }
 
   id = quote.objection
   filed = @find_objection(id)
@@ -362,6 +412,9 @@ fn Project.record_quote(edit self, quote: Quote) {
 
 fn Project.record_invoice(edit self, invoice: Invoice) {
   proved require invoice.date.day_number() >= @today
+  claim succeeds == (old self).allows_invoice(invoice)
+  claim if fails { identical(self, old self) } else { @today == invoice.date.day_number() }
+  claim if succeeds { @ledger.is_after_invoice(old @ledger, invoice) }
 
   day = invoice.date.day_number()
   items = invoice.items()
@@ -369,7 +422,15 @@ fn Project.record_invoice(edit self, invoice: Invoice) {
   if items.is_empty() { fail Refusal.empty_invoice(invoice.id) }
 
   var seen = Set<Item>()
-  for item in items {
+  for at, item in items {
+    invariant every other: Item {
+      seen.has(other) == any earlier in 0..at { items[earlier] == other }
+    }
+
+    invariant every later in 0..at {
+      every earlier in 0..later { items[earlier] != items[later] }
+    }
+
     if seen.has(item) { fail Refusal.repeated_item(item) }
     @check_item(item, day)
     seen.add(item)
@@ -381,6 +442,9 @@ fn Project.record_invoice(edit self, invoice: Invoice) {
 
 // Fails unless the item can go on an invoice of this day.
 fn Project.check_item(self, item: Item, day: Day) {
+  proved require day >= @today
+  claim succeeds == (not @ledger.charges.has(item) and @is_due(item, day))
+
   if @ledger.charges.get(item) is some(charge) {
     fail Refusal.already_invoiced(item, charge.invoice)
   }
@@ -645,9 +709,12 @@ spec fn Project.is_ready_for(self, entry: Entry, at: Int) -> Bool {
 spec fn Project.is_chargeable(self, filed: Filed) -> Bool {
   filed.state_in(@reviews) is some(objection)
     and objection.kind is :extra_request | :before_delivery | :after_acceptance
-    and if filed.entry.criterion is some(cited) {
-      not is_agreed_anywhere(@contract, cited) and not resembles_agreed(@contract, cited)
-    }
+    and not cites_any_criterion(@contract, filed.entry)
+}
+
+spec fn cites_any_criterion(contract: Contract, objection: log.Objection) -> Bool {
+  objection.criterion is some(cited)
+    and (is_agreed_anywhere(contract, cited) or resembles_agreed(contract, cited))
 }
 
 spec fn Project.allows_quote(self, quote: Quote) -> Bool {
@@ -693,7 +760,7 @@ internal spec fn Project.is_due(self, item: Item, day: Day) -> Bool {
   }
 }
 
-spec fn was_accepted_by(review: Review, part: Part, day: Day) -> Bool {
+internal spec fn was_accepted_by(review: Review, part: Part, day: Day) -> Bool {
   review.acceptance_by(part, day) is some(acceptance) and acceptance.day <= day
 }
 

@@ -3,12 +3,14 @@ import json { Json }
 import time { Date }
 import ./calendar { Day, date_of }
 import ./contract { Amount, Contract, Id, Milestone, Money }
-import ./extras { ExtraStatus }
+import ./extras { ExtraStatus, shows_extra, shows_extras }
 import ./ledger { Ledger }
+import ./log { Item, Quote }
 import ./part { Basis, Kind, Outcome, Part }
-import ./project { Filed, Project }
+import ./project { Filed, Project, was_accepted_by }
 import ./review { Party, Review }
 import ./schedule { Schedule }
+import ./spelling { is_agreed_anywhere }
 
 pub table Stage            | turn: Party? {
   awaiting_delivery        | :agency
@@ -53,7 +55,7 @@ pub data DeliverableStatus {
 }
 
 pub data MilestoneStatus {
-  id: Text,
+  id: Id,
   amount: Amount,
   invoiceable_from: Date?,
   waiting_for: List<Id>,  // its deliverables that aren't accepted yet
@@ -90,7 +92,12 @@ pub data TotalTooLarge {}
 
 // The day isn't over yet, so a review period that ends on it is still running.
 pub fn of(project: Project, date: Date) -> Status {
-  claim fails == (date.day_number() < project.today)
+  claim (fails TooEarly) == (date.day_number() < project.today)
+  claim if date.day_number() >= project.today {
+    fails
+      == (max(cents_ready(project, date.day_number()), cents_invoiced(project)) > Int.max_value())
+  }
+
   claim if succeeds {
     result.deliverables.size == project.reviews.size
       and every at, deliverable in result.deliverables {
@@ -157,6 +164,36 @@ pub fn of(project: Project, date: Date) -> Status {
     }
   }
 
+  // It shows the invoice that it's on, which is never dated before that day.
+  claim if succeeds {
+    every milestone in result.milestones {
+      shows_charge(milestone, project.ledger)
+        and if milestone.invoiced_on is some(sent) {
+          is_by(milestone.invoiceable_from, sent.day_number())
+        }
+    }
+  }
+
+  // Each extra is listed once, with its latest price, its state, its dates and its invoice.
+  claim if succeeds { shows_extras(result.extras, project, date.day_number()) }
+
+  // The client is never asked to pay for what they didn't approve, haven't got or are owed anyway.
+  claim if succeeds {
+    every extra in result.extras {
+      every deliverable in result.deliverables {
+        if deliverable.id == extra.deliverable {
+          is_fair_about_extra(extra, deliverable, project.contract)
+        }
+      }
+    }
+  }
+
+  // The totals are exact, and nothing is in both.
+  claim if succeeds {
+    result.totals.ready_to_invoice.units == cents_ready(project, date.day_number())
+      and result.totals.invoiced.units == cents_invoiced(project)
+  }
+
   claim if succeeds {
     result.project == project.contract.project
       and result.currency == project.contract.currency
@@ -181,6 +218,21 @@ pub fn of(project: Project, date: Date) -> Status {
     milestone => milestone_status(milestone, deliverables, project.ledger)
   )
   quoted = extras.of(project, day)
+  prove every extra in quoted {
+    every at, deliverable in deliverables {
+      if deliverable.id == extra.deliverable {
+        is_fair_about_extra(extra, deliverable, project.contract)
+      }
+    }
+  } by {
+    extra_is_fair(extra, deliverable, project, at, day)
+  }
+
+  prove every at, shown in milestones { is_due_as_shown(shown, project, day) } by {
+    milestone_is_due(shown, project.contract.milestones[at], deliverables, project, day)
+  }
+
+  proof totals_match(milestones, quoted, project, day)
   totals = totals_of(milestones, quoted)
   Status {
     project: project.contract.project,
@@ -341,6 +393,7 @@ fn milestone_status(
 
   claim (result.invoiceable_from is not none) == is_earned(milestone, deliverables)
   claim shows_invoice(result, milestone, deliverables)
+  claim shows_charge(result, ledger)
 
   needed = deliverables.filter(deliverable => milestone.deliverables.has(deliverable.id))
   waiting_for =
@@ -358,6 +411,13 @@ fn milestone_status(
 }
 
 fn totals_of(milestones: [MilestoneStatus], quoted: [ExtraStatus]) -> Totals {
+  spec ready = cents_shown_ready(milestones, quoted)
+  spec invoiced = cents_shown_invoiced(milestones, quoted)
+  claim fails == (max(ready, invoiced) > Int.max_value())
+  claim if succeeds {
+    result.ready_to_invoice.units == ready and result.invoiced.units == invoiced
+  }
+
   var totals = Totals { ready_to_invoice: 0, invoiced: 0 }
   for milestone in milestones {
     totals.add(milestone.amount, milestone.invoiceable_from, milestone.invoiced_on)
@@ -578,4 +638,254 @@ spec fn shows_invoice(
       (any work in needed { work.accepted_on == from })
         and every work in needed { work.accepted_on is some(date) and date <= from }
     }
+}
+
+spec fn shows_charge(shown: MilestoneStatus, ledger: Ledger) -> Bool {
+  charge = ledger.charges.get(:milestone(shown.id))
+  shown.invoice == charge?.invoice and shown.invoiced_on == charge?.date
+}
+
+spec fn is_by(date: Date?, limit: Day) -> Bool {
+  date is some(earlier) and earlier.day_number() <= limit
+}
+
+// Whether an invoice would have been in time on just the days from the one that's shown.
+spec fn is_due_as_shown(shown: MilestoneStatus, project: Project, today: Day) -> Bool {
+  (shown.invoiceable_from is none or is_by(shown.invoiceable_from, today)) and every day: Day {
+    if day <= today {
+      project.is_due(:milestone(shown.id), day) == is_by(shown.invoiceable_from, day)
+    }
+  }
+}
+
+proof fn milestone_is_due(
+  shown: MilestoneStatus,
+  milestone: Milestone,
+  deliverables: [DeliverableStatus],
+  project: Project,
+  day: Day,
+) {
+  require project.contract.milestones.has(milestone), deliverables.size == project.reviews.size
+  require every at, deliverable in deliverables {
+    deliverable.id == project.contract.deliverables[at].id
+      and shows_acceptances(deliverable, project.reviews[at], day)
+      and shows_review(deliverable, project, at, day)
+  }
+
+  require project.today <= day, shows_invoice(shown, milestone, deliverables)
+  require (shown.invoiceable_from is not none) == is_earned(milestone, deliverables)
+  claim is_due_as_shown(shown, project, day)
+
+  prove every other in project.contract.milestones {
+    if other.id == shown.id { other == milestone }
+  }
+
+  prove any work in deliverables { work.id == milestone.deliverables[0] }
+  prove every at, work in deliverables { is_accepted_as_shown(work, project.reviews[at], day) } by {
+    work_is_accepted(work, project, at, day)
+  }
+
+  prove every earlier: Day {
+    is_by(shown.invoiceable_from, earlier) == every work in deliverables {
+      if milestone.deliverables.has(work.id) { is_by(work.accepted_on, earlier) }
+    }
+  }
+}
+
+spec fn is_accepted_as_shown(shown: DeliverableStatus, review: Review, today: Day) -> Bool {
+  (shown.accepted_on is none or is_by(shown.accepted_on, today)) and every day: Day {
+    if day <= today {
+      is_by(shown.accepted_on, day)
+        == every part in review.parts { was_accepted_by(review, part, day) }
+    }
+  }
+}
+
+proof fn work_is_accepted(shown: DeliverableStatus, project: Project, at: Size, day: Day) {
+  require project.today <= day, shows_review(shown, project, at, day)
+  require (shown.accepted_on is not none) == is_all_accepted(shown)
+  claim is_accepted_as_shown(shown, project.reviews[at], day)
+
+  review = project.reviews[at]
+  prove shown.parts.size > 0
+  prove every part in shown.parts { part.accepted_on is none or is_by(part.accepted_on, day) }
+  prove every position, part in review.parts {
+    every earlier: Day {
+      if earlier <= day {
+        is_by(shown.parts[position].accepted_on, earlier) == was_accepted_by(review, part, earlier)
+      }
+    }
+  }
+}
+
+// This reads only what the client can see, and so shares no rule with the code.
+spec fn is_fair_about_extra(
+  extra: ExtraStatus,
+  shown: DeliverableStatus,
+  contract: Contract,
+) -> Bool {
+  any objection in shown.objections {
+    objection.id == extra.id
+      and is_beyond_contract(objection, shown.rounds, contract)
+      and is_charged_when_due(extra, objection, shown.parts)
+      and is_waited_for(extra, objection, shown)
+  }
+}
+
+spec fn is_beyond_contract(objection: ObjectionStatus, rounds: Rounds, contract: Contract) -> Bool {
+  objection.kind is not :defect | :change_request
+    and (if objection.criterion is some(cited) { not is_agreed_anywhere(contract, cited) })
+    and if objection.round is some(round) { round > rounds.included }
+}
+
+spec fn is_charged_when_due(
+  extra: ExtraStatus,
+  objection: ObjectionStatus,
+  parts: [PartStatus],
+) -> Bool {
+  from = extra.invoiceable_from?.day_number() else return extra.invoiced_on is none
+  extra.approved_on is not none
+    and objection.outcome == :fixed
+    and is_by(objection.closed_on, from)
+    and (any part in parts { part.id == objection.part and is_by(part.accepted_on, from) })
+    and if extra.invoiced_on is some(sent) { from <= sent.day_number() }
+}
+
+// Whether an approved extra is the agency's turn, and silence accepted nothing while it was open.
+spec fn is_waited_for(
+  extra: ExtraStatus,
+  objection: ObjectionStatus,
+  shown: DeliverableStatus,
+) -> Bool {
+  (if extra.state is :approved { shown.turn == :agency and shown.review_ends_on is none })
+    and every part in shown.parts {
+      if part.accepted_by == :silence and is_before(extra.approved_on, part.accepted_on) {
+        is_before(objection.closed_on, part.accepted_on)
+      }
+    }
+}
+
+proof fn extra_is_fair(
+  extra: ExtraStatus,
+  shown: DeliverableStatus,
+  project: Project,
+  at: Size,
+  day: Day,
+) {
+  require shows_review(shown, project, at, day), shown.id == project.contract.deliverables[at].id
+  require shows_objections(shown.objections, shown.id, project), shown.id == extra.deliverable
+  require project.ledger.quotes.get(extra.id) is some(quote)
+    and shows_extra(extra, quote, project, day)
+  claim is_fair_about_extra(extra, shown, project.contract)
+
+  filed = project.objections[extra.id]
+  review = project.reviews[at]
+  prove filed.deliverable == at
+  own = project.objections.values().filter(it => it.entry.deliverable == shown.id)
+  prove own.has(filed)
+  objection = shown.objections[own.find(filed) else 0]
+  prove shows_objection(objection, filed, project)
+  prove shown.parts[filed.part].id == objection.part
+  prove shows_part(shown.parts[filed.part], review.parts[filed.part], review, day)
+  prove is_beyond_contract(objection, shown.rounds, project.contract)
+  prove is_charged_when_due(extra, objection, shown.parts)
+  prove is_waited_for(extra, objection, shown)
+}
+
+spec fn cents_if(counts: Bool, amount: Amount) -> Int {
+  if counts { amount.units } else { 0 }
+}
+
+spec fn is_ready(project: Project, item: Item, day: Day) -> Bool {
+  project.is_due(item, day) and not project.ledger.charges.has(item)
+}
+
+spec fn cents_ready(project: Project, day: Day) -> Int {
+  project.contract.milestones.sum(
+    it => cents_if(is_ready(project, :milestone(it.id), day), it.amount)
+  )
+    + project.ledger.quotes.values()
+      .sum(it => cents_if(is_ready(project, :extra(it.objection), day), it.amount))
+}
+
+spec fn cents_invoiced(project: Project) -> Int {
+  charges = project.ledger.charges
+  project.contract.milestones.sum(it => cents_if(charges.has(:milestone(it.id)), it.amount))
+    + project.ledger.quotes.values()
+      .sum(it => cents_if(charges.has(:extra(it.objection)), it.amount))
+}
+
+spec fn cents_shown_ready(milestones: [MilestoneStatus], quoted: [ExtraStatus]) -> Int {
+  milestones.sum(
+    it => cents_if(it.invoiceable_from is not none and it.invoiced_on is none, it.amount)
+  )
+    + quoted.sum(
+      it => cents_if(it.invoiceable_from is not none and it.invoiced_on is none, it.amount)
+    )
+}
+
+spec fn cents_shown_invoiced(milestones: [MilestoneStatus], quoted: [ExtraStatus]) -> Int {
+  milestones.sum(it => cents_if(it.invoiced_on is not none, it.amount))
+    + quoted.sum(it => cents_if(it.invoiced_on is not none, it.amount))
+}
+
+proof fn totals_match(
+  milestones: [MilestoneStatus],
+  quoted: [ExtraStatus],
+  project: Project,
+  day: Day,
+) {
+  require project.today <= day, shows_extras(quoted, project, day)
+  require milestones.size == project.contract.milestones.size
+  require every at, shown in milestones {
+    agreed = project.contract.milestones[at]
+    shown.id == agreed.id
+      and shown.amount == agreed.amount
+      and shows_charge(shown, project.ledger)
+      and is_due_as_shown(shown, project, day)
+  }
+
+  claim cents_shown_ready(milestones, quoted) == cents_ready(project, day)
+  claim cents_shown_invoiced(milestones, quoted) == cents_invoiced(project)
+
+  agreed = project.contract.milestones
+  quotes = project.ledger.quotes.values()
+  charges = project.ledger.charges
+  prove every at, extra in quoted {
+    (extra.invoiceable_from is not none) == project.is_due(:extra(quotes[at].objection), day)
+  }
+
+  sums_match(
+    milestones,
+    agreed,
+    it => cents_if(it.invoiceable_from is not none and it.invoiced_on is none, it.amount),
+    it => cents_if(is_ready(project, :milestone(it.id), day), it.amount),
+  )
+  sums_match(
+    quoted,
+    quotes,
+    it => cents_if(it.invoiceable_from is not none and it.invoiced_on is none, it.amount),
+    it => cents_if(is_ready(project, :extra(it.objection), day), it.amount),
+  )
+  sums_match(
+    milestones,
+    agreed,
+    it => cents_if(it.invoiced_on is not none, it.amount),
+    it => cents_if(charges.has(:milestone(it.id)), it.amount),
+  )
+  sums_match(
+    quoted,
+    quotes,
+    it => cents_if(it.invoiced_on is not none, it.amount),
+    it => cents_if(charges.has(:extra(it.objection)), it.amount),
+  )
+}
+
+proof fn sums_match<A: Exact, B: Exact>(left: [A], right: [B], f: fn(A) -> Int, g: fn(B) -> Int) {
+  require left.size == right.size, every at in 0..left.size { f(left[at]) == g(right[at]) }
+  claim left.sum(f) == right.sum(g)
+
+  if left.size > 0 {
+    sums_match(left[..left.size - 1], right[..right.size - 1], f, g)
+  }
 }
