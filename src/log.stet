@@ -63,10 +63,7 @@ internal fn Invoice.items(self) -> List<Item> {
     every earlier in 0..later { result[earlier] != result[later] }
   }
 
-  items = @milestones.map(id => Item.milestone(id)) + @extras.map(id => Item.extra(id))
-  prove every at, id in @milestones { items[at] == :milestone(id) }
-  prove every at, id in @extras { items[@milestones.size + at] == :extra(id) }
-  items
+  @milestones.map(id => Item.milestone(id)) + @extras.map(id => Item.extra(id))
 }
 
 internal spec fn Invoice.names(self, item: Item) -> Bool {

@@ -33,6 +33,8 @@ internal fn as_read(lines: [Line]) -> List<Line> {
 
   positions = sorted_positions(places_of(lines))
   in_order = List.filled_by(lines.size, at => lines[positions[at]])
+
+  // Reordering the positions reorders the lines.
   proof permutation_map(positions, range_list(0, lines.size), at => lines[at])
   prove identical(range_list(0, lines.size).map(at => lines[at]), lines)
   prove identical(positions.map(at => lines[at]), in_order)

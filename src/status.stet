@@ -788,7 +788,6 @@ proof fn extra_is_fair(
   prove shown.parts[filed.part].id == objection.part
   prove shows_part(shown.parts[filed.part], review.parts[filed.part], review, day)
   prove is_beyond_contract(objection, shown.rounds, project.contract)
-  prove is_charged_when_due(extra, objection, shown.parts)
   prove is_waited_for(extra, objection, shown)
 }
 
@@ -851,9 +850,6 @@ proof fn totals_match(
   agreed = project.contract.milestones
   quotes = project.ledger.quotes.values()
   charges = project.ledger.charges
-  prove every at, extra in quoted {
-    (extra.invoiceable_from is not none) == project.is_due(:extra(quotes[at].objection), day)
-  }
 
   sums_match(
     milestones,
@@ -873,6 +869,8 @@ proof fn totals_match(
     it => cents_if(it.invoiced_on is not none, it.amount),
     it => cents_if(charges.has(:milestone(it.id)), it.amount),
   )
+
+  // As with the first total, the extras add up like the milestones.
   sums_match(
     quoted,
     quotes,
