@@ -545,6 +545,12 @@ test "the runs reach every stage, kind of objection and way to accept" {
   expect tracks.any(track => track.rounds >= 4)
   expect ExtraState.all.all(state => ends.any(end => end.extras().any(it => it.state == state)))
 
+  // Each kind of extra is approved, one after silence has accepted it, and a milestone is invoiced.
+  approved = tracks.flat_map(track => track.complaints.filter(it => track.approved.has(it.id)))
+  expect Kind.all.all(kind => kind.is_valid or approved.any(it => it.kind == kind))
+  expect tracks.any(track => track.owes_a_fix() and track.accepted.any((_, it) => it.1 == :silence))
+  expect ends.any(end => end.invoices.any(it => not it.milestones.is_empty()))
+
   // A round's last day is shown for an extra round, and during a hold-up.
   closing = tracks.filter(track => track.round_open_until() is not none)
   expect closing.any(it => it.rounds > it.allowance()) and closing.any(it => it.owes_a_fix())
