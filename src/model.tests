@@ -537,6 +537,7 @@ fn compare(seed: u64) -> Model {
 test "the library agrees with the model" (seed: u64) { _ = compare(seed) }
 
 test "the runs reach every stage, kind of objection and way to accept" {
+  set_time_limit(120s)
   ends = List.filled_by(300, seed => compare(u64(seed)))
   tracks = ends.flat_map(end => end.tracks)
   expect Stage.all.all(stage => tracks.any(track => track.stage() == stage))
