@@ -1,14 +1,19 @@
 # Notes
 
 ## Open questions about the spec
-None.
+- May a `review_by` give the client fewer days than the contract does? The ticket that added it says
+  that the review ends on that date and silence accepts the work on the next day, but SPEC.md and rule 3
+  ask for a full period first. So under the silence clause, such a delivery is recorded, and its review
+  runs for the contract's full period. The report then shows a later day than the mail did. Without the
+  clause, the review ends on the earlier date.
 
 ## Rules that must always hold
 1. Fixing a failure against agreed criteria never uses a revision round.
 2. All change requests within one review period use exactly one round. For counting rounds, a day
    belongs to one period: the earlier, where that has a round.
 3. Silence counts as acceptance only after a complete delivery and a full review period with no
-   valid objection open on any part of the deliverable, accepted or not.
+   valid objection open on any part of the deliverable, accepted or not. A full period has at least
+   the contract's `review_days`, whatever date a delivery names.
 4. What has been accepted stays accepted, with the same delivery date, acceptance date and reason.
 5. Nothing is accepted unless it was delivered, and the client signed it off or the contract has
    the clause that accepts it.
@@ -25,6 +30,8 @@ None.
 12. The client is never charged for an objection that cites an agreed criterion, or for a request in
     an included round.
 13. No milestone or extra is invoiced twice, or before it can be.
+14. Once a deliverable has a `review_by`, silence accepts none of it on or before that date.
+15. A log with no `review_by` is answered by the contract's count of days alone.
 
 ## Other rules
 - A valid objection is a defect, a change request in an included round, or an extra from its approval
@@ -66,6 +73,12 @@ None.
 - Delivering again closes no objection. Each needs its own fix or withdrawal.
 - Fixing an extra request or an early objection hands over a new version if its part is under review,
   and so begins a new review period, unless the review is held up.
+- A `review_by` is judged where its delivery is read in its day, so that has to be below a fix, a
+  withdrawal or another part's delivery that it needs. If a period has already begun that day, it takes
+  the date, and so does its round. A round from an earlier day's period keeps its own last day.
+- A `review_by` is compared with the dates that deliveries have named, and not with a deadline that was
+  counted. So without the silence clause, it can bring a counted deadline forward.
+- A `review_by` doesn't delay a sign-off or acceptance by live use. A null one is the same as none.
 - Without the silence clause, a review that has run out stays the client's turn, and a late objection
   is still heard.
 - Entries after the day of the report are left out, and aren't checked against the contract. Only the
@@ -74,8 +87,8 @@ None.
   has an unknown field, names an unknown deliverable, part or objection, reuses an objection's id,
   closes an objection twice, signs off or launches an undelivered part, or cites a criterion that only
   other parts have, in any deliverable. So is one that cites a misspelled criterion, as README.md
-  describes, or a quote, an approval or an invoice that README.md's rules refuse. So is any entry but
-  a quote or an invoice from which a review period would run past the year 9999.
+  describes, or a `review_by`, a quote, an approval or an invoice that README.md's rules refuse. So is
+  any entry but a quote or an invoice from which a full review period would run past the year 9999.
 - Any Unicode white space counts as a space at either end of a criterion, such as a tab or a no-break
   space.
 - Otherwise ids are compared exactly, including their case. An objection's id is unique in the project.
