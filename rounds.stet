@@ -26,6 +26,7 @@ pub type Amount = contract.Amount
 // What happened.
 pub type Line = log.Line
 pub type Entry = log.Entry
+pub type Delivery = log.Delivery
 pub type Work = log.Work
 pub type Objection = log.Objection
 pub type Closing = log.Closing

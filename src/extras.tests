@@ -1,4 +1,4 @@
-import ./log { Approval, Closing, Entry, Line, Work }
+import ./log { Approval, Closing, Delivery, Entry, Line, Work }
 import ./report
 import ./samples { date, harbor_contract }
 import ./status { Status, Totals }
@@ -6,7 +6,9 @@ import ./status { Status, Totals }
 // The days below are in 2027, and are written as MM-DD.
 fn on(day: Str) -> Date { date("2027-{day}") }
 
-fn delivery(deliverable: Id = "app") -> Entry { :delivery(Work { date: on("05-03"), deliverable }) }
+fn delivery(deliverable: Id = "app") -> Entry {
+  :delivery(Delivery { date: on("05-03"), deliverable })
+}
 
 fn objection(day: Str, id: Id = "A", criterion: Id? = none) -> Entry {
   :objection(log.Objection { date: on(day), id, deliverable: "app", part: "tickets", criterion })

@@ -12,6 +12,8 @@ pub type PartIds = List<Id>
 // Some parts of a deliverable, or all of them if `parts` is none.
 pub data Work { date: time.Date, deliverable: Id, parts: PartIds? = none, note: Text = "" }
 
+pub data Delivery { date: time.Date, deliverable: Id, parts: PartIds? = none, note: Text = "" }
+
 pub data Launch {
   date: time.Date,
   deliverable: Id,
@@ -74,7 +76,7 @@ internal spec fn Invoice.names(self, item: Item) -> Bool {
 }
 
 pub type Entry =
-  | delivery(Work)
+  | delivery(Delivery)
   | objection(Objection)
   | fix(Closing)
   | withdrawal(Closing)
@@ -88,7 +90,8 @@ pub Entry is Json { tag = :member("event") }
 
 pub fn Entry.date(self) -> time.Date {
   match self {
-    :delivery(work) | :sign_off(work) => work.date
+    :delivery(delivery) => delivery.date
+    :sign_off(work) => work.date
     :objection(objection) => objection.date
     :fix(closing) | :withdrawal(closing) => closing.date
     :launch(launch) => launch.date

@@ -5,7 +5,7 @@ import random
 import time { Date }
 import ./contract { Contract, Deliverable, Id, Milestone, Money }
 import ./extras { ExtraState, ExtraStatus }
-import ./log { Approval, Closing, Entry, Invoice, Launch, Quote, Work }
+import ./log { Approval, Closing, Delivery, Entry, Invoice, Launch, Quote, Work }
 import ./part { Basis, Kind }
 import ./project { Project }
 import ./samples { date }
@@ -311,7 +311,8 @@ fn Model.record(edit self, entry: Entry) -> Bool {
   }
 
   at = @tracks.find_where(track => match entry {
-    :delivery(work) | :sign_off(work) => work.deliverable == track.deliverable.id
+    :delivery(delivery) => delivery.deliverable == track.deliverable.id
+    :sign_off(work) => work.deliverable == track.deliverable.id
     :launch(launch) => launch.deliverable == track.deliverable.id
     :objection(objection) => objection.deliverable == track.deliverable.id
     :fix(closing) | :withdrawal(closing) => track.has_heard(closing.objection)
@@ -491,7 +492,7 @@ fn random_entry(edit rng: random.Rng, model: Model) -> Entry {
     0 => :sign_off(Work { date: day, deliverable, parts })
     1 => :launch(Launch { date: day, deliverable, parts, by: :client })
     2 => :launch(Launch { date: day, deliverable, parts, by: :agency })
-    3..=9 => :delivery(Work { date: day, deliverable, parts })
+    3..=9 => :delivery(Delivery { date: day, deliverable, parts })
     10..=12 => :objection(log.Objection { ..objection, criterion: "agreed" })
     13..=15 => :objection(log.Objection { ..objection, criterion: "a" })
     16..=17 => :objection(log.Objection { ..objection, criterion: "invented" })
@@ -578,7 +579,7 @@ fn jumbled_log(edit rng: random.Rng, take days: List<List<Entry>>) -> Text {
   text
 }
 
-fn Model.is_first_delivery(self, work: Work, objection: log.Objection) -> Bool {
+fn Model.is_first_delivery(self, work: Delivery, objection: log.Objection) -> Bool {
   track = @tracks.first_where(it => it.deliverable.id == work.deliverable) else return false
   objection.deliverable == work.deliverable
     and (work.parts else track.part_ids()).has(objection.part)

@@ -1,9 +1,9 @@
-import ./log { Closing, Entry, PartIds, Work }
+import ./log { Closing, Delivery, Entry, PartIds }
 import ./project
 import ./samples { date, harbor_contract }
 
 fn delivery(parts: PartIds? = none, on: Str = "2027-05-03") -> Entry {
-  :delivery(Work { date: date(on), deliverable: "app", parts })
+  :delivery(Delivery { date: date(on), deliverable: "app", parts })
 }
 
 fn objection(id: Id, part: Id = "tickets", on: Str = "2027-05-03") -> Entry {

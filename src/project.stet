@@ -653,7 +653,8 @@ spec fn Project.is_closed_only_by(self, lines: [Line]) -> Bool {
 // The id of the deliverable whose review the entry is for.
 spec fn Project.subject_of(self, entry: Entry) -> Text? {
   match entry {
-    :delivery(work) | :sign_off(work) => work.deliverable
+    :delivery(delivery) => delivery.deliverable
+    :sign_off(work) => work.deliverable
     :launch(launch) => launch.deliverable
     :objection(objection) => objection.deliverable
     :fix(closing) | :withdrawal(closing) => @objections.get(closing.objection)?.entry.deliverable
@@ -666,7 +667,8 @@ spec fn Project.subject_of(self, entry: Entry) -> Text? {
 spec fn Project.has_names_of(self, entry: Entry, at: Int) -> Bool {
   deliverable = @contract.deliverables.get(at) else return false
   @subject_of(entry) == deliverable.id and match entry {
-    :delivery(work) | :sign_off(work) => has_parts(deliverable, work.parts)
+    :delivery(delivery) => has_parts(deliverable, delivery.parts)
+    :sign_off(work) => has_parts(deliverable, work.parts)
     :launch(launch) => has_parts(deliverable, launch.parts)
     :objection(objection) => not @objections.has(objection.id) and any part in deliverable.parts {
       part.id == objection.part

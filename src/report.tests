@@ -63,7 +63,7 @@ fn fixed_request(id: Id, raised_on: Str, fixed_on: Str) -> List<log.Entry> {
 fn report_after_a_fix(day: Str, later: [log.Entry]) -> Text {
   var contract = harbor_contract()
   contract.deliverables[1].included_rounds = 1
-  delivery = log.Entry.delivery(log.Work { date: date("2027-05-03"), deliverable: "app" })
+  delivery = log.Entry.delivery(log.Delivery { date: date("2027-05-03"), deliverable: "app" })
   entries = [delivery] + fixed_request("A", "2027-05-04", "2027-05-10") + later
   report_on(day, contract, entries.map(entry => log.Line { number: 1, entry }))
 }
