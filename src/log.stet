@@ -12,7 +12,14 @@ pub type PartIds = List<Id>
 // Some parts of a deliverable, or all of them if `parts` is none.
 pub data Work { date: time.Date, deliverable: Id, parts: PartIds? = none, note: Text = "" }
 
-pub data Delivery { date: time.Date, deliverable: Id, parts: PartIds? = none, note: Text = "" }
+// `review_by` is the day by which the agency asks for an answer, on the whole deliverable.
+pub data Delivery {
+  date: time.Date,
+  deliverable: Id,
+  parts: PartIds? = none,
+  review_by: time.Date? = none,
+  note: Text = "",
+}
 
 pub data Launch {
   date: time.Date,

@@ -153,3 +153,29 @@ test "an invoice that leaves out both lists stops the report" with scenarios {
       == refused(1, "log: line 1: the invoice 'N-1' names no milestone or extra")
   })
 }
+
+fn run_with_review_by(event: Str, review_by: Str) -> CommandResult {
+  rest = `"date": "2027-05-03", "deliverable": "app"`
+  write_file("log", "\{\"event\": \"{event}\", {rest}, \"review_by\": \"{review_by}\"}")
+  run_command("contract log --on 2027-05-18")
+}
+
+test "the report shows a delivery's review date" with scenarios {
+  with_example(() => {
+    review_by = each("2027-05-28", "9999-12-31")
+    expect run_with_review_by("delivery", review_by).stdout
+      .contains("\napp: the client's turn, to review by {review_by}\n")
+  })
+}
+
+test "a bad review date, or one on another event, stops the report" with scenarios {
+  with_example(() => {
+    (event, review_by, reason) = each(
+      ("delivery", "soon", `"review_by": must be a date, such as 2026-01-02`),
+      ("delivery", "2027-05-03", "review_by has to be after the delivery's own date"),
+      ("sign_off", "2027-05-28", "the name at column 67 isn't allowed here"),
+    )
+
+    expect run_with_review_by(event, review_by) == refused(1, "log: line 1: {reason}")
+  })
+}

@@ -133,6 +133,11 @@ pub type Refusal =
   | repeated_item(Item)
   | already_invoiced(item: Item, invoice: Text)
   | not_invoiceable(Item)
+  | date_not_after_delivery
+  | date_brought_forward(deliverable: Text, given: time.Date)
+  | date_with_nothing_new
+  | date_while_undelivered(deliverable: Text, part: Text)
+  | date_while_fixes_owed(deliverable: Text)
 
 Refusal is Shown {
   fn text(self) -> Text {
@@ -163,6 +168,14 @@ Refusal is Shown {
       :repeated_item(item) => "the invoice names the {item} twice"
       :already_invoiced(item, invoice) => "the {item} has already been invoiced as '{invoice}'"
       :not_invoiceable(item) => "the {item} can't be invoiced at this point in the log"
+      :date_not_after_delivery => "review_by has to be after the delivery's own date"
+      :date_brought_forward(deliverable, given) =>
+        "review_by can't be before {given}, which has already been given for '{deliverable}'"
+      :date_with_nothing_new => "review_by can't be given for parts that are all accepted"
+      :date_while_undelivered(deliverable, part) =>
+        "review_by can't be given until the part '{part}' of '{deliverable}' is delivered"
+      :date_while_fixes_owed(deliverable) =>
+        "review_by can't be given while a valid objection to '{deliverable}' is open"
     }
   }
 }
@@ -492,7 +505,7 @@ fn Project.resolve(self, entry: Entry) -> (Size, Event) {
   match entry {
     :delivery(work) => {
       (at, parts) = @find_parts(work.deliverable, work.parts)
-      (at, :delivery(parts))
+      (at, :delivery(parts, work.review_by?.day_number()))
     }
     :sign_off(work) => {
       (at, parts) = @find_parts(work.deliverable, work.parts)
@@ -600,6 +613,13 @@ fn explain(refusal: review.Refusal, deliverable: Deliverable) -> Refusal {
     :not_delivered(part) => :not_delivered(deliverable.id, deliverable.parts[part].id)
     :already_closed => :already_closed
     :already_approved => :already_approved
+    :date_not_after_delivery => :date_not_after_delivery
+    :date_brought_forward(given) =>
+      :date_brought_forward(deliverable.id, time.Date.from_day_number(given))
+    :date_with_nothing_new => :date_with_nothing_new
+    :date_while_undelivered(part) =>
+      :date_while_undelivered(deliverable.id, deliverable.parts[part].id)
+    :date_while_fixes_owed => :date_while_fixes_owed(deliverable.id)
   }
 }
 
@@ -861,7 +881,9 @@ spec fn ground_in(contract: Contract, objection: log.Objection) -> Ground {
 spec fn Project.means(self, entry: Entry, at: Size, event: Event) -> Bool {
   deliverable = @contract.deliverables.get(at) else return false
   @subject_of(entry) == deliverable.id and match entry {
-    :delivery(work) => event is :delivery(parts) and are_named(deliverable, work.parts, parts)
+    :delivery(work) => event is :delivery(parts, review_by)
+      and review_by == work.review_by?.day_number()
+      and are_named(deliverable, work.parts, parts)
     :sign_off(work) => event is :sign_off(parts) and are_named(deliverable, work.parts, parts)
     :launch(launch) => event is :launch(parts, party)
       and party == launch.by

@@ -1,5 +1,5 @@
 // Takes one deliverable through delivery, review and acceptance. Parts are known by position.
-import ./calendar { Calendar, Day, ReviewDays, first_day, later_start_never_ends_sooner }
+import ./calendar { Calendar, Day, Period, ReviewDays, first_day, later_start_never_ends_sooner }
 import ./part { Acceptance, Basis, Closure, Objection, Outcome, Part }
 import ./schedule { Schedule }
 
@@ -18,7 +18,7 @@ pub type Party = agency | client
 pub type Ground = agreed_criterion | wish
 
 pub type Event =
-  | delivery(parts: Set<Size>)
+  | delivery(parts: Set<Size>, review_by: Day?)
   | objection(part: Size, ground: Ground)
   | approval(part: Size, objection: Size)
   | closure(part: Size, objection: Size, outcome: Outcome)
@@ -31,12 +31,19 @@ pub type Refusal =
   | not_delivered(part: Size)
   | already_closed
   | already_approved
+  | date_not_after_delivery
+  | date_brought_forward(given: Day)
+  | date_with_nothing_new
+  | date_while_undelivered(part: Size)
+  | date_while_fixes_owed
 
 pub type Review {
   pub readonly terms: Terms,
   pub readonly today: Day,
   pub readonly parts: List<Part>,
   pub readonly schedule: Schedule,
+  // From the latest delivery that named a review date, to that date.
+  pub readonly promised: Period? = none,
 }
   claim @schedule.is_dated_by(@today) and every part in @parts { part.is_dated_by(@today) }
 
@@ -169,7 +176,7 @@ pub fn Review.advance_to(edit self, day: Day) {
 
 fn hands_over_new_version(parts: [Part], event: Event) -> Bool {
   match event {
-    :delivery(named) => any at, part in parts { named.has(at) and part.acceptance is none }
+    :delivery(named, _) => any at, part in parts { named.has(at) and part.acceptance is none }
     :closure(at, _, :fixed) => parts[at].is_under_review()
     :closure(_, _, :withdrawn)
       | :objection(_, _)
@@ -194,7 +201,8 @@ fn first_undelivered(parts: [Part], named: Set<Size>) -> Size? {
 fn Review.refusal(self, day: Day, event: Event) -> Refusal? {
   if day < @today { return :out_of_order }
   match event {
-    :delivery(_) | :objection(_, _) => none
+    :delivery(named, review_by) => @date_refusal(day, named, try review_by)
+    :objection(_, _) => none
     :approval(at, position) => {
       objection = @parts[at].objections[position]
       if objection.closure is not none { return :already_closed }
@@ -207,13 +215,31 @@ fn Review.refusal(self, day: Day, event: Event) -> Refusal? {
   }
 }
 
+// Why a delivery of these parts can't name this review date.
+fn Review.date_refusal(self, day: Day, named: Set<Size>, review_by: Day) -> Refusal? {
+  if review_by <= day { return :date_not_after_delivery }
+  if @promised?.last_day is some(given) and review_by < given {
+    return :date_brought_forward(given)
+  }
+
+  if @is_accepted_by(day) or not hands_over_new_version(@parts, :delivery(named, review_by)) {
+    return :date_with_nothing_new
+  }
+
+  for at, part in @parts {
+    if part.delivered_on is none and not named.has(at) { return :date_while_undelivered(at) }
+  }
+
+  if @parts.any(part => part.has_fixes_owed()) { :date_while_fixes_owed } else { none }
+}
+
 // Whether the part or the objection that the event points to exists.
 fn Review.has_subject_of(self, event: Event) -> Bool {
   match event {
     :objection(at, _) => at < @parts.size
     :approval(at, position) | :closure(at, position, _) =>
       at < @parts.size and position < @parts[at].objections.size
-    :delivery(_) | :sign_off(_) | :launch(_, _) => true
+    :delivery(_, _) | :sign_off(_) | :launch(_, _) => true
   }
 }
 
@@ -260,7 +286,7 @@ pub fn Review.record(edit self, day: Day, event: Event) {
   claim if succeeds {
     every at, part in @parts {
       was = (old @parts)[at]
-      is_handed_over = (event is :delivery(named) and named.has(at))
+      is_handed_over = (event is :delivery(named, _) and named.has(at))
         or (event is :closure(fixed, _, :fixed) and fixed == at and was.delivered_on is not none)
       part.delivered_on
         == if is_handed_over and (old self).acceptance_by(was, day) is none {
@@ -346,12 +372,15 @@ pub fn Review.record(edit self, day: Day, event: Event) {
   }
 
   if @refusal(day, event) is some(reason) { fail reason }
-  period = @terms.calendar.period_from(day, @terms.review_days) else fail Refusal.past_the_calendar
+  counted = @terms.calendar.period_from(day, @terms.review_days) else fail Refusal.past_the_calendar
   @advance_to(day)
 
   begins_review = hands_over_new_version(@parts, event) or not is_with_client(@parts)
   match event {
-    :delivery(named) => deliver(edit @parts, named, day)
+    :delivery(named, review_by) => {
+      deliver(edit @parts, named, day)
+      if review_by is some(last_day) { @promised = Period { start: day, last_day } }
+    }
     :objection(at, ground) => {
       objection = classify(@parts[at], ground, day, edit @schedule, @terms.included_rounds)
       @parts[at].add_objection(objection)
@@ -366,6 +395,7 @@ pub fn Review.record(edit self, day: Day, event: Event) {
   }
 
   if begins_review and is_with_client(@parts) {
+    period = @terms.review_period(counted, @promised)
     prove every earlier in @schedule.periods { earlier.last_day <= period.last_day } by {
       later_start_never_ends_sooner(@terms.calendar, earlier, period, @terms.review_days)
     }
@@ -378,6 +408,14 @@ pub fn Review.record(edit self, day: Day, event: Event) {
 
     @schedule.begin_period(period)
   }
+}
+
+// A period ends on a date that was named on its first day, and never before one that was named
+// earlier. But where silence accepts, no date takes away a day that the contract counts.
+fn Terms.review_period(self, counted: Period, promised: Period?) -> Period {
+  given = promised else return counted
+  if given.start == counted.start and not @silence_is_acceptance { return given }
+  Period { ..counted, last_day: max(counted.last_day, given.last_day) }
 }
 
 // Separates defects from new wishes. A wish about a part that's under review is put in a round.
@@ -417,7 +455,7 @@ fn deliver(edit parts: List<Part>, named: Set<Size>, day: Day) {
         == if named.has(at) and was.acceptance is none { day } else { was.delivered_on }
   }
 
-  claim hands_over_new_version(old parts, :delivery(named)) or parts == old parts
+  claim hands_over_new_version(old parts, :delivery(named, none)) or parts == old parts
 
   for at, edit part in parts {
     if named.has(at) { part.deliver(day) }
@@ -473,7 +511,7 @@ pub spec fn Review.acceptance_by(self, part: Part, day: Day) -> Acceptance? {
 
 pub spec fn is_possible(parts: [Part], event: Event) -> Bool {
   match event {
-    :delivery(_) | :objection(_, _) => true
+    :delivery(_, _) | :objection(_, _) => true
     :approval(at, position) => parts.get(at) is some(part)
       and part.objections.get(position) is some(objection)
       and objection.closure is none

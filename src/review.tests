@@ -12,7 +12,7 @@ fn new_review() -> Review { Review.new(Terms { review_days: 10, included_rounds:
 fn delivered_under_silence_clause() -> Review {
   var review =
     Review.new(Terms { review_days: 10, included_rounds: 1, silence_is_acceptance: true }, 2)
-  review.record(1, :delivery(both))
+  review.record(1, :delivery(both, none))
   review
 }
 
@@ -24,19 +24,19 @@ fn Review.kinds(self, part: Size) -> List<Kind> {
 
 test "the review period begins when the last part is delivered" {
   var review = new_review()
-  review.record(1, :delivery(only(0)))
+  review.record(1, :delivery(only(0), none))
   expect review.schedule.periods.is_empty()
 
-  review.record(20, :delivery(only(1)))
+  review.record(20, :delivery(only(1), none))
   expect review.schedule.periods == [Period { start: 20, last_day: 30 }]
 }
 
 test "a new version gets a new period, unless its part is accepted already" {
   var review = new_review()
-  review.record(1, :delivery(both))
+  review.record(1, :delivery(both, none))
   review.record(2, :sign_off(only(0)))
-  review.record(3, :delivery(only(0)))
-  review.record(4, :delivery(only(1)))
+  review.record(3, :delivery(only(0), none))
+  review.record(4, :delivery(only(1), none))
   expect review.schedule.periods.map(period => period.start) == [1, 4]
   expect review.parts[0].acceptance == Acceptance { day: 2, basis: :sign_off }
   expect review.parts[1].acceptance is none
@@ -44,16 +44,16 @@ test "a new version gets a new period, unless its part is accepted already" {
 
 test "an event that can't have happened is refused" {
   var review = new_review()
-  review.record(5, :delivery(only(0)))
-  expect review.record(4, :delivery(only(1))) fails :out_of_order
+  review.record(5, :delivery(only(0), none))
+  expect review.record(4, :delivery(only(1), none)) fails :out_of_order
   expect review.record(6, :sign_off(both)) fails :not_delivered(1)
-  expect review.record(2_932_890, :delivery(both)) fails :past_the_calendar
+  expect review.record(2_932_890, :delivery(both, none)) fails :past_the_calendar
   expect review.today == 5 and review.parts[0].acceptance is none
 }
 
 test "defects and their fixes use no round, however many there are" {
   var review = new_review()
-  review.record(1, :delivery(both))
+  review.record(1, :delivery(both, none))
   for turn in 0..5 {
     review.record(2 + turn * 20, :objection(0, :agreed_criterion))
     review.record(15 + turn * 20, :closure(0, turn, :fixed))
@@ -64,7 +64,7 @@ test "defects and their fixes use no round, however many there are" {
 
 test "wishes about different parts share a round, and one after the allowance is extra" {
   var review = new_review()
-  review.record(1, :delivery(both))
+  review.record(1, :delivery(both, none))
   review.record(2, :objection(0, :wish))
   review.record(11, :objection(1, :wish))
   review.record(12, :closure(0, 0, :fixed))
@@ -80,7 +80,7 @@ test "wishes about different parts share a round, and one after the allowance is
 
 test "an objection to a part that's not delivered, or is accepted, uses no round" {
   var review = new_review()
-  review.record(1, :delivery(only(0)))
+  review.record(1, :delivery(only(0), none))
   review.record(2, :sign_off(only(0)))
   ground = each(Ground.all)
   review.record(3, :objection(0, ground))
@@ -91,7 +91,7 @@ test "an objection to a part that's not delivered, or is accepted, uses no round
 
 test "a new period begins when the last objection is closed, and not when its part is accepted" {
   var review = new_review()
-  review.record(1, :delivery(both))
+  review.record(1, :delivery(both, none))
   review.record(2, :objection(0, :agreed_criterion))
   if each(false, true) { review.record(3, :sign_off(only(0))) }
   expect review.deadline() is none
@@ -118,14 +118,14 @@ test "silence accepts on the day after the period" {
 
 test "silence accepts nothing without the clause" {
   var review = new_review()
-  review.record(1, :delivery(both))
+  review.record(1, :delivery(both, none))
   review.advance_to(900)
   expect review.accepted_on() == [none, none] and review.deadline() == 11
 }
 
 test "silence accepts nothing after a partial delivery" {
   var review = Review.new(delivered_under_silence_clause().terms, 2)
-  review.record(1, :delivery(only(0)))
+  review.record(1, :delivery(only(0), none))
   review.advance_to(900)
   expect review.accepted_on() == [none, none] and review.deadline() is none
 }
@@ -160,7 +160,7 @@ test "only the client's launch accepts, and only under the live use clause" {
   has_clause = each(true, false)
   party = each(Party.all)
   var review = Review.new(Terms { ..new_review().terms, live_use_is_acceptance: has_clause }, 2)
-  review.record(1, :delivery(only(0)))
+  review.record(1, :delivery(only(0), none))
   review.record(2, :objection(0, :agreed_criterion))
   expect review.record(3, :launch(both, party)) fails :not_delivered(1)
 

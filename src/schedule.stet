@@ -70,17 +70,24 @@ pub spec fn Schedule.covers(self, number: Int, day: Day) -> Bool {
     }
 }
 
-// Work that's handed over twice in a day has just one review period.
+// Work that's handed over twice in a day has just one review period, which takes the new last day.
 pub fn Schedule.begin_period(edit self, period: Period) {
   proved require @is_dated_by(period.start)
   proved require every earlier in @periods { earlier.last_day <= period.last_day }
-  proved require if @periods.last()?.start == period.start { @periods.last() == period }
   claim @periods
-    == if (old @periods).last() == period { old @periods } else { old @periods + [period] }
+    == if (old @periods).last()?.start == period.start {
+      (old @periods).with_item_at((old @periods).size - 1, period)
+    } else {
+      old @periods + [period]
+    }
 
   claim @rounds == old @rounds
 
-  if @periods.last() != period { @periods.push(period) }
+  if @periods.last()?.start == period.start {
+    @periods[@periods.size - 1] = period
+  } else {
+    @periods.push(period)
+  }
 }
 
 // A round takes requests until its period is over and the next one has begun. So a quick fix

@@ -1,0 +1,166 @@
+// Deliveries that name their review date, under the example's contract.
+import time { Date }
+import ./contract { Id }
+import ./log { Closing, Delivery, Entry, Invoice, Line, PartIds, Work }
+import ./project
+import ./report
+import ./samples { date, harbor_contract }
+import ./status { DeliverableStatus, Stage, Status }
+
+// The days below are in 2027, and are written as MM-DD.
+fn on(day: Str) -> Date { date("2027-{day}") }
+
+fn delivery(day: Str, by: Str? = none, parts: PartIds? = none) -> Entry {
+  :delivery(Delivery { date: on(day), deliverable: "app", parts, review_by: by.map(it => on(it)) })
+}
+
+// Without its date, this review would end on May 17.
+fn dated() -> Entry { delivery("05-03", by: "05-28") }
+
+fn objection(day: Str, id: Id = "A", criterion: Id? = none) -> Entry {
+  :objection(log.Objection { date: on(day), id, deliverable: "app", part: "tickets", criterion })
+}
+
+fn defect(day: Str) -> Entry { objection(day, criterion: "K1") }
+fn fix(day: Str, id: Id = "A") -> Entry { :fix(Closing { date: on(day), objection: id }) }
+
+fn status_on(day: Str, entries: [Entry], has_clause: Bool = true) -> Status {
+  var agreed = harbor_contract()
+  agreed.silence_is_acceptance = has_clause
+  lines = List.filled_by(entries.size, at => Line { number: at + 1, entry: entries[at] })
+  status.of(project.replay(agreed, lines, on(day)), on(day))
+}
+
+fn app_on(day: Str, entries: [Entry], has_clause: Bool = true) -> DeliverableStatus {
+  status_on(day, entries, has_clause).deliverables[1]
+}
+
+fn review_on(day: Str, entries: [Entry], has_clause: Bool = true) -> (Stage, Date?) {
+  app = app_on(day, entries, has_clause)
+  (app.stage, app.review_ends_on)
+}
+
+fn silence_accepts_on(day: Str, entries: [Entry]) -> Bool {
+  app_on(day, entries).parts.all(it => it.accepted_on == on(day) and it.accepted_by == :silence)
+}
+
+fn refusal_of(entries: [Entry]) -> Text {
+  _ = status_on("12-31", entries) catch log.BadLine(bad) { return bad.text() }
+  "replayed"
+}
+
+test "the date is the deadline of its own deliverable, and of no other" {
+  entries = [dated(), :delivery(Delivery { date: on("05-03"), deliverable: "admin" })]
+  expect status_on("05-11", entries).deliverables[2].accepted_on == on("05-11")
+  expect report.text(status_on(each("05-18", "05-28"), entries))
+    .contains("\napp: the client's turn, to review by 2027-05-28\n")
+  expect silence_accepts_on("05-29", entries)
+  expect status_on("05-29", entries).milestones[1].invoiceable_from == on("05-29")
+
+  invoice = Entry.invoice(Invoice { date: on("05-28"), id: "N", milestones: ["release"] })
+  expect refusal_of(entries + [invoice])
+    == "line 3: the milestone 'release' can't be invoiced at this point in the log"
+}
+
+test "the date may be on a weekend or a holiday" {
+  (day, by, next) = each(("05-03", "05-29", "05-30"), ("03-01", "03-26", "03-27"))
+  entries = [delivery(day, by)]
+  expect review_on(by, entries) == (:in_review, on(by))
+  expect silence_accepts_on(next, entries)
+  expect review_on(next, entries, has_clause: false) == (:review_overdue, on(by))
+}
+
+test "a review that begins afresh never ends before the date" {
+  entries = [dated(), defect("05-04"), fix("05-05")]
+  expect review_on("05-04", entries) == (:awaiting_fixes, none)
+  expect review_on("05-20", entries) == (:in_review, on("05-28"))
+}
+
+test "an objection on the date is in time, and its fix begins a full period" {
+  entries = [dated(), defect("05-28"), fix("05-31")]
+  expect app_on("05-29", entries).parts.all(it => it.accepted_on is none)
+  expect review_on("05-31", entries) == (:in_review, on("06-14"))
+}
+
+test "a round takes change requests until the date" {
+  entries = [
+    dated(),
+    objection("05-04"),
+    fix("05-05"),
+    objection("05-24", "B"),
+    fix("05-25", "B"),
+    objection("05-31", "C"),
+  ]
+
+  expect app_on("05-05", entries).rounds.open_until == on("05-28")
+  expect review_on("05-25", entries) == (:in_review, on("06-08"))
+  expect app_on("05-31", entries).objections.map(it => it.round) == [1, 1, 2]
+}
+
+test "the date covers the whole deliverable, and all of its day's deliveries" {
+  entries = each(
+    [delivery("05-03", parts: ["timetable"]), delivery("05-05", by: "05-28", parts: ["tickets"])],
+    [dated(), delivery("05-03")],
+    [delivery("05-03"), dated()],
+  )
+
+  expect silence_accepts_on("05-29", entries)
+}
+
+test "a round of that day's period takes the date, and an earlier period's doesn't" {
+  (day, last_day) = each(("05-03", "05-28"), ("05-04", "05-17"))
+  entries = [
+    delivery("05-03"),
+    objection("05-03"),
+    fix("05-03"),
+    delivery(day, by: "05-28"),
+    delivery("05-05"),
+  ]
+
+  expect app_on("05-05", entries).rounds.open_until == on(last_day)
+}
+
+test "a later delivery can put the date off, but can't bring it forward" {
+  (by, last_day) = each<(Str?, Str)>(("06-04", "06-04"), ("05-28", "05-28"), (none, "05-28"))
+  expect review_on("05-05", [dated(), delivery("05-05", by)]) == (:in_review, on(last_day))
+  expect refusal_of([dated(), delivery("05-05", by: "05-27")])
+    == "line 2: review_by can't be before 2027-05-28, which has already been given for 'app'"
+}
+
+test "an early date doesn't shorten the period after which silence accepts" {
+  entries = [delivery("05-03", by: each("05-04", "05-16", "05-17"))]
+  expect review_on("05-17", entries) == (:in_review, on("05-17"))
+  expect silence_accepts_on("05-18", entries)
+}
+
+test "without the silence clause, an early date ends the review and its round" {
+  early = delivery("05-03", by: "05-05")
+  entries = each([early, delivery("05-03")], [delivery("05-03"), early], [delivery("04-30"), early])
+  expect review_on("05-06", entries, has_clause: false) == (:review_overdue, on("05-05"))
+
+  requests = [objection("05-04"), fix("05-04"), objection("05-05", "B"), objection("05-06", "C")]
+  app = app_on("05-06", entries[..] + requests, has_clause: false)
+  expect app.objections.map(it => it.round) == [1, 1, 2]
+}
+
+test "the date has to be after the delivery's own" {
+  expect refusal_of([delivery("05-03", by: each("05-02", "05-03"))])
+    == "line 1: review_by has to be after the delivery's own date"
+}
+
+test "a date is refused if no review would be running" {
+  expect refusal_of([delivery("05-03", by: "05-28", parts: ["tickets"])])
+    == "line 1: review_by can't be given until the part 'timetable' of 'app' is delivered"
+  expect refusal_of([dated(), defect("05-04"), delivery("05-05", by: "06-30")])
+    == "line 3: review_by can't be given while a valid objection to 'app' is open"
+}
+
+test "a date is refused if the delivery hands over nothing new" {
+  message = "review_by can't be given for parts that are all accepted"
+  expect refusal_of([dated(), delivery("05-28", by: "06-30")]) == "replayed"
+  expect refusal_of([dated(), delivery(each("05-29", "05-31"), by: "06-30")]) == "line 2: {message}"
+
+  sign_off = Entry.sign_off(Work { date: on("05-04"), deliverable: "app", parts: ["tickets"] })
+  expect refusal_of([dated(), sign_off, delivery("05-05", by: "06-30", parts: ["tickets"])])
+    == "line 3: {message}"
+}
