@@ -16,7 +16,8 @@ import ./status {
 data Countdown {
   start: Date,
   days_left: Int,
-  last_counted: Date? = none,
+  waits_for: Date? = none,
+  last_running: Date? = none,
   is_over: Bool = false,
   has_round: Bool = false,
 }
@@ -24,11 +25,12 @@ data Countdown {
 fn Countdown.tick(edit self, today: Date, agreed: Contract) {
   is_day_off = agreed.holidays.has(today) or (agreed.business_days_only and today.weekday() > 5)
   if @days_left == 0 {
-    @is_over = true
+    @is_over = not (@waits_for is some(given) and today <= given)
   } else if not is_day_off {
     @days_left -= 1
-    @last_counted = today
   }
+
+  if not @is_over { @last_running = today }
 }
 
 fn day_after(day: Date) -> Date {
@@ -44,6 +46,7 @@ data Track {
   accepted: Map<Text, (Date, Basis)> = Map(),
   complaints: List<ObjectionStatus> = [],
   approved: Map<Text, Date> = Map(),
+  dates_given: List<Date> = [],
   countdowns: List<Countdown> = [],
   rounds: Size = 0,
 }
@@ -148,7 +151,7 @@ fn Track.can_quote(self, id: Str) -> Bool {
     or (open.kind is :before_delivery | :after_acceptance and not is_agreed)
 }
 
-// Returns false if the entry can't have happened.
+// Returns false if the entry can't have happened, and then the track has to be thrown away.
 fn Track.record(edit self, entry: Entry) -> Bool {
   var is_fresh = not @is_clients_turn()
   match entry {
@@ -157,6 +160,12 @@ fn Track.record(edit self, entry: Entry) -> Bool {
       if parts.any(part => not @part_ids().has(part)) { return false }
       for part in parts {
         if @hand_over(part) { is_fresh = true }
+      }
+
+      if work.review_by is some(given) {
+        if given <= @today or @dates_given.any(it => it > given) { return false }
+        if parts.all(part => @accepted.has(part)) or not @is_clients_turn() { return false }
+        @dates_given.push(given)
       }
     }
     :objection(objection) => {
@@ -195,7 +204,15 @@ fn Track.record(edit self, entry: Entry) -> Bool {
   if is_fresh and @is_clients_turn() and not @countdowns.any(it => it.start == @today) {
     has_round = @countdowns.is_empty() and @rounds > 0
     days_left = @deliverable.review_days else @contract.review_days
-    @countdowns.push(Countdown { start: @today, days_left, has_round })
+    waits_for = @dates_given.max()
+    @countdowns.push(Countdown { start: @today, days_left, waits_for, has_round })
+  }
+
+  // Today's period takes the date. Only silence still needs the contract's days to be counted.
+  if entry is :delivery(work) and work.review_by is some(given) {
+    edit newest = @countdowns[@countdowns.size - 1]
+    newest.waits_for = given
+    if not @contract.silence_is_acceptance { newest.days_left = 0 }
   }
 
   true
@@ -208,7 +225,7 @@ fn Track.stage(self) -> Stage {
 
   if not @is_delivered() { return :awaiting_delivery }
   if not @is_clients_turn() { return :awaiting_fixes }
-  if @countdowns.all(it => it.is_over) { :review_overdue } else { :in_review }
+  if @countdowns.last()?.is_over == true { :review_overdue } else { :in_review }
 }
 
 fn Track.deadline(self) -> Date? {
@@ -233,7 +250,7 @@ fn Track.last_day_of(self, running: Countdown) -> Date? {
     countdown.tick(day, @contract)
   }
 
-  countdown.last_counted
+  countdown.last_running
 }
 
 fn Track.accepted_on(self) -> Date? {
@@ -322,7 +339,9 @@ fn Model.record(edit self, entry: Entry) -> Bool {
     :invoice(_) => false
   }) else return false
 
-  if not @tracks[at].record(entry) { return false }
+  var changed = copy @tracks[at]
+  if not changed.record(entry) { return false }
+  @tracks[at] = changed
   if entry is :quote(quote) { @quotes.push(quote) }
   true
 }
@@ -475,6 +494,12 @@ fn random_invoice(edit rng: random.Rng, model: Model) -> Invoice {
   }
 }
 
+// It may be too early, or before or after the contract's own deadline. Admin never has one.
+fn random_review_by(edit rng: random.Rng, track: Track) -> Date? {
+  if track.deliverable.id == "admin" or rng.below(2) == 0 { return none }
+  track.today.plus_days(rng.below(14) - 1)
+}
+
 // Acceptances are rare and fixes are common, so that a run goes through several rounds.
 fn random_entry(edit rng: random.Rng, model: Model) -> Entry {
   day = model.today
@@ -492,7 +517,10 @@ fn random_entry(edit rng: random.Rng, model: Model) -> Entry {
     0 => :sign_off(Work { date: day, deliverable, parts })
     1 => :launch(Launch { date: day, deliverable, parts, by: :client })
     2 => :launch(Launch { date: day, deliverable, parts, by: :agency })
-    3..=9 => :delivery(Delivery { date: day, deliverable, parts })
+    3..=9 => {
+      review_by = random_review_by(edit rng, track)
+      :delivery(Delivery { date: day, deliverable, parts, review_by })
+    }
     10..=12 => :objection(log.Objection { ..objection, criterion: "agreed" })
     13..=15 => :objection(log.Objection { ..objection, criterion: "a" })
     16..=17 => :objection(log.Objection { ..objection, criterion: "invented" })
@@ -557,6 +585,15 @@ test "the runs reach every stage, kind of objection and way to accept" {
   closing = tracks.filter(track => track.round_open_until() is not none)
   expect closing.any(it => it.rounds > it.allowance()) and closing.any(it => it.owes_a_fix())
 
+  // Silence accepts on the day after a date, a date is put off, and one brings a deadline forward.
+  expect tracks.any(track => {
+    track.dates_given.last() is some(given)
+      and track.accepted.any((_, it) => it == (day_after(given), :silence))
+  })
+
+  expect tracks.any(track => track.dates_given is [first, second, ..] and first < second)
+  expect tracks.any(track => not track.countdowns.filter_map(it => it.last_running).is_sorted())
+
   // Of the milestones over two deliverables, one is half earned, and one was earned on two days.
   days = ends.flat_map(end => end.contract.milestones.map(milestone => {
     end.tracks
@@ -609,7 +646,7 @@ fn Model.as_read(self, entries: [Entry]) -> List<Entry> {
     })
 
     above = above.filter(it => not is_about(it, ids)) + above.filter(it => is_about(it, ids))
-    expect so_far.record(entry)
+    expect so_far.record(:delivery(Delivery { ..work, review_by: none }))  // It's judged later.
   }
 
   above
