@@ -44,6 +44,11 @@ pub spec fn Calendar.is_full(self, period: Period, days: Int) -> Bool {
   @days_counted(period.start, period.last_day) == days and @counts(period.last_day)
 }
 
+// Whether the period has fewer days that count.
+pub spec fn Calendar.is_short(self, period: Period, days: Int) -> Bool {
+  @days_counted(period.start, period.last_day) < days
+}
+
 // Whether a period from this day would end by the year 9999.
 pub spec fn Calendar.has_room(self, start: Day, days: Int) -> Bool {
   @days_counted(start, final_day) >= days
@@ -73,6 +78,17 @@ pub proof fn later_start_never_ends_sooner(calendar: Calendar, a: Period, b: Per
   claim a.last_day <= b.last_day
 
   if b.last_day < a.last_day { counts_add_up(calendar, a.start, b.last_day, a.last_day) }
+}
+
+pub proof fn short_means_sooner(calendar: Calendar, full: Period, other: Period, days: Int) {
+  require calendar.is_full(full, days), other.start == full.start
+  claim calendar.is_short(other, days) == (other.last_day < full.last_day)
+
+  if other.last_day < full.last_day {
+    counts_add_up(calendar, full.start, other.last_day, full.last_day)
+  } else {
+    counts_add_up(calendar, full.start, full.last_day, other.last_day)
+  }
 }
 
 proof fn counts_add_up(calendar: Calendar, start: Day, middle: Day, end: Day) {

@@ -74,6 +74,13 @@ pub type Project {
       and every at, review in @reviews { keeps_acceptances((old @reviews)[at].parts, review.parts) }
   }
 
+  // Nor does one take back a review date, or bring it forward.
+  claim every method {
+    every at, review in old @reviews {
+      if review.promised is some(given) { has_promised(@reviews[at], given.last_day) }
+    }
+  }
+
   // A defect cites a criterion of its own part, and nothing on file cites another's.
   claim every _, filed in @objections {
     if filed.state_in(@reviews)?.kind == :defect or cites_any_criterion(@contract, filed.entry) {
@@ -248,12 +255,21 @@ pub fn replay(take contract: Contract, lines: [Line], through: time.Date) -> Pro
     }
   }
 
+  // Every review date that's been given by then still stands, and there's none but the log's.
+  claim if succeeds {
+    result.has_dates_only_from(lines) and every line in lines {
+      if line.entry.date() <= through { result.keeps_date_of(line.entry) }
+    }
+  }
+
   var project = Project.new(contract)
   in_order = order.as_read(lines)
   for at, line in in_order {
     invariant every done in 0..at { project.has_heard(in_order[done].entry) }
     invariant every done in 0..at { Project.record(entry: in_order[done].entry) returned _ }
     invariant project.is_closed_only_by(in_order)
+    invariant project.has_dates_only_from(in_order)
+    invariant every done in 0..at { project.keeps_date_of(in_order[done].entry) }
     invariant every done in 0..at { project.has_received(in_order[done].entry) }
     invariant every _, filed in project.objections {
       if filed.state_in(project.reviews)?.kind == :before_delivery {
@@ -320,6 +336,15 @@ pub fn Project.record(edit self, entry: Entry) fails Refusal {
       every position, part in @reviews[at].parts {
         (old self).leaves_part(entry, at, position, part)
       }
+    }
+  }
+
+  // A review date is kept for its own deliverable, until a delivery names another.
+  claim every at, review in @reviews {
+    if succeeds and date_given_by(entry, @contract.deliverables[at].id) is some(review_by) {
+      review.promised?.start == @today and review.promised?.last_day == review_by
+    } else {
+      review.promised == (old @reviews)[at].promised
     }
   }
 
@@ -713,7 +738,8 @@ spec fn Project.is_ready_for(self, entry: Entry, at: Int) -> Bool {
   review = @reviews.get(at) else return false
   day = entry.date().day_number()
   day >= @today and review.terms.calendar.has_room(day, review.terms.review_days) and match entry {
-    :delivery(_) | :objection(_) => true
+    :delivery(delivery) => @allows_date_of(delivery, at)
+    :objection(_) => true
     :sign_off(log.Work { parts, .. })
       | :launch(log.Launch { parts, .. }) => every position, part in review.parts {
         if includes(parts, @contract.deliverables[at].parts[position].id) {
@@ -725,6 +751,23 @@ spec fn Project.is_ready_for(self, entry: Entry, at: Int) -> Bool {
     :approval(approval) => @is_open_and_unapproved(approval.objection)
     :quote(_) | :invoice(_) => false
   }
+}
+
+// Whether the delivery names no review date, or one that it may.
+spec fn Project.allows_date_of(self, delivery: log.Delivery, at: Int) -> Bool {
+  review_by = delivery.review_by?.day_number() else return true
+  review = @reviews.get(at) else return false
+  agreed = @contract.deliverables[at].parts
+  day = delivery.date.day_number()
+  review_by > day
+    and (if review.promised is some(given) { review_by >= given.last_day })
+    and (any position, part in review.parts {
+      includes(delivery.parts, agreed[position].id) and review.acceptance_by(part, day) is none
+    })
+    and every position, part in review.parts {
+      (includes(delivery.parts, agreed[position].id) or part.delivered_on is not none)
+        and not part.has_fixes_owed()
+    }
 }
 
 // Whether the objection is for work that the contract doesn't already cover.
@@ -855,6 +898,35 @@ spec fn approval_by(entry: Entry, id: Text) -> Day? {
     approval.date.day_number()
   } else {
     none
+  }
+}
+
+// The review date that the entry names for this deliverable, if it does.
+spec fn date_given_by(entry: Entry, deliverable: Id) -> Day? {
+  :delivery(delivery) = entry else return none
+  if delivery.deliverable == deliverable { delivery.review_by?.day_number() } else { none }
+}
+
+// Whether the client has been given until this day, or longer.
+spec fn has_promised(review: Review, day: Day) -> Bool {
+  review.promised is some(given) and day <= given.last_day
+}
+
+spec fn Project.keeps_date_of(self, entry: Entry) -> Bool {
+  every at, review in @reviews {
+    if date_given_by(entry, @contract.deliverables[at].id) is some(day) {
+      has_promised(review, day)
+    }
+  }
+}
+
+spec fn Project.has_dates_only_from(self, lines: [Line]) -> Bool {
+  every at, review in @reviews {
+    if review.promised is some(given) {
+      any line in lines {
+        date_given_by(line.entry, @contract.deliverables[at].id) == given.last_day
+      }
+    }
   }
 }
 

@@ -1,5 +1,7 @@
 // Takes one deliverable through delivery, review and acceptance. Parts are known by position.
-import ./calendar { Calendar, Day, Period, ReviewDays, first_day, later_start_never_ends_sooner }
+import ./calendar {
+  Calendar, Day, Period, ReviewDays, first_day, later_start_never_ends_sooner, short_means_sooner,
+}
 import ./part { Acceptance, Basis, Closure, Objection, Outcome, Part }
 import ./schedule { Schedule }
 
@@ -47,8 +49,33 @@ pub type Review {
 }
   claim @schedule.is_dated_by(@today) and every part in @parts { part.is_dated_by(@today) }
 
-  // Every review period is as long as the contract says.
-  claim every period in @schedule.periods { @terms.calendar.is_full(period, @terms.review_days) }
+  // Every review period is as long as the contract says, unless a date has been named.
+  claim every period in @schedule.periods {
+    @terms.calendar.is_full(period, @terms.review_days)
+      or (@promised is some(given) and period.last_day <= given.last_day)
+  }
+
+  claim if @schedule.periods.last() is some(newest) { @ends_rightly(newest) }
+
+  // Where silence accepts, no date makes a period shorter than that.
+  claim every period in @schedule.periods {
+    not (@terms.silence_is_acceptance and @terms.calendar.is_short(period, @terms.review_days))
+  }
+
+  // A later period never ends sooner, unless it's been made shorter.
+  claim every later, period in @schedule.periods {
+    every earlier in 0..later {
+      @schedule.periods[earlier].last_day <= period.last_day
+        or @terms.calendar.is_short(period, @terms.review_days)
+    }
+  }
+
+  // The client never loses a day that they've been given.
+  claim if @promised is some(given) {
+    @schedule.periods.last() is some(newest)
+      and given.start <= newest.start
+      and given.last_day <= newest.last_day
+  }
 
   // Silence counts as acceptance only under the clause, and only after a full review period in
   // which every part was with the client and no valid objection was open on any, accepted or not.
@@ -217,6 +244,8 @@ fn Review.refusal(self, day: Day, event: Event) -> Refusal? {
 
 // Why a delivery of these parts can't name this review date.
 fn Review.date_refusal(self, day: Day, named: Set<Size>, review_by: Day) -> Refusal? {
+  claim (result is none) == @allows_date(day, named, review_by)
+
   if review_by <= day { return :date_not_after_delivery }
   if @promised?.last_day is some(given) and review_by < given {
     return :date_brought_forward(given)
@@ -251,7 +280,20 @@ pub fn Review.record(edit self, day: Day, event: Event) {
   claim succeeds
     == (day >= old @today
       and @terms.calendar.has_room(day, @terms.review_days)
-      and is_possible(old @parts, event))
+      and is_possible(old @parts, event)
+      and if event is :delivery(named, some(review_by)) {
+        (old self).allows_date(day, named, review_by)
+      })
+
+  // Only a delivery names a date, and then a review begins on its day.
+  claim if succeeds and event is :delivery(_, some(review_by)) {
+    @promised is some(given)
+      and given.start == day
+      and given.last_day == review_by
+      and is_with_client(@parts)
+  } else {
+    @promised == old @promised
+  }
 
   // Only a new wish can use a round. A defect never does, and nor does a fix.
   claim if event is not :objection(_, :wish) { @schedule.rounds == old @schedule.rounds }
@@ -345,13 +387,19 @@ pub fn Review.record(edit self, day: Day, event: Event) {
     @parts[at].holds_up_review()
   }
 
-  // Rounds go by periods, so none is rewritten, and one begins only for the client to answer in.
+  // Rounds go by periods, so none is rewritten but by a date that's named on its first day, and one
+  // begins only for the client to answer in.
   claim @schedule.periods == old @schedule.periods
     or (is_with_client(@parts)
       and @schedule.periods.last() is some(newest)
       and newest.start == day
-      and (old @schedule).periods.last() != newest
-      and @schedule.periods == old @schedule.periods + [newest])
+      and if (old @schedule).periods.last()?.start == day {
+        event is :delivery(_, some(_))
+          and @schedule.periods
+            == (old @schedule).periods.with_item_at((old @schedule).periods.size - 1, newest)
+      } else {
+        @schedule.periods == old @schedule.periods + [newest]
+      })
 
   // Once a round has a last day, nothing moves it.
   claim if (old @schedule).last_day_of_round() is some(last) {
@@ -396,14 +444,22 @@ pub fn Review.record(edit self, day: Day, event: Event) {
 
   if begins_review and is_with_client(@parts) {
     period = @terms.review_period(counted, @promised)
-    prove every earlier in @schedule.periods { earlier.last_day <= period.last_day } by {
-      later_start_never_ends_sooner(@terms.calendar, earlier, period, @terms.review_days)
+    proof short_means_sooner(@terms.calendar, counted, period, @terms.review_days)
+    prove every earlier in @schedule.periods {
+      if @terms.calendar.is_full(earlier, @terms.review_days) {
+        earlier.last_day <= counted.last_day
+      }
+    } by {
+      later_start_never_ends_sooner(@terms.calendar, earlier, counted, @terms.review_days)
     }
 
     prove every same_day in @schedule.periods {
-      if same_day.start == period.start { period.last_day <= same_day.last_day }
+      if same_day.start == day {
+        @terms.calendar.is_short(same_day, @terms.review_days)
+          == (same_day.last_day < counted.last_day)
+      }
     } by {
-      later_start_never_ends_sooner(@terms.calendar, period, same_day, @terms.review_days)
+      short_means_sooner(@terms.calendar, counted, same_day, @terms.review_days)
     }
 
     @schedule.begin_period(period)
@@ -507,6 +563,30 @@ pub spec fn Review.acceptance_by(self, part: Part, day: Day) -> Acceptance? {
   } else {
     part.acceptance
   }
+}
+
+// Whether the newest period ends when it should. Without the silence clause, a date that's named on
+// its first day decides alone. Otherwise it ends on the later of the latest date and a full count.
+pub spec fn Review.ends_rightly(self, period: Period) -> Bool {
+  is_full = @terms.calendar.is_full(period, @terms.review_days)
+  given = @promised else return is_full
+  if given.start == period.start and not @terms.silence_is_acceptance {
+    period.last_day == given.last_day
+  } else if period.last_day == given.last_day {
+    not @terms.calendar.is_short(period, @terms.review_days)
+  } else {
+    is_full and period.last_day > given.last_day
+  }
+}
+
+// Whether a delivery of these parts may name this date.
+spec fn Review.allows_date(self, day: Day, named: Set<Size>, review_by: Day) -> Bool {
+  review_by > day
+    and (if @promised is some(given) { review_by >= given.last_day })
+    and (any at, part in @parts { named.has(at) and @acceptance_by(part, day) is none })
+    and every at, part in @parts {
+      (named.has(at) or part.delivered_on is not none) and not part.has_fixes_owed()
+    }
 }
 
 pub spec fn is_possible(parts: [Part], event: Event) -> Bool {

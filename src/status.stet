@@ -148,6 +148,13 @@ pub fn of(project: Project, date: Date) -> Status {
     }
   }
 
+  // Nor that silence accepted it by a date that they were given, or that they have less time.
+  claim if succeeds {
+    every at, deliverable in result.deliverables {
+      if project.reviews[at].promised is some(given) { waits_for(deliverable, given.last_day) }
+    }
+  }
+
   // A milestone can be invoiced when all of its work is accepted, and never before.
   claim if succeeds {
     result.milestones.size == project.contract.milestones.size
@@ -254,6 +261,7 @@ fn deliverable_status(project: Project, at: Size, day: Day) -> DeliverableStatus
   claim shows_objections(result.objections, result.id, project)
   claim shows_open_round(result, project.reviews[at].schedule, day)
   claim closes_as_shown(result.rounds, project.reviews[at].schedule)
+  claim if project.reviews[at].promised is some(given) { waits_for(result, given.last_day) }
 
   var review = copy project.reviews[at]
   review.advance_to(day)
@@ -283,6 +291,12 @@ fn deliverable_status(project: Project, at: Size, day: Day) -> DeliverableStatus
     == review.parts.any(part => part.delivered_on is none)
   prove parts.any(part => part.accepted_on is none)
     == review.parts.any(part => part.acceptance is none)
+
+  // This keeps the proof of the turn within the ordinary search.
+  prove (review.deadline() is not none)
+    == (parts.any(part => part.accepted_on is none)
+      and not parts.any(part => part.delivered_on is none)
+      and not owes_work(project.reviews[at]))
 
   DeliverableStatus {
     id: deliverable.id,
@@ -494,6 +508,13 @@ spec fn is_fair_about_silence(shown: DeliverableStatus, contract: Contract) -> B
   }
 }
 
+spec fn waits_for(shown: DeliverableStatus, given: Day) -> Bool {
+  (if shown.review_ends_on is some(last) { given <= last.day_number() })
+    and every part in shown.parts {
+      not (part.accepted_by == :silence and is_by(part.accepted_on, given))
+    }
+}
+
 spec fn is_before(first: Date?, second: Date?) -> Bool {
   first is some(earlier) and second is some(later) and earlier.day_number() < later.day_number()
 }
@@ -542,12 +563,12 @@ spec fn shows_turn(shown: DeliverableStatus, is_fix_owed: Bool, day: Day) -> Boo
   }
 }
 
-// Whether a full period ends on this day, counting from the latest new version or the latest
+// Whether this is the last day of a period that began with the latest new version or the latest
 // closing of a valid objection.
 spec fn is_deadline(day: Day, review: Review) -> Bool {
   review.schedule.periods.last() is some(period)
     and period.last_day == day
-    and review.terms.calendar.is_full(period, review.terms.review_days)
+    and review.ends_rightly(period)
     and (every part in review.parts { part.is_clear_since(period.start) })
     and any part in review.parts { part.was_renewed_on(period.start) }
 }
