@@ -66,7 +66,7 @@
 - An open valid objection holds up its whole deliverable's review, even after its own part is signed
   off or accepted by live use. No review period begins, and silence accepts nothing. Other
   deliverables aren't affected.
-- When the last valid objection is fixed or withdrawn, a full review period begins on that day, if
+- When the last valid objection is fixed or withdrawn, a review period begins on that day, if
   every part is delivered and any is left to accept.
 - A sign-off, or the client's launch under the live use clause, accepts a part even with objections
   open. If that accepts every part, the milestone can be invoiced, with the fixes still owed.

@@ -32,7 +32,7 @@ One JSON object on each line, like [example/log.jsonl](example/log.jsonl). Each 
 
 | `event` | Fields | Meaning |
 |-|-|-|
-| `delivery` | `deliverable`, `parts` | The agency hands over work. |
+| `delivery` | `deliverable`, `parts`, `review_by` | The agency hands over work, and may name a [review date](#review-dates). |
 | `objection` | `id`, `deliverable`, `part`, `criterion` | It's a defect if it cites one of the part's criteria. With no `criterion`, or one that was never agreed, it's a change request. |
 | `fix` | `objection` | The agency hands over the fix or the change. |
 | `withdrawal` | `objection` | The client drops the objection. |
@@ -61,6 +61,27 @@ So a round can close before the review ends. Each deliverable's `rounds`, in the
 `open_until`: the last day on which a change request still joins the latest round. It's null with no
 round, with no later period yet, after that day, or once every part is accepted. When it's given, the
 report has a line such as `Round 1 takes change requests until 2027-05-17`.
+
+## Review dates
+A delivery may have `review_by`, the day by which you need an answer:
+
+    {"date": "2027-05-03", "event": "delivery", "deliverable": "app", "review_by": "2027-05-28"}
+
+The review that it begins ends on that date, even on a weekend or a holiday. It covers the whole
+deliverable, whichever parts the delivery names. Deliveries on one day share one period, which takes the
+date. The report and `review_ends_on` show it, an objection on that day is in time, and a round begun in
+that period takes change requests until then. A review that later begins afresh with no `review_by` is
+counted as usual, but never ends before a date that you've given.
+
+**Under the silence clause, a date can't shorten the contract's period,** since silence only counts after
+a full one. If you name an earlier day, the review still ends on the contract's. Without the clause, it
+ends on yours.
+
+No other event takes the field, and a delivery is refused if its `review_by`:
+- isn't a date after the delivery's own;
+- is earlier than one that's already been given for that deliverable; or
+- would begin no review, because the parts that it names are all accepted, a part is still undelivered, or
+  a valid objection is open.
 
 ## Extras and invoices
 [example/billing.jsonl](example/billing.jsonl) has four lines to add to the example's log. They take its
@@ -128,22 +149,29 @@ The proofs begin with a contract and entries that have been read, and stop at th
   the case of its letters A to Z or the spaces around it. No round is used without a change request in it.
 - A change request about a part under review joins the open round, or else begins exactly one. It's
   shown in that round, and is an extra request exactly when that round isn't included.
-- Two rounds never begin within one review period. Where periods overlap, the requests made during the
-  later one can still show in two rounds: the one that was open when it began, and the next.
+- Two rounds never begin within one review period, unless a `review_by` has replaced it with one that ends
+  sooner. Where periods overlap, the requests made during the later one can still show in two rounds: the
+  one that was open when it began, and the next.
 
 **Review and acceptance**
 - Each deliverable is reviewed on its own terms where it has any, and otherwise on the contract's.
   That includes which days count.
-- Silence accepts only under its clause, and only after a review period of the full length, in which
-  every part was with the client and no valid objection was open on any of them, accepted or not.
+- Silence accepts only under its clause, and only after a review period of at least the full length, in
+  which every part was with the client and no valid objection was open on any of them, accepted or not.
   Then it always does, on the day after. An objection on the last day is in time.
 - While a valid objection is open on a deliverable, it's the agency's turn, there's no review deadline
-  and no review period begins. A full one begins on the day that the last is closed, if every part is
+  and no review period begins. One begins on the day that the last is closed, if every part is
   delivered and any is left to accept.
 - Apart from silence, a part is accepted only by a sign-off, or by the client's launch under the live
   use clause, and on the day of it. Nothing is accepted that wasn't delivered.
 - No later entry reopens an accepted part, or changes its delivery date, its acceptance date or the
   reason.
+
+**Review dates**
+- Once a delivery has named a date, silence accepts none of its deliverable on or before it, and no earlier
+  deadline is shown.
+- A date comes only from a delivery of that deliverable. With none, every period is exactly the contract's
+  length.
 
 **Extras and invoices**
 - An extra is shown and totalled at its latest quote's price, and no entry changes that once it's approved.
@@ -176,7 +204,8 @@ The proofs begin with a contract and entries that have been read, and stop at th
   the day that its last part was.
 - The stage and the turn follow from what's delivered, accepted and open. The review deadline is the
   last day of a full period from the latest new version, or the latest closing of a valid objection if
-  that came later.
+  that came later. The latest `review_by` takes its place if that's later, or if it was named on the
+  period's first day and there's no silence clause.
 - The used and extra rounds add up to those begun, and none is extra until the included ones are used.
 - A round's last day is shown exactly when NOTES.md says. A change request about a part under review
   joins that round up to that day, and never after it. No entry moves that day.
@@ -190,9 +219,10 @@ The proofs begin with a contract and entries that have been read, and stop at th
   of range are checked at run time, as they're read.
 - That a replay records each line just once, exactly where it reads a moved line, that the day's other
   lines keep their order, and that objections and extras are listed in the order they were read.
+- That a log with no `review_by` gives all the same answers as before there was such a field.
 - The reason that's given for a refusal, the report's wording, the JSON and the command.
 
 Random projects are compared with a separate day-by-day model, on every field of the status. They have
 up to three deliverables of up to three parts, with terms of their own, milestones over several of
-them, extras, invoices, mistyped entries and logs that are out of order. Logs of 100,000 entries run
-through the command.
+them, review dates, extras, invoices, mistyped entries and logs that are out of order. Logs of 100,000
+entries run through the command.
