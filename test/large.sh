@@ -97,3 +97,19 @@ test "$(tail -n 1 out)" = 'Ready to invoice: EUR 0.00. Invoiced: EUR 2,500.00.'
 
 "$PROGRAM" contract.json log.jsonl --on 2027-06-05 --json > out
 test "$(grep -c '"state": "invoiced"' out)" = 25000
+
+# The app is delivered twice on each of 50,000 days, and each second delivery puts the date off.
+awk 'BEGIN {
+  for (n = 0; n < 50000; n++) {
+    year = 2027 + int(n / 250)
+    day = sprintf("%02d-%02d", 1 + int(n % 250 / 25), 1 + n % 25)
+    delivery = sprintf("\"date\": \"%d-%s\", \"event\": \"delivery\", \"deliverable\": \"app\"", year, day)
+    printf "{%s}\n{%s, \"review_by\": \"%d-%s\"}\n", delivery, delivery, year + 7000, day
+  }
+}' > log.jsonl
+
+"$PROGRAM" contract.json log.jsonl --on 9226-10-25 > out
+grep -qx "app: the client's turn, to review by 9226-10-25" out
+
+"$PROGRAM" contract.json log.jsonl --on 9226-10-26 > out
+grep -qx 'app: accepted on 9226-10-26' out
