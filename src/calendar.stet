@@ -86,8 +86,6 @@ pub proof fn short_means_sooner(calendar: Calendar, full: Period, other: Period,
 
   if other.last_day < full.last_day {
     counts_add_up(calendar, full.start, other.last_day, full.last_day)
-  } else {
-    counts_add_up(calendar, full.start, full.last_day, other.last_day)
   }
 }
 

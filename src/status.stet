@@ -884,6 +884,8 @@ proof fn totals_match(
     it => cents_if(it.invoiceable_from is not none and it.invoiced_on is none, it.amount),
     it => cents_if(is_ready(project, :extra(it.objection), day), it.amount),
   )
+
+  // The second total is of what's been invoiced.
   sums_match(
     milestones,
     agreed,
