@@ -144,14 +144,20 @@ part's first delivery is early, even on the same day.
 The proofs begin with a contract and entries that have been read, and stop at the `Status` that
 `status_of` returns. They're about calls that return, and don't rule out a panic.
 
+A *valid* objection is a defect, a change request in an included round, or an extra once it's approved.
+One that's raised before its part's delivery (an *early* one) or after its acceptance is never a defect,
+even if it cites a criterion. An objection *cites* a criterion by giving that id alone, so "K1, T1" cites
+neither.
+
 **Rounds**
 - A fix never uses a round, and nor does an objection that cites any criterion in the contract, whatever
   the case of its letters A to Z or the spaces around it. No round is used without a change request in it.
 - A change request about a part under review joins the open round, or else begins exactly one. It's
   shown in that round, and is an extra request exactly when that round isn't included.
-- Two rounds never begin within one review period, unless a `review_by` has replaced it with one that ends
-  sooner. Where periods overlap, the requests made during the later one can still show in two rounds: the
-  one that was open when it began, and the next.
+- Two rounds never begin within one review period, counting from the day after it begins. If a `review_by`
+  cuts the period short, that holds only up to the new date.
+- A new round begins only when the previous round's period is over. Periods can overlap, so one period's
+  requests can still show in two rounds: the one that was open when it began, and the next.
 
 **Review and acceptance**
 - Each deliverable is reviewed on its own terms where it has any, and otherwise on the contract's.
@@ -168,8 +174,8 @@ The proofs begin with a contract and entries that have been read, and stop at th
   reason.
 
 **Review dates**
-- Once a delivery has named a date, silence accepts none of its deliverable on or before it, and no earlier
-  deadline is shown.
+- Once a delivery has named a date, silence accepts none of its deliverable on or before that date, and the
+  review deadline that's shown is never earlier. A round from an earlier period can still close sooner.
 - A date comes only from a delivery of that deliverable. With none, every period is exactly the contract's
   length.
 
@@ -180,32 +186,32 @@ The proofs begin with a contract and entries that have been read, and stop at th
 - No extra is a defect or a request in an included round, or cites any criterion in the contract.
 - An invoice marks just what it names. No milestone or extra is invoiced twice, or on a day before the one
   that it can be invoiced from.
-- A quote or an invoice changes no review. An approval uses no round, and makes its extra a valid objection
-  in all that's said above.
+- A quote or an invoice changes no review. An approval uses no round.
 - `invoiced` is the exact sum of what's on an invoice, and `ready_to_invoice` of the rest that can be.
   `status_of` fails only if one of them is too large to hold, or its day is before the latest entry.
 
 **Entries**
-- A delivery, a sign-off or a launch applies to just the parts that it names. No entry touches another
+- A delivery hands over just the parts that it names, though the review that it begins covers the whole
+  deliverable. A sign-off or a launch accepts no part but those it names. No entry touches another
   deliverable.
 - A fix or a withdrawal closes the objection that it names, and an approval marks its own as approved.
   Nothing else ever changes an objection.
 - `Project.record` refuses an entry exactly when it's dated before the latest, or is bad as NOTES.md
   describes. An entry that's refused changes nothing.
 - `Project.new` refuses a contract exactly when an id is repeated or unknown, or a deliverable or a
-  milestone has no work.
-- A replay records every entry up to its day, and none that isn't in the log. It loses no objection,
-  and closes none unless the log has its fix or its withdrawal.
+  milestone has no work. Two parts may share a criterion's id, and two deliverables a part's.
+- A replay that succeeds has recorded every entry up to its day, and none that isn't in the log. It loses
+  no objection, and closes none unless the log has its fix or its withdrawal.
 - In a replay, no objection counts as early if it's dated on or after the day of its part's first
   delivery.
 
 **The status**
 - Each part shows its delivery date, its acceptance date and the reason. A deliverable is accepted on
   the day that its last part was.
-- The stage and the turn follow from what's delivered, accepted and open. The review deadline is the
-  last day of a full period from the latest new version, or the latest closing of a valid objection if
-  that came later. The latest `review_by` takes its place if that's later, or if it was named on the
-  period's first day and there's no silence clause.
+- The stage and the turn follow from what's delivered, accepted and open.
+- The review runs from the latest new version or closing of a valid objection. Its deadline is the end of
+  a full period or the latest `review_by`, whichever is later. Without the silence clause, a `review_by`
+  that was given on the day the review began is the deadline, even if it's sooner.
 - The used and extra rounds add up to those begun, and none is extra until the included ones are used.
 - A round's last day is shown exactly when NOTES.md says. A change request about a part under review
   joins that round up to that day, and never after it. No entry moves that day.
@@ -217,6 +223,7 @@ The proofs begin with a contract and entries that have been read, and stop at th
 ## What's only tested
 - Reading the two files, which includes refusing an unknown field. Blank ids and numbers that are out
   of range are checked at run time, as they're read.
+- That a replay succeeds whenever the contract and the log have no mistake.
 - That a replay records each line just once, exactly where it reads a moved line, that the day's other
   lines keep their order, and that objections and extras are listed in the order they were read.
 - That a log with no `review_by` gives all the same answers as before there was such a field.
