@@ -102,11 +102,12 @@ test "a criterion in the wrong case, or with spaces around it, stops the report"
   })
 }
 
-test "any other unknown criterion is a wish" with scenarios {
+test "so does any other text that isn't one of the part's ids" with scenarios {
   with_example(() => {
-    result = run_citing("K9")
-    expect result.exit_code == 0
-    expect result.stdout.contains("extra request, round 1 (K9 isn't an agreed criterion)")
+    cited = each("K1.", "K1, T1", "K9", "K1\u{200b}", "A paid ticket appears within 5 seconds")
+    reason = "the part 'tickets' has no criterion '{cited}'; "
+      + "cite one id, or leave the field out for a change request"
+    expect run_citing(cited) == refused(1, "log: line 2: {reason}")
   })
 }
 

@@ -25,12 +25,36 @@ fn refusal_of(refused: Entry) -> Text {
   "recorded"
 }
 
-test "only an agreed criterion makes an objection a defect" {
-  (criterion, kind, rounds) = each(("K1", Kind.defect, 0), ("K9", Kind.change_request, 1))
+test "only an agreed criterion makes an objection a defect, whatever its note says" {
+  (field, kind, rounds) = each<(Str, Kind, Int)>(
+    (`"criterion": "K1"`, :defect, 0),
+    (`"criterion": null`, :change_request, 1),
+    (`"note": "K1"`, :change_request, 1),
+  )
+
+  objection = `"event": "objection", "id": "X", "deliverable": "app", "part": "tickets"`
   var project = started()
-  project.record(objection_citing(criterion))
+  project.record(entry("{objection}, {field}"))
   expect project.reviews[1].parts[1].objections[0].kind == kind
   expect project.reviews[1].schedule.rounds.size == rounds
+}
+
+fn unknown_criterion(cited: Str) -> Text {
+  "the part 'tickets' has no criterion '{cited}'; "
+    + "cite one id, or leave the field out for a change request"
+}
+
+test "an unknown criterion is refused even before delivery or after acceptance" {
+  objection = `"event": "objection", "id": "X", "deliverable": "app", "part": "tickets"`
+  entries = [
+    entry(`"event": "delivery", "deliverable": "app"`, on: "2027-05-03"),
+    entry(`"event": "sign_off", "deliverable": "app"`, on: "2027-05-04"),
+    entry(objection + `, "criterion": "K9"`, on: each("2027-05-02", "2027-05-05")),
+  ]
+
+  lines = List.filled_by(entries.size, at => Line { number: at + 1, entry: entries[at] })
+  expect replay(harbor_contract(), lines, date("2027-05-05")) fails BadLine { number: 3, reason }
+    and reason == unknown_criterion("K9")
 }
 
 test "another part's criterion is refused" {
