@@ -54,17 +54,11 @@ pub type Project {
     }
   }
 
-  // Citing an agreed criterion never costs the client a round, wherever the log has put it.
-  claim every _, filed in @objections {
-    if filed.entry.criterion is some(cited) and is_agreed_anywhere(@contract, cited) {
-      filed.state_in(@reviews)?.round is none
-    }
-  }
-
-  // Nor does citing it in another case, or with other spaces around it.
-  claim every _, filed in @objections {
-    if filed.entry.criterion is some(cited) and resembles_agreed(@contract, cited) {
-      filed.state_in(@reviews)?.round is none
+  // An objection that gives a criterion never costs the client a round or any money, whatever its
+  // text is, and wherever the log has put it.
+  claim every id, filed in @objections {
+    if filed.entry.criterion is not none {
+      filed.state_in(@reviews)?.round is none and not @ledger.quotes.has(id)
     }
   }
 

@@ -10,7 +10,6 @@ import ./part { Basis, Kind, Outcome, Part }
 import ./project { Filed, Project, was_accepted_by }
 import ./review { Party, Review }
 import ./schedule { Schedule }
-import ./spelling { is_agreed_anywhere }
 
 pub table Stage            | turn: Party? {
   awaiting_delivery        | :agency
@@ -188,9 +187,7 @@ pub fn of(project: Project, date: Date) -> Status {
   claim if succeeds {
     every extra in result.extras {
       every deliverable in result.deliverables {
-        if deliverable.id == extra.deliverable {
-          is_fair_about_extra(extra, deliverable, project.contract)
-        }
+        if deliverable.id == extra.deliverable { is_fair_about_extra(extra, deliverable) }
       }
     }
   }
@@ -227,9 +224,7 @@ pub fn of(project: Project, date: Date) -> Status {
   quoted = extras.of(project, day)
   prove every extra in quoted {
     every at, deliverable in deliverables {
-      if deliverable.id == extra.deliverable {
-        is_fair_about_extra(extra, deliverable, project.contract)
-      }
+      if deliverable.id == extra.deliverable { is_fair_about_extra(extra, deliverable) }
     }
   } by {
     extra_is_fair(extra, deliverable, project, at, day)
@@ -740,22 +735,18 @@ proof fn work_is_accepted(shown: DeliverableStatus, project: Project, at: Size, 
 }
 
 // This reads only what the client can see, and so shares no rule with the code.
-spec fn is_fair_about_extra(
-  extra: ExtraStatus,
-  shown: DeliverableStatus,
-  contract: Contract,
-) -> Bool {
+spec fn is_fair_about_extra(extra: ExtraStatus, shown: DeliverableStatus) -> Bool {
   any objection in shown.objections {
     objection.id == extra.id
-      and is_beyond_contract(objection, shown.rounds, contract)
+      and is_beyond_contract(objection, shown.rounds)
       and is_charged_when_due(extra, objection, shown.parts)
       and is_waited_for(extra, objection, shown)
   }
 }
 
-spec fn is_beyond_contract(objection: ObjectionStatus, rounds: Rounds, contract: Contract) -> Bool {
+spec fn is_beyond_contract(objection: ObjectionStatus, rounds: Rounds) -> Bool {
   objection.kind is not :defect | :change_request
-    and (if objection.criterion is some(cited) { not is_agreed_anywhere(contract, cited) })
+    and objection.criterion is none
     and if objection.round is some(round) { round > rounds.included }
 }
 
@@ -797,7 +788,7 @@ proof fn extra_is_fair(
   require shows_objections(shown.objections, shown.id, project), shown.id == extra.deliverable
   require project.ledger.quotes.get(extra.id) is some(quote)
     and shows_extra(extra, quote, project, day)
-  claim is_fair_about_extra(extra, shown, project.contract)
+  claim is_fair_about_extra(extra, shown)
 
   filed = project.objections[extra.id]
   review = project.reviews[at]
@@ -808,7 +799,7 @@ proof fn extra_is_fair(
   prove shows_objection(objection, filed, project)
   prove shown.parts[filed.part].id == objection.part
   prove shows_part(shown.parts[filed.part], review.parts[filed.part], review, day)
-  prove is_beyond_contract(objection, shown.rounds, project.contract)
+  prove is_beyond_contract(objection, shown.rounds)
   prove is_waited_for(extra, objection, shown)
 }
 
