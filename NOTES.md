@@ -21,14 +21,13 @@
 7. While a valid objection is open on a deliverable, it's the agency's turn.
 8. In a replayed log, no objection counts as early if it's dated on or after the day of its part's
    first delivery.
-9. An objection that cites an agreed criterion never uses a round, whatever its case or the spaces
-   around it.
+9. An objection that gives a criterion never uses a round, whatever its text.
 10. While a round's last day is shown, a change request on a part under review joins that round up to
     that day, and never after it.
 11. An extra is charged only at the price that the client approved, and only once it's done and its
     part is accepted.
-12. The client is never charged for an objection that cites an agreed criterion, or for a request in
-    an included round.
+12. The client is never charged for an objection that gives a criterion, or for a request in an
+    included round.
 13. No milestone or extra is invoiced twice, or before it can be.
 14. Once a deliverable has a `review_by`, silence accepts none of it on or before that date.
 15. A log with no `review_by` is answered by the contract's count of days alone.
@@ -85,13 +84,13 @@
   command warns of them.
 - One bad entry stops the report, since any answer without it could be wrong. An entry is bad if it
   has an unknown field, names an unknown deliverable, part or objection, reuses an objection's id,
-  closes an objection twice, signs off or launches an undelivered part, or cites a criterion that only
-  other parts have, in any deliverable. So is one that cites a misspelled criterion, as README.md
-  describes, or a `review_by`, a quote, an approval or an invoice that README.md's rules refuse. So is
-  any entry but a quote or an invoice from which a full review period would run past the year 9999.
-- Any Unicode white space counts as a space at either end of a criterion, such as a tab or a no-break
-  space.
-- Otherwise ids are compared exactly, including their case. An objection's id is unique in the project.
+  closes an objection twice, signs off or launches an undelivered part, or gives a criterion that isn't
+  exactly one of its own part's ids. So is a `review_by`, a quote, an approval or an invoice that
+  README.md's rules refuse. So is any entry but a quote or an invoice from which a full review period
+  would run past the year 9999.
+- In finding the id that a refused criterion resembles, any Unicode white space counts as a space at
+  either end, such as a tab or a no-break space.
+- Ids are compared exactly, including their case. An objection's id is unique in the project.
   A milestone, an objection and an invoice may share an id.
 - Every deliverable needs a part, and every milestone a deliverable, so a deposit isn't a milestone.
 - Amounts have at most two decimal places, and may be 0. A total that's too large to hold stops the

@@ -33,7 +33,7 @@ One JSON object on each line, like [example/log.jsonl](example/log.jsonl). Each 
 | `event` | Fields | Meaning |
 |-|-|-|
 | `delivery` | `deliverable`, `parts`, `review_by` | The agency hands over work, and may name a [review date](#review-dates). |
-| `objection` | `id`, `deliverable`, `part`, `criterion` | It's a defect if it cites one of the part's criteria. With no `criterion`, or one that was never agreed, it's a change request. |
+| `objection` | `id`, `deliverable`, `part`, `criterion` | It's a defect if it cites one of the part's criteria. With no `criterion`, it's a change request. |
 | `fix` | `objection` | The agency hands over the fix or the change. |
 | `withdrawal` | `objection` | The client drops the objection. |
 | `sign_off` | `deliverable`, `parts` | The client accepts. |
@@ -42,9 +42,13 @@ One JSON object on each line, like [example/log.jsonl](example/log.jsonl). Each 
 | `approval` | `objection` | The client agrees to its latest price. |
 | `invoice` | `id`, `milestones`, `extras` | The agency invoices them. Either list may be left out. |
 
-An objection is refused if its criterion isn't agreed exactly, but matches one anywhere in the contract
-once the case of the letters A to Z, and spaces at either end, are ignored. The message gives an agreed
-id that it matches. An exact id always wins, so a contract may have both "K1" and "k1".
+An objection is refused if its `criterion` isn't exactly one of its own part's ids, even before delivery
+or after acceptance. So "K1.", "K1, T1" and K1's wording are all refused: cite one id, or leave the field
+out for a change request. If the id is another part's, the message says whose. If it matches one anywhere
+in the contract once the case of the letters A to Z, and spaces at either end, are ignored, the message
+gives that id. An exact id always wins, so a contract may have both "K1" and "k1".
+
+**An objection with no `criterion`, or a null one, is never a defect,** whatever its note says.
 
 The log is read by date, and within a day in the order of its lines, with one exception. An objection
 that's dated the day of its part's first delivery, and stands above it, is read just below that
@@ -146,12 +150,11 @@ The proofs begin with a contract and entries that have been read, and stop at th
 
 A *valid* objection is a defect, a change request in an included round, or an extra once it's approved.
 One that's raised before its part's delivery (an *early* one) or after its acceptance is never a defect,
-even if it cites a criterion. An objection *cites* a criterion by giving that id alone, so "K1, T1" cites
-neither.
+even if it cites a criterion.
 
 **Rounds**
-- A fix never uses a round, and nor does an objection that cites any criterion in the contract, whatever
-  the case of its letters A to Z or the spaces around it. No round is used without a change request in it.
+- A fix never uses a round, and nor does an objection that gives a criterion, whatever its text. No round
+  is used without a change request in it.
 - A change request about a part under review joins the open round, or else begins exactly one. It's
   shown in that round, and is an extra request exactly when that round isn't included.
 - Two rounds never begin within one review period, counting from the day after it begins. If a `review_by`
@@ -183,7 +186,7 @@ neither.
 - An extra is shown and totalled at its latest quote's price, and no entry changes that once it's approved.
 - It can be invoiced exactly when it's approved, fixed and its own part is accepted, from the later of the
   fix and the acceptance.
-- No extra is a defect or a request in an included round, or cites any criterion in the contract.
+- No extra is a defect or a request in an included round, or gives a criterion.
 - An invoice marks just what it names. No milestone or extra is invoiced twice, or on a day before the one
   that it can be invoiced from.
 - A quote or an invoice changes no review. An approval uses no round.

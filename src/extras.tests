@@ -70,7 +70,7 @@ test "an objection that cites an agreed criterion can't be quoted, whenever it w
   day = each("04-20", "05-05", "05-19")
   expect refusal_of(requested([objection(day, "B", "K1"), quote(day, 100, "B")]))
     == "line 4: the objection 'B' cites the agreed criterion 'K1', so it can't be quoted"
-  expect refusal_of(requested([objection(day, "B", "K9"), quote(day, 100, "B")])) == "replayed"
+  expect refusal_of(requested([objection(day, "B"), quote(day, 100, "B")])) == "replayed"
 }
 
 test "nor can a request in an included round, or one that's unknown" {

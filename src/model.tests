@@ -93,30 +93,17 @@ fn Track.request_change(edit self) {
   @rounds += 1
 }
 
-// No criterion in these tests has a space inside it.
-fn plain_spelling(id: Str) -> Text { id.replace(" ", "").replace("\u{a0}", "").upper_ascii() }
-
-// Returns false if it cites a criterion that only other parts have, in any deliverable, or gets the
-// case of one or the spaces around it wrong.
+// Returns false if it gives a criterion that isn't exactly one of its own part's.
 fn Track.object(edit self, objection: log.Objection) -> Bool {
-  owners = @contract.deliverables.flat_map(work => {
-    work.parts
-      .filter(it => it.criteria.any((id, _) => objection.criterion == id))
-      .map(it => (work.id, it.id))
-  })
-
-  if not owners.is_empty() and not owners.has((@deliverable.id, objection.part)) { return false }
-  if owners.is_empty() and objection.criterion is some(cited) {
-    agreed = @contract.deliverables.flat_map(work => work.parts.flat_map(it => it.criteria.keys()))
-    if agreed.any(id => plain_spelling(id) == plain_spelling(cited)) { return false }
-  }
+  own = @deliverable.parts.filter(it => it.id == objection.part).flat_map(it => it.criteria.keys())
+  if objection.criterion is some(cited) and not own.has(cited) { return false }
 
   var kind = Kind.defect, round: Size? = none
   if not @delivered.has(objection.part) {
     kind = :before_delivery
   } else if @accepted.has(objection.part) {
     kind = :after_acceptance
-  } else if owners.is_empty() {
+  } else if objection.criterion is none {
     @request_change()
     round = @rounds
     kind = if @rounds > @allowance() { :extra_request } else { :change_request }
@@ -146,9 +133,8 @@ fn Track.hand_over(edit self, part: Str) -> Bool {
 
 fn Track.can_quote(self, id: Str) -> Bool {
   open = @complaints.first_where(it => it.id == id and it.outcome is none) else return false
-  is_agreed = @deliverable.parts.any(part => part.criteria.any((it, _) => open.criterion == it))
   open.kind is :extra_request
-    or (open.kind is :before_delivery | :after_acceptance and not is_agreed)
+    or (open.kind is :before_delivery | :after_acceptance and open.criterion is none)
 }
 
 // Returns false if the entry can't have happened, and then the track has to be thrown away.
@@ -513,7 +499,7 @@ fn random_entry(edit rng: random.Rng, model: Model) -> Entry {
   objection = log.Objection { date: day, id, deliverable, part: named[0], note: "Note {id}" }
   quoted = model.quotes.last()?.objection else "0"
   priced = if rng.below(2) == 0 { quoted } else { closing.objection }
-  match rng.below(76) {
+  match rng.below(79) {
     0 => :sign_off(Work { date: day, deliverable, parts })
     1 => :launch(Launch { date: day, deliverable, parts, by: :client })
     2 => :launch(Launch { date: day, deliverable, parts, by: :agency })
@@ -524,7 +510,7 @@ fn random_entry(edit rng: random.Rng, model: Model) -> Entry {
     10..=12 => :objection(log.Objection { ..objection, criterion: "agreed" })
     13..=15 => :objection(log.Objection { ..objection, criterion: "a" })
     16..=17 => :objection(log.Objection { ..objection, criterion: "invented" })
-    18..=22 => :objection(objection)
+    18..=22 | 61..=63 => :objection(objection)
     23..=26 => :withdrawal(closing)
     27..=30 => {
       cited = ["k", "k", "agreed", "a", "invented"][rng.below(5)]

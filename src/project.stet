@@ -7,7 +7,7 @@ import ./log { BadLine, Entry, Invoice, Item, Line, Quote }
 import ./order
 import ./part { Acceptance, Closure, Objection, Outcome, Part }
 import ./review { Event, Ground, Review, keeps_acceptances }
-import ./spelling { Spellings, is_agreed_anywhere, resembles_agreed }
+import ./spelling { Spellings }
 
 // An objection as it was logged, and where to find its state.
 pub data Filed { entry: log.Objection, deliverable: Size, part: Size, position: Size }
@@ -75,9 +75,9 @@ pub type Project {
     }
   }
 
-  // A defect cites a criterion of its own part, and nothing on file cites another's.
+  // A defect cites a criterion of its own part, and nothing on file cites anything else.
   claim every _, filed in @objections {
-    if filed.state_in(@reviews)?.kind == :defect or cites_any_criterion(@contract, filed.entry) {
+    if filed.state_in(@reviews)?.kind == :defect or filed.entry.criterion is not none {
       cites_agreed_criterion(@contract, filed.entry)
     }
   }
@@ -121,6 +121,7 @@ pub type Refusal =
   | criterion_of_another_part(criterion: Text, part: Text)
   | criterion_of_another_deliverable(criterion: Text, deliverable: Text)
   | misspelled_criterion(cited: Text, agreed: Text)
+  | unknown_criterion(cited: Text, part: Text)
   | repeated_objection(id: Text)
   | unknown_objection(id: Text)
   | already_closed
@@ -155,6 +156,8 @@ Refusal is Shown {
         "the criterion '{criterion}' belongs to the deliverable '{deliverable}'"
       :misspelled_criterion(cited, agreed) =>
         "the criterion '{cited}' is written '{agreed}' in the contract"
+      :unknown_criterion(cited, part) => "the part '{part}' has no criterion '{cited}'; "
+        + "cite one id, or leave the field out for a change request"
       :repeated_objection(id) => "there's already an objection '{id}'"
       :unknown_objection(id) => "no objection '{id}' has been raised yet"
       :already_closed => "that objection has already been fixed or withdrawn"
@@ -308,8 +311,8 @@ pub fn Project.record(edit self, entry: Entry) fails Refusal {
   // No entry but an objection can use a round, so a fix never does.
   claim if entry is not :objection(_) { uses_no_round(old @reviews, @reviews) }
 
-  // Nor does an objection that cites one of its part's agreed criteria.
-  claim if entry is :objection(objection) and cites_agreed_criterion(@contract, objection) {
+  // Nor does an objection that gives a criterion.
+  claim if entry is :objection(objection) and objection.criterion is not none {
     uses_no_round(old @reviews, @reviews)
   }
 
@@ -393,9 +396,7 @@ pub fn Project.record(edit self, entry: Entry) fails Refusal {
     }
   }
 
-  prove if entry is :objection(objection)
-      and objection.criterion is some(cited)
-      and (is_agreed_anywhere(@contract, cited) or resembles_agreed(@contract, cited)) {
+  prove if entry is :objection(objection) and objection.criterion is not none {
     event is :objection(_, :agreed_criterion)
   }
 
@@ -428,10 +429,7 @@ fn Project.record_quote(edit self, quote: Quote) {
 
   id = quote.objection
   filed = @find_objection(id)
-  criteria = @contract.deliverables[filed.deliverable].parts[filed.part].criteria
-  if filed.entry.criterion is some(cited) and criteria.has(cited) {
-    fail Refusal.covered_by_criterion(id, cited)
-  }
+  if filed.entry.criterion is some(cited) { fail Refusal.covered_by_criterion(id, cited) }
 
   objection = @state_of(filed)
   if objection.kind is :change_request { fail Refusal.covered_by_round(id) }
@@ -550,9 +548,8 @@ fn Project.resolve_objection(self, objection: log.Objection) -> (Size, Event) {
   (at, :objection(part, @ground_of(deliverable, part, objection.criterion)))
 }
 
-// A criterion that was never agreed is a wish. Another part's is refused, since the log has then
-// probably named the wrong part, and a guess would cost the client a round for a defect. So is one
-// that differs from an agreed one only in its case or the spaces around it.
+// Only an objection with no criterion is a wish. Any text but one of the part's own ids is refused,
+// since a guess at what it means could make the client pay for a defect.
 fn Project.ground_of(self, deliverable: Deliverable, part: Size, cited: Text?) -> Ground {
   criterion = cited else return :wish
   if deliverable.parts[part].criteria.has(criterion) { return :agreed_criterion }
@@ -568,7 +565,7 @@ fn Project.ground_of(self, deliverable: Deliverable, part: Size, cited: Text?) -
     fail Refusal.misspelled_criterion(criterion, agreed)
   }
 
-  :wish
+  fail Refusal.unknown_criterion(criterion, deliverable.parts[part].id)
 }
 
 fn Project.resolve_closing(self, id: Str, outcome: Outcome) -> (Size, Event) {
@@ -711,10 +708,7 @@ spec fn Project.has_names_of(self, entry: Entry, at: Int) -> Bool {
     :launch(launch) => has_parts(deliverable, launch.parts)
     :objection(objection) => not @objections.has(objection.id) and any part in deliverable.parts {
       part.id == objection.part
-        and if objection.criterion is some(cited) {
-          part.criteria.has(cited)
-            or not (is_agreed_anywhere(@contract, cited) or resembles_agreed(@contract, cited))
-        }
+        and if objection.criterion is some(cited) { part.criteria.has(cited) }
     }
     :fix(_) | :withdrawal(_) => true
     :approval(approval) => @ledger.quotes.has(approval.objection)
@@ -768,12 +762,7 @@ spec fn Project.allows_date_of(self, delivery: log.Delivery, at: Int) -> Bool {
 spec fn Project.is_chargeable(self, filed: Filed) -> Bool {
   filed.state_in(@reviews) is some(objection)
     and objection.kind is :extra_request | :before_delivery | :after_acceptance
-    and not cites_any_criterion(@contract, filed.entry)
-}
-
-spec fn cites_any_criterion(contract: Contract, objection: log.Objection) -> Bool {
-  objection.criterion is some(cited)
-    and (is_agreed_anywhere(contract, cited) or resembles_agreed(contract, cited))
+    and filed.entry.criterion is none
 }
 
 spec fn Project.allows_quote(self, quote: Quote) -> Bool {

@@ -39,11 +39,6 @@ test "only an agreed criterion makes an objection a defect, whatever its note sa
   expect project.reviews[1].schedule.rounds.size == rounds
 }
 
-fn unknown_criterion(cited: Str) -> Text {
-  "the part 'tickets' has no criterion '{cited}'; "
-    + "cite one id, or leave the field out for a change request"
-}
-
 test "an unknown criterion is refused even before delivery or after acceptance" {
   objection = `"event": "objection", "id": "X", "deliverable": "app", "part": "tickets"`
   entries = [
@@ -54,7 +49,9 @@ test "an unknown criterion is refused even before delivery or after acceptance" 
 
   lines = List.filled_by(entries.size, at => Line { number: at + 1, entry: entries[at] })
   expect replay(harbor_contract(), lines, date("2027-05-05")) fails BadLine { number: 3, reason }
-    and reason == unknown_criterion("K9")
+    and reason
+      == "the part 'tickets' has no criterion 'K9'; "
+        + "cite one id, or leave the field out for a change request"
 }
 
 test "another part's criterion is refused" {
@@ -79,18 +76,17 @@ fn started_with(criterion: Id) -> Project {
   replay(contract, harbor_log(), date("2027-03-22"))
 }
 
-test "an exact id wins, and only the case of A to Z and the spaces at either end are ignored" {
-  (agreed, cited, kind) = each<(Id, Str, Kind)>(
-    ("k1", "k1", :defect),
-    ("k1", "K1", :defect),
-    ("t1", "t1", :defect),
-    ("K2", "K 2", :change_request),
-    ("É1", "é1", :change_request),
-  )
-
+test "an exact id wins" {
+  (agreed, cited) = each<(Id, Str)>(("k1", "k1"), ("k1", "K1"), ("t1", "t1"))
   var project = started_with(agreed)
   project.record(objection_citing(cited))
-  expect project.reviews[1].parts[1].objections[0].kind == kind
+  expect project.reviews[1].parts[1].objections[0].kind == :defect
+}
+
+test "only the case of A to Z and the spaces at either end count as a misspelling" {
+  (agreed, cited) = each<(Id, Str)>(("K2", "K 2"), ("É1", "é1"))
+  var project = started_with(agreed)
+  expect project.record(objection_citing(cited)) fails :unknown_criterion(_, "tickets")
 }
 
 test "spaces around the contract's own id are ignored too" {

@@ -109,10 +109,7 @@ fn kind_text(objection: ObjectionStatus) -> Text {
   }
 
   if objection.round is some(round) { text.add(", round {round}") }
-  if objection.criterion is some(criterion) {
-    is_wish = objection.kind is :change_request | :extra_request
-    text.add(if is_wish { " ({criterion} isn't an agreed criterion)" } else { " ({criterion})" })
-  }
+  if objection.criterion is some(criterion) { text.add(" ({criterion})") }
 
   text
 }

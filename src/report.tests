@@ -28,11 +28,6 @@ test "each stage says whose turn it is" {
     .contains("\napp: accepted on 2027-03-24, and the agency's turn, to fix what's open\n")
 }
 
-test "a criterion that was never agreed is pointed out" {
-  report = report_on("2027-03-02", harbor_contract(), log.parse(log_text.replace("D1", "D9")))
-  expect report.contains("change request, round 1 (D9 isn't an agreed criterion)  open")
-}
-
 test "an early objection is noted, and a milestone names all that it waits for" {
   early = log.parse(
     `{"date": "2027-03-02", "event": "objection", "id": "X", "deliverable": "app", "part": "tickets"}`

@@ -39,7 +39,7 @@ internal spec fn Spellings.are_of(self, contract: Contract) -> Bool {
     }
 }
 
-internal spec fn is_agreed_anywhere(contract: Contract, criterion: Text) -> Bool {
+spec fn is_agreed_anywhere(contract: Contract, criterion: Text) -> Bool {
   opaque
 
   any deliverable in contract.deliverables {
@@ -47,7 +47,7 @@ internal spec fn is_agreed_anywhere(contract: Contract, criterion: Text) -> Bool
   }
 }
 
-internal spec fn resembles_agreed(contract: Contract, cited: Text) -> Bool {
+spec fn resembles_agreed(contract: Contract, cited: Text) -> Bool {
   opaque
 
   any deliverable in contract.deliverables {

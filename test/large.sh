@@ -47,8 +47,8 @@ awk 'BEGIN {
 "$PROGRAM" "$(dirname "$0")/../example/contract.json" log.jsonl --on 2027-05-24 > out
 grep -qx "app: the client's turn, to review by 2027-06-07" out
 
-# 50,000 objections and their fixes stand above that day's delivery. Each cites an unknown criterion,
-# and so is looked for among 10,000 agreed ones.
+# 50,000 objections and their fixes stand above that day's delivery. Every other one cites one of
+# 10,000 agreed criteria.
 awk 'BEGIN {
   printf "{\"project\": \"Large\", \"currency\": \"EUR\", \"review_days\": 14, \"included_rounds\": 1,"
   printf "\"deliverables\": [{\"id\": \"app\", \"parts\": [{\"id\": \"p\", \"criteria\": {"
@@ -59,7 +59,7 @@ awk 'BEGIN {
 awk 'BEGIN {
   for (n = 0; n < 50000; n++) {
     printf "{\"date\": \"2027-05-03\", \"event\": \"objection\", \"id\": \"%d\",", n
-    printf "\"deliverable\": \"app\", \"part\": \"p\", \"criterion\": \"X%d\"}\n", n
+    printf "\"deliverable\": \"app\", \"part\": \"p\"%s}\n", n % 2 ? ", \"criterion\": \"C" n % 10000 "\"" : ""
     printf "{\"date\": \"2027-05-03\", \"event\": \"fix\", \"objection\": \"%d\"}\n", n
   }
   print "{\"date\": \"2027-05-10\", \"event\": \"delivery\", \"deliverable\": \"app\"}"
@@ -67,7 +67,8 @@ awk 'BEGIN {
 }' > log.jsonl
 
 "$PROGRAM" contract.json log.jsonl --on 2027-05-10 > out
-test "$(grep -c 'change request, round 1 .* fixed on 2027-05-03$' out)" = 50000
+test "$(grep -c 'change request, round 1 .* fixed on 2027-05-03$' out)" = 25000
+test "$(grep -c 'defect (C[0-9]*) .* fixed on 2027-05-03$' out)" = 25000
 grep -qx '  Round 1 takes change requests until 2027-05-17' out
 
 "$PROGRAM" contract.json log.jsonl --on 2027-05-10 --json > out
