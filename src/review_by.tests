@@ -133,14 +133,43 @@ test "an early date doesn't shorten the period after which silence accepts" {
   expect silence_accepts_on("05-18", entries)
 }
 
-test "without the silence clause, an early date ends the review and its round" {
+test "without the silence clause, a review still ends on the later of its date and a full period" {
   early = delivery("05-03", by: "05-05")
-  entries = each([early, delivery("05-03")], [delivery("05-03"), early], [delivery("04-30"), early])
-  expect review_on("05-06", entries, has_clause: false) == (:review_overdue, on("05-05"))
+  entries = each<List<Entry>>(
+    [early],
+    [early, defect("05-03"), fix("05-03")],
+    [early, delivery("05-03")],
+    [delivery("05-03"), early],
+    [delivery("04-30"), early],
+  )
 
-  requests = [objection("05-04"), fix("05-04"), objection("05-05", "B"), objection("05-06", "C")]
-  app = app_on("05-06", entries[..] + requests, has_clause: false)
-  expect app.objections.map(it => it.round) == [1, 1, 2]
+  expect review_on("05-06", entries, has_clause: false) == (:in_review, on("05-17"))
+  expect review_on("05-18", entries, has_clause: false) == (:review_overdue, on("05-17"))
+  expect review_on("05-18", [dated()], has_clause: false) == (:in_review, on("05-28"))
+
+  requests = [objection("05-04", "B"), fix("05-04", "B"), objection("05-17", "C")]
+  app = app_on("05-18", entries + requests + [objection("05-18", "D")], has_clause: false)
+  expect app.objections.filter_map(it => it.round) == [1, 1, 2]
+}
+
+test "an early date doesn't cost the client a round" {
+  var agreed = harbor_contract()
+  agreed.silence_is_acceptance = false
+  agreed.deliverables[1].included_rounds = 1
+  var so_far = project.Project.new(agreed)
+  for entry in [delivery("05-03"), delivery("05-04", by: "05-05")] { so_far.record(entry) }
+  expect status.of(so_far, on("05-04")).deliverables[1].review_ends_on == on("05-18")
+
+  for entry in [objection("05-05"), fix("05-05"), objection("05-06", "B")] { so_far.record(entry) }
+  app = status.of(so_far, on("05-06")).deliverables[1]
+  expect app.objections.map(it => (it.kind, it.round))
+    == [(:change_request, 1), (:change_request, 1)]
+  expect app.rounds.open_until == on("05-18") and app.turn == :agency
+}
+
+test "an early date is still recorded, so a later delivery can't bring it forward" {
+  expect refusal_of([delivery("05-03", by: "05-07"), delivery("05-04", by: "05-06")])
+    == "line 2: review_by can't be before 2027-05-07, which has already been given for 'app'"
 }
 
 test "the date has to be after the delivery's own" {
