@@ -57,17 +57,9 @@ pub type Review {
 
   claim if @schedule.periods.last() is some(newest) { @ends_rightly(newest) }
 
-  // Where silence accepts, no date makes a period shorter than that.
+  // No date makes a period shorter than that, with or without the silence clause.
   claim every period in @schedule.periods {
-    not (@terms.silence_is_acceptance and @terms.calendar.is_short(period, @terms.review_days))
-  }
-
-  // A later period never ends sooner, unless it's been made shorter.
-  claim every later, period in @schedule.periods {
-    every earlier in 0..later {
-      @schedule.periods[earlier].last_day <= period.last_day
-        or @terms.calendar.is_short(period, @terms.review_days)
-    }
+    not @terms.calendar.is_short(period, @terms.review_days)
   }
 
   // The client never loses a day that they've been given.

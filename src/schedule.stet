@@ -8,7 +8,12 @@ pub data Round { begun_on: Day, period: Size }
 pub type Schedule { pub readonly periods: List<Period> = [], pub readonly rounds: List<Round> = [] }
   claim every round in @rounds { round.period < max(@periods.size, 1) }
 
-  // Periods can overlap, but each begins on a later day than those before it.
+  // Periods can overlap, but a later one never ends sooner.
+  claim every later in 0..@periods.size {
+    every earlier in 0..later { @periods[earlier].last_day <= @periods[later].last_day }
+  }
+
+  // Each begins on a later day than those before it.
   claim every later in 0..@periods.size {
     every earlier in 0..later { @periods[earlier].start < @periods[later].start }
   }
@@ -25,15 +30,12 @@ pub type Schedule { pub readonly periods: List<Period> = [], pub readonly rounds
     }
   }
 
-  // However periods overlap, the client never starts two rounds within the days of any one, unless
-  // it was replaced by one that ended sooner.
+  // However periods overlap, the client never starts two rounds within the days of any one.
   claim every later in 0..@rounds.size {
     every earlier in 0..later {
       every period in @periods {
-        if period.start < @rounds[earlier].begun_on and @rounds[later].begun_on <= period.last_day {
-          own = @periods[@rounds[earlier].period]
-          period.start < own.start and own.last_day < period.last_day
-        }
+        not (period.start < @rounds[earlier].begun_on
+          and @rounds[later].begun_on <= period.last_day)
       }
     }
   }
@@ -71,6 +73,7 @@ pub spec fn Schedule.covers(self, number: Int, day: Day) -> Bool {
 // Work that's handed over twice in a day has just one review period, which takes the new last day.
 pub fn Schedule.begin_period(edit self, period: Period) {
   proved require @is_dated_by(period.start)
+  proved require every earlier in @periods { earlier.last_day <= period.last_day }
   claim @periods
     == if (old @periods).last()?.start == period.start {
       (old @periods).with_item_at((old @periods).size - 1, period)
