@@ -1,19 +1,14 @@
 # Notes
 
 ## Open questions about the spec
-- May a `review_by` give the client fewer days than the contract does? The ticket that added it says
-  that the review ends on that date and silence accepts the work on the next day, but SPEC.md and rule 3
-  ask for a full period first. So under the silence clause, such a delivery is recorded, and its review
-  runs for the contract's full period. The report then shows a later day than the mail did. Without the
-  clause, the review ends on the earlier date.
+None.
 
 ## Rules that must always hold
 1. Fixing a failure against agreed criteria never uses a revision round.
 2. All change requests within one review period use exactly one round. For counting rounds, a day
    belongs to one period: the earlier, where that has a round.
 3. Silence counts as acceptance only after a complete delivery and a full review period with no
-   valid objection open on any part of the deliverable, accepted or not. A full period has at least
-   the contract's `review_days`, whatever date a delivery names.
+   valid objection open on any part of the deliverable, accepted or not.
 4. What has been accepted stays accepted, with the same delivery date, acceptance date and reason.
 5. Nothing is accepted unless it was delivered, and the client signed it off or the contract has
    the clause that accepts it.
@@ -31,6 +26,8 @@
 13. No milestone or extra is invoiced twice, or before it can be.
 14. Once a deliverable has a `review_by`, silence accepts none of it on or before that date.
 15. A log with no `review_by` is answered by the contract's count of days alone.
+16. Every review has at least the contract's days, whatever date a delivery names. Two rounds never begin
+    within one period, counting from the day after it begins.
 
 ## Other rules
 - A valid objection is a defect, a change request in an included round, or an extra from its approval
@@ -76,7 +73,7 @@
   withdrawal or another part's delivery that it needs. If a period has already begun that day, it takes
   the date, and so does its round. A round from an earlier day's period keeps its own last day.
 - A `review_by` is compared with the dates that deliveries have named, and not with a deadline that was
-  counted. So without the silence clause, it can bring a counted deadline forward.
+  counted. So one that's sooner than the contract's is recorded, and the report shows the later day.
 - A `review_by` doesn't delay a sign-off or acceptance by live use. A null one is the same as none.
 - Without the silence clause, a review that has run out stays the client's turn, and a late objection
   is still heard.

@@ -71,15 +71,14 @@ A delivery may have `review_by`, the day by which you need an answer:
 
     {"date": "2027-05-03", "event": "delivery", "deliverable": "app", "review_by": "2027-05-28"}
 
-The review that it begins ends on that date, even on a weekend or a holiday. It covers the whole
+The review that it begins runs until that date, even on a weekend or a holiday. It covers the whole
 deliverable, whichever parts the delivery names. Deliveries on one day share one period, which takes the
 date. The report and `review_ends_on` show it, an objection on that day is in time, and a round begun in
 that period takes change requests until then. A review that later begins afresh with no `review_by` is
 counted as usual, but never ends before a date that you've given.
 
-**Under the silence clause, a date can't shorten the contract's period,** since silence only counts after
-a full one. If you name an earlier day, the review still ends on the contract's. Without the clause, it
-ends on yours.
+**A date can't shorten the contract's period,** with or without the silence clause. If you name an earlier
+day, it's recorded, but the review still ends on the contract's.
 
 No other event takes the field, and a delivery is refused if its `review_by`:
 - isn't a date after the delivery's own;
@@ -157,8 +156,7 @@ even if it cites a criterion.
   is used without a change request in it.
 - A change request about a part under review joins the open round, or else begins exactly one. It's
   shown in that round, and is an extra request exactly when that round isn't included.
-- Two rounds never begin within one review period, counting from the day after it begins. If a `review_by`
-  cuts the period short, that holds only up to the new date.
+- Two rounds never begin within one review period, counting from the day after it begins.
 - A new round begins only when the previous round's period is over. Periods can overlap, so one period's
   requests can still show in two rounds: the one that was open when it began, and the next.
 
@@ -179,6 +177,7 @@ even if it cites a criterion.
 **Review dates**
 - Once a delivery has named a date, silence accepts none of its deliverable on or before that date, and the
   review deadline that's shown is never earlier. A round from an earlier period can still close sooner.
+- Every review period has at least the contract's days, whatever date is named.
 - A date comes only from a delivery of that deliverable. With none, every period is exactly the contract's
   length.
 
@@ -213,8 +212,7 @@ even if it cites a criterion.
   the day that its last part was.
 - The stage and the turn follow from what's delivered, accepted and open.
 - The review runs from the latest new version or closing of a valid objection. Its deadline is the end of
-  a full period or the latest `review_by`, whichever is later. Without the silence clause, a `review_by`
-  that was given on the day the review began is the deadline, even if it's sooner.
+  a full period or the latest `review_by`, whichever is later.
 - The used and extra rounds add up to those begun, and none is extra until the included ones are used.
 - A round's last day is shown exactly when NOTES.md says. A change request about a part under review
   joins that round up to that day, and never after it. No entry moves that day.

@@ -194,11 +194,9 @@ fn Track.record(edit self, entry: Entry) -> Bool {
     @countdowns.push(Countdown { start: @today, days_left, waits_for, has_round })
   }
 
-  // Today's period takes the date. Only silence still needs the contract's days to be counted.
+  // Today's period waits for the date, and still counts the contract's days.
   if entry is :delivery(work) and work.review_by is some(given) {
-    edit newest = @countdowns[@countdowns.size - 1]
-    newest.waits_for = given
-    if not @contract.silence_is_acceptance { newest.days_left = 0 }
+    @countdowns[@countdowns.size - 1].waits_for = given
   }
 
   true
@@ -571,14 +569,21 @@ test "the runs reach every stage, kind of objection and way to accept" {
   closing = tracks.filter(track => track.round_open_until() is not none)
   expect closing.any(it => it.rounds > it.allowance()) and closing.any(it => it.owes_a_fix())
 
-  // Silence accepts on the day after a date, a date is put off, and one brings a deadline forward.
+  // Silence accepts on the day after a date, and a date is put off.
   expect tracks.any(track => {
     track.dates_given.last() is some(given)
       and track.accepted.any((_, it) => it == (day_after(given), :silence))
   })
 
   expect tracks.any(track => track.dates_given is [first, second, ..] and first < second)
-  expect tracks.any(track => not track.countdowns.filter_map(it => it.last_running).is_sorted())
+
+  // Without the silence clause, a review outlasts the date that its own delivery named.
+  expect tracks.any(track => {
+    not track.contract.silence_is_acceptance
+      and track.countdowns.first_where(it => it.waits_for is not none) is some(first)
+      and first.is_over
+      and first.last_running != first.waits_for
+  })
 
   // Of the milestones over two deliverables, one is half earned, and one was earned on two days.
   days = ends.flat_map(end => end.contract.milestones.map(milestone => {

@@ -71,7 +71,7 @@ pub type Project {
   // Nor does one take back a review date, or bring it forward.
   claim every method {
     every at, review in old @reviews {
-      if review.promised is some(given) { has_promised(@reviews[at], given.last_day) }
+      if review.promised is some(given) { has_promised(@reviews[at], given) }
     }
   }
 
@@ -339,7 +339,7 @@ pub fn Project.record(edit self, entry: Entry) fails Refusal {
   // A review date is kept for its own deliverable, until a delivery names another.
   claim every at, review in @reviews {
     if succeeds and date_given_by(entry, @contract.deliverables[at].id) is some(review_by) {
-      review.promised?.start == @today and review.promised?.last_day == review_by
+      review.promised == review_by and review.schedule.periods.last()?.start == @today
     } else {
       review.promised == (old @reviews)[at].promised
     }
@@ -748,7 +748,7 @@ spec fn Project.allows_date_of(self, delivery: log.Delivery, at: Int) -> Bool {
   agreed = @contract.deliverables[at].parts
   day = delivery.date.day_number()
   review_by > day
-    and (if review.promised is some(given) { review_by >= given.last_day })
+    and (if review.promised is some(given) { review_by >= given })
     and (any position, part in review.parts {
       includes(delivery.parts, agreed[position].id) and review.acceptance_by(part, day) is none
     })
@@ -892,7 +892,7 @@ spec fn date_given_by(entry: Entry, deliverable: Id) -> Day? {
 
 // Whether the client has been given until this day, or longer.
 spec fn has_promised(review: Review, day: Day) -> Bool {
-  review.promised is some(given) and day <= given.last_day
+  review.promised is some(given) and day <= given
 }
 
 spec fn Project.keeps_date_of(self, entry: Entry) -> Bool {
@@ -907,7 +907,7 @@ spec fn Project.has_dates_only_from(self, lines: [Line]) -> Bool {
   every at, review in @reviews {
     if review.promised is some(given) {
       any line in lines {
-        date_given_by(line.entry, @contract.deliverables[at].id) == given.last_day
+        date_given_by(line.entry, @contract.deliverables[at].id) == given
       }
     }
   }

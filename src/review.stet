@@ -44,15 +44,14 @@ pub type Review {
   pub readonly today: Day,
   pub readonly parts: List<Part>,
   pub readonly schedule: Schedule,
-  // From the latest delivery that named a review date, to that date.
-  pub readonly promised: Period? = none,
+  pub readonly promised: Day? = none,  // the latest review date that a delivery has named
 }
   claim @schedule.is_dated_by(@today) and every part in @parts { part.is_dated_by(@today) }
 
   // Every review period is as long as the contract says, unless a date has been named.
   claim every period in @schedule.periods {
     @terms.calendar.is_full(period, @terms.review_days)
-      or (@promised is some(given) and period.last_day <= given.last_day)
+      or (@promised is some(given) and period.last_day <= given)
   }
 
   claim if @schedule.periods.last() is some(newest) { @ends_rightly(newest) }
@@ -64,9 +63,7 @@ pub type Review {
 
   // The client never loses a day that they've been given.
   claim if @promised is some(given) {
-    @schedule.periods.last() is some(newest)
-      and given.start <= newest.start
-      and given.last_day <= newest.last_day
+    @schedule.periods.last() is some(newest) and given <= newest.last_day
   }
 
   // Silence counts as acceptance only under the clause, and only after a full review period in
@@ -239,9 +236,7 @@ fn Review.date_refusal(self, day: Day, named: Set<Size>, review_by: Day) -> Refu
   claim (result is none) == @allows_date(day, named, review_by)
 
   if review_by <= day { return :date_not_after_delivery }
-  if @promised?.last_day is some(given) and review_by < given {
-    return :date_brought_forward(given)
-  }
+  if @promised is some(given) and review_by < given { return :date_brought_forward(given) }
 
   if @is_accepted_by(day) or not hands_over_new_version(@parts, :delivery(named, review_by)) {
     return :date_with_nothing_new
@@ -279,10 +274,7 @@ pub fn Review.record(edit self, day: Day, event: Event) {
 
   // Only a delivery names a date, and then a review begins on its day.
   claim if succeeds and event is :delivery(_, some(review_by)) {
-    @promised is some(given)
-      and given.start == day
-      and given.last_day == review_by
-      and is_with_client(@parts)
+    @promised == review_by and @schedule.periods.last()?.start == day and is_with_client(@parts)
   } else {
     @promised == old @promised
   }
@@ -419,7 +411,7 @@ pub fn Review.record(edit self, day: Day, event: Event) {
   match event {
     :delivery(named, review_by) => {
       deliver(edit @parts, named, day)
-      if review_by is some(last_day) { @promised = Period { start: day, last_day } }
+      if review_by is not none { @promised = review_by }
     }
     :objection(at, ground) => {
       objection = classify(@parts[at], ground, day, edit @schedule, @terms.included_rounds)
@@ -435,7 +427,7 @@ pub fn Review.record(edit self, day: Day, event: Event) {
   }
 
   if begins_review and is_with_client(@parts) {
-    period = @terms.review_period(counted, @promised)
+    period = review_period(counted, @promised)
     proof short_means_sooner(@terms.calendar, counted, period, @terms.review_days)
     prove every earlier in @schedule.periods {
       if @terms.calendar.is_full(earlier, @terms.review_days) {
@@ -458,12 +450,10 @@ pub fn Review.record(edit self, day: Day, event: Event) {
   }
 }
 
-// A period ends on a date that was named on its first day, and never before one that was named
-// earlier. But where silence accepts, no date takes away a day that the contract counts.
-fn Terms.review_period(self, counted: Period, promised: Period?) -> Period {
+// A date can give the client more time, but never takes away a day that the contract counts.
+fn review_period(counted: Period, promised: Day?) -> Period {
   given = promised else return counted
-  if given.start == counted.start and not @silence_is_acceptance { return given }
-  Period { ..counted, last_day: max(counted.last_day, given.last_day) }
+  Period { ..counted, last_day: max(counted.last_day, given) }
 }
 
 // Separates defects from new wishes. A wish about a part that's under review is put in a round.
@@ -557,24 +547,21 @@ pub spec fn Review.acceptance_by(self, part: Part, day: Day) -> Acceptance? {
   }
 }
 
-// Whether the newest period ends when it should. Without the silence clause, a date that's named on
-// its first day decides alone. Otherwise it ends on the later of the latest date and a full count.
+// Whether the newest period ends on the later of the latest date and a full count.
 pub spec fn Review.ends_rightly(self, period: Period) -> Bool {
   is_full = @terms.calendar.is_full(period, @terms.review_days)
   given = @promised else return is_full
-  if given.start == period.start and not @terms.silence_is_acceptance {
-    period.last_day == given.last_day
-  } else if period.last_day == given.last_day {
+  if period.last_day == given {
     not @terms.calendar.is_short(period, @terms.review_days)
   } else {
-    is_full and period.last_day > given.last_day
+    is_full and period.last_day > given
   }
 }
 
 // Whether a delivery of these parts may name this date.
 spec fn Review.allows_date(self, day: Day, named: Set<Size>, review_by: Day) -> Bool {
   review_by > day
-    and (if @promised is some(given) { review_by >= given.last_day })
+    and (if @promised is some(given) { review_by >= given })
     and (any at, part in @parts { named.has(at) and @acceptance_by(part, day) is none })
     and every at, part in @parts {
       (named.has(at) or part.delivered_on is not none) and not part.has_fixes_owed()

@@ -150,7 +150,7 @@ pub fn of(project: Project, date: Date) -> Status {
   // Nor that silence accepted it by a date that they were given, or that they have less time.
   claim if succeeds {
     every at, deliverable in result.deliverables {
-      if project.reviews[at].promised is some(given) { waits_for(deliverable, given.last_day) }
+      if project.reviews[at].promised is some(given) { waits_for(deliverable, given) }
     }
   }
 
@@ -256,7 +256,7 @@ fn deliverable_status(project: Project, at: Size, day: Day) -> DeliverableStatus
   claim shows_objections(result.objections, result.id, project)
   claim shows_open_round(result, project.reviews[at].schedule, day)
   claim closes_as_shown(result.rounds, project.reviews[at].schedule)
-  claim if project.reviews[at].promised is some(given) { waits_for(result, given.last_day) }
+  claim if project.reviews[at].promised is some(given) { waits_for(result, given) }
 
   var review = copy project.reviews[at]
   review.advance_to(day)
