@@ -180,3 +180,27 @@ test "a bad review date, or one on another event, stops the report" with scenari
     expect run_with_review_by(event, review_by) == refused(1, "log: line 1: {reason}")
   })
 }
+
+// The app is delivered on May 3, and line 2 is about it too, with these fields.
+fn run_on_may_4(fields: Str) -> CommandResult {
+  delivery = `{"date": "2027-05-03", "event": "delivery", "deliverable": "app"}`
+  rest = `"date": "2027-05-04", "deliverable": "app"`
+  write_file("log", "{delivery}\n\{{rest}, {fields}}")
+  run_command("contract log --on 2027-05-04")
+}
+
+test "a null list of parts stops the report" with scenarios {
+  with_example(() => {
+    event = each(`"sign_off"`, `"launch", "by": "client"`, `"delivery"`)
+    expect run_on_may_4("\"event\": {event}, \"parts\": null")
+      == refused(1, `log: line 2: "parts": can't be null; leave it out to mean every part`)
+  })
+}
+
+test "no list of parts means them all, and a null review date means none" with scenarios {
+  with_example(() => {
+    expect run_on_may_4(`"event": "sign_off"`).stdout.count("on 2027-05-04 by sign-off\n") == 2
+    expect run_on_may_4(`"event": "delivery", "review_by": null`).stdout
+      .contains("\napp: the client's turn, to review by 2027-05-18\n")
+  })
+}
