@@ -57,3 +57,18 @@ test "a byte-order mark changes nothing, whatever the first line is" {
   source = "{first}{each("", "\n", "\n{delivery}")}"
   expect parse("\u{feff}{source}") == parse(source)
 }
+
+test "a null is refused in any field but the two where it means none" (entry: Entry) {
+  written = json.parse(json.encode(entry))
+  for field in written.root().entries() {
+    var changed = written.tree()
+    expect changed.put(field.name, :null)
+    with_null = changed.json()
+    if field.name is "criterion" | "review_by" {
+      _ = changed.remove(field.name)
+      expect parse(with_null) == parse(changed.json())
+    } else {
+      expect message_for(with_null).starts_with("line 1: \"{field.name}\": ")
+    }
+  }
+}
