@@ -28,7 +28,8 @@ A JSON object, like [example/contract.json](example/contract.json).
 
 ## The log
 One JSON object on each line, like [example/log.jsonl](example/log.jsonl). Each has a `date` and an
-`event`, and may have a `note`. Leave out `parts` to mean the whole deliverable.
+`event`, and may have a `note`. Leave out `parts` to mean the whole deliverable. A null or an empty
+list there is refused.
 
 | `event` | Fields | Meaning |
 |-|-|-|
@@ -222,8 +223,8 @@ even if it cites a criterion.
 - Each extra is listed once, with its state and dates. Each milestone and extra shows its own invoice.
 
 ## What's only tested
-- Reading the two files, which includes refusing an unknown field. Blank ids and numbers that are out
-  of range are checked at run time, as they're read.
+- Reading the two files, which includes refusing an unknown field or a null `parts`.
+  Blank ids and numbers that are out of range are checked at run time, as they're read.
 - That a replay succeeds whenever the contract and the log have no mistake.
 - That a replay records each line just once, exactly where it reads a moved line, that the day's other
   lines keep their order, and that objections and extras are listed in the order they were read.

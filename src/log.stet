@@ -124,13 +124,12 @@ BadLine is Shown {
   fn text(self) -> Text { "line {@number}: {@reason}" }
 }
 
-// An unknown field is refused, since a misspelled `criterion` would turn a defect into a wish.
 pub fn parse(source: [u8]) -> List<Line> {
   var lines = List<Line>(), number = 0
   for text in (source.strip_prefix(byte_order_mark) else source).split('\n') {
     number += 1
     if text.trim().is_empty() { continue }
-    entry = json.decode_strict<Entry>(text) catch e {
+    entry = parse_entry(text) catch e {
       // The decoder sees one line at a time, so it places an unknown field on its own line 1.
       fail BadLine { number, reason: "{e}".trim_prefix("line 1: ") }
     }
@@ -139,4 +138,20 @@ pub fn parse(source: [u8]) -> List<Line> {
   }
 
   lines
+}
+
+// An unknown field is refused, since a misspelled `criterion` would turn a defect into a wish.
+fn parse_entry(text: [u8]) -> Entry {
+  entry = json.decode_strict<Entry>(text)
+
+  // The decoder takes a null for a missing field, so a blank in an export would mean every part.
+  if text.contains("null") {
+    written = json.parse(text)
+    parts = written.at("parts")
+    if parts.value() is :null {
+      fail parts.error("can't be null; leave it out to mean every part")
+    }
+  }
+
+  entry
 }
