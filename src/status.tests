@@ -256,3 +256,35 @@ test "a round that begins late closes when the next period begins" {
   expect app_on("05-25", entries).rounds.open_until is none
   expect app_on("05-25", entries + request("05-25", "C")).objections[2].round == 2
 }
+
+// The defect is the earliest entry after May 3, though it's on the last line.
+fn replayed_through(day: Str) -> Project {
+  entries = app_entry("05-03", "delivery", `"review_by": "2027-05-28"`)
+    + entry("05-20", `"event": "delivery", "deliverable": "admin"`)
+    + defect("05-10", "A")
+  project.replay(harbor_contract(), log.parse(entries), on(day))
+}
+
+fn failure_on(day: Str, so_far: Project) -> Text {
+  _ = of(so_far, on(day)) catch e { return "{e}" }
+  "answered"
+}
+
+test "a status fails from the day of the earliest entry that a replay left out" {
+  var so_far = replayed_through("05-03")
+  if each<Str?>(none, "05-05", "05-15") is some(day) {
+    so_far.record(:delivery(log.Delivery { date: on(day), deliverable: "design" }))
+  }
+
+  expect failure_on(each("05-10", "05-29"), so_far)
+    == "the replay left out an entry dated 2027-05-10; replay further for this day's status"
+}
+
+test "it's given for an earlier day, or if the replay left nothing out" {
+  reviewed = of(replayed_through("05-03"), on(each("05-03", "05-09"))).deliverables[1]
+  expect reviewed.stage == :in_review and reviewed.review_ends_on == on("05-28")
+
+  app = of(replayed_through("05-20"), on("05-29")).deliverables[1]
+  expect app.objections.map(it => (it.kind, it.outcome)) == [(:defect, none)]
+  expect app.parts.map(part => part.accepted_on) == [none, none]
+}
