@@ -28,6 +28,7 @@ None.
 15. A log with no `review_by` is answered by the contract's count of days alone.
 16. Every review has at least the contract's days, whatever date a delivery names. Two rounds never begin
     within one period, counting from the day after it begins.
+17. A status never overlooks an entry of the replayed log that's dated on or before its day.
 
 ## Other rules
 - A valid objection is a defect, a change request in an included round, or an extra from its approval
@@ -79,6 +80,7 @@ None.
   is still heard.
 - Entries after the day of the report are left out, and aren't checked against the contract. Only the
   command warns of them.
+- A status that's both beyond its replay and before the latest recorded entry says to replay further.
 - One bad entry stops the report, since any answer without it could be wrong. An entry is bad if it
   has an unknown field, names an unknown deliverable, part or objection, reuses an objection's id,
   closes an objection twice, signs off or launches an undelivered part, or gives a criterion that isn't

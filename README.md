@@ -140,6 +140,9 @@ pub fn ready_to_invoice(contract_json: Str, log_lines: Str, today: Date) -> List
 That lists the milestones and extras that are still to be invoiced. Payments, tax and credit notes aren't
 tracked.
 
+If a replay leaves entries out, `status_of` fails with `NotReplayed` for the earliest one's date and every
+later day. Replay further to get those. Recording more entries doesn't lift it.
+
 To take entries as they happen, call `rounds.Project.new(contract)` and then `record(entry)`. Entries
 that are recorded one at a time are taken in the order given, so an objection that's recorded before its
 part's first delivery is early, even on the same day.
@@ -191,7 +194,8 @@ even if it cites a criterion.
   that it can be invoiced from.
 - A quote or an invoice changes no review. An approval uses no round.
 - `invoiced` is the exact sum of what's on an invoice, and `ready_to_invoice` of the rest that can be.
-  `status_of` fails only if one of them is too large to hold, or its day is before the latest entry.
+  `status_of` fails only if one of them is too large to hold, its day is before the latest entry, or a
+  replay left out an entry that's dated on or before that day.
 
 **Entries**
 - A delivery hands over just the parts that it names, though the review that it begins covers the whole
@@ -209,6 +213,8 @@ even if it cites a criterion.
   delivery.
 
 **The status**
+- A status never overlooks an entry of the replayed log that's dated on or before its day, whatever has been
+  recorded since.
 - Each part shows its delivery date, its acceptance date and the reason. A deliverable is accepted on
   the day that its last part was.
 - The stage and the turn follow from what's delivered, accepted and open.

@@ -19,6 +19,9 @@ pub fn replay_then_ask(
   }
 
   var so_far = rounds.replay(agreed, lines, through)
-  for entry in more { so_far.record(entry) catch _ { continue } }
+  for entry in more {
+    so_far.record(entry) catch _ { continue }
+  }
+
   rounds.status_of(so_far, date)
 }

@@ -61,19 +61,22 @@ pub type BadLine = log.BadLine
 pub type Refusal = project.Refusal
 pub type Item = log.Item
 pub type TooEarly = status.TooEarly
+pub type NotReplayed = status.NotReplayed
 pub type TotalTooLarge = status.TotalTooLarge
 
 pub fn parse_contract(source: [u8]) -> Contract fails json.Error { contract.parse(source) }
 
 pub fn parse_log(source: [u8]) -> List<Line> fails BadLine { log.parse(source) }
 
-// Records the lines that are dated `through` or earlier, and leaves out the rest.
+// Records the lines that are dated `through` or earlier, and leaves out the rest. There's then no
+// status for the day of the earliest that's left out, or any later day.
 pub fn replay(take agreed: Contract, lines: [Line], through: Date) -> Project fails Flaw | BadLine {
   project.replay(agreed, lines, through)
 }
 
 // The day isn't over yet, so a review period that ends on it is still running.
-pub fn status_of(so_far: Project, date: Date) -> Status fails TooEarly | TotalTooLarge {
+pub fn status_of(so_far: Project, date: Date) -> Status
+    fails TooEarly | NotReplayed | TotalTooLarge {
   status.of(so_far, date)
 }
 

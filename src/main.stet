@@ -57,7 +57,7 @@ fn run(options: Options) {
 
   current = status.of(replayed, date) catch e {
     match e {
-      status.TooEarly(_) => panic("the replay stopped at this date")
+      status.TooEarly(_) | status.NotReplayed(_) => panic("the replay stopped at this date")
       status.TotalTooLarge(_) => fail Failure {
         exit_code: 1,
         message: "the amounts add up to a total that's too large to hold",

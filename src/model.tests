@@ -687,8 +687,20 @@ fn compare_replay(seed: u64, day_count: Size, most_a_day: Size) {
 
   agreed = contract.parse(json.encode(reader.contract))
   lines = log.parse(jumbled_log(edit rng, days))
-  for expected in statuses {
-    expect status.of(project.replay(agreed, lines, expected.date), expected.date) == expected
+  for at, expected in statuses {
+    so_far = project.replay(agreed, lines, expected.date)
+    expect status.of(so_far, expected.date) == expected
+
+    // That replay serves for later days too, until one has an entry.
+    for later in at + 1..statuses.size {
+      asked = statuses[later].date
+      if days[at + 1..later + 1].first_where(it => not it.is_empty()) is some(left_out) {
+        expect status.of(so_far, asked) fails status.NotReplayed { earliest }
+          and earliest == left_out[0].date()
+      } else {
+        expect status.of(so_far, asked) == statuses[later]
+      }
+    }
   }
 }
 

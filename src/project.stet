@@ -15,6 +15,7 @@ pub data Filed { entry: log.Objection, deliverable: Size, part: Size, position: 
 pub type Project {
   pub readonly contract: Contract,
   pub readonly today: Day,                         // the date of the latest entry
+  internal readonly first_left_out: time.Date?,    // the earliest date that a replay left out
   internal readonly reviews: List<Review>,         // one for each of the contract's deliverables
   internal readonly objections: Map<Text, Filed>,  // by id, in the order they were raised
   internal readonly ledger: Ledger,
@@ -33,6 +34,9 @@ pub type Project {
   }
 
   claim every method { identical(@contract, old @contract) }
+
+  // Recording more doesn't make up for what a replay left out.
+  claim every method { @first_left_out == old @first_left_out }
 
   // An id leads to an objection of its own, on the part that the log named.
   claim every id, filed in @objections {
@@ -193,6 +197,7 @@ pub fn Project.new(take contract: Contract) -> Project fails Flaw {
       and result.ledger.invoice_ids.is_empty()
       and result.ledger.charges.is_empty()
       and result.today == first_day
+      and result.first_left_out is none
       and every review in result.reviews {
         review.schedule.rounds.is_empty()
           and review.schedule.periods.is_empty()
@@ -208,6 +213,7 @@ pub fn Project.new(take contract: Contract) -> Project fails Flaw {
   Project {
     contract,
     today: first_day,
+    first_left_out: none,
     reviews,
     objections: Map(),
     ledger: Ledger.new(),
@@ -229,6 +235,18 @@ pub fn replay(take contract: Contract, lines: [Line], through: time.Date) -> Pro
     every line in lines {
       if line.entry.date() <= through { Project.record(entry: line.entry) returned _ }
     }
+  }
+
+  // It keeps the date of the earliest entry after that day, if there is one.
+  claim if succeeds {
+    (every line in lines {
+      if line.entry.date() > through {
+        result.first_left_out is some(first) and first <= line.entry.date()
+      }
+    })
+      and if result.first_left_out is some(first) {
+        first > through and lines.any(line => line.entry.date() == first)
+      }
   }
 
   // No objection that's been made by then is left out, wherever it stands in the log.
@@ -264,6 +282,7 @@ pub fn replay(take contract: Contract, lines: [Line], through: time.Date) -> Pro
   for at, line in in_order {
     invariant every done in 0..at { project.has_heard(in_order[done].entry) }
     invariant every done in 0..at { Project.record(entry: in_order[done].entry) returned _ }
+    invariant project.first_left_out is none
     invariant project.is_closed_only_by(in_order)
     invariant project.has_dates_only_from(in_order)
     invariant every done in 0..at { project.keeps_date_of(in_order[done].entry) }
@@ -274,7 +293,10 @@ pub fn replay(take contract: Contract, lines: [Line], through: time.Date) -> Pro
       }
     }
 
-    if line.entry.date() > through { break }
+    if line.entry.date() > through {
+      project.first_left_out = line.entry.date()
+      break
+    }
 
     // An objection that's in time finds its part delivered.
     prove if line.entry is :objection(objection) and order.is_delivered_in_time(objection, lines) {

@@ -86,13 +86,24 @@ pub MilestoneStatus is Json { writes_null = true }
 // The status was asked for a day before the project's latest entry. Replay the log to that day.
 pub data TooEarly { latest: Date }
 
+// The status was asked for the day of an entry that the replay left out, or a later one.
+pub data NotReplayed { earliest: Date }
+
+NotReplayed is Shown {
+  fn text(self) -> Text {
+    "the replay left out an entry dated {@earliest}; replay further for this day's status"
+  }
+}
+
 // The amounts in one of the totals add up to more than Money can hold.
 pub data TotalTooLarge {}
 
 // The day isn't over yet, so a review period that ends on it is still running.
 pub fn of(project: Project, date: Date) -> Status {
-  claim (fails TooEarly) == (date.day_number() < project.today)
-  claim if date.day_number() >= project.today {
+  spec is_replayed = if project.first_left_out is some(first) { date < first } else { true }
+  claim (fails NotReplayed) == not is_replayed
+  claim (fails TooEarly) == (is_replayed and date.day_number() < project.today)
+  claim if is_replayed and date.day_number() >= project.today {
     fails
       == (max(cents_ready(project, date.day_number()), cents_invoiced(project)) > Int.max_value())
   }
@@ -203,6 +214,8 @@ pub fn of(project: Project, date: Date) -> Status {
       and result.currency == project.contract.currency
       and result.date == date
   }
+
+  if project.first_left_out is some(earliest) and earliest <= date { fail NotReplayed { earliest } }
 
   day = date.day_number()
   if day < project.today {

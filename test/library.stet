@@ -33,8 +33,18 @@ fn main() {
   release = rounds.status_of(project, today).milestones[1]
   if release.invoiceable_from != today { panic("the sign-off didn't earn the release") }
 
+  partial = rounds.replay(contract, lines, through: lines[0].entry.date())
+  if not refusal_of(partial, today).contains("2027-03-02; replay further") {
+    panic("a status beyond its replay doesn't say why it fails")
+  }
+
   check_ready("2027-04-12", ["design: 8000.00", "H-4: 1200.50"])
   check_ready("2027-04-22", ["release: 24500.50"])
+}
+
+fn refusal_of(project: rounds.Project, today: Date) -> Text {
+  _ = rounds.status_of(project, today) catch rounds.NotReplayed(reason) { return "{reason}" }
+  "answered"
 }
 
 fn check_ready(day: Str, expected: [Text]) {
