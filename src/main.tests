@@ -204,3 +204,45 @@ test "no list of parts means them all, and a null review date means none" with s
       .contains("\napp: the client's turn, to review by 2027-05-18\n")
   })
 }
+
+fn run_with_design_at(amount: Str) -> CommandResult {
+  write_file("contract", contract_text.replace("8000", amount))
+  run_command("contract log --on 2027-04-07")
+}
+
+test "a milestone's amount can't have three digits after its point, even zeros" with scenarios {
+  with_example(() => {
+    for amount in ["8.000", "24.500", `"8.000"`] {
+      expect run_with_design_at(amount) == refused(
+        1,
+        `contract: "milestones[0].amount": must have at most 2 digits after the point`,
+      )
+    }
+
+    for amount in ["8000", "8000.0", "8000.00"] {
+      expect run_with_design_at(amount).stdout.contains("design   EUR 8,000.00 ")
+    }
+  })
+}
+
+// The app includes no rounds, and line 3 is a quote for a request.
+fn run_quoting(amount: Str) -> CommandResult {
+  write_file("contract", contract_text.replace(`"included_rounds": 2`, `"included_rounds": 0`))
+  lines: List<Text> = [
+    `{"date": "2027-05-03", "event": "delivery", "deliverable": "app"}`,
+    `{"date": "2027-05-04", "event": "objection", "id": "A", "deliverable": "app", "part": "tickets"}`,
+    `{"date": "2027-05-05", "event": "quote", "objection": "A", "amount": ` + amount + "}",
+  ]
+
+  write_file("log", lines.join("\n"))
+  run_command("contract log --on 2027-05-05")
+}
+
+test "nor can a quote's" with scenarios {
+  with_example(() => {
+    expect run_quoting("1.200")
+      == refused(1, `log: line 3: "amount": must have at most 2 digits after the point`)
+    expect run_quoting("1.20").stdout.contains("\n  A  EUR 1.20  ")
+    expect run_quoting("1200").stdout.contains("\n  A  EUR 1,200.00  ")
+  })
+}
