@@ -92,6 +92,6 @@ None.
 - Ids are compared exactly, including their case. An objection's id is unique in the project.
   A milestone, an objection and an invoice may share an id.
 - Every deliverable needs a part, and every milestone a deliverable, so a deposit isn't a milestone.
-- Amounts have at most two decimal places, and may be 0. A total that's too large to hold stops the
-  report.
+- An amount may be 0. The digits after its point are counted as written, up to any exponent, so 8.00e3
+  is read and 8.000e3 is refused. A total that's too large to hold stops the report.
 - "Today" is the date in the user's time zone.

@@ -26,6 +26,9 @@ A JSON object, like [example/contract.json](example/contract.json).
 | `deliverables` | Each has an `id` and `parts`, and may have its own `review_days` and `included_rounds`. A part has an `id`, and `criteria` by their ids. |
 | `milestones` | Optional. Each has an `id`, an `amount` and the `deliverables` that it pays for. |
 
+An amount, here or in a quote, is refused if it's written with more than two digits after its point, even
+zeros. So write eight thousand as 8000, and not as 8.000.
+
 ## The log
 One JSON object on each line, like [example/log.jsonl](example/log.jsonl). Each has a `date` and an
 `event`, and may have a `note`. Leave out `parts` to mean the whole deliverable. A null or an empty
@@ -229,8 +232,8 @@ even if it cites a criterion.
 - Each extra is listed once, with its state and dates. Each milestone and extra shows its own invoice.
 
 ## What's only tested
-- Reading the two files, which includes refusing an unknown field or a null `parts`.
-  Blank ids and numbers that are out of range are checked at run time, as they're read.
+- Reading the two files, which includes refusing an unknown field, a null `parts` or an amount such as
+  8.000. Blank ids and numbers that are out of range are checked at run time, as they're read.
 - That a replay succeeds whenever the contract and the log have no mistake.
 - That a replay records each line just once, exactly where it reads a moved line, that the day's other
   lines keep their order, and that objections and extras are listed in the order they were read.

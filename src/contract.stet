@@ -4,6 +4,8 @@ import time
 import ./calendar { Calendar, Day, ReviewDays }
 import ./review { Terms }
 
+const digits = ascii_set("0123456789")
+
 pub type Id = Text where not it.is_blank(), "can't be blank"
 pub type Money = Decimal(2)
 pub type Amount = Money where it >= 0, "can't be negative"
@@ -48,7 +50,24 @@ Flaw is Shown {
 }
 
 // An unknown field is refused, since a misspelled clause would otherwise be left out unnoticed.
-pub fn parse(source: [u8]) -> Contract { json.decode_strict<Contract>(source) }
+pub fn parse(source: [u8]) -> Contract {
+  contract = json.decode_strict<Contract>(source)
+  written = json.parse(source)
+  for milestone in written.at("milestones").as_list() else json.no_items {
+    check_places(milestone.at("amount"))
+  }
+
+  contract
+}
+
+// The decoder drops spare zeros, but 8.000 may well mean eight thousand.
+internal fn check_places(amount: json.Node) {
+  written = amount.as_text() else amount.as_written()
+  fraction = written.cut('.').1 else return
+  if fraction.skip(0, digits) > 2 {
+    fail amount.error("must have at most 2 digits after the point")
+  }
+}
 
 // Whether each name means one thing, and every deliverable and milestone has work.
 pub spec fn Contract.is_sound(self) -> Bool {

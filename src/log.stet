@@ -1,7 +1,7 @@
 // The project log, which has one JSON object on each line. README.md describes them.
 import json { Json }
 import time
-import ./contract { Amount, Id, are_distinct }
+import ./contract { Amount, Id, are_distinct, check_places }
 import ./review { Party }
 
 const byte_order_mark = "\u{feff}"
@@ -143,6 +143,7 @@ pub fn parse(source: [u8]) -> List<Line> {
 // An unknown field is refused, since a misspelled `criterion` would turn a defect into a wish.
 fn parse_entry(text: [u8]) -> Entry {
   entry = json.decode_strict<Entry>(text)
+  if entry is :quote(_) { check_places(json.parse(text).at("amount")) }
 
   // The decoder takes a null for a missing field, so a blank in an export would mean every part.
   if text.contains("null") {
