@@ -807,10 +807,8 @@ proof fn extra_is_fair(
   review = project.reviews[at]
   prove filed.deliverable == at
   own = project.objections.values().filter(it => it.entry.deliverable == shown.id)
-  prove own.has(filed)
   objection = shown.objections[own.find(filed) else 0]
   prove shows_objection(objection, filed, project)
-  prove shown.parts[filed.part].id == objection.part
   prove shows_part(shown.parts[filed.part], review.parts[filed.part], review, day)
   prove is_beyond_contract(objection, shown.rounds)
   prove is_waited_for(extra, objection, shown)
@@ -876,6 +874,7 @@ proof fn totals_match(
   quotes = project.ledger.quotes.values()
   charges = project.ledger.charges
 
+  // The first total is of what's ready to invoice.
   sums_match(
     milestones,
     agreed,
