@@ -95,7 +95,7 @@ No other event takes the field, and a delivery is refused if its `review_by`:
 extra request from a quote to an invoice.
 
 - A **quote** is for an open extra request, or an open objection that was raised before delivery or after
-  acceptance and cites no agreed criterion. Any other is refused. A later quote replaces the price, but
+  acceptance and gives no criterion. Any other is refused. A later quote replaces the price, but
   is refused after approval. Quoting holds nothing up.
 - An **approval** is refused unless the objection is open, quoted and not yet approved. From then until
   it's fixed or withdrawn, the extra is a valid objection, so it's the agency's turn and silence accepts
@@ -142,6 +142,9 @@ pub fn ready_to_invoice(contract_json: Str, log_lines: Str, today: Date) -> List
 
 That lists the milestones and extras that are still to be invoiced. Payments, tax and credit notes aren't
 tracked.
+
+Read the files with `parse_contract` and `parse_log`. A plain `json.decode` into these types doesn't refuse
+an unknown field, a null `parts` or an amount such as 8.000.
 
 If a replay leaves entries out, `status_of` fails with `NotReplayed` for the earliest one's date and every
 later day. Replay further to get those. Recording more entries doesn't lift it.
@@ -237,7 +240,7 @@ even if it cites a criterion.
 - That a replay succeeds whenever the contract and the log have no mistake.
 - That a replay records each line just once, exactly where it reads a moved line, that the day's other
   lines keep their order, and that objections and extras are listed in the order they were read.
-- That a log with no `review_by` gives all the same answers as before there was such a field.
+- That a log with no `review_by` is answered, in every field, by the contract's count of days alone.
 - The reason that's given for a refusal, the report's wording, the JSON and the command.
 
 Random projects are compared with a separate day-by-day model, on every field of the status. They have

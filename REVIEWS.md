@@ -1,4 +1,6 @@
 # Reviews
+Each describes the program as it was then. Cases 1, 4, 8, 9, 10, 12 and 15 have since been fixed, and the
+owner has made case 5 the rule.
 
 ## 2027-01-08, at 55e31b9
 **No bug found.**
