@@ -1,42 +1,20 @@
 // Deliveries that name their review date, under the example's contract.
 import time { Date }
-import ./contract { Id }
-import ./log { Closing, Delivery, Entry, Invoice, Line, PartIds, Work }
+import ./contract { Contract }
+import ./entries {
+  app_on, defect, delivery, fix, invoice, objection, on, refusal_of, sign_off, status_on,
+}
+import ./log { Entry }
 import ./project
 import ./report
-import ./samples { date, harbor_contract }
-import ./status { DeliverableStatus, Stage, Status }
-
-// The days below are in 2027, and are written as MM-DD.
-fn on(day: Str) -> Date { date("2027-{day}") }
-
-fn delivery(day: Str, by: Str? = none, parts: PartIds? = none) -> Entry {
-  :delivery(Delivery { date: on(day), deliverable: "app", parts, review_by: by.map(it => on(it)) })
-}
+import ./samples { harbor_contract, with_app_rounds, without_silence_clause }
+import ./status { Stage }
 
 // Without its date, this review would end on May 17.
-fn dated() -> Entry { delivery("05-03", by: "05-28") }
+fn dated() -> Entry { delivery("05-03", review_by: "05-28") }
 
-fn objection(day: Str, id: Id = "A", criterion: Id? = none) -> Entry {
-  :objection(log.Objection { date: on(day), id, deliverable: "app", part: "tickets", criterion })
-}
-
-fn defect(day: Str) -> Entry { objection(day, criterion: "K1") }
-fn fix(day: Str, id: Id = "A") -> Entry { :fix(Closing { date: on(day), objection: id }) }
-
-fn status_on(day: Str, entries: [Entry], has_clause: Bool = true) -> Status {
-  var agreed = harbor_contract()
-  agreed.silence_is_acceptance = has_clause
-  lines = List.filled_by(entries.size, at => Line { number: at + 1, entry: entries[at] })
-  status.of(project.replay(agreed, lines, on(day)), on(day))
-}
-
-fn app_on(day: Str, entries: [Entry], has_clause: Bool = true) -> DeliverableStatus {
-  status_on(day, entries, has_clause).deliverables[1]
-}
-
-fn review_on(day: Str, entries: [Entry], has_clause: Bool = true) -> (Stage, Date?) {
-  app = app_on(day, entries, has_clause)
+fn review_on(day: Str, entries: [Entry], agreed: Contract = harbor_contract()) -> (Stage, Date?) {
+  app = app_on(day, entries, agreed)
   (app.stage, app.review_ends_on)
 }
 
@@ -44,45 +22,39 @@ fn silence_accepts_on(day: Str, entries: [Entry]) -> Bool {
   app_on(day, entries).parts.all(it => it.accepted_on == on(day) and it.accepted_by == :silence)
 }
 
-fn refusal_of(entries: [Entry]) -> Text {
-  _ = status_on("12-31", entries) catch log.BadLine(bad) { return bad.text() }
-  "replayed"
-}
-
-test "the date is the deadline of its own deliverable, and of no other" {
-  entries = [dated(), :delivery(Delivery { date: on("05-03"), deliverable: "admin" })]
+test "the review date is the deadline of its own deliverable, and of no other" {
+  entries = [dated(), delivery("05-03", "admin")]
   expect status_on("05-11", entries).deliverables[2].accepted_on == on("05-11")
   expect report.text(status_on(each("05-18", "05-28"), entries))
     .contains("\napp: the client's turn, to review by 2027-05-28\n")
   expect silence_accepts_on("05-29", entries)
   expect status_on("05-29", entries).milestones[1].invoiceable_from == on("05-29")
 
-  invoice = Entry.invoice(Invoice { date: on("05-28"), id: "N", milestones: ["release"] })
-  expect refusal_of(entries + [invoice])
+  expect refusal_of(entries + [invoice("05-28", "N", ["release"])])
     == "line 3: the milestone 'release' can't be invoiced at this point in the log"
 }
 
-test "the date may be on a weekend or a holiday" {
-  (day, by, next) = each(("05-03", "05-29", "05-30"), ("03-01", "03-26", "03-27"))
-  entries = [delivery(day, by)]
-  expect review_on(by, entries) == (:in_review, on(by))
+test "the review date may be on a weekend or a holiday" {
+  (day, review_by, next) = each(("05-03", "05-29", "05-30"), ("03-01", "03-26", "03-27"))
+  entries = [delivery(day, review_by: review_by)]
+  expect review_on(review_by, entries) == (:in_review, on(review_by))
   expect silence_accepts_on(next, entries)
-  expect review_on(next, entries, has_clause: false) == (:review_overdue, on(by))
+  expect review_on(next, entries, without_silence_clause()) == (:review_overdue, on(review_by))
 }
 
-test "a review that begins afresh never ends before the date" {
+test "a review that begins afresh never ends before the review date" {
   entries = [dated(), defect("05-04"), fix("05-05")]
   expect review_on("05-04", entries) == (:awaiting_fixes, none)
   expect review_on("05-20", entries) == (:in_review, on("05-28"))
 }
 
-test "an objection on the date is in time, and its fix begins a full period" {
+test "an objection on the review date is in time, and its fix begins a full period" {
   entries = [dated(), defect("05-28"), fix("05-31")]
   expect app_on("05-29", entries).parts.all(it => it.accepted_on is none)
   expect review_on("05-31", entries) == (:in_review, on("06-14"))
 }
 
-test "a round takes change requests until the date" {
+test "a round takes change requests until the review date" {
   entries = [
     dated(),
     objection("05-04"),
@@ -97,9 +69,12 @@ test "a round takes change requests until the date" {
   expect app_on("05-31", entries).objections.map(it => it.round) == [1, 1, 2]
 }
 
-test "the date covers the whole deliverable, and all of its day's deliveries" {
+test "the review date covers the whole deliverable, and all of its day's deliveries" {
   entries = each(
-    [delivery("05-03", parts: ["timetable"]), delivery("05-05", by: "05-28", parts: ["tickets"])],
+    [
+      delivery("05-03", parts: ["timetable"]),
+      delivery("05-05", parts: ["tickets"], review_by: "05-28"),
+    ],
     [dated(), delivery("05-03")],
     [delivery("05-03"), dated()],
   )
@@ -107,34 +82,35 @@ test "the date covers the whole deliverable, and all of its day's deliveries" {
   expect silence_accepts_on("05-29", entries)
 }
 
-test "a round of that day's period takes the date, and an earlier period's doesn't" {
+test "a round of that day's period takes the review date, and an earlier period's doesn't" {
   (day, last_day) = each(("05-03", "05-28"), ("05-04", "05-17"))
   entries = [
     delivery("05-03"),
     objection("05-03"),
     fix("05-03"),
-    delivery(day, by: "05-28"),
+    delivery(day, review_by: "05-28"),
     delivery("05-05"),
   ]
 
   expect app_on("05-05", entries).rounds.open_until == on(last_day)
 }
 
-test "a later delivery can put the date off, but can't bring it forward" {
-  (by, last_day) = each<(Str?, Str)>(("06-04", "06-04"), ("05-28", "05-28"), (none, "05-28"))
-  expect review_on("05-05", [dated(), delivery("05-05", by)]) == (:in_review, on(last_day))
-  expect refusal_of([dated(), delivery("05-05", by: "05-27")])
+test "a later delivery can put the review date off, but can't bring it forward" {
+  (review_by, last_day) = each<(Str?, Str)>(("06-04", "06-04"), ("05-28", "05-28"), (none, "05-28"))
+  expect review_on("05-05", [dated(), delivery("05-05", review_by: review_by)])
+    == (:in_review, on(last_day))
+  expect refusal_of([dated(), delivery("05-05", review_by: "05-27")])
     == "line 2: review_by can't be before 2027-05-28, which has already been given for 'app'"
 }
 
-test "an early date doesn't shorten the period after which silence accepts" {
-  entries = [delivery("05-03", by: each("05-04", "05-16", "05-17"))]
+test "an early review date doesn't shorten the period after which silence accepts" {
+  entries = [delivery("05-03", review_by: each("05-04", "05-16", "05-17"))]
   expect review_on("05-17", entries) == (:in_review, on("05-17"))
   expect silence_accepts_on("05-18", entries)
 }
 
-test "without the silence clause, a review still ends on the later of its date and a full period" {
-  early = delivery("05-03", by: "05-05")
+test "without the silence clause, a review ends on the later of its date and a full period" {
+  early = delivery("05-03", review_by: "05-05")
   entries = each<List<Entry>>(
     [early],
     [early, defect("05-03"), fix("05-03")],
@@ -143,21 +119,19 @@ test "without the silence clause, a review still ends on the later of its date a
     [delivery("04-30"), early],
   )
 
-  expect review_on("05-06", entries, has_clause: false) == (:in_review, on("05-17"))
-  expect review_on("05-18", entries, has_clause: false) == (:review_overdue, on("05-17"))
-  expect review_on("05-18", [dated()], has_clause: false) == (:in_review, on("05-28"))
+  expect review_on("05-06", entries, without_silence_clause()) == (:in_review, on("05-17"))
+  expect review_on("05-18", entries, without_silence_clause()) == (:review_overdue, on("05-17"))
+  expect review_on("05-18", [dated()], without_silence_clause()) == (:in_review, on("05-28"))
 
   requests = [objection("05-04", "B"), fix("05-04", "B"), objection("05-17", "C")]
-  app = app_on("05-18", entries + requests + [objection("05-18", "D")], has_clause: false)
+  app = app_on("05-18", entries + requests + [objection("05-18", "D")], without_silence_clause())
   expect app.objections.filter_map(it => it.round) == [1, 1, 2]
 }
 
-test "an early date doesn't cost the client a round" {
-  var agreed = harbor_contract()
-  agreed.silence_is_acceptance = false
-  agreed.deliverables[1].included_rounds = 1
+test "an early review date doesn't cost the client a round" {
+  agreed = Contract { ..with_app_rounds(1), silence_is_acceptance: false }
   var so_far = project.Project.new(agreed)
-  for entry in [delivery("05-03"), delivery("05-04", by: "05-05")] { so_far.record(entry) }
+  for entry in [delivery("05-03"), delivery("05-04", review_by: "05-05")] { so_far.record(entry) }
   expect status.of(so_far, on("05-04")).deliverables[1].review_ends_on == on("05-18")
 
   for entry in [objection("05-05"), fix("05-05"), objection("05-06", "B")] { so_far.record(entry) }
@@ -167,29 +141,30 @@ test "an early date doesn't cost the client a round" {
   expect app.rounds.open_until == on("05-18") and app.turn == :agency
 }
 
-test "an early date is still recorded, so a later delivery can't bring it forward" {
-  expect refusal_of([delivery("05-03", by: "05-07"), delivery("05-04", by: "05-06")])
+test "an early review date is still recorded, so a later delivery can't bring it forward" {
+  expect refusal_of([delivery("05-03", review_by: "05-07"), delivery("05-04", review_by: "05-06")])
     == "line 2: review_by can't be before 2027-05-07, which has already been given for 'app'"
 }
 
-test "the date has to be after the delivery's own" {
-  expect refusal_of([delivery("05-03", by: each("05-02", "05-03"))])
+test "the review date has to be after the delivery's own" {
+  expect refusal_of([delivery("05-03", review_by: each("05-02", "05-03"))])
     == "line 1: review_by has to be after the delivery's own date"
 }
 
-test "a date is refused if no review would be running" {
-  expect refusal_of([delivery("05-03", by: "05-28", parts: ["tickets"])])
+test "a review date is refused if no review would be running" {
+  expect refusal_of([delivery("05-03", parts: ["tickets"], review_by: "05-28")])
     == "line 1: review_by can't be given until the part 'timetable' of 'app' is delivered"
-  expect refusal_of([dated(), defect("05-04"), delivery("05-05", by: "06-30")])
+  expect refusal_of([dated(), defect("05-04"), delivery("05-05", review_by: "06-30")])
     == "line 3: review_by can't be given while a valid objection to 'app' is open"
 }
 
-test "a date is refused if the delivery hands over nothing new" {
+test "a review date is refused if the delivery hands over nothing new" {
   message = "review_by can't be given for parts that are all accepted"
-  expect refusal_of([dated(), delivery("05-28", by: "06-30")]) == "replayed"
-  expect refusal_of([dated(), delivery(each("05-29", "05-31"), by: "06-30")]) == "line 2: {message}"
+  expect refusal_of([dated(), delivery("05-28", review_by: "06-30")]) == "replayed"
+  expect refusal_of([dated(), delivery(each("05-29", "05-31"), review_by: "06-30")])
+    == "line 2: {message}"
 
-  sign_off = Entry.sign_off(Work { date: on("05-04"), deliverable: "app", parts: ["tickets"] })
-  expect refusal_of([dated(), sign_off, delivery("05-05", by: "06-30", parts: ["tickets"])])
+  signed_off = [dated(), sign_off("05-04", parts: ["tickets"])]
+  expect refusal_of(signed_off + [delivery("05-05", parts: ["tickets"], review_by: "06-30")])
     == "line 3: {message}"
 }

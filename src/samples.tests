@@ -12,4 +12,14 @@ pub const billing_lines: [u8] = embed "../example/billing.jsonl"
 pub fn harbor_contract() -> Contract { contract.parse(contract_text) }
 pub fn harbor_log() -> List<Line> { log.parse(log_text) }
 
+pub fn with_app_rounds(included: Size) -> Contract {
+  var agreed = harbor_contract()
+  agreed.deliverables[1].included_rounds = included
+  agreed
+}
+
+pub fn without_silence_clause() -> Contract {
+  Contract { ..harbor_contract(), silence_is_acceptance: false }
+}
+
 pub fn date(text: Str) -> time.Date { time.Date.parse(text) else panic("not a date") }
