@@ -1,6 +1,6 @@
-fn day(text: Str) -> Day {
-  (time.Date.parse(text) else panic("not a date")).day_number()
-}
+import ./samples { date }
+
+fn day(text: Str) -> Day { date(text).day_number() }
 
 fn last_day(calendar: Calendar, start: Str, days: ReviewDays) -> Text? {
   period = try calendar.period_from(day(start), days)

@@ -56,7 +56,7 @@ test "names have to be known and unambiguous" {
     == "the milestone 'release' needs 'web', which isn't a deliverable"
 }
 
-test "nothing can be empty, and so accepted from the start" {
+test "no deliverable or milestone can be empty, and so accepted from the start" {
   expect flaw_in(edited(`["design"]`, "[]")) == "the milestone 'design' has no deliverables"
 
   var contract = harbor_contract()

@@ -3,7 +3,9 @@
 // otherwise, an entry is about the app, and an objection is called A and is about its tickets.
 import time { Date }
 import ./contract { Amount, Contract, Id }
-import ./log { Approval, Closing, Delivery, Entry, Invoice, Line, Objection, PartIds, Quote, Work }
+import ./log {
+  Approval, Closing, Delivery, Entry, Invoice, Launch, Line, Objection, PartIds, Quote, Work,
+}
 import ./project { Project }
 import ./samples { date, harbor_contract }
 import ./status { DeliverableStatus, Status }
@@ -34,6 +36,10 @@ pub fn withdrawal(day: Str, id: Id = "A") -> Entry {
 
 pub fn sign_off(day: Str, deliverable: Id = "app", parts: PartIds? = none) -> Entry {
   :sign_off(Work { date: on(day), deliverable, parts })
+}
+
+pub fn client_launch(day: Str, deliverable: Id = "app", parts: PartIds? = none) -> Entry {
+  :launch(Launch { date: on(day), deliverable, parts, by: :client })
 }
 
 pub fn quote(day: Str, amount: Amount, id: Id = "A") -> Entry {

@@ -4,6 +4,7 @@ import json
 import random
 import time { Date }
 import ./contract { Contract, Deliverable, Id, Milestone, Money }
+import ./entries { numbered }
 import ./extras { ExtraState, ExtraStatus }
 import ./log { Approval, Closing, Delivery, Entry, Invoice, Launch, Quote, Work }
 import ./part { Basis, Kind }
@@ -654,8 +655,10 @@ fn Model.first_refused(self, entries: [Entry]) -> Entry? {
 
 // The position of the entry that stops the library's replay.
 fn refused_at(agreed: Contract, entries: [Entry], today: Date) -> Int {
-  lines = List.filled_by(entries.size, at => log.Line { number: at, entry: entries[at] })
-  _ = project.replay(agreed, lines, today) catch log.BadLine(bad) { return bad.number }
+  _ = project.replay(agreed, numbered(entries), today) catch log.BadLine(bad) {
+    return bad.number - 1
+  }
+
   panic("the library took a log that the model refuses")
 }
 
@@ -708,6 +711,6 @@ test "files with a jumbled log give the model's status for each past day" (seed:
   compare_replay(seed, day_count: 20, most_a_day: 8)
 }
 
-test "so do busy days, on which objections often stand above a first delivery" (seed: u64) {
+test "busy days, with objections above a first delivery, give the model's status" (seed: u64) {
   compare_replay(seed, day_count: 3, most_a_day: 66)
 }

@@ -23,7 +23,7 @@ test "a valid objection holds up the review until it's fixed or withdrawn" {
   expect part.delivered_on == if outcome is :fixed { 4 } else { 3 }
 }
 
-test "other objections hold nothing up" {
+test "an extra request, an early objection or one after acceptance holds nothing up" {
   part = part_with(each(Kind.extra_request, Kind.before_delivery, Kind.after_acceptance))
   expect not part.holds_up_review() and not part.has_fixes_owed()
 }

@@ -141,7 +141,7 @@ test "an objection on the last day stops the clock, and its fix starts a full pe
   expect review.accepted_on() == [111, 111]
 }
 
-test "an objection on the day after is too late" {
+test "an objection on the day after the review period is too late" {
   var review = delivered_under_silence_clause()
   review.record(12, :objection(0, each(Ground.all)))
   expect review.accepted_on() == [12, 12] and review.kinds(0) == [:after_acceptance]

@@ -1,7 +1,7 @@
 // The example project, for other modules' tests.
 import time
 import ./contract { Contract }
-import ./log { Line }
+import ./log { Entry, Line }
 
 pub const contract_text: [u8] = embed "../example/contract.json"
 pub const log_text: [u8] = embed "../example/log.jsonl"
@@ -11,6 +11,9 @@ pub const billing_lines: [u8] = embed "../example/billing.jsonl"
 
 pub fn harbor_contract() -> Contract { contract.parse(contract_text) }
 pub fn harbor_log() -> List<Line> { log.parse(log_text) }
+pub fn harbor_entries() -> List<Entry> { entries_in(log_text) }
+
+pub fn entries_in(source: [u8]) -> List<Entry> { log.parse(source).map(line => line.entry) }
 
 pub fn with_app_rounds(included: Size) -> Contract {
   var agreed = harbor_contract()
