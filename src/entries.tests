@@ -78,6 +78,15 @@ pub fn app_on(
   status_on(day, entries, agreed).deliverables[1]
 }
 
+pub fn silence_accepts_on(
+  day: Str,
+  entries: [Entry],
+  agreed: Contract = harbor_contract(),
+) -> Bool {
+  app_on(day, entries, agreed).parts
+    .all(it => it.accepted_on == on(day) and it.accepted_by == :silence)
+}
+
 // The message that stops a replay of the whole year, or "replayed" if there's none.
 pub fn refusal_of(entries: [Entry], agreed: Contract = harbor_contract()) -> Text {
   _ = status_on("12-31", entries, agreed) catch log.BadLine(bad) { return bad.text() }

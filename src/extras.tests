@@ -1,11 +1,12 @@
 import ./contract { Contract }
 import ./entries {
   app_on, approval, defect, delivery, fix, invoice, objection, on, quote, refusal_of, sign_off,
-  status_on, withdrawal,
+  silence_accepts_on, status_on, withdrawal,
 }
 import ./log { Entry }
+import ./project { Project }
 import ./report
-import ./samples { with_app_rounds }
+import ./samples { harbor_contract, with_app_rounds }
 import ./status { Totals }
 
 // Under this contract, every request for a change to the app is an extra one.
@@ -28,6 +29,13 @@ test "an extra that's closed without approval isn't charged" {
   expect status_on("05-19", closed, no_rounds()).extras[0].state == :not_charged
   expect refusal_of(closed + [each(quote("05-20", 1), approval("05-20"))], no_rounds())
     == "line 6: that objection has already been fixed or withdrawn"
+}
+
+test "fixing an extra request with no quote begins a review, and withdrawing it doesn't" {
+  fixed = status_on("05-18", requested([fix("05-10")]), no_rounds())
+  expect fixed.deliverables[1].stage == :in_review and fixed.extras.is_empty()
+  expect fixed.deliverables[1].review_ends_on == on("05-24")
+  expect silence_accepts_on("05-18", requested([withdrawal("05-10")]), no_rounds())
 }
 
 test "extras are in the order of their first quotes" {
@@ -231,6 +239,28 @@ test "a milestone and an extra that share an id are invoiced apart" {
 
   shown = status_on("05-28", entries, no_rounds())
   expect shown.milestones[1].invoice == "N-1" and shown.extras[1].invoice == "N-2"
+}
+
+test "an extra that's quoted at 0 is invoiced like any other, even on a Saturday" {
+  entries = requested([quote("05-05", 0), approval("05-06"), fix("05-07")])
+    + [invoice("05-22", "N-1", extras: ["A"])]
+  expect status_on("05-21", entries, no_rounds()).extras[0].state == :done
+
+  shown = status_on("05-22", entries, no_rounds())
+  expect shown.extras[0].state == :invoiced
+  expect shown.totals == Totals { ready_to_invoice: 0, invoiced: 0 }
+}
+
+test "a refused invoice leaves its id, its items and the days before it free" {
+  var so_far = Project.new(harbor_contract())
+  so_far.record(delivery("05-03", "design"))
+  expect so_far.record(invoice("05-20", "N-1", ["design", "release"])) fails :not_invoiceable(
+    :milestone("release")
+  )
+  expect status.of(so_far, on("05-11")).totals == Totals { ready_to_invoice: 8000, invoiced: 0 }
+
+  so_far.record(invoice("05-12", "N-1", ["design"]))
+  expect status.of(so_far, on("05-12")).totals == Totals { ready_to_invoice: 0, invoiced: 8000 }
 }
 
 test "the totals sum what can be invoiced and what has been, and nothing is in both" {

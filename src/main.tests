@@ -83,6 +83,23 @@ test "entries after the day are left out, with a warning" with scenarios {
   })
 }
 
+test "an entry after the day isn't checked against the contract, but it has to be readable"
+    with scenarios {
+  with_example(() => {
+    unknown = written([delivery("05-03"), delivery("05-10", "web")])
+    result = run_on("05-09", unknown)
+    expect result.exit_code == 0
+      and result.stdout.starts_with("Harbor Ferries app, on 2027-05-09\n")
+    expect result.stderr == "rounds: left out 1 entry dated after 2027-05-09\n"
+    expect run_on("05-10", unknown)
+      == refused(1, "log: line 2: the contract has no deliverable 'web'")
+
+    unreadable = written([delivery("05-03")]) + written_with(delivery("05-10"), "parts", "null")
+    expect run_on("05-09", unreadable)
+      == refused(1, `log: line 2: "parts": can't be null; leave it out to mean every part`)
+  })
+}
+
 test "a mistake in a file says where it is, and exits with 1" with scenarios {
   with_example(() => {
     write_file("twice", contract_text.replace("release", "design"))

@@ -77,6 +77,17 @@ test "a misspelled criterion is matched to an agreed id that has spaces around i
   expect project.record(objection_citing("K2")) fails :misspelled_criterion("K2", " K2")
 }
 
+test "of several ids that a misspelled criterion is like, the message gives the contract's last" {
+  var agreed = harbor_contract()
+  agreed.deliverables[1].parts[1].criteria["k1"] = "It works"
+  var project = started(agreed)
+  expect project.record(objection_citing("K1 ")) fails :misspelled_criterion(_, "k1")
+
+  agreed.deliverables[2].parts[0].criteria[" K1"] = "It works"
+  project = started(agreed)
+  expect project.record(objection_citing("K1 ")) fails :misspelled_criterion(_, " K1")
+}
+
 test "an entry that doesn't fit the contract or the log so far is refused" {
   (entry, message) = each(
     (delivery("03-23", "web"), "the contract has no deliverable 'web'"),

@@ -2,7 +2,8 @@
 import time { Date }
 import ./contract { Contract }
 import ./entries {
-  app_on, defect, delivery, fix, invoice, objection, on, refusal_of, sign_off, status_on,
+  app_on, client_launch, defect, delivery, fix, invoice, objection, on, refusal_of, sign_off,
+  silence_accepts_on, status_on,
 }
 import ./log { Entry }
 import ./project
@@ -16,10 +17,6 @@ fn dated() -> Entry { delivery("05-03", review_by: "05-28") }
 fn review_on(day: Str, entries: [Entry], agreed: Contract = harbor_contract()) -> (Stage, Date?) {
   app = app_on(day, entries, agreed)
   (app.stage, app.review_ends_on)
-}
-
-fn silence_accepts_on(day: Str, entries: [Entry]) -> Bool {
-  app_on(day, entries).parts.all(it => it.accepted_on == on(day) and it.accepted_by == :silence)
 }
 
 test "the review date is the deadline of its own deliverable, and of no other" {
@@ -167,4 +164,21 @@ test "a review date is refused if the delivery hands over nothing new" {
   signed_off = [dated(), sign_off("05-04", parts: ["tickets"])]
   expect refusal_of(signed_off + [delivery("05-05", parts: ["tickets"], review_by: "06-30")])
     == "line 3: {message}"
+}
+
+test "a review date is taken below its day's fix of the last defect, and refused above it" {
+  opening: List<Entry> = [delivery("05-03"), defect("05-04")]
+  again = delivery("05-05", review_by: "05-28")
+  expect review_on("05-05", opening + [fix("05-05"), again]) == (:in_review, on("05-28"))
+  expect refusal_of(opening + [again, fix("05-05")])
+    == "line 3: review_by can't be given while a valid objection to 'app' is open"
+}
+
+test "a review date doesn't delay a sign-off or acceptance by live use" {
+  app = app_on("05-05", [
+    dated(),
+    client_launch("05-04", parts: ["timetable"]),
+    sign_off("05-05", parts: ["tickets"]),
+  ])
+  expect app.stage == :accepted and app.accepted_on == on("05-05") and app.turn is none
 }

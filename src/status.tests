@@ -1,6 +1,6 @@
 import ./entries {
   app_on, client_launch, defect, delivery, fix, objection, on, replayed_through, sign_off,
-  status_on, withdrawal,
+  silence_accepts_on, status_on, withdrawal,
 }
 import ./log { Entry }
 import ./project
@@ -150,6 +150,28 @@ test "a defect from the day before delivery is early" {
   expect app.objections.map(it => it.kind) == [:before_delivery]
   expect app.parts.map(part => part.accepted_by) == [:silence, :silence]
   expect app.accepted_on == on("05-18")
+}
+
+test "fixing an early request begins a review once its part is delivered, and uses no round" {
+  app = app_on("05-18", [delivery("05-03"), objection("04-20"), fix("05-10")])
+  expect app.stage == :in_review and app.review_ends_on == on("05-24")
+  expect app.rounds == Rounds { included: 2, used: 0, extra: 0 }
+}
+
+test "fixing an early request doesn't deliver its part" {
+  entries = [delivery("05-03"), objection("04-20"), fix("04-21")]
+  expect app_on("04-21", entries).parts[1].delivered_on is none
+  expect silence_accepts_on("05-18", entries)
+}
+
+test "a defect holds up the review if it's above its day's sign-off, and not if it's below" {
+  signed = sign_off("05-04", parts: ["tickets"])
+  above = app_on("05-18", [delivery("05-03"), defect("05-04"), signed])
+  expect above.turn == :agency and above.parts[0].accepted_on is none
+
+  below = app_on("05-18", [delivery("05-03"), signed, defect("05-04")])
+  expect below.objections[0].kind == :after_acceptance
+  expect below.parts[0].accepted_by == :silence and below.parts[0].accepted_on == on("05-18")
 }
 
 test "a request's fix moves below the delivery with it" {
