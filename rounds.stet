@@ -9,6 +9,7 @@ import ./src/extras
 import ./src/log
 import ./src/part
 import ./src/project
+import ./src/refusal
 import ./src/report
 import ./src/review
 import ./src/status
@@ -58,7 +59,7 @@ pub type Outcome = part.Outcome
 // Why a call fails.
 pub type Flaw = contract.Flaw
 pub type BadLine = log.BadLine
-pub type Refusal = project.Refusal
+pub type Refusal = refusal.Refusal
 pub type Item = log.Item
 pub type TooEarly = status.TooEarly
 pub type NotReplayed = status.NotReplayed
