@@ -2,13 +2,13 @@
 import time
 import ./calendar { Day, first_day }
 import ./contract { Contract, Deliverable, Flaw, Id, are_distinct }
+import ./criteria
 import ./ledger { Ledger }
 import ./log { BadLine, Entry, Invoice, Item, Line, Quote }
 import ./order
 import ./part { Acceptance, Closure, Objection, Outcome, Part }
 import ./refusal { Refusal, explain }
 import ./review { Event, Ground, Review, keeps_acceptances }
-import ./spelling { Spellings }
 
 // An objection as it was logged, and where to find its state.
 pub data Filed { entry: log.Objection, deliverable: Size, part: Size, position: Size }
@@ -20,13 +20,11 @@ pub type Project {
   internal readonly reviews: List<Review>,         // one for each of the contract's deliverables
   internal readonly objections: Map<Text, Filed>,  // by id, in the order they were raised
   internal readonly ledger: Ledger,
-  spellings: Spellings,
 }
   claim @reviews.size == @contract.deliverables.size
   claim every review in @reviews { review.today <= @today }
 
   claim @contract.is_sound()
-  claim @spellings.are_of(@contract)
 
   // Each review has the parts and the terms that the contract gives its deliverable.
   claim every at, review in @reviews {
@@ -137,7 +135,6 @@ pub fn Project.new(take contract: Contract) -> Project fails Flaw {
   reviews = contract.deliverables.map(
     deliverable => Review.new(contract.terms_of(deliverable), deliverable.parts.size)
   )
-  spellings = Spellings.new(contract)
   Project {
     contract,
     today: first_day,
@@ -145,7 +142,6 @@ pub fn Project.new(take contract: Contract) -> Project fails Flaw {
     reviews,
     objections: Map(),
     ledger: Ledger.new(),
-    spellings,
   }
 }
 
@@ -503,19 +499,7 @@ fn Project.resolve_objection(self, objection: log.Objection) -> (Size, Event) {
 fn Project.ground_of(self, deliverable: Deliverable, part: Size, cited: Text?) -> Ground {
   criterion = cited else return :wish
   if deliverable.parts[part].criteria.has(criterion) { return :agreed_criterion }
-  if deliverable.parts.first_where(other => other.criteria.has(criterion)) is some(owner) {
-    fail Refusal.criterion_of_another_part(criterion, owner.id)
-  }
-
-  if @contract.deliverables.first_where(other => other.has_criterion(criterion)) is some(owner) {
-    fail Refusal.criterion_of_another_deliverable(criterion, owner.id)
-  }
-
-  if @spellings.agreed_like(criterion) is some(agreed) {
-    fail Refusal.misspelled_criterion(criterion, agreed)
-  }
-
-  fail Refusal.unknown_criterion(criterion, deliverable.parts[part].id)
+  fail criteria.refusal_for(criterion, deliverable.parts[part], deliverable, @contract)
 }
 
 fn Project.resolve_closing(self, id: Str, outcome: Outcome) -> (Size, Event) {
