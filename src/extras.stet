@@ -1,6 +1,7 @@
 // Where each quoted objection stands, for the status.
 import json { Json }
 import time { Date }
+import ./billing
 import ./calendar { Day, date_of }
 import ./contract { Amount, Id }
 import ./log { Quote }
@@ -36,7 +37,7 @@ fn extra_status(project: Project, quote: Quote, day: Day) -> ExtraStatus {
 
   filed = project.objections.get(quote.objection) else panic("only an objection is quoted")
   objection = project.state_of(filed)
-  invoiceable_from = project.extra_invoiceable_from(filed, day)
+  invoiceable_from = billing.extra_invoiceable_from(project, filed, day)
   charge = project.ledger.charges.get(:extra(quote.objection))
   state: ExtraState = if charge is not none {
     :invoiced

@@ -1,10 +1,10 @@
 // Applies the log to the contract. It turns names into positions, and leaves the rules to Review.
 import time
+import ./billing { Ledger, allows_invoice, allows_quote, is_chargeable, is_due }
 import ./calendar { Day, first_day }
-import ./contract { Contract, Deliverable, Flaw, Id, are_distinct }
+import ./contract { Contract, Deliverable, Flaw, Id }
 import ./criteria
-import ./ledger { Ledger }
-import ./log { BadLine, Entry, Invoice, Item, Line, Quote }
+import ./log { BadLine, Entry, Line }
 import ./order
 import ./part { Acceptance, Closure, Objection, Outcome, Part }
 import ./refusal { Refusal, explain }
@@ -89,7 +89,7 @@ pub type Project {
 
   // Nothing that the contract already covers has a price.
   claim every id, quote in @ledger.quotes {
-    quote.objection == id and @objections.get(id) is some(filed) and @is_chargeable(filed)
+    quote.objection == id and @objections.get(id) is some(filed) and is_chargeable(self, filed)
   }
 
   // Nothing is approved without a price.
@@ -108,7 +108,7 @@ pub type Project {
 
   // Nothing was invoiced before its work was done and accepted.
   claim every item, charge in @ledger.charges {
-    charge.date.day_number() <= @today and @is_due(item, charge.date.day_number())
+    charge.date.day_number() <= @today and is_due(self, item, charge.date.day_number())
   }
 
   // What's invoiced stays on its invoice, and so is never put on another.
@@ -153,8 +153,8 @@ pub fn Project.record(edit self, entry: Entry) fails Refusal {
 
   // An entry is refused only if it's bad, and then always.
   claim succeeds == match entry {
-    :quote(quote) => (old self).allows_quote(quote)
-    :invoice(invoice) => (old self).allows_invoice(invoice)
+    :quote(quote) => allows_quote(old self, quote)
+    :invoice(invoice) => allows_invoice(old self, invoice)
     else => any at in 0..@reviews.size {
       (old self).has_names_of(entry, at) and (old self).is_ready_for(entry, at)
     }
@@ -234,8 +234,19 @@ pub fn Project.record(edit self, entry: Entry) fails Refusal {
   day = entry.date().day_number()
   if day < @today { fail Refusal.out_of_order(time.Date.from_day_number(@today)) }
 
-  if entry is :quote(quote) { return @record_quote(quote) }
-  if entry is :invoice(invoice) { return @record_invoice(invoice) }
+  if entry is :quote(quote) {
+    billing.check_quote(self, quote)
+    @ledger.add_quote(quote)
+    @today = day
+    return
+  }
+
+  if entry is :invoice(invoice) {
+    billing.check_invoice(self, invoice)
+    @ledger.add_invoice(invoice)
+    @today = day
+    return
+  }
 
   (at, event) = @resolve(entry)
   prove every other, deliverable in @contract.deliverables {
@@ -273,91 +284,8 @@ pub fn Project.record(edit self, entry: Entry) fails Refusal {
   }
 }
 
-fn Project.record_quote(edit self, quote: Quote) {
-  proved require quote.date.day_number() >= @today
-  claim succeeds == (old self).allows_quote(quote)
-  claim if fails { identical(self, old self) } else { @today == quote.date.day_number() }
-  claim if succeeds { @ledger.is_after_quote(old @ledger, quote) }
-
-  id = quote.objection
-  filed = @find_objection(id)
-  if filed.entry.criterion is some(cited) { fail Refusal.covered_by_criterion(id, cited) }
-
-  objection = @state_of(filed)
-  if objection.kind is :change_request { fail Refusal.covered_by_round(id) }
-  if objection.closure is not none { fail Refusal.already_closed }
-  if objection.approved_on is not none { fail Refusal.already_approved }
-
-  @ledger.add_quote(quote)
-  @today = quote.date.day_number()
-}
-
-fn Project.record_invoice(edit self, invoice: Invoice) {
-  proved require invoice.date.day_number() >= @today
-  claim succeeds == (old self).allows_invoice(invoice)
-  claim if fails { identical(self, old self) } else { @today == invoice.date.day_number() }
-  claim if succeeds { @ledger.is_after_invoice(old @ledger, invoice) }
-
-  day = invoice.date.day_number()
-  items = invoice.items()
-  if @ledger.invoice_ids.has(invoice.id) { fail Refusal.repeated_invoice(invoice.id) }
-  if items.is_empty() { fail Refusal.empty_invoice(invoice.id) }
-
-  var seen = Set<Item>()
-  for at, item in items {
-    invariant every other: Item {
-      seen.has(other) == any earlier in 0..at { items[earlier] == other }
-    }
-
-    invariant every later in 0..at {
-      every earlier in 0..later { items[earlier] != items[later] }
-    }
-
-    if seen.has(item) { fail Refusal.repeated_item(item) }
-    @check_item(item, day)
-    seen.add(item)
-  }
-
-  @ledger.add_invoice(invoice)
-  @today = day
-}
-
-// Fails unless the item can go on an invoice of this day.
-fn Project.check_item(self, item: Item, day: Day) {
-  proved require day >= @today
-  claim succeeds == (not @ledger.charges.has(item) and @is_due(item, day))
-
-  if @ledger.charges.get(item) is some(charge) {
-    fail Refusal.already_invoiced(item, charge.invoice)
-  }
-
-  is_ready = match item {
-    :milestone(id) => {
-      milestone = @contract.milestones.first_where(known => known.id == id)
-        else fail Refusal.unknown_item(item)
-      every at, deliverable in @contract.deliverables {
-        not milestone.deliverables.has(deliverable.id) or @reviews[at].is_accepted_by(day)
-      }
-    }
-    :extra(id) => {
-      if not @ledger.quotes.has(id) { fail Refusal.unknown_item(item) }
-      @extra_invoiceable_from(@find_objection(id), day) is not none
-    }
-  }
-
-  if not is_ready { fail Refusal.not_invoiceable(item) }
-}
-
 internal fn Project.state_of(self, filed: Filed) -> Objection {
   @reviews[filed.deliverable].parts[filed.part].objections[filed.position]
-}
-
-// The later of an approved extra's fix and its part's acceptance, if both have come by this day.
-internal fn Project.extra_invoiceable_from(self, filed: Filed, day: Day) -> Day? {
-  objection = @state_of(filed)
-  closure = try objection.closure
-  if objection.approved_on is none or closure.outcome is :withdrawn { return none }
-  max(closure.day, try @reviews[filed.deliverable].part_accepted_on(filed.part, day))
 }
 
 // Returns the position of the deliverable that the entry is about, and what happens to it.
@@ -419,7 +347,7 @@ fn Project.resolve_approval(self, id: Id) -> (Size, Event) {
   (filed.deliverable, :approval(filed.part, filed.position))
 }
 
-fn Project.find_objection(self, id: Str) -> read Filed {
+internal fn Project.find_objection(self, id: Str) -> read Filed {
   @objections.get(id) else fail Refusal.unknown_objection(id)
 }
 
@@ -556,61 +484,7 @@ spec fn Project.allows_date_of(self, delivery: log.Delivery, at: Int) -> Bool {
     }
 }
 
-// Whether the objection is for work that the contract doesn't already cover.
-spec fn Project.is_chargeable(self, filed: Filed) -> Bool {
-  filed.state_in(@reviews) is some(objection)
-    and objection.kind is :extra_request | :before_delivery | :after_acceptance
-    and filed.entry.criterion is none
-}
-
-spec fn Project.allows_quote(self, quote: Quote) -> Bool {
-  quote.date.day_number() >= @today
-    and @objections.get(quote.objection) is some(filed)
-    and @is_chargeable(filed)
-    and @is_open_and_unapproved(quote.objection)
-}
-
-spec fn Project.allows_invoice(self, invoice: Invoice) -> Bool {
-  day = invoice.date.day_number()
-  day >= @today
-    and not @ledger.invoice_ids.has(invoice.id)
-    and invoice.milestones.size + invoice.extras.size > 0
-    and are_distinct(invoice.milestones)
-    and are_distinct(invoice.extras)
-    and every item: Item {
-      if invoice.names(item) { not @ledger.charges.has(item) and @is_due(item, day) }
-    }
-}
-
-// Whether the item exists, and its work was done and accepted by this day.
-internal spec fn Project.is_due(self, item: Item, day: Day) -> Bool {
-  match item {
-    :milestone(id) => any milestone in @contract.milestones {
-      milestone.id == id and every at, review in @reviews {
-        if milestone.deliverables.has(@contract.deliverables[at].id) {
-          every part in review.parts { was_accepted_by(review, part, day) }
-        }
-      }
-    }
-    :extra(id) => @objections.get(id) is some(filed)
-      and filed.state_in(@reviews) is some(objection)
-      and objection.approved_on is not none
-      and objection.closure is some(closure)
-      and closure.outcome is :fixed
-      and closure.day <= day
-      and was_accepted_by(
-        @reviews[filed.deliverable],
-        @reviews[filed.deliverable].parts[filed.part],
-        day,
-      )
-  }
-}
-
-internal spec fn was_accepted_by(review: Review, part: Part, day: Day) -> Bool {
-  review.acceptance_by(part, day) is some(acceptance) and acceptance.day <= day
-}
-
-spec fn Project.is_open_and_unapproved(self, id: Id) -> Bool {
+internal spec fn Project.is_open_and_unapproved(self, id: Id) -> Bool {
   @objections.get(id) is some(filed)
     and filed.state_in(@reviews) is some(objection)
     and objection.closure is none

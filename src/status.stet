@@ -1,13 +1,13 @@
 // Where a project stands on one day: what's accepted, whose turn it is and what can be invoiced.
 import json { Json }
 import time { Date }
+import ./billing { Ledger, is_due, was_accepted_by }
 import ./calendar { Day, date_of }
 import ./contract { Amount, Contract, Id, Milestone, Money }
 import ./extras { ExtraStatus, shows_extra, shows_extras }
-import ./ledger { Ledger }
 import ./log { Item, Quote }
 import ./part { Basis, Kind, Outcome, Part }
-import ./project { Filed, Project, was_accepted_by }
+import ./project { Filed, Project }
 import ./review { Party, Review }
 import ./schedule { Schedule }
 
@@ -682,7 +682,7 @@ spec fn is_by(date: Date?, limit: Day) -> Bool {
 spec fn is_due_as_shown(shown: MilestoneStatus, project: Project, today: Day) -> Bool {
   (shown.invoiceable_from is none or is_by(shown.invoiceable_from, today)) and every day: Day {
     if day <= today {
-      project.is_due(:milestone(shown.id), day) == is_by(shown.invoiceable_from, day)
+      is_due(project, :milestone(shown.id), day) == is_by(shown.invoiceable_from, day)
     }
   }
 }
@@ -819,7 +819,7 @@ spec fn cents_if(counts: Bool, amount: Amount) -> Int {
 }
 
 spec fn is_ready(project: Project, item: Item, day: Day) -> Bool {
-  project.is_due(item, day) and not project.ledger.charges.has(item)
+  is_due(project, item, day) and not project.ledger.charges.has(item)
 }
 
 spec fn cents_ready(project: Project, day: Day) -> Int {
