@@ -1,14 +1,15 @@
-// Applies the log to the contract. It turns names into positions, and leaves the rules to Review.
+// A contract and all that has been recorded under it. actions.stet works out what an entry does,
+// review.stet has the rules for one deliverable, and billing.stet those for quotes and invoices.
 import time
-import ./billing { Ledger, allows_invoice, allows_quote, is_chargeable, is_due }
+import ./actions
+import ./billing { Ledger, is_chargeable, is_due }
 import ./calendar { Day, first_day }
-import ./contract { Contract, Deliverable, Flaw, Id }
-import ./criteria
+import ./contract { Contract, Flaw, Id }
 import ./log { BadLine, Entry, Line }
 import ./order
-import ./part { Acceptance, Closure, Objection, Outcome, Part }
+import ./part { Acceptance, Closure, Objection, Part }
 import ./refusal { Refusal, explain }
-import ./review { Event, Ground, Review, keeps_acceptances }
+import ./review { Ground, Review, keeps_acceptances }
 
 part replay
 
@@ -152,13 +153,7 @@ pub fn Project.record(edit self, entry: Entry) fails Refusal {
   claim if fails { identical(self, old self) } else { @today == entry.date().day_number() }
 
   // An entry is refused only if it's bad, and then always.
-  claim succeeds == match entry {
-    :quote(quote) => allows_quote(old self, quote)
-    :invoice(invoice) => allows_invoice(old self, invoice)
-    else => any at in 0..@reviews.size {
-      (old self).has_names_of(entry, at) and (old self).is_ready_for(entry, at)
-    }
-  }
+  claim succeeds == actions.allows(old self, entry)
 
   // No entry but an objection can use a round, so a fix never does.
   claim if entry is not :objection(_) { uses_no_round(old @reviews, @reviews) }
@@ -234,160 +229,53 @@ pub fn Project.record(edit self, entry: Entry) fails Refusal {
   day = entry.date().day_number()
   if day < @today { fail Refusal.out_of_order(time.Date.from_day_number(@today)) }
 
-  if entry is :quote(quote) {
-    billing.check_quote(self, quote)
-    @ledger.add_quote(quote)
-    @today = day
-    return
-  }
+  match actions.resolve(self, entry) {
+    :quote(quote) => @ledger.add_quote(quote)
+    :invoice(invoice) => @ledger.add_invoice(invoice)
+    :event(at, event) => {
+      prove every other, deliverable in @contract.deliverables {
+        (@subject_of(entry) == deliverable.id) == (other == at)
+      }
 
-  if entry is :invoice(invoice) {
-    billing.check_invoice(self, invoice)
-    @ledger.add_invoice(invoice)
-    @today = day
-    return
-  }
+      prove if entry is :fix(closing) and event is :closure(fixed, _, _) {
+        every position, part in @contract.deliverables[at].parts {
+          (@objections.get(closing.objection)?.entry.part == part.id) == (position == fixed)
+        }
+      }
 
-  (at, event) = @resolve(entry)
-  prove every other, deliverable in @contract.deliverables {
-    (@subject_of(entry) == deliverable.id) == (other == at)
-  }
+      prove if entry is :objection(objection) and objection.criterion is not none {
+        event is :objection(_, :agreed_criterion)
+      }
 
-  prove if entry is :fix(closing) and event is :closure(fixed, _, _) {
-    every position, part in @contract.deliverables[at].parts {
-      (@objections.get(closing.objection)?.entry.part == part.id) == (position == fixed)
+      @reviews[at].record(day, event) catch refusal {
+        fail explain(refusal, @contract.deliverables[at])
+      }
+
+      if entry is :objection(objection) and event is :objection(part, _) {
+        position = @reviews[at].parts[part].objections.size - 1
+        prove every other, review in @reviews {
+          every its_part in 0..review.parts.size {
+            every place in 0..review.parts[its_part].objections.size {
+              (other == at and its_part == part and place == position)
+                or any _, filed in @objections { filed.is_at(other, its_part, place) }
+            }
+          }
+        }
+
+        @objections[objection.id] = Filed { entry: objection, deliverable: at, part, position }
+      }
     }
-  }
-
-  prove if entry is :objection(objection) and objection.criterion is not none {
-    event is :objection(_, :agreed_criterion)
-  }
-
-  @reviews[at].record(day, event) catch refusal {
-    fail explain(refusal, @contract.deliverables[at])
   }
 
   @today = day
-
-  if entry is :objection(objection) and event is :objection(part, _) {
-    position = @reviews[at].parts[part].objections.size - 1
-    prove every other, review in @reviews {
-      every its_part in 0..review.parts.size {
-        every place in 0..review.parts[its_part].objections.size {
-          (other == at and its_part == part and place == position)
-            or any _, filed in @objections { filed.is_at(other, its_part, place) }
-        }
-      }
-    }
-
-    @objections[objection.id] = Filed { entry: objection, deliverable: at, part, position }
-  }
 }
 
 internal fn Project.state_of(self, filed: Filed) -> Objection {
   @reviews[filed.deliverable].parts[filed.part].objections[filed.position]
 }
 
-// Returns the position of the deliverable that the entry is about, and what happens to it.
-fn Project.resolve(self, entry: Entry) -> (Size, Event) {
-  proved require entry is not :quote(_) | :invoice(_)
-  claim if succeeds {
-    @means(entry, result.0, result.1) and @has_names_of(entry, result.0)
-  }
-
-  claim if fails {
-    every at in 0..@reviews.size { not @has_names_of(entry, at) }
-  }
-
-  match entry {
-    :delivery(work) => {
-      (at, parts) = @find_parts(work.deliverable, work.parts)
-      (at, :delivery(parts, work.review_by?.day_number()))
-    }
-    :sign_off(work) => {
-      (at, parts) = @find_parts(work.deliverable, work.parts)
-      (at, :sign_off(parts))
-    }
-    :launch(launch) => {
-      (at, parts) = @find_parts(launch.deliverable, launch.parts)
-      (at, :launch(parts, launch.by))
-    }
-    :objection(objection) => @resolve_objection(objection)
-    :fix(closing) => @resolve_closing(closing.objection, :fixed)
-    :withdrawal(closing) => @resolve_closing(closing.objection, :withdrawn)
-    :approval(approval) => @resolve_approval(approval.objection)
-    :quote(_) | :invoice(_) => panic("this entry is for the ledger, and not for a review")
-  }
-}
-
-fn Project.resolve_objection(self, objection: log.Objection) -> (Size, Event) {
-  if @objections.has(objection.id) { fail Refusal.repeated_objection(objection.id) }
-  at = @find_deliverable(objection.deliverable)
-  deliverable = @contract.deliverables[at]
-  part = find_part(deliverable, objection.part)
-  (at, :objection(part, @ground_of(deliverable, part, objection.criterion)))
-}
-
-// Only an objection with no criterion is a wish. Any text but one of the part's own ids is refused,
-// since a guess at what it means could make the client pay for a defect.
-fn Project.ground_of(self, deliverable: Deliverable, part: Size, cited: Text?) -> Ground {
-  criterion = cited else return :wish
-  if deliverable.parts[part].criteria.has(criterion) { return :agreed_criterion }
-  fail criteria.refusal_for(criterion, deliverable.parts[part], deliverable, @contract)
-}
-
-fn Project.resolve_closing(self, id: Str, outcome: Outcome) -> (Size, Event) {
-  filed = @find_objection(id)
-  (filed.deliverable, :closure(filed.part, filed.position, outcome))
-}
-
-fn Project.resolve_approval(self, id: Id) -> (Size, Event) {
-  filed = @find_objection(id)
-  if not @ledger.quotes.has(id) { fail Refusal.not_quoted(id) }
-  (filed.deliverable, :approval(filed.part, filed.position))
-}
-
 internal fn Project.find_objection(self, id: Str) -> read Filed {
   @objections.get(id) else fail Refusal.unknown_objection(id)
-}
-
-fn Project.find_deliverable(self, id: Str) -> Size {
-  @contract.deliverables.find_where(deliverable => deliverable.id == id)
-    else fail Refusal.unknown_deliverable(id)
-}
-
-fn find_part(deliverable: Deliverable, id: Str) -> Size {
-  deliverable.parts.find_where(part => part.id == id)
-    else fail Refusal.unknown_part(deliverable.id, id)
-}
-
-fn Project.find_parts(self, deliverable_id: Str, part_ids: log.PartIds?) -> (Size, Set<Size>) {
-  claim if succeeds {
-    @contract.deliverables.get(result.0) is some(found)
-      and found.id == deliverable_id
-      and has_parts(found, part_ids)
-      and are_named(found, part_ids, result.1)
-  } else {
-    not @contract.deliverables.any(
-      known => known.id == deliverable_id and has_parts(known, part_ids)
-    )
-  }
-
-  at = @find_deliverable(deliverable_id)
-  deliverable = @contract.deliverables[at]
-  var parts = Set<Size>()
-  match part_ids {
-    some(ids) => for done, id in ids {
-      invariant every position, part in deliverable.parts {
-        parts.has(position) == ids[..done].has(part.id)
-      }
-
-      parts.add(find_part(deliverable, id))
-    }
-    none => for part in 0..deliverable.parts.size { parts.add(part) }
-  }
-
-  (at, parts)
 }
 
 // The rest of this file is for the claims above, and never runs.
@@ -399,7 +287,7 @@ pub spec fn Filed.state_in(self, reviews: [Review]) -> Objection? {
   part.objections.get(@position)
 }
 
-spec fn Filed.is_at(self, deliverable: Int, part: Int, position: Int) -> Bool {
+internal spec fn Filed.is_at(self, deliverable: Int, part: Int, position: Int) -> Bool {
   @deliverable == deliverable and @part == part and @position == position
 }
 
@@ -413,7 +301,7 @@ spec fn is_in_place(filed: Filed, contract: Contract, reviews: [Review]) -> Bool
 }
 
 // The id of the deliverable whose review the entry is for.
-spec fn Project.subject_of(self, entry: Entry) -> Text? {
+internal spec fn Project.subject_of(self, entry: Entry) -> Text? {
   match entry {
     :delivery(delivery) => delivery.deliverable
     :sign_off(work) => work.deliverable
@@ -423,65 +311,6 @@ spec fn Project.subject_of(self, entry: Entry) -> Text? {
     :approval(approval) => @objections.get(approval.objection)?.entry.deliverable
     :quote(_) | :invoice(_) => none
   }
-}
-
-// Whether the entry is about this deliverable, and every name in it fits.
-spec fn Project.has_names_of(self, entry: Entry, at: Int) -> Bool {
-  deliverable = @contract.deliverables.get(at) else return false
-  @subject_of(entry) == deliverable.id and match entry {
-    :delivery(delivery) => has_parts(deliverable, delivery.parts)
-    :sign_off(work) => has_parts(deliverable, work.parts)
-    :launch(launch) => has_parts(deliverable, launch.parts)
-    :objection(objection) => not @objections.has(objection.id) and any part in deliverable.parts {
-      part.id == objection.part
-        and if objection.criterion is some(cited) { part.criteria.has(cited) }
-    }
-    :fix(_) | :withdrawal(_) => true
-    :approval(approval) => @ledger.quotes.has(approval.objection)
-    :quote(_) | :invoice(_) => false
-  }
-}
-
-spec fn has_parts(deliverable: Deliverable, ids: log.PartIds?) -> Bool {
-  listed = ids else return true
-  every id in listed { deliverable.parts.any(part => part.id == id) }
-}
-
-// Whether the entry can come next in this deliverable's review.
-spec fn Project.is_ready_for(self, entry: Entry, at: Int) -> Bool {
-  review = @reviews.get(at) else return false
-  day = entry.date().day_number()
-  day >= @today and review.terms.calendar.has_room(day, review.terms.review_days) and match entry {
-    :delivery(delivery) => @allows_date_of(delivery, at)
-    :objection(_) => true
-    :sign_off(log.Work { parts, .. })
-      | :launch(log.Launch { parts, .. }) => every position, part in review.parts {
-        if includes(parts, @contract.deliverables[at].parts[position].id) {
-          part.delivered_on is not none
-        }
-      }
-    :fix(closing) | :withdrawal(closing) => @objections.get(closing.objection) is some(filed)
-      and filed.state_in(@reviews)?.closure is none
-    :approval(approval) => @is_open_and_unapproved(approval.objection)
-    :quote(_) | :invoice(_) => false
-  }
-}
-
-// Whether the delivery names no review date, or one that it may.
-spec fn Project.allows_date_of(self, delivery: log.Delivery, at: Int) -> Bool {
-  review_by = delivery.review_by?.day_number() else return true
-  review = @reviews.get(at) else return false
-  agreed = @contract.deliverables[at].parts
-  day = delivery.date.day_number()
-  review_by > day
-    and (if review.promised is some(given) { review_by >= given })
-    and (any position, part in review.parts {
-      includes(delivery.parts, agreed[position].id) and review.acceptance_by(part, day) is none
-    })
-    and every position, part in review.parts {
-      (includes(delivery.parts, agreed[position].id) or part.delivered_on is not none)
-        and not part.has_fixes_owed()
-    }
 }
 
 internal spec fn Project.is_open_and_unapproved(self, id: Id) -> Bool {
@@ -582,41 +411,11 @@ spec fn cites_agreed_criterion(contract: Contract, objection: log.Objection) -> 
   }
 }
 
-spec fn ground_in(contract: Contract, objection: log.Objection) -> Ground {
+internal spec fn ground_in(contract: Contract, objection: log.Objection) -> Ground {
   if cites_agreed_criterion(contract, objection) { :agreed_criterion } else { :wish }
 }
 
-// Whether the event says by positions in this deliverable just what the entry says by names.
-spec fn Project.means(self, entry: Entry, at: Size, event: Event) -> Bool {
-  deliverable = @contract.deliverables.get(at) else return false
-  @subject_of(entry) == deliverable.id and match entry {
-    :delivery(work) => event is :delivery(parts, review_by)
-      and review_by == work.review_by?.day_number()
-      and are_named(deliverable, work.parts, parts)
-    :sign_off(work) => event is :sign_off(parts) and are_named(deliverable, work.parts, parts)
-    :launch(launch) => event is :launch(parts, party)
-      and party == launch.by
-      and are_named(deliverable, launch.parts, parts)
-    :objection(objection) => event is :objection(part, ground)
-      and deliverable.parts.get(part)?.id == objection.part
-      and ground == ground_in(@contract, objection)
-      and not @objections.has(objection.id)
-    :fix(closing) | :withdrawal(closing) => event is :closure(part, position, outcome)
-      and @objections.get(closing.objection) is some(filed)
-      and filed.is_at(at, part, position)
-      and (outcome is :fixed) == (entry is :fix(_))
-    :approval(approval) => event is :approval(part, position)
-      and @objections.get(approval.objection) is some(filed)
-      and filed.is_at(at, part, position)
-    :quote(_) | :invoice(_) => false
-  }
-}
-
-spec fn are_named(deliverable: Deliverable, ids: log.PartIds?, positions: Set<Size>) -> Bool {
-  every at, part in deliverable.parts { positions.has(at) == includes(ids, part.id) }
-}
-
 // An entry that lists no parts is about them all.
-spec fn includes(ids: log.PartIds?, id: Id) -> Bool {
+internal spec fn includes(ids: log.PartIds?, id: Id) -> Bool {
   if ids is some(listed) { listed.has(id) } else { true }
 }

@@ -264,13 +264,7 @@ pub fn Review.record(edit self, day: Day, event: Event) {
   claim if fails { identical(self, old self) } else { @today == day }
 
   // Only what can't have happened is refused.
-  claim succeeds
-    == (day >= old @today
-      and @terms.calendar.has_room(day, @terms.review_days)
-      and is_possible(old @parts, event)
-      and if event is :delivery(named, some(review_by)) {
-        (old self).allows_date(day, named, review_by)
-      })
+  claim succeeds == (old self).allows(day, event)
 
   // Only a delivery names a date, and then a review begins on its day.
   claim if succeeds and event is :delivery(_, some(review_by)) {
@@ -558,6 +552,14 @@ pub spec fn Review.ends_rightly(self, period: Period) -> Bool {
   }
 }
 
+// Whether the event can be recorded next.
+pub spec fn Review.allows(self, day: Day, event: Event) -> Bool {
+  day >= @today
+    and @terms.calendar.has_room(day, @terms.review_days)
+    and is_possible(@parts, event)
+    and if event is :delivery(named, some(review_by)) { @allows_date(day, named, review_by) }
+}
+
 // Whether a delivery of these parts may name this date.
 spec fn Review.allows_date(self, day: Day, named: Set<Size>, review_by: Day) -> Bool {
   review_by > day
@@ -568,7 +570,7 @@ spec fn Review.allows_date(self, day: Day, named: Set<Size>, review_by: Day) -> 
     }
 }
 
-pub spec fn is_possible(parts: [Part], event: Event) -> Bool {
+spec fn is_possible(parts: [Part], event: Event) -> Bool {
   match event {
     :delivery(_, _) | :objection(_, _) => true
     :approval(at, position) => parts.get(at) is some(part)
