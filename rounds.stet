@@ -5,6 +5,7 @@ import json
 import time { Date }
 import ./src/calendar
 import ./src/contract
+import ./src/deliverables
 import ./src/extras
 import ./src/log
 import ./src/part
@@ -43,15 +44,15 @@ pub type Project = project.Project
 
 // Where it stands.
 pub type Status = status.Status
-pub type DeliverableStatus = status.DeliverableStatus
-pub type PartStatus = status.PartStatus
-pub type ObjectionStatus = status.ObjectionStatus
+pub type DeliverableStatus = deliverables.DeliverableStatus
+pub type PartStatus = deliverables.PartStatus
+pub type ObjectionStatus = deliverables.ObjectionStatus
 pub type MilestoneStatus = status.MilestoneStatus
 pub type ExtraStatus = extras.ExtraStatus
 pub type ExtraState = extras.ExtraState
 pub type Totals = status.Totals
-pub type Stage = status.Stage
-pub type Rounds = status.Rounds
+pub type Stage = deliverables.Stage
+pub type Rounds = deliverables.Rounds
 pub type Basis = part.Basis
 pub type Kind = part.Kind
 pub type Outcome = part.Outcome

@@ -16,6 +16,14 @@ pub fn date_of(day: Day?) -> time.Date? {
   time.Date.from_day_number(try day)
 }
 
+internal spec fn is_before(first: time.Date?, second: time.Date?) -> Bool {
+  first is some(earlier) and second is some(later) and earlier.day_number() < later.day_number()
+}
+
+internal spec fn is_by(date: time.Date?, limit: Day) -> Bool {
+  date is some(earlier) and earlier.day_number() <= limit
+}
+
 // Holidays never count. Saturdays and Sundays count unless only business days do.
 pub data Calendar { business_days_only: Bool = false, holidays: Set<Day> = Set() }
 

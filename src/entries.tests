@@ -3,12 +3,13 @@
 // otherwise, an entry is about the app, and an objection is called A and is about its tickets.
 import time { Date }
 import ./contract { Amount, Contract, Id }
+import ./deliverables { DeliverableStatus }
 import ./log {
   Approval, Closing, Delivery, Entry, Invoice, Launch, Line, Objection, PartIds, Quote, Work,
 }
 import ./project { Project }
 import ./samples { date, harbor_contract }
-import ./status { DeliverableStatus, Status }
+import ./status { Status }
 
 pub fn on(day: Str) -> Date { date("2027-{day}") }
 

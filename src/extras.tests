@@ -1,4 +1,5 @@
 import ./contract { Contract }
+import ./deliverables { Rounds }
 import ./entries {
   app_on, approval, defect, delivery, fix, invoice, objection, on, quote, refusal_of, sign_off,
   silence_accepts_on, status_on, withdrawal,
@@ -79,7 +80,7 @@ test "an approved extra holds up the review, and keeps its kind and round" {
   app = shown.deliverables[1]
   expect app.turn == :agency and app.parts.map(it => it.accepted_on) == [none, none]
   expect app.objections.map(it => (it.kind, it.round)) == [(:extra_request, 1)]
-  expect app.rounds == status.Rounds { included: 0, used: 0, extra: 1 }
+  expect app.rounds == Rounds { included: 0, used: 0, extra: 1 }
   expect shown.extras[0].state == :approved and shown.extras[0].approved_on == on("05-17")
 }
 
@@ -150,7 +151,7 @@ test "an early request that's approved holds up the review, and uses no round" {
   ]
   app = app_on("05-18", entries, no_rounds())
   expect app.turn == :agency and app.parts.map(it => it.accepted_on) == [none, none]
-  expect app.rounds == status.Rounds { included: 0, used: 0, extra: 0 }
+  expect app.rounds == Rounds { included: 0, used: 0, extra: 0 }
 
   shown = status_on("06-03", entries, no_rounds())
   expect shown.deliverables[1].parts.map(it => it.accepted_by) == [:silence, :silence]

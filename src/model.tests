@@ -4,15 +4,14 @@ import json
 import random
 import time { Date }
 import ./contract { Contract, Deliverable, Id, Milestone, Money }
+import ./deliverables { DeliverableStatus, ObjectionStatus, PartStatus, Rounds, Stage }
 import ./entries { numbered }
 import ./extras { ExtraState, ExtraStatus }
 import ./log { Approval, Closing, Delivery, Entry, Invoice, Launch, Quote, Work }
 import ./part { Basis, Kind }
 import ./project { Project }
 import ./samples { date }
-import ./status {
-  DeliverableStatus, MilestoneStatus, ObjectionStatus, PartStatus, Rounds, Stage, Status, Totals,
-}
+import ./status { MilestoneStatus, Status, Totals }
 
 data Countdown {
   start: Date,

@@ -3,9 +3,10 @@ import printf { replace_control_chars }
 import time { Date }
 import unicode
 import ./contract { Id, Money }
+import ./deliverables { DeliverableStatus, ObjectionStatus, PartStatus, Rounds }
 import ./extras { ExtraState, ExtraStatus }
 import ./part { Basis }
-import ./status { DeliverableStatus, MilestoneStatus, ObjectionStatus, PartStatus, Rounds, Status }
+import ./status { MilestoneStatus, Status }
 
 pub fn text(status: Status) -> Text {
   extra_states = Map.of(status.extras, extra => (extra.id, extra.state))

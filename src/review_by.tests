@@ -1,6 +1,7 @@
 // Deliveries that name their review date, under the example's contract.
 import time { Date }
 import ./contract { Contract }
+import ./deliverables { Stage }
 import ./entries {
   app_on, client_launch, defect, delivery, fix, invoice, objection, on, refusal_of, sign_off,
   silence_accepts_on, status_on,
@@ -9,7 +10,7 @@ import ./log { Entry }
 import ./project
 import ./report
 import ./samples { harbor_contract, with_app_rounds, without_silence_clause }
-import ./status { Stage }
+import ./status
 
 // Without its date, this review would end on May 17.
 fn dated() -> Entry { delivery("05-03", review_by: "05-28") }

@@ -1,9 +1,11 @@
+import ./deliverables { Rounds, Stage }
 import ./entries {
   app_on, client_launch, defect, delivery, fix, objection, on, replayed_through, sign_off,
   silence_accepts_on, status_on, withdrawal,
 }
 import ./log { Entry }
 import ./project
+import ./review { Party }
 import ./samples { date, harbor_entries, harbor_log, with_app_rounds, without_silence_clause }
 
 fn harbor_on(day: Str) -> Status { status_on(day, harbor_entries()) }
