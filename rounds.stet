@@ -8,6 +8,7 @@ import ./src/contract
 import ./src/deliverables
 import ./src/extras
 import ./src/log
+import ./src/milestones
 import ./src/part
 import ./src/project
 import ./src/refusal
@@ -47,7 +48,7 @@ pub type Status = status.Status
 pub type DeliverableStatus = deliverables.DeliverableStatus
 pub type PartStatus = deliverables.PartStatus
 pub type ObjectionStatus = deliverables.ObjectionStatus
-pub type MilestoneStatus = status.MilestoneStatus
+pub type MilestoneStatus = milestones.MilestoneStatus
 pub type ExtraStatus = extras.ExtraStatus
 pub type ExtraState = extras.ExtraState
 pub type Totals = status.Totals

@@ -2,8 +2,12 @@
 import json { Json }
 import time { Date }
 import ./billing
-import ./calendar { Day, date_of }
+import ./calendar { Day, date_of, is_before, is_by }
 import ./contract { Amount, Id }
+import ./deliverables {
+  DeliverableStatus, ObjectionStatus, PartStatus, Rounds, shows_objection, shows_objections,
+  shows_part, shows_review,
+}
 import ./log { Quote }
 import ./part { Objection }
 import ./project { Project }
@@ -78,7 +82,7 @@ internal spec fn shows_extras(shown: [ExtraStatus], project: Project, day: Day) 
     and every at, extra in shown { shows_extra(extra, quotes[at], project, day) }
 }
 
-internal spec fn shows_extra(shown: ExtraStatus, quote: Quote, project: Project, day: Day) -> Bool {
+spec fn shows_extra(shown: ExtraStatus, quote: Quote, project: Project, day: Day) -> Bool {
   filed = project.objections.get(quote.objection) else return false
   objection = filed.state_in(project.reviews) else return false
   review = project.reviews[filed.deliverable]
@@ -111,4 +115,71 @@ spec fn shows_state(shown: ExtraStatus, objection: Objection, accepted_on: Day?)
     some(sent) => shown.state is :invoiced and from <= sent.day_number()
     none => shown.state is :invoiceable
   }
+}
+
+// This reads only what the client can see, and so shares no rule with the code.
+internal spec fn is_fair_about_extra(extra: ExtraStatus, shown: DeliverableStatus) -> Bool {
+  any objection in shown.objections {
+    objection.id == extra.id
+      and is_beyond_contract(objection, shown.rounds)
+      and is_charged_when_due(extra, objection, shown.parts)
+      and is_waited_for(extra, objection, shown)
+  }
+}
+
+spec fn is_beyond_contract(objection: ObjectionStatus, rounds: Rounds) -> Bool {
+  objection.kind is not :defect | :change_request
+    and objection.criterion is none
+    and if objection.round is some(round) { round > rounds.included }
+}
+
+spec fn is_charged_when_due(
+  extra: ExtraStatus,
+  objection: ObjectionStatus,
+  parts: [PartStatus],
+) -> Bool {
+  from = extra.invoiceable_from?.day_number() else return extra.invoiced_on is none
+  extra.approved_on is not none
+    and objection.outcome == :fixed
+    and is_by(objection.closed_on, from)
+    and (any part in parts { part.id == objection.part and is_by(part.accepted_on, from) })
+    and if extra.invoiced_on is some(sent) { from <= sent.day_number() }
+}
+
+// Whether an approved extra is the agency's turn, and silence accepted nothing while it was open.
+spec fn is_waited_for(
+  extra: ExtraStatus,
+  objection: ObjectionStatus,
+  shown: DeliverableStatus,
+) -> Bool {
+  (if extra.state is :approved { shown.turn == :agency and shown.review_ends_on is none })
+    and every part in shown.parts {
+      if part.accepted_by == :silence and is_before(extra.approved_on, part.accepted_on) {
+        is_before(objection.closed_on, part.accepted_on)
+      }
+    }
+}
+
+internal proof fn extra_is_fair(
+  extra: ExtraStatus,
+  shown: DeliverableStatus,
+  project: Project,
+  at: Size,
+  day: Day,
+) {
+  require shows_review(shown, project, at, day), shown.id == project.contract.deliverables[at].id
+  require shows_objections(shown.objections, shown.id, project), shown.id == extra.deliverable
+  require project.ledger.quotes.get(extra.id) is some(quote)
+    and shows_extra(extra, quote, project, day)
+  claim is_fair_about_extra(extra, shown)
+
+  filed = project.objections[extra.id]
+  review = project.reviews[at]
+  prove filed.deliverable == at
+  own = project.objections.values().filter(it => it.entry.deliverable == shown.id)
+  objection = shown.objections[own.find(filed) else 0]
+  prove shows_objection(objection, filed, project)
+  prove shows_part(shown.parts[filed.part], review.parts[filed.part], review, day)
+  prove is_beyond_contract(objection, shown.rounds)
+  prove is_waited_for(extra, objection, shown)
 }

@@ -8,10 +8,11 @@ import ./deliverables { DeliverableStatus, ObjectionStatus, PartStatus, Rounds, 
 import ./entries { numbered }
 import ./extras { ExtraState, ExtraStatus }
 import ./log { Approval, Closing, Delivery, Entry, Invoice, Launch, Quote, Work }
+import ./milestones { MilestoneStatus }
 import ./part { Basis, Kind }
 import ./project { Project }
 import ./samples { date }
-import ./status { MilestoneStatus, Status, Totals }
+import ./status { Status, Totals }
 
 data Countdown {
   start: Date,

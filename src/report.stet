@@ -5,8 +5,9 @@ import unicode
 import ./contract { Id, Money }
 import ./deliverables { DeliverableStatus, ObjectionStatus, PartStatus, Rounds }
 import ./extras { ExtraState, ExtraStatus }
+import ./milestones { MilestoneStatus }
 import ./part { Basis }
-import ./status { MilestoneStatus, Status }
+import ./status { Status }
 
 pub fn text(status: Status) -> Text {
   extra_states = Map.of(status.extras, extra => (extra.id, extra.state))

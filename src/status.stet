@@ -1,28 +1,21 @@
 // Where a project stands on one day: what's accepted, whose turn it is and what can be invoiced.
 import json { Json }
 import time { Date }
-import ./billing { Ledger, is_due, was_accepted_by }
-import ./calendar { Day, is_before, is_by }
-import ./contract { Amount, Id, Milestone, Money }
+import ./billing { is_due }
+import ./calendar { Day, is_by }
+import ./contract { Amount, Money }
 import ./deliverables {
-  DeliverableStatus, ObjectionStatus, PartStatus, Rounds, closes_as_shown, deliverable_status,
-  has_open_objection, is_all_accepted, is_fair_about_silence, is_held_up, shows_acceptances,
-  shows_objection, shows_objections, shows_open_round, shows_part, shows_review, silence_is_fair,
+  DeliverableStatus, closes_as_shown, deliverable_status, has_open_objection, is_fair_about_silence,
+  is_held_up, shows_acceptances, shows_objections, shows_open_round, shows_review, silence_is_fair,
   waits_for,
 }
-import ./extras { ExtraStatus, shows_extra, shows_extras }
-import ./log { Item, Quote }
-import ./project { Project }
-import ./review { Review }
-
-pub data MilestoneStatus {
-  id: Id,
-  amount: Amount,
-  invoiceable_from: Date?,
-  waiting_for: List<Id>,  // its deliverables that aren't accepted yet
-  invoice: Id?,
-  invoiced_on: Date?,
+import ./extras { ExtraStatus, extra_is_fair, is_fair_about_extra, shows_extras }
+import ./log { Item }
+import ./milestones {
+  MilestoneStatus, is_due_as_shown, is_earned, milestone_is_due, milestone_status, shows_charge,
+  shows_invoice,
 }
+import ./project { Project }
 
 // Each sums milestones and extras, and nothing is in both.
 pub data Totals { ready_to_invoice: Money, invoiced: Money }
@@ -39,7 +32,6 @@ pub data Status {
 
 // Every field is always written, so that a reader sees one shape.
 pub Status is Json
-pub MilestoneStatus is Json { writes_null = true }
 
 // The status was asked for a day before the project's latest entry. Replay the log to that day.
 pub data TooEarly { latest: Date }
@@ -218,34 +210,6 @@ pub fn of(project: Project, date: Date) -> Status {
   }
 }
 
-fn milestone_status(
-  milestone: Milestone,
-  deliverables: [DeliverableStatus],
-  ledger: Ledger,
-) -> MilestoneStatus {
-  proved require every deliverable in deliverables {
-    (deliverable.accepted_on is not none) == is_all_accepted(deliverable)
-  }
-
-  claim (result.invoiceable_from is not none) == is_earned(milestone, deliverables)
-  claim shows_invoice(result, milestone, deliverables)
-  claim shows_charge(result, ledger)
-
-  needed = deliverables.filter(deliverable => milestone.deliverables.has(deliverable.id))
-  waiting_for =
-    needed.filter(deliverable => deliverable.accepted_on is none).map(deliverable => deliverable.id)
-  latest = needed.filter_map(deliverable => deliverable.accepted_on).max()
-  charge = ledger.charges.get(:milestone(milestone.id))
-  MilestoneStatus {
-    id: milestone.id,
-    amount: milestone.amount,
-    invoiceable_from: if waiting_for.is_empty() { latest } else { none },
-    waiting_for,
-    invoice: charge?.invoice,
-    invoiced_on: charge?.date,
-  }
-}
-
 fn totals_of(milestones: [MilestoneStatus], quoted: [ExtraStatus]) -> Totals {
   spec ready = cents_shown_ready(milestones, quoted)
   spec invoiced = cents_shown_invoiced(milestones, quoted)
@@ -275,170 +239,6 @@ fn Totals.add(edit self, amount: Amount, invoiceable_from: Date?, invoiced_on: D
 }
 
 // The rest of this file is for the claims above, and never runs.
-
-// Whether the milestone has work, and every part of it is accepted.
-spec fn is_earned(milestone: Milestone, deliverables: [DeliverableStatus]) -> Bool {
-  (any deliverable in deliverables { milestone.deliverables.has(deliverable.id) })
-    and every deliverable in deliverables {
-      if milestone.deliverables.has(deliverable.id) { is_all_accepted(deliverable) }
-    }
-}
-
-spec fn shows_invoice(
-  shown: MilestoneStatus,
-  milestone: Milestone,
-  deliverables: [DeliverableStatus],
-) -> Bool {
-  needed = deliverables.filter(deliverable => milestone.deliverables.has(deliverable.id))
-  shown.id == milestone.id
-    and shown.amount == milestone.amount
-    and shown.waiting_for == needed.filter(work => work.accepted_on is none).map(work => work.id)
-    and if shown.invoiceable_from is some(from) {
-      (any work in needed { work.accepted_on == from })
-        and every work in needed { work.accepted_on is some(date) and date <= from }
-    }
-}
-
-spec fn shows_charge(shown: MilestoneStatus, ledger: Ledger) -> Bool {
-  charge = ledger.charges.get(:milestone(shown.id))
-  shown.invoice == charge?.invoice and shown.invoiced_on == charge?.date
-}
-
-// Whether an invoice would have been in time on just the days from the one that's shown.
-spec fn is_due_as_shown(shown: MilestoneStatus, project: Project, today: Day) -> Bool {
-  (shown.invoiceable_from is none or is_by(shown.invoiceable_from, today)) and every day: Day {
-    if day <= today {
-      is_due(project, :milestone(shown.id), day) == is_by(shown.invoiceable_from, day)
-    }
-  }
-}
-
-proof fn milestone_is_due(
-  shown: MilestoneStatus,
-  milestone: Milestone,
-  deliverables: [DeliverableStatus],
-  project: Project,
-  day: Day,
-) {
-  require project.contract.milestones.has(milestone), deliverables.size == project.reviews.size
-  require every at, deliverable in deliverables {
-    deliverable.id == project.contract.deliverables[at].id
-      and shows_acceptances(deliverable, project.reviews[at], day)
-      and shows_review(deliverable, project, at, day)
-  }
-
-  require project.today <= day, shows_invoice(shown, milestone, deliverables)
-  require (shown.invoiceable_from is not none) == is_earned(milestone, deliverables)
-  claim is_due_as_shown(shown, project, day)
-
-  prove every other in project.contract.milestones {
-    if other.id == shown.id { other == milestone }
-  }
-
-  prove any work in deliverables { work.id == milestone.deliverables[0] }
-  prove every at, work in deliverables { is_accepted_as_shown(work, project.reviews[at], day) } by {
-    work_is_accepted(work, project, at, day)
-  }
-
-  prove every earlier: Day {
-    is_by(shown.invoiceable_from, earlier) == every work in deliverables {
-      if milestone.deliverables.has(work.id) { is_by(work.accepted_on, earlier) }
-    }
-  }
-}
-
-spec fn is_accepted_as_shown(shown: DeliverableStatus, review: Review, today: Day) -> Bool {
-  (shown.accepted_on is none or is_by(shown.accepted_on, today)) and every day: Day {
-    if day <= today {
-      is_by(shown.accepted_on, day)
-        == every part in review.parts { was_accepted_by(review, part, day) }
-    }
-  }
-}
-
-proof fn work_is_accepted(shown: DeliverableStatus, project: Project, at: Size, day: Day) {
-  require project.today <= day, shows_review(shown, project, at, day)
-  require (shown.accepted_on is not none) == is_all_accepted(shown)
-  claim is_accepted_as_shown(shown, project.reviews[at], day)
-
-  review = project.reviews[at]
-  prove shown.parts.size > 0
-  prove every part in shown.parts { part.accepted_on is none or is_by(part.accepted_on, day) }
-  prove every position, part in review.parts {
-    every earlier: Day {
-      if earlier <= day {
-        is_by(shown.parts[position].accepted_on, earlier) == was_accepted_by(review, part, earlier)
-      }
-    }
-  }
-}
-
-// This reads only what the client can see, and so shares no rule with the code.
-spec fn is_fair_about_extra(extra: ExtraStatus, shown: DeliverableStatus) -> Bool {
-  any objection in shown.objections {
-    objection.id == extra.id
-      and is_beyond_contract(objection, shown.rounds)
-      and is_charged_when_due(extra, objection, shown.parts)
-      and is_waited_for(extra, objection, shown)
-  }
-}
-
-spec fn is_beyond_contract(objection: ObjectionStatus, rounds: Rounds) -> Bool {
-  objection.kind is not :defect | :change_request
-    and objection.criterion is none
-    and if objection.round is some(round) { round > rounds.included }
-}
-
-spec fn is_charged_when_due(
-  extra: ExtraStatus,
-  objection: ObjectionStatus,
-  parts: [PartStatus],
-) -> Bool {
-  from = extra.invoiceable_from?.day_number() else return extra.invoiced_on is none
-  extra.approved_on is not none
-    and objection.outcome == :fixed
-    and is_by(objection.closed_on, from)
-    and (any part in parts { part.id == objection.part and is_by(part.accepted_on, from) })
-    and if extra.invoiced_on is some(sent) { from <= sent.day_number() }
-}
-
-// Whether an approved extra is the agency's turn, and silence accepted nothing while it was open.
-spec fn is_waited_for(
-  extra: ExtraStatus,
-  objection: ObjectionStatus,
-  shown: DeliverableStatus,
-) -> Bool {
-  (if extra.state is :approved { shown.turn == :agency and shown.review_ends_on is none })
-    and every part in shown.parts {
-      if part.accepted_by == :silence and is_before(extra.approved_on, part.accepted_on) {
-        is_before(objection.closed_on, part.accepted_on)
-      }
-    }
-}
-
-proof fn extra_is_fair(
-  extra: ExtraStatus,
-  shown: DeliverableStatus,
-  project: Project,
-  at: Size,
-  day: Day,
-) {
-  require shows_review(shown, project, at, day), shown.id == project.contract.deliverables[at].id
-  require shows_objections(shown.objections, shown.id, project), shown.id == extra.deliverable
-  require project.ledger.quotes.get(extra.id) is some(quote)
-    and shows_extra(extra, quote, project, day)
-  claim is_fair_about_extra(extra, shown)
-
-  filed = project.objections[extra.id]
-  review = project.reviews[at]
-  prove filed.deliverable == at
-  own = project.objections.values().filter(it => it.entry.deliverable == shown.id)
-  objection = shown.objections[own.find(filed) else 0]
-  prove shows_objection(objection, filed, project)
-  prove shows_part(shown.parts[filed.part], review.parts[filed.part], review, day)
-  prove is_beyond_contract(objection, shown.rounds)
-  prove is_waited_for(extra, objection, shown)
-}
 
 spec fn cents_if(counts: Bool, amount: Amount) -> Int {
   if counts { amount.units } else { 0 }

@@ -4,6 +4,7 @@ import ./entries {
   silence_accepts_on, status_on, withdrawal,
 }
 import ./log { Entry }
+import ./milestones { MilestoneStatus }
 import ./project
 import ./review { Party }
 import ./samples { date, harbor_entries, harbor_log, with_app_rounds, without_silence_clause }

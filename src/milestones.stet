@@ -1,0 +1,147 @@
+// Where each milestone stands, for the status.
+import json { Json }
+import time { Date }
+import ./billing { Ledger, is_due, was_accepted_by }
+import ./calendar { Day, is_by }
+import ./contract { Amount, Id, Milestone }
+import ./deliverables { DeliverableStatus, is_all_accepted, shows_acceptances, shows_review }
+import ./project { Project }
+import ./review { Review }
+
+pub data MilestoneStatus {
+  id: Id,
+  amount: Amount,
+  invoiceable_from: Date?,
+  waiting_for: List<Id>,  // its deliverables that aren't accepted yet
+  invoice: Id?,
+  invoiced_on: Date?,
+}
+
+pub MilestoneStatus is Json { writes_null = true }
+
+internal fn milestone_status(
+  milestone: Milestone,
+  deliverables: [DeliverableStatus],
+  ledger: Ledger,
+) -> MilestoneStatus {
+  proved require every deliverable in deliverables {
+    (deliverable.accepted_on is not none) == is_all_accepted(deliverable)
+  }
+
+  claim (result.invoiceable_from is not none) == is_earned(milestone, deliverables)
+  claim shows_invoice(result, milestone, deliverables)
+  claim shows_charge(result, ledger)
+
+  needed = deliverables.filter(deliverable => milestone.deliverables.has(deliverable.id))
+  waiting_for =
+    needed.filter(deliverable => deliverable.accepted_on is none).map(deliverable => deliverable.id)
+  latest = needed.filter_map(deliverable => deliverable.accepted_on).max()
+  charge = ledger.charges.get(:milestone(milestone.id))
+  MilestoneStatus {
+    id: milestone.id,
+    amount: milestone.amount,
+    invoiceable_from: if waiting_for.is_empty() { latest } else { none },
+    waiting_for,
+    invoice: charge?.invoice,
+    invoiced_on: charge?.date,
+  }
+}
+
+// The rest of this file is for the claims above, and never runs.
+
+// Whether the milestone has work, and every part of it is accepted.
+internal spec fn is_earned(milestone: Milestone, deliverables: [DeliverableStatus]) -> Bool {
+  (any deliverable in deliverables { milestone.deliverables.has(deliverable.id) })
+    and every deliverable in deliverables {
+      if milestone.deliverables.has(deliverable.id) { is_all_accepted(deliverable) }
+    }
+}
+
+internal spec fn shows_invoice(
+  shown: MilestoneStatus,
+  milestone: Milestone,
+  deliverables: [DeliverableStatus],
+) -> Bool {
+  needed = deliverables.filter(deliverable => milestone.deliverables.has(deliverable.id))
+  shown.id == milestone.id
+    and shown.amount == milestone.amount
+    and shown.waiting_for == needed.filter(work => work.accepted_on is none).map(work => work.id)
+    and if shown.invoiceable_from is some(from) {
+      (any work in needed { work.accepted_on == from })
+        and every work in needed { work.accepted_on is some(date) and date <= from }
+    }
+}
+
+internal spec fn shows_charge(shown: MilestoneStatus, ledger: Ledger) -> Bool {
+  charge = ledger.charges.get(:milestone(shown.id))
+  shown.invoice == charge?.invoice and shown.invoiced_on == charge?.date
+}
+
+// Whether an invoice would have been in time on just the days from the one that's shown.
+internal spec fn is_due_as_shown(shown: MilestoneStatus, project: Project, today: Day) -> Bool {
+  (shown.invoiceable_from is none or is_by(shown.invoiceable_from, today)) and every day: Day {
+    if day <= today {
+      is_due(project, :milestone(shown.id), day) == is_by(shown.invoiceable_from, day)
+    }
+  }
+}
+
+internal proof fn milestone_is_due(
+  shown: MilestoneStatus,
+  milestone: Milestone,
+  deliverables: [DeliverableStatus],
+  project: Project,
+  day: Day,
+) {
+  require project.contract.milestones.has(milestone), deliverables.size == project.reviews.size
+  require every at, deliverable in deliverables {
+    deliverable.id == project.contract.deliverables[at].id
+      and shows_acceptances(deliverable, project.reviews[at], day)
+      and shows_review(deliverable, project, at, day)
+  }
+
+  require project.today <= day, shows_invoice(shown, milestone, deliverables)
+  require (shown.invoiceable_from is not none) == is_earned(milestone, deliverables)
+  claim is_due_as_shown(shown, project, day)
+
+  prove every other in project.contract.milestones {
+    if other.id == shown.id { other == milestone }
+  }
+
+  prove any work in deliverables { work.id == milestone.deliverables[0] }
+  prove every at, work in deliverables { is_accepted_as_shown(work, project.reviews[at], day) } by {
+    work_is_accepted(work, project, at, day)
+  }
+
+  prove every earlier: Day {
+    is_by(shown.invoiceable_from, earlier) == every work in deliverables {
+      if milestone.deliverables.has(work.id) { is_by(work.accepted_on, earlier) }
+    }
+  }
+}
+
+spec fn is_accepted_as_shown(shown: DeliverableStatus, review: Review, today: Day) -> Bool {
+  (shown.accepted_on is none or is_by(shown.accepted_on, today)) and every day: Day {
+    if day <= today {
+      is_by(shown.accepted_on, day)
+        == every part in review.parts { was_accepted_by(review, part, day) }
+    }
+  }
+}
+
+proof fn work_is_accepted(shown: DeliverableStatus, project: Project, at: Size, day: Day) {
+  require project.today <= day, shows_review(shown, project, at, day)
+  require (shown.accepted_on is not none) == is_all_accepted(shown)
+  claim is_accepted_as_shown(shown, project.reviews[at], day)
+
+  review = project.reviews[at]
+  prove shown.parts.size > 0
+  prove every part in shown.parts { part.accepted_on is none or is_by(part.accepted_on, day) }
+  prove every position, part in review.parts {
+    every earlier: Day {
+      if earlier <= day {
+        is_by(shown.parts[position].accepted_on, earlier) == was_accepted_by(review, part, earlier)
+      }
+    }
+  }
+}
