@@ -15,6 +15,7 @@ import ./src/refusal
 import ./src/report
 import ./src/review
 import ./src/status
+import ./src/totals
 
 // What was agreed.
 pub type Contract = contract.Contract
@@ -51,7 +52,7 @@ pub type ObjectionStatus = deliverables.ObjectionStatus
 pub type MilestoneStatus = milestones.MilestoneStatus
 pub type ExtraStatus = extras.ExtraStatus
 pub type ExtraState = extras.ExtraState
-pub type Totals = status.Totals
+pub type Totals = totals.Totals
 pub type Stage = deliverables.Stage
 pub type Rounds = deliverables.Rounds
 pub type Basis = part.Basis
@@ -65,7 +66,7 @@ pub type Refusal = refusal.Refusal
 pub type Item = log.Item
 pub type TooEarly = status.TooEarly
 pub type NotReplayed = status.NotReplayed
-pub type TotalTooLarge = status.TotalTooLarge
+pub type TotalTooLarge = totals.TotalTooLarge
 
 pub fn parse_contract(source: [u8]) -> Contract fails json.Error { contract.parse(source) }
 

@@ -8,7 +8,8 @@ import ./log { Entry }
 import ./project { Project }
 import ./report
 import ./samples { harbor_contract, with_app_rounds }
-import ./status { Totals }
+import ./status
+import ./totals { Totals }
 
 // Under this contract, every request for a change to the app is an extra one.
 fn no_rounds() -> Contract { with_app_rounds(0) }

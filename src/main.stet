@@ -10,6 +10,7 @@ import ./log
 import ./project
 import ./report
 import ./status
+import ./totals
 
 // Shows what the client has accepted, whose turn it is and what can be invoiced.
 data Options {
@@ -58,7 +59,7 @@ fn run(options: Options) {
   current = status.of(replayed, date) catch e {
     match e {
       status.TooEarly(_) | status.NotReplayed(_) => panic("the replay stopped at this date")
-      status.TotalTooLarge(_) => fail Failure {
+      totals.TotalTooLarge(_) => fail Failure {
         exit_code: 1,
         message: "the amounts add up to a total that's too large to hold",
       }

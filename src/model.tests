@@ -12,7 +12,8 @@ import ./milestones { MilestoneStatus }
 import ./part { Basis, Kind }
 import ./project { Project }
 import ./samples { date }
-import ./status { Status, Totals }
+import ./status { Status }
+import ./totals { Totals }
 
 data Countdown {
   start: Date,

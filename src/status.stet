@@ -1,24 +1,19 @@
 // Where a project stands on one day: what's accepted, whose turn it is and what can be invoiced.
 import json { Json }
 import time { Date }
-import ./billing { is_due }
-import ./calendar { Day, is_by }
-import ./contract { Amount, Money }
+import ./calendar { is_by }
 import ./deliverables {
   DeliverableStatus, closes_as_shown, deliverable_status, has_open_objection, is_fair_about_silence,
   is_held_up, shows_acceptances, shows_objections, shows_open_round, shows_review, silence_is_fair,
   waits_for,
 }
 import ./extras { ExtraStatus, extra_is_fair, is_fair_about_extra, shows_extras }
-import ./log { Item }
 import ./milestones {
   MilestoneStatus, is_due_as_shown, is_earned, milestone_is_due, milestone_status, shows_charge,
   shows_invoice,
 }
 import ./project { Project }
-
-// Each sums milestones and extras, and nothing is in both.
-pub data Totals { ready_to_invoice: Money, invoiced: Money }
+import ./totals { Totals, cents_invoiced, cents_ready, totals_match, totals_of }
 
 pub data Status {
   project: Text,
@@ -44,9 +39,6 @@ NotReplayed is Shown {
     "the replay left out an entry dated {@earliest}; replay further for this day's status"
   }
 }
-
-// The amounts in one of the totals add up to more than Money can hold.
-pub data TotalTooLarge {}
 
 // The day isn't over yet, so a review period that ends on it is still running.
 pub fn of(project: Project, date: Date) -> Status {
@@ -207,135 +199,5 @@ pub fn of(project: Project, date: Date) -> Status {
     milestones,
     extras: quoted,
     totals,
-  }
-}
-
-fn totals_of(milestones: [MilestoneStatus], quoted: [ExtraStatus]) -> Totals {
-  spec ready = cents_shown_ready(milestones, quoted)
-  spec invoiced = cents_shown_invoiced(milestones, quoted)
-  claim fails == (max(ready, invoiced) > Int.max_value())
-  claim if succeeds {
-    result.ready_to_invoice.units == ready and result.invoiced.units == invoiced
-  }
-
-  var totals = Totals { ready_to_invoice: 0, invoiced: 0 }
-  for milestone in milestones {
-    totals.add(milestone.amount, milestone.invoiceable_from, milestone.invoiced_on)
-  }
-
-  for extra in quoted {
-    totals.add(extra.amount, extra.invoiceable_from, extra.invoiced_on)
-  }
-
-  totals
-}
-
-fn Totals.add(edit self, amount: Amount, invoiceable_from: Date?, invoiced_on: Date?) {
-  if invoiced_on is not none {
-    @invoiced = @invoiced.checked_add(amount) else fail TotalTooLarge {}
-  } else if invoiceable_from is not none {
-    @ready_to_invoice = @ready_to_invoice.checked_add(amount) else fail TotalTooLarge {}
-  }
-}
-
-// The rest of this file is for the claims above, and never runs.
-
-spec fn cents_if(counts: Bool, amount: Amount) -> Int {
-  if counts { amount.units } else { 0 }
-}
-
-spec fn is_ready(project: Project, item: Item, day: Day) -> Bool {
-  is_due(project, item, day) and not project.ledger.charges.has(item)
-}
-
-spec fn cents_ready(project: Project, day: Day) -> Int {
-  project.contract.milestones.sum(
-    it => cents_if(is_ready(project, :milestone(it.id), day), it.amount)
-  )
-    + project.ledger.quotes.values()
-      .sum(it => cents_if(is_ready(project, :extra(it.objection), day), it.amount))
-}
-
-spec fn cents_invoiced(project: Project) -> Int {
-  charges = project.ledger.charges
-  project.contract.milestones.sum(it => cents_if(charges.has(:milestone(it.id)), it.amount))
-    + project.ledger.quotes.values()
-      .sum(it => cents_if(charges.has(:extra(it.objection)), it.amount))
-}
-
-spec fn cents_shown_ready(milestones: [MilestoneStatus], quoted: [ExtraStatus]) -> Int {
-  milestones.sum(
-    it => cents_if(it.invoiceable_from is not none and it.invoiced_on is none, it.amount)
-  )
-    + quoted.sum(
-      it => cents_if(it.invoiceable_from is not none and it.invoiced_on is none, it.amount)
-    )
-}
-
-spec fn cents_shown_invoiced(milestones: [MilestoneStatus], quoted: [ExtraStatus]) -> Int {
-  milestones.sum(it => cents_if(it.invoiced_on is not none, it.amount))
-    + quoted.sum(it => cents_if(it.invoiced_on is not none, it.amount))
-}
-
-proof fn totals_match(
-  milestones: [MilestoneStatus],
-  quoted: [ExtraStatus],
-  project: Project,
-  day: Day,
-) {
-  require project.today <= day, shows_extras(quoted, project, day)
-  require milestones.size == project.contract.milestones.size
-  require every at, shown in milestones {
-    agreed = project.contract.milestones[at]
-    shown.id == agreed.id
-      and shown.amount == agreed.amount
-      and shows_charge(shown, project.ledger)
-      and is_due_as_shown(shown, project, day)
-  }
-
-  claim cents_shown_ready(milestones, quoted) == cents_ready(project, day)
-  claim cents_shown_invoiced(milestones, quoted) == cents_invoiced(project)
-
-  agreed = project.contract.milestones
-  quotes = project.ledger.quotes.values()
-  charges = project.ledger.charges
-
-  // The first total is of what's ready to invoice.
-  sums_match(
-    milestones,
-    agreed,
-    it => cents_if(it.invoiceable_from is not none and it.invoiced_on is none, it.amount),
-    it => cents_if(is_ready(project, :milestone(it.id), day), it.amount),
-  )
-  sums_match(
-    quoted,
-    quotes,
-    it => cents_if(it.invoiceable_from is not none and it.invoiced_on is none, it.amount),
-    it => cents_if(is_ready(project, :extra(it.objection), day), it.amount),
-  )
-
-  // The second total is of what's been invoiced.
-  sums_match(
-    milestones,
-    agreed,
-    it => cents_if(it.invoiced_on is not none, it.amount),
-    it => cents_if(charges.has(:milestone(it.id)), it.amount),
-  )
-
-  // As with the first total, the extras add up like the milestones.
-  sums_match(
-    quoted,
-    quotes,
-    it => cents_if(it.invoiced_on is not none, it.amount),
-    it => cents_if(charges.has(:extra(it.objection)), it.amount),
-  )
-}
-
-proof fn sums_match<A: Exact, B: Exact>(left: [A], right: [B], f: fn(A) -> Int, g: fn(B) -> Int) {
-  require left.size == right.size, every at in 0..left.size { f(left[at]) == g(right[at]) }
-  claim left.sum(f) == right.sum(g)
-
-  if left.size > 0 {
-    sums_match(left[..left.size - 1], right[..right.size - 1], f, g)
   }
 }
