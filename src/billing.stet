@@ -1,7 +1,7 @@
 // What can be quoted, when work can be invoiced, and the ledger of what has been.
 import time { Date }
 import ./calendar { Day }
-import ./contract { Id, are_distinct }
+import ./contract { Id, Milestone, are_distinct }
 import ./log { Invoice, Item, Quote }
 import ./part { Part }
 import ./project { Filed, Project }
@@ -41,7 +41,50 @@ internal fn Ledger.add_invoice(edit self, invoice: Invoice) {
   }
 }
 
-// The later of an approved extra's fix and its part's acceptance, if both have come by this day.
+// `waiting_for` has the deliverables that aren't accepted yet, in the contract's order.
+internal data Progress { waiting_for: List<Id>, invoiceable_from: Day? }
+
+// A milestone can be invoiced from the day that the last of its deliverables is accepted.
+internal fn milestone_progress(project: Project, milestone: Milestone, day: Day) -> Progress {
+  proved require project.contract.milestones.has(milestone)
+  claim result.waiting_for == unaccepted_among(project, milestone, day, project.reviews.size)
+  claim is_last_acceptance(result.invoiceable_from, project, milestone, day)
+
+  prove any at in 0..project.reviews.size { pays_for(project, milestone, at) } by {
+    prove project.contract.deliverables.any(known => known.id == milestone.deliverables[0])
+  }
+
+  var waiting_for = List<Id>(), latest: Day? = none
+  for at, deliverable in project.contract.deliverables {
+    invariant waiting_for == unaccepted_among(project, milestone, day, at)
+    invariant waiting_for.is_empty() == every done in 0..at {
+      if pays_for(project, milestone, done) { project.reviews[done].accepted_on(day) is not none }
+    }
+
+    invariant if latest is some(last) {
+      any done in 0..at {
+        pays_for(project, milestone, done) and project.reviews[done].accepted_on(day) == last
+      }
+    }
+
+    invariant every done in 0..at {
+      if pays_for(project, milestone, done)
+          and project.reviews[done].accepted_on(day) is some(accepted) {
+        latest is some(last) and accepted <= last
+      }
+    }
+
+    if not milestone.deliverables.has(deliverable.id) { continue }
+    match project.reviews[at].accepted_on(day) {
+      some(accepted) => latest = max(latest else accepted, accepted)
+      none => waiting_for.push(deliverable.id)
+    }
+  }
+
+  Progress { invoiceable_from: if waiting_for.is_empty() { latest } else { none }, waiting_for }
+}
+
+// An approved extra can be invoiced from the later of its fix and its own part's acceptance.
 internal fn extra_invoiceable_from(project: Project, filed: Filed, day: Day) -> Day? {
   objection = project.state_of(filed)
   closure = try objection.closure
@@ -98,21 +141,19 @@ fn check_item(project: Project, item: Item, day: Day) {
     fail Refusal.already_invoiced(item, charge.invoice)
   }
 
-  is_ready = match item {
+  invoiceable_from = match item {
     :milestone(id) => {
       milestone = project.contract.milestones.first_where(known => known.id == id)
         else fail Refusal.unknown_item(item)
-      every at, deliverable in project.contract.deliverables {
-        not milestone.deliverables.has(deliverable.id) or project.reviews[at].is_accepted_by(day)
-      }
+      milestone_progress(project, milestone, day).invoiceable_from
     }
     :extra(id) => {
       if not project.ledger.quotes.has(id) { fail Refusal.unknown_item(item) }
-      extra_invoiceable_from(project, project.find_objection(id), day) is not none
+      extra_invoiceable_from(project, project.find_objection(id), day)
     }
   }
 
-  if not is_ready { fail Refusal.not_invoiceable(item) }
+  if invoiceable_from is none { fail Refusal.not_invoiceable(item) }
 }
 
 // The rest of this file is for the claims above, and never runs.
@@ -190,4 +231,51 @@ internal spec fn is_due(project: Project, item: Item, day: Day) -> Bool {
 
 internal spec fn was_accepted_by(review: Review, part: Part, day: Day) -> Bool {
   review.acceptance_by(part, day) is some(acceptance) and acceptance.day <= day
+}
+
+// Whether the milestone pays for the deliverable at this position.
+spec fn pays_for(project: Project, milestone: Milestone, at: Int) -> Bool {
+  project.contract.deliverables.get(at) is some(deliverable)
+    and milestone.deliverables.has(deliverable.id)
+}
+
+// The milestone's deliverables, among the contract's first `count`, that aren't accepted by this
+// day.
+internal spec fn unaccepted_among(
+  project: Project,
+  milestone: Milestone,
+  day: Day,
+  count: Int,
+) -> [Id] {
+  decreases max(count, 0)
+
+  review = project.reviews.get(count - 1) else return []
+  earlier = unaccepted_among(project, milestone, day, count - 1)
+  if pays_for(project, milestone, count - 1) and review.accepted_on(day) is none {
+    earlier + [project.contract.deliverables[count - 1].id]
+  } else {
+    earlier
+  }
+}
+
+// Whether `from` is when the milestone's last deliverable was accepted, or none if any isn't yet.
+internal spec fn is_last_acceptance(
+  from: Day?,
+  project: Project,
+  milestone: Milestone,
+  day: Day,
+) -> Bool {
+  match from {
+    some(last) => (any at, review in project.reviews {
+      pays_for(project, milestone, at) and review.accepted_on(day) == last
+    })
+      and every at, review in project.reviews {
+        if pays_for(project, milestone, at) {
+          review.accepted_on(day) is some(accepted) and accepted <= last
+        }
+      }
+    none => any at, review in project.reviews {
+      pays_for(project, milestone, at) and review.accepted_on(day) is none
+    }
+  }
 }

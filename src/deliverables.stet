@@ -61,6 +61,7 @@ internal fn deliverable_status(project: Project, at: Size, day: Day) -> Delivera
   claim result.id == project.contract.deliverables[at].id
     and shows_acceptances(result, project.reviews[at], day)
   claim if has_open_objection(project.reviews[at]) { is_held_up(result) }
+  claim result.accepted_on?.day_number() == project.reviews[at].accepted_on(day)
   claim shows_review(result, project, at, day)
   claim shows_objections(result.objections, result.id, project)
   claim shows_open_round(result, project.reviews[at].schedule, day)
@@ -107,7 +108,7 @@ internal fn deliverable_status(project: Project, at: Size, day: Day) -> Delivera
     stage,
     turn: stage.turn,
     review_ends_on: date_of(review.deadline()),
-    accepted_on: date_of(accepted_on(review.parts)),
+    accepted_on: date_of(project.reviews[at].accepted_on(day)),
     rounds: rounds_of(review),
     parts,
     objections: objections_of(project, at),
@@ -133,18 +134,6 @@ fn stage_of(review: Review) -> Stage {
   } else {
     :accepted
   }
-}
-
-fn accepted_on(parts: [Part]) -> Day? {
-  claim (result is not none) == (parts.size > 0 and parts.all(part => part.acceptance is not none))
-  claim if result is some(last) {
-    (any part in parts { part.acceptance?.day == last }) and every part in parts {
-      part.acceptance is some(acceptance) and acceptance.day <= last
-    }
-  }
-
-  if parts.any(part => part.acceptance is none) { return none }
-  parts.filter_map(part => part.acceptance?.day).max()
 }
 
 fn rounds_of(review: Review) -> Rounds {

@@ -1,8 +1,8 @@
 // Where each milestone stands, for the status.
 import json { Json }
 import time { Date }
-import ./billing { Ledger, is_due, was_accepted_by }
-import ./calendar { Day, is_by }
+import ./billing { Ledger, is_due, is_last_acceptance, unaccepted_among, was_accepted_by }
+import ./calendar { Day, date_of, is_by }
 import ./contract { Amount, Id, Milestone }
 import ./deliverables { DeliverableStatus, is_all_accepted, shows_acceptances, shows_review }
 import ./project { Project }
@@ -19,35 +19,35 @@ pub data MilestoneStatus {
 
 pub MilestoneStatus is Json { writes_null = true }
 
-internal fn milestone_status(
-  milestone: Milestone,
-  deliverables: [DeliverableStatus],
-  ledger: Ledger,
-) -> MilestoneStatus {
-  proved require every deliverable in deliverables {
-    (deliverable.accepted_on is not none) == is_all_accepted(deliverable)
-  }
+internal fn milestone_status(project: Project, milestone: Milestone, day: Day) -> MilestoneStatus {
+  proved require project.contract.milestones.has(milestone)
+  claim shows_progress(result, project, milestone, day) and shows_charge(result, project.ledger)
 
-  claim (result.invoiceable_from is not none) == is_earned(milestone, deliverables)
-  claim shows_invoice(result, milestone, deliverables)
-  claim shows_charge(result, ledger)
-
-  needed = deliverables.filter(deliverable => milestone.deliverables.has(deliverable.id))
-  waiting_for =
-    needed.filter(deliverable => deliverable.accepted_on is none).map(deliverable => deliverable.id)
-  latest = needed.filter_map(deliverable => deliverable.accepted_on).max()
-  charge = ledger.charges.get(:milestone(milestone.id))
+  progress = billing.milestone_progress(project, milestone, day)
+  charge = project.ledger.charges.get(:milestone(milestone.id))
   MilestoneStatus {
     id: milestone.id,
     amount: milestone.amount,
-    invoiceable_from: if waiting_for.is_empty() { latest } else { none },
-    waiting_for,
+    invoiceable_from: date_of(progress.invoiceable_from),
+    waiting_for: progress.waiting_for,
     invoice: charge?.invoice,
     invoiced_on: charge?.date,
   }
 }
 
 // The rest of this file is for the claims above, and never runs.
+
+spec fn shows_progress(
+  shown: MilestoneStatus,
+  project: Project,
+  milestone: Milestone,
+  day: Day,
+) -> Bool {
+  shown.id == milestone.id
+    and shown.amount == milestone.amount
+    and shown.waiting_for == unaccepted_among(project, milestone, day, project.reviews.size)
+    and is_last_acceptance(shown.invoiceable_from?.day_number(), project, milestone, day)
+}
 
 // Whether the milestone has work, and every part of it is accepted.
 internal spec fn is_earned(milestone: Milestone, deliverables: [DeliverableStatus]) -> Bool {
@@ -75,6 +75,58 @@ internal spec fn shows_invoice(
 internal spec fn shows_charge(shown: MilestoneStatus, ledger: Ledger) -> Bool {
   charge = ledger.charges.get(:milestone(shown.id))
   shown.invoice == charge?.invoice and shown.invoiced_on == charge?.date
+}
+
+// A milestone agrees with the deliverables that are shown beside it.
+internal proof fn milestone_agrees(
+  shown: MilestoneStatus,
+  milestone: Milestone,
+  deliverables: [DeliverableStatus],
+  project: Project,
+  day: Day,
+) {
+  require shows_progress(shown, project, milestone, day),
+    are_dated_as_reviewed(deliverables, project, day)
+  require every deliverable in deliverables {
+    (deliverable.accepted_on is not none) == is_all_accepted(deliverable)
+  }
+
+  claim (shown.invoiceable_from is not none) == is_earned(milestone, deliverables)
+  claim shows_invoice(shown, milestone, deliverables)
+
+  unaccepted_are_shown(milestone, deliverables, project, day, deliverables.size)
+  prove deliverables[..deliverables.size] == deliverables
+}
+
+spec fn are_dated_as_reviewed(
+  deliverables: [DeliverableStatus],
+  project: Project,
+  day: Day,
+) -> Bool {
+  deliverables.size == project.reviews.size and every at, shown in deliverables {
+    shown.id == project.contract.deliverables[at].id
+      and shown.accepted_on?.day_number() == project.reviews[at].accepted_on(day)
+  }
+}
+
+proof fn unaccepted_are_shown(
+  milestone: Milestone,
+  deliverables: [DeliverableStatus],
+  project: Project,
+  day: Day,
+  count: Int,
+) {
+  require are_dated_as_reviewed(deliverables, project, day), 0 <= count <= deliverables.size
+  claim unaccepted_among(project, milestone, day, count)
+    == deliverables[..count]
+      .filter(deliverable => milestone.deliverables.has(deliverable.id))
+      .filter(work => work.accepted_on is none)
+      .map(work => work.id)
+  decreases count
+
+  if count > 0 {
+    unaccepted_are_shown(milestone, deliverables, project, day, count - 1)
+  }
 }
 
 // Whether an invoice would have been in time on just the days from the one that's shown.

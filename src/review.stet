@@ -147,9 +147,19 @@ pub fn Review.part_accepted_on(self, at: Size, day: Day) -> Day? {
   @parts[at].acceptance?.day else @silence_by(day)
 }
 
-// Whether every part will be accepted by then.
-pub fn Review.is_accepted_by(self, day: Day) -> Bool {
-  @parts.all(part => part.acceptance is not none) or @silence_by(day) is not none
+// The day of the last part's acceptance, on the same footing, if every part is accepted by then.
+pub fn Review.accepted_on(self, day: Day) -> Day? {
+  claim (result is not none)
+    == (@parts.size > 0 and every part in @parts { @acceptance_by(part, day) is not none })
+  claim if result is some(last) {
+    (any part in @parts { @acceptance_by(part, day)?.day == last }) and every part in @parts {
+      @acceptance_by(part, day) is some(acceptance) and acceptance.day <= last
+    }
+  }
+
+  by_silence = @silence_by(day)
+  if by_silence is none and @parts.any(part => part.acceptance is none) { return none }
+  @parts.filter_map(part => part.acceptance?.day else by_silence).max()
 }
 
 // The day on which silence accepts what's left, if that's no later than `day`.
@@ -238,7 +248,8 @@ fn Review.date_refusal(self, day: Day, named: Set<Size>, review_by: Day) -> Refu
   if review_by <= day { return :date_not_after_delivery }
   if @promised is some(given) and review_by < given { return :date_brought_forward(given) }
 
-  if @is_accepted_by(day) or not hands_over_new_version(@parts, :delivery(named, review_by)) {
+  if @silence_by(day) is not none
+      or not hands_over_new_version(@parts, :delivery(named, review_by)) {
     return :date_with_nothing_new
   }
 

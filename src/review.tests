@@ -16,7 +16,7 @@ fn delivered_under_silence_clause() -> Review {
   review
 }
 
-fn Review.accepted_on(self) -> List<Day?> { @parts.map(part => part.acceptance?.day) }
+fn Review.acceptance_days(self) -> List<Day?> { @parts.map(part => part.acceptance?.day) }
 
 fn Review.kinds(self, part: Size) -> List<Kind> {
   @parts[part].objections.map(objection => objection.kind)
@@ -110,7 +110,7 @@ test "an objection is closed only once" {
 test "silence accepts on the day after the period" {
   var review = delivered_under_silence_clause()
   review.advance_to(11)
-  expect review.accepted_on() == [none, none] and review.deadline() == 11
+  expect review.acceptance_days() == [none, none] and review.deadline() == 11
 
   review.advance_to(each(12, 900))
   expect review.parts.all(part => part.acceptance == Acceptance { day: 12, basis: :silence })
@@ -120,14 +120,14 @@ test "silence accepts nothing without the clause" {
   var review = new_review()
   review.record(1, :delivery(both, none))
   review.advance_to(900)
-  expect review.accepted_on() == [none, none] and review.deadline() == 11
+  expect review.acceptance_days() == [none, none] and review.deadline() == 11
 }
 
 test "silence accepts nothing after a partial delivery" {
   var review = Review.new(delivered_under_silence_clause().terms, 2)
   review.record(1, :delivery(only(0), none))
   review.advance_to(900)
-  expect review.accepted_on() == [none, none] and review.deadline() is none
+  expect review.acceptance_days() == [none, none] and review.deadline() is none
 }
 
 test "an objection on the last day stops the clock, and its fix starts a full period" {
@@ -135,16 +135,16 @@ test "an objection on the last day stops the clock, and its fix starts a full pe
   review.record(11, :objection(0, each(Ground.all)))
   review.record(100, :closure(0, 0, :fixed))
   review.advance_to(110)
-  expect review.accepted_on() == [none, none]
+  expect review.acceptance_days() == [none, none]
 
   review.advance_to(111)
-  expect review.accepted_on() == [111, 111]
+  expect review.acceptance_days() == [111, 111]
 }
 
 test "an objection on the day after the review period is too late" {
   var review = delivered_under_silence_clause()
   review.record(12, :objection(0, each(Ground.all)))
-  expect review.accepted_on() == [12, 12] and review.kinds(0) == [:after_acceptance]
+  expect review.acceptance_days() == [12, 12] and review.kinds(0) == [:after_acceptance]
 }
 
 test "an extra request doesn't stop the clock" {
@@ -153,7 +153,7 @@ test "an extra request doesn't stop the clock" {
   review.record(20, :closure(0, 0, :fixed))
   review.record(21, :objection(0, :wish))
   review.advance_to(31)
-  expect review.accepted_on() == [31, 31]
+  expect review.acceptance_days() == [31, 31]
 }
 
 test "only the client's launch accepts, and only under the live use clause" {

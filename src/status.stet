@@ -9,8 +9,8 @@ import ./deliverables {
 }
 import ./extras { ExtraStatus, extra_is_fair, is_fair_about_extra, shows_extras }
 import ./milestones {
-  MilestoneStatus, is_due_as_shown, is_earned, milestone_is_due, milestone_status, shows_charge,
-  shows_invoice,
+  MilestoneStatus, is_due_as_shown, is_earned, milestone_agrees, milestone_is_due, milestone_status,
+  shows_charge, shows_invoice,
 }
 import ./project { Project }
 import ./totals { Totals, cents_invoiced, cents_ready, totals_match, totals_of }
@@ -173,9 +173,16 @@ pub fn of(project: Project, date: Date) -> Status {
     silence_is_fair(deliverable, project, at, day)
   }
 
-  milestones = project.contract.milestones.map(
-    milestone => milestone_status(milestone, deliverables, project.ledger)
-  )
+  milestones =
+    project.contract.milestones.map(milestone => milestone_status(project, milestone, day))
+  prove every at, shown in milestones {
+    milestone = project.contract.milestones[at]
+    (shown.invoiceable_from is not none) == is_earned(milestone, deliverables)
+      and shows_invoice(shown, milestone, deliverables)
+  } by {
+    milestone_agrees(shown, project.contract.milestones[at], deliverables, project, day)
+  }
+
   quoted = extras.of(project, day)
   prove every extra in quoted {
     every at, deliverable in deliverables {
