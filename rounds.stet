@@ -31,7 +31,7 @@ pub type Amount = contract.Amount
 pub type Line = log.Line
 pub type Entry = log.Entry
 pub type Delivery = log.Delivery
-pub type Work = log.Work
+pub type Work = log.Work  // a sign-off
 pub type Objection = log.Objection
 pub type Closing = log.Closing
 pub type Launch = log.Launch

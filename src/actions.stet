@@ -197,7 +197,7 @@ spec fn allows_review_by(project: Project, at: Int, delivery: Delivery) -> Bool 
   agreed = project.contract.deliverables[at].parts
   day = delivery.date.day_number()
   review_by > day
-    and (if review.promised is some(given) { review_by >= given })
+    and (if review.review_by is some(current) { review_by >= current })
     and (any position, part in review.parts {
       includes(delivery.parts, agreed[position].id) and review.acceptance_by(part, day) is none
     })

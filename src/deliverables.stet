@@ -60,13 +60,13 @@ internal fn deliverable_status(project: Project, at: Size, day: Day) -> Delivera
   proved require at < project.reviews.size and project.today <= day
   claim result.id == project.contract.deliverables[at].id
     and shows_acceptances(result, project.reviews[at], day)
-  claim if has_open_objection(project.reviews[at]) { is_held_up(result) }
+  claim if has_open_defect_or_change_request(project.reviews[at]) { is_held_up(result) }
   claim result.accepted_on?.day_number() == project.reviews[at].accepted_on(day)
   claim shows_review(result, project, at, day)
   claim shows_objections(result.objections, result.id, project)
   claim shows_open_round(result, project.reviews[at].schedule, day)
   claim closes_as_shown(result.rounds, project.reviews[at].schedule)
-  claim if project.reviews[at].promised is some(given) { waits_for(result, given) }
+  claim if project.reviews[at].review_by is some(review_by) { waits_for(result, review_by) }
 
   var review = copy project.reviews[at]
   review.advance_to(day)
@@ -91,7 +91,8 @@ internal fn deliverable_status(project: Project, at: Size, day: Day) -> Delivera
   // Time can end the client's turn, but doesn't move their deadline.
   prove if review.deadline() is some(last) { is_deadline(last, project.reviews[at]) }
 
-  prove owes_work(project.reviews[at]) == review.parts.any(part => part.has_fixes_owed())
+  prove has_open_valid_objection(project.reviews[at])
+    == review.parts.any(part => part.has_fixes_owed())
   prove parts.any(part => part.delivered_on is none)
     == review.parts.any(part => part.delivered_on is none)
   prove parts.any(part => part.accepted_on is none)
@@ -101,7 +102,7 @@ internal fn deliverable_status(project: Project, at: Size, day: Day) -> Delivera
   prove (review.deadline() is not none)
     == (parts.any(part => part.accepted_on is none)
       and not parts.any(part => part.delivered_on is none)
-      and not owes_work(project.reviews[at]))
+      and not has_open_valid_objection(project.reviews[at]))
 
   DeliverableStatus {
     id: deliverable.id,
@@ -221,7 +222,7 @@ internal spec fn shows_review(
       part.id == agreed.parts[position].id and shows_part(part, review.parts[position], review, day)
     })
     and is_dated_by_last_part(shown)
-    and shows_turn(shown, owes_work(review), day)
+    and shows_turn(shown, has_open_valid_objection(review), day)
     and (if shown.review_ends_on is some(last) { is_deadline(last.day_number(), review) })
     and shows_rounds(shown.rounds, review.schedule.rounds.size, included)
 }
@@ -256,8 +257,8 @@ spec fn shows_turn(shown: DeliverableStatus, is_fix_owed: Bool, day: Day) -> Boo
   }
 }
 
-// This names the valid kinds itself, so that it shares no rule with the code.
-internal spec fn has_open_objection(review: Review) -> Bool {
+// This and the next name the kinds themselves, so that they share no rule with the code.
+internal spec fn has_open_defect_or_change_request(review: Review) -> Bool {
   any part in review.parts {
     any objection in part.objections {
       objection.kind is :defect | :change_request and objection.closure is none
@@ -265,8 +266,8 @@ internal spec fn has_open_objection(review: Review) -> Bool {
   }
 }
 
-spec fn owes_work(review: Review) -> Bool {
-  has_open_objection(review) or any part in review.parts {
+spec fn has_open_valid_objection(review: Review) -> Bool {
+  has_open_defect_or_change_request(review) or any part in review.parts {
     any objection in part.objections {
       objection.approved_on is not none and objection.closure is none
     }
@@ -289,10 +290,10 @@ spec fn is_deadline(day: Day, review: Review) -> Bool {
     and any part in review.parts { part.was_renewed_on(period.start) }
 }
 
-internal spec fn waits_for(shown: DeliverableStatus, given: Day) -> Bool {
-  (if shown.review_ends_on is some(last) { given <= last.day_number() })
+internal spec fn waits_for(shown: DeliverableStatus, review_by: Day) -> Bool {
+  (if shown.review_ends_on is some(last) { review_by <= last.day_number() })
     and every part in shown.parts {
-      not (part.accepted_by == :silence and is_by(part.accepted_on, given))
+      not (part.accepted_by == :silence and is_by(part.accepted_on, review_by))
     }
 }
 

@@ -9,7 +9,8 @@ const byte_order_mark = "\u{feff}"
 pub type PartIds = List<Id>
   where not it.is_empty(), "can't be empty; leave it out to mean every part"
 
-// Some parts of a deliverable, or all of them if `parts` is none.
+// A sign-off, and nothing else: it keeps this name because other programs use it. In this entry and
+// the next two, `parts` is none to mean every part.
 pub data Work { date: time.Date, deliverable: Id, parts: PartIds? = none, note: Text = "" }
 
 // `review_by` is the day by which the agency asks for an answer, on the whole deliverable.
@@ -98,7 +99,7 @@ pub Entry is Json { tag = :member("event") }
 pub fn Entry.date(self) -> time.Date {
   match self {
     :delivery(delivery) => delivery.date
-    :sign_off(work) => work.date
+    :sign_off(sign_off) => sign_off.date
     :objection(objection) => objection.date
     :fix(closing) | :withdrawal(closing) => closing.date
     :launch(launch) => launch.date
@@ -110,9 +111,9 @@ pub fn Entry.date(self) -> time.Date {
 
 // Whether this is a delivery of the part that the objection is about.
 internal spec fn Entry.delivers_part_of(self, objection: Objection) -> Bool {
-  self is :delivery(work)
-    and work.deliverable == objection.deliverable
-    and if work.parts is some(listed) { listed.has(objection.part) }
+  self is :delivery(delivery)
+    and delivery.deliverable == objection.deliverable
+    and if delivery.parts is some(listed) { listed.has(objection.part) }
 }
 
 // An entry and where it stands in the log, counting from 1.

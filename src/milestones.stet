@@ -57,7 +57,8 @@ internal spec fn is_earned(milestone: Milestone, deliverables: [DeliverableStatu
     }
 }
 
-internal spec fn shows_invoice(
+// Whether it has the agreed amount, what it waits for, and the day of its last acceptance.
+internal spec fn shows_what_is_earned(
   shown: MilestoneStatus,
   milestone: Milestone,
   deliverables: [DeliverableStatus],
@@ -65,10 +66,10 @@ internal spec fn shows_invoice(
   needed = deliverables.filter(deliverable => milestone.deliverables.has(deliverable.id))
   shown.id == milestone.id
     and shown.amount == milestone.amount
-    and shown.waiting_for == needed.filter(work => work.accepted_on is none).map(work => work.id)
+    and shown.waiting_for == needed.filter(it => it.accepted_on is none).map(it => it.id)
     and if shown.invoiceable_from is some(from) {
-      (any work in needed { work.accepted_on == from })
-        and every work in needed { work.accepted_on is some(date) and date <= from }
+      (any deliverable in needed { deliverable.accepted_on == from })
+        and every deliverable in needed { deliverable.accepted_on is some(date) and date <= from }
     }
 }
 
@@ -92,7 +93,7 @@ internal proof fn milestone_agrees(
   }
 
   claim (shown.invoiceable_from is not none) == is_earned(milestone, deliverables)
-  claim shows_invoice(shown, milestone, deliverables)
+  claim shows_what_is_earned(shown, milestone, deliverables)
 
   unaccepted_are_shown(milestone, deliverables, project, day, deliverables.size)
   prove deliverables[..deliverables.size] == deliverables
@@ -120,8 +121,8 @@ proof fn unaccepted_are_shown(
   claim unaccepted_among(project, milestone, day, count)
     == deliverables[..count]
       .filter(deliverable => milestone.deliverables.has(deliverable.id))
-      .filter(work => work.accepted_on is none)
-      .map(work => work.id)
+      .filter(it => it.accepted_on is none)
+      .map(it => it.id)
   decreases count
 
   if count > 0 {
@@ -152,7 +153,7 @@ internal proof fn milestone_is_due(
       and shows_review(deliverable, project, at, day)
   }
 
-  require project.today <= day, shows_invoice(shown, milestone, deliverables)
+  require project.today <= day, shows_what_is_earned(shown, milestone, deliverables)
   require (shown.invoiceable_from is not none) == is_earned(milestone, deliverables)
   claim is_due_as_shown(shown, project, day)
 
@@ -160,14 +161,16 @@ internal proof fn milestone_is_due(
     if other.id == shown.id { other == milestone }
   }
 
-  prove any work in deliverables { work.id == milestone.deliverables[0] }
-  prove every at, work in deliverables { is_accepted_as_shown(work, project.reviews[at], day) } by {
-    work_is_accepted(work, project, at, day)
+  prove any deliverable in deliverables { deliverable.id == milestone.deliverables[0] }
+  prove every at, deliverable in deliverables {
+    is_accepted_as_shown(deliverable, project.reviews[at], day)
+  } by {
+    deliverable_is_accepted(deliverable, project, at, day)
   }
 
   prove every earlier: Day {
-    is_by(shown.invoiceable_from, earlier) == every work in deliverables {
-      if milestone.deliverables.has(work.id) { is_by(work.accepted_on, earlier) }
+    is_by(shown.invoiceable_from, earlier) == every deliverable in deliverables {
+      if milestone.deliverables.has(deliverable.id) { is_by(deliverable.accepted_on, earlier) }
     }
   }
 }
@@ -181,7 +184,7 @@ spec fn is_accepted_as_shown(shown: DeliverableStatus, review: Review, today: Da
   }
 }
 
-proof fn work_is_accepted(shown: DeliverableStatus, project: Project, at: Size, day: Day) {
+proof fn deliverable_is_accepted(shown: DeliverableStatus, project: Project, at: Size, day: Day) {
   require project.today <= day, shows_review(shown, project, at, day)
   require (shown.accepted_on is not none) == is_all_accepted(shown)
   claim is_accepted_as_shown(shown, project.reviews[at], day)

@@ -18,7 +18,7 @@ import ./totals { Totals }
 data Countdown {
   start: Date,
   days_left: Int,
-  waits_for: Date? = none,
+  review_by: Date? = none,
   last_running: Date? = none,
   is_over: Bool = false,
   has_round: Bool = false,
@@ -27,7 +27,7 @@ data Countdown {
 fn Countdown.tick(edit self, today: Date, agreed: Contract) {
   is_day_off = agreed.holidays.has(today) or (agreed.business_days_only and today.weekday() > 5)
   if @days_left == 0 {
-    @is_over = not (@waits_for is some(given) and today <= given)
+    @is_over = not (@review_by is some(review_by) and today <= review_by)
   } else if not is_day_off {
     @days_left -= 1
   }
@@ -48,7 +48,7 @@ data Track {
   accepted: Map<Text, (Date, Basis)> = Map(),
   complaints: List<ObjectionStatus> = [],
   approved: Map<Text, Date> = Map(),
-  dates_given: List<Date> = [],
+  review_dates: List<Date> = [],
   countdowns: List<Countdown> = [],
   rounds: Size = 0,
 }
@@ -143,17 +143,17 @@ fn Track.can_quote(self, id: Str) -> Bool {
 fn Track.record(edit self, entry: Entry) -> Bool {
   var is_fresh = not @is_clients_turn()
   match entry {
-    :delivery(work) => {
-      parts = work.parts else @part_ids()
+    :delivery(delivery) => {
+      parts = delivery.parts else @part_ids()
       if parts.any(part => not @part_ids().has(part)) { return false }
       for part in parts {
         if @hand_over(part) { is_fresh = true }
       }
 
-      if work.review_by is some(given) {
-        if given <= @today or @dates_given.any(it => it > given) { return false }
+      if delivery.review_by is some(review_by) {
+        if review_by <= @today or @review_dates.any(it => it > review_by) { return false }
         if parts.all(part => @accepted.has(part)) or not @is_clients_turn() { return false }
-        @dates_given.push(given)
+        @review_dates.push(review_by)
       }
     }
     :objection(objection) => {
@@ -167,8 +167,8 @@ fn Track.record(edit self, entry: Entry) -> Bool {
       part = @complaints[at].part
       if entry is :fix(_) and @delivered.has(part) and @hand_over(part) { is_fresh = true }
     }
-    :sign_off(work) => {
-      parts = work.parts else @part_ids()
+    :sign_off(sign_off) => {
+      parts = sign_off.parts else @part_ids()
       if parts.any(part => not @delivered.has(part)) { return false }
       @accept(parts, :sign_off)
     }
@@ -192,13 +192,13 @@ fn Track.record(edit self, entry: Entry) -> Bool {
   if is_fresh and @is_clients_turn() and not @countdowns.any(it => it.start == @today) {
     has_round = @countdowns.is_empty() and @rounds > 0
     days_left = @deliverable.review_days else @contract.review_days
-    waits_for = @dates_given.max()
-    @countdowns.push(Countdown { start: @today, days_left, waits_for, has_round })
+    review_by = @review_dates.max()
+    @countdowns.push(Countdown { start: @today, days_left, review_by, has_round })
   }
 
   // Today's period waits for the date, and still counts the contract's days.
-  if entry is :delivery(work) and work.review_by is some(given) {
-    @countdowns[@countdowns.size - 1].waits_for = given
+  if entry is :delivery(delivery) and delivery.review_by is some(review_by) {
+    @countdowns[@countdowns.size - 1].review_by = review_by
   }
 
   true
@@ -315,7 +315,7 @@ fn Model.record(edit self, entry: Entry) -> Bool {
 
   at = @tracks.find_where(track => match entry {
     :delivery(delivery) => delivery.deliverable == track.deliverable.id
-    :sign_off(work) => work.deliverable == track.deliverable.id
+    :sign_off(sign_off) => sign_off.deliverable == track.deliverable.id
     :launch(launch) => launch.deliverable == track.deliverable.id
     :objection(objection) => objection.deliverable == track.deliverable.id
     :fix(closing) | :withdrawal(closing) => track.has_heard(closing.objection)
@@ -573,18 +573,18 @@ test "the runs reach every stage, kind of objection and way to accept" {
 
   // Silence accepts on the day after a date, and a date is put off.
   expect tracks.any(track => {
-    track.dates_given.last() is some(given)
-      and track.accepted.any((_, it) => it == (day_after(given), :silence))
+    track.review_dates.last() is some(review_by)
+      and track.accepted.any((_, it) => it == (day_after(review_by), :silence))
   })
 
-  expect tracks.any(track => track.dates_given is [first, second, ..] and first < second)
+  expect tracks.any(track => track.review_dates is [first, second, ..] and first < second)
 
   // Without the silence clause, a review outlasts the date that its own delivery named.
   expect tracks.any(track => {
     not track.contract.silence_is_acceptance
-      and track.countdowns.first_where(it => it.waits_for is not none) is some(first)
+      and track.countdowns.first_where(it => it.review_by is not none) is some(first)
       and first.is_over
-      and first.last_running != first.waits_for
+      and first.last_running != first.review_by
   })
 
   // Of the milestones over two deliverables, one is half earned, and one was earned on two days.
@@ -609,10 +609,10 @@ fn jumbled_log(edit rng: random.Rng, take days: List<List<Entry>>) -> Text {
   text
 }
 
-fn Model.is_first_delivery(self, work: Delivery, objection: log.Objection) -> Bool {
-  track = @tracks.first_where(it => it.deliverable.id == work.deliverable) else return false
-  objection.deliverable == work.deliverable
-    and (work.parts else track.part_ids()).has(objection.part)
+fn Model.is_first_delivery(self, delivery: Delivery, objection: log.Objection) -> Bool {
+  track = @tracks.first_where(it => it.deliverable.id == delivery.deliverable) else return false
+  objection.deliverable == delivery.deliverable
+    and (delivery.parts else track.part_ids()).has(objection.part)
     and not track.delivered.has(objection.part)
 }
 
@@ -632,14 +632,14 @@ fn Model.as_read(self, entries: [Entry]) -> List<Entry> {
   var above = List<Entry>(), so_far = copy self
   for entry in entries {
     above.push(entry)
-    :delivery(work) = entry else continue
+    :delivery(delivery) = entry else continue
     ids = above.filter_map(it => match it {
-      :objection(objection) if so_far.is_first_delivery(work, objection) => some(objection.id)
+      :objection(objection) if so_far.is_first_delivery(delivery, objection) => some(objection.id)
       else => none
     })
 
     above = above.filter(it => not is_about(it, ids)) + above.filter(it => is_about(it, ids))
-    expect so_far.record(:delivery(Delivery { ..work, review_by: none }))  // It's judged later.
+    expect so_far.record(:delivery(Delivery { ..delivery, review_by: none }))  // It's judged later.
   }
 
   above

@@ -139,9 +139,9 @@ fn first_deliveries(lines: [Line]) -> FirstDeliveries {
 fn delivered_by(line: Line) -> List<Delivered> {
   claim every delivered: Delivered { result.has(delivered) == names(line, delivered) }
 
-  :delivery(work) = line.entry else return []
-  parts = work.parts else return [Delivered { deliverable: work.deliverable }]
-  parts.map(part => Delivered { deliverable: work.deliverable, part })
+  :delivery(delivery) = line.entry else return []
+  parts = delivery.parts else return [Delivered { deliverable: delivery.deliverable }]
+  parts.map(part => Delivered { deliverable: delivery.deliverable, part })
 }
 
 // The rest of this file is for the claims above, and never runs.
@@ -154,10 +154,12 @@ internal spec fn is_delivered_in_time(objection: Objection, lines: [Line]) -> Bo
 }
 
 spec fn names(line: Line, delivered: Delivered) -> Bool {
-  line.entry is :delivery(work) and work.deliverable == delivered.deliverable and match work.parts {
-    some(listed) => delivered.part is some(part) and listed.has(part)
-    none => delivered.part is none
-  }
+  line.entry is :delivery(delivery)
+    and delivery.deliverable == delivered.deliverable
+    and match delivery.parts {
+      some(listed) => delivered.part is some(part) and listed.has(part)
+      none => delivered.part is none
+    }
 }
 
 spec fn is_delivered_at(lines: [Line], delivered: Delivered, place: Place) -> Bool {

@@ -4,7 +4,8 @@ import ./calendar { Day, Period }
 pub type Basis = sign_off | silence | live_use
 pub data Acceptance { day: Day, basis: Basis }
 
-// `is_valid` says whether an objection is valid as soon as it's raised.
+// `is_valid` only says whether an objection of this kind is valid as soon as it's raised. One of
+// any other kind becomes valid if it's approved as an extra, so the rules ask `counts_as_valid`.
 pub table Kind     | is_valid: Bool {
   defect           | true   // It cites an agreed criterion.
   change_request   | true   // It's a new wish, in an included round.
@@ -28,9 +29,9 @@ pub data Objection {
 }
 
 // Only a valid objection holds up the review, and has to be fixed.
-pub fn Objection.is_valid(self) -> Bool { @kind.is_valid or @approved_on is not none }
+pub fn Objection.counts_as_valid(self) -> Bool { @kind.is_valid or @approved_on is not none }
 
-pub fn Objection.is_owed(self) -> Bool { @is_valid() and @closure is none }
+pub fn Objection.is_owed(self) -> Bool { @counts_as_valid() and @closure is none }
 
 pub type Part {
   // When the version that's under review, or that was accepted, was handed over.
@@ -85,7 +86,7 @@ pub spec fn Part.is_dated_by(self, day: Day) -> Bool {
 // Whether the client has had this version ever since that day, with no valid objection open.
 pub spec fn Part.is_clear_since(self, day: Day) -> Bool {
   @delivered_on is some(delivered) and delivered <= day and every objection in @objections {
-    if objection.is_valid() { objection.closure is some(closure) and closure.day <= day }
+    if objection.counts_as_valid() { objection.closure is some(closure) and closure.day <= day }
   }
 }
 
@@ -103,8 +104,9 @@ pub spec fn Part.was_clear_during(self, period: Period) -> Bool {
 
 // Whether this version was handed over on that day, or a valid objection was closed on it.
 pub spec fn Part.was_renewed_on(self, day: Day) -> Bool {
-  @delivered_on == day
-    or any objection in @objections { objection.is_valid() and objection.closure?.day == day }
+  @delivered_on == day or any objection in @objections {
+    objection.counts_as_valid() and objection.closure?.day == day
+  }
 }
 
 pub fn Part.deliver(edit self, day: Day) {

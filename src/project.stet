@@ -77,7 +77,7 @@ pub type Project {
   // Nor does one take back a review date, or bring it forward.
   claim every method {
     every at, review in old @reviews {
-      if review.promised is some(given) { has_promised(@reviews[at], given) }
+      if review.review_by is some(review_by) { has_review_by_at_least(@reviews[at], review_by) }
     }
   }
 
@@ -185,10 +185,10 @@ pub fn Project.record(edit self, entry: Entry) fails Refusal {
 
   // A review date is kept for its own deliverable, until a delivery names another.
   claim every at, review in @reviews {
-    if succeeds and date_given_by(entry, @contract.deliverables[at].id) is some(review_by) {
-      review.promised == review_by and review.schedule.periods.last()?.start == @today
+    if succeeds and review_by_in(entry, @contract.deliverables[at].id) is some(review_by) {
+      review.review_by == review_by and review.schedule.periods.last()?.start == @today
     } else {
-      review.promised == (old @reviews)[at].promised
+      review.review_by == (old @reviews)[at].review_by
     }
   }
 
@@ -304,7 +304,7 @@ spec fn is_in_place(filed: Filed, contract: Contract, reviews: [Review]) -> Bool
 internal spec fn Project.subject_of(self, entry: Entry) -> Text? {
   match entry {
     :delivery(delivery) => delivery.deliverable
-    :sign_off(work) => work.deliverable
+    :sign_off(sign_off) => sign_off.deliverable
     :launch(launch) => launch.deliverable
     :objection(objection) => objection.deliverable
     :fix(closing) | :withdrawal(closing) => @objections.get(closing.objection)?.entry.deliverable
@@ -332,14 +332,14 @@ spec fn Project.leaves_part(self, entry: Entry, at: Int, position: Int, part: Pa
   }
 
   is_handed_over = match entry {
-    :delivery(work) => includes(work.parts, id)
+    :delivery(delivery) => includes(delivery.parts, id)
     :fix(closing) =>
       @objections.get(closing.objection)?.entry.part == id and was.delivered_on is not none
     else => false
   }
 
   acceptance: Acceptance? = match entry {
-    :sign_off(work) if includes(work.parts, id) => Acceptance { day, basis: :sign_off }
+    :sign_off(sign_off) if includes(sign_off.parts, id) => Acceptance { day, basis: :sign_off }
     :launch(launch)
       if includes(launch.parts, id)
         and launch.by is :client
@@ -386,14 +386,14 @@ spec fn approval_by(entry: Entry, id: Text) -> Day? {
 }
 
 // The review date that the entry names for this deliverable, if it does.
-spec fn date_given_by(entry: Entry, deliverable: Id) -> Day? {
+spec fn review_by_in(entry: Entry, deliverable: Id) -> Day? {
   :delivery(delivery) = entry else return none
   if delivery.deliverable == deliverable { delivery.review_by?.day_number() } else { none }
 }
 
 // Whether the client has been given until this day, or longer.
-spec fn has_promised(review: Review, day: Day) -> Bool {
-  review.promised is some(given) and day <= given
+spec fn has_review_by_at_least(review: Review, day: Day) -> Bool {
+  review.review_by is some(review_by) and day <= review_by
 }
 
 spec fn uses_no_round(before: [Review], after: [Review]) -> Bool {

@@ -4,8 +4,8 @@ import ./contract { Deliverable }
 import ./log { Item }
 import ./review
 
-// The cases that begin with `date_` are about a delivery's `review_by`. Other programs match on
-// them.
+// The cases that begin with `date_` are about a delivery's `review_by`, and not its own date. They
+// keep their names because other programs match on them.
 pub type Refusal =
   | out_of_order(latest: time.Date)
   | past_the_calendar
@@ -86,12 +86,12 @@ internal fn explain(refusal: review.Refusal, deliverable: Deliverable) -> Refusa
     :not_delivered(part) => :not_delivered(deliverable.id, deliverable.parts[part].id)
     :already_closed => :already_closed
     :already_approved => :already_approved
-    :date_not_after_delivery => :date_not_after_delivery
-    :date_brought_forward(given) =>
-      :date_brought_forward(deliverable.id, time.Date.from_day_number(given))
-    :date_with_nothing_new => :date_with_nothing_new
-    :date_while_undelivered(part) =>
+    :review_by_not_after_delivery => :date_not_after_delivery
+    :review_by_brought_forward(review_by) =>
+      :date_brought_forward(deliverable.id, time.Date.from_day_number(review_by))
+    :review_by_with_nothing_new => :date_with_nothing_new
+    :review_by_while_undelivered(part) =>
       :date_while_undelivered(deliverable.id, deliverable.parts[part].id)
-    :date_while_fixes_owed => :date_while_fixes_owed(deliverable.id)
+    :review_by_while_fixes_owed => :date_while_fixes_owed(deliverable.id)
   }
 }

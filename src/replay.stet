@@ -53,8 +53,8 @@ pub fn replay(take contract: Contract, lines: [Line], through: time.Date) -> Pro
 
   // Every review date that's been given by then still stands, and there's none but the log's.
   claim if succeeds {
-    result.has_dates_only_from(lines) and every line in lines {
-      if line.entry.date() <= through { result.keeps_date_of(line.entry) }
+    result.has_review_by_only_from(lines) and every line in lines {
+      if line.entry.date() <= through { result.keeps_review_by_of(line.entry) }
     }
   }
 
@@ -65,8 +65,8 @@ pub fn replay(take contract: Contract, lines: [Line], through: time.Date) -> Pro
     invariant every done in 0..at { Project.record(entry: in_order[done].entry) returned _ }
     invariant project.first_left_out is none
     invariant project.is_closed_only_by(in_order)
-    invariant project.has_dates_only_from(in_order)
-    invariant every done in 0..at { project.keeps_date_of(in_order[done].entry) }
+    invariant project.has_review_by_only_from(in_order)
+    invariant every done in 0..at { project.keeps_review_by_of(in_order[done].entry) }
     invariant every done in 0..at { project.has_received(in_order[done].entry) }
     invariant every _, filed in project.objections {
       if filed.state_in(project.reviews)?.kind == :before_delivery {
@@ -107,10 +107,10 @@ spec fn Project.has_heard(self, entry: Entry) -> Bool {
 
 // Whether the parts that the entry names are with the client, if it's a delivery.
 spec fn Project.has_received(self, entry: Entry) -> Bool {
-  :delivery(work) = entry else return true
+  :delivery(delivery) = entry else return true
   every at, deliverable in @contract.deliverables {
     every position, part in deliverable.parts {
-      if deliverable.id == work.deliverable and includes(work.parts, part.id) {
+      if deliverable.id == delivery.deliverable and includes(delivery.parts, part.id) {
         @reviews[at].parts[position].delivered_on is not none
       }
     }
@@ -125,19 +125,19 @@ spec fn Project.is_closed_only_by(self, lines: [Line]) -> Bool {
   }
 }
 
-spec fn Project.keeps_date_of(self, entry: Entry) -> Bool {
+spec fn Project.keeps_review_by_of(self, entry: Entry) -> Bool {
   every at, review in @reviews {
-    if date_given_by(entry, @contract.deliverables[at].id) is some(day) {
-      has_promised(review, day)
+    if review_by_in(entry, @contract.deliverables[at].id) is some(day) {
+      has_review_by_at_least(review, day)
     }
   }
 }
 
-spec fn Project.has_dates_only_from(self, lines: [Line]) -> Bool {
+spec fn Project.has_review_by_only_from(self, lines: [Line]) -> Bool {
   every at, review in @reviews {
-    if review.promised is some(given) {
+    if review.review_by is some(review_by) {
       any line in lines {
-        date_given_by(line.entry, @contract.deliverables[at].id) == given
+        review_by_in(line.entry, @contract.deliverables[at].id) == review_by
       }
     }
   }

@@ -33,25 +33,25 @@ pub type Refusal =
   | not_delivered(part: Size)
   | already_closed
   | already_approved
-  | date_not_after_delivery
-  | date_brought_forward(given: Day)
-  | date_with_nothing_new
-  | date_while_undelivered(part: Size)
-  | date_while_fixes_owed
+  | review_by_not_after_delivery
+  | review_by_brought_forward(review_by: Day)
+  | review_by_with_nothing_new
+  | review_by_while_undelivered(part: Size)
+  | review_by_while_fixes_owed
 
 pub type Review {
   pub readonly terms: Terms,
   pub readonly today: Day,
   pub readonly parts: List<Part>,
   pub readonly schedule: Schedule,
-  pub readonly promised: Day? = none,  // the latest review date that a delivery has named
+  pub readonly review_by: Day? = none,  // the latest review date that a delivery has named
 }
   claim @schedule.is_dated_by(@today) and every part in @parts { part.is_dated_by(@today) }
 
   // Every review period is as long as the contract says, unless a date has been named.
   claim every period in @schedule.periods {
     @terms.calendar.is_full(period, @terms.review_days)
-      or (@promised is some(given) and period.last_day <= given)
+      or (@review_by is some(review_by) and period.last_day <= review_by)
   }
 
   claim if @schedule.periods.last() is some(newest) { @ends_rightly(newest) }
@@ -62,8 +62,8 @@ pub type Review {
   }
 
   // The client never loses a day that they've been given.
-  claim if @promised is some(given) {
-    @schedule.periods.last() is some(newest) and given <= newest.last_day
+  claim if @review_by is some(review_by) {
+    @schedule.periods.last() is some(newest) and review_by <= newest.last_day
   }
 
   // Silence counts as acceptance only under the clause, and only after a full review period in
@@ -227,7 +227,7 @@ fn first_undelivered(parts: [Part], named: Set<Size>) -> Size? {
 fn Review.refusal(self, day: Day, event: Event) -> Refusal? {
   if day < @today { return :out_of_order }
   match event {
-    :delivery(named, review_by) => @date_refusal(day, named, try review_by)
+    :delivery(named, review_by) => @review_by_refusal(day, named, try review_by)
     :objection(_, _) => none
     :approval(at, position) => {
       objection = @parts[at].objections[position]
@@ -241,23 +241,25 @@ fn Review.refusal(self, day: Day, event: Event) -> Refusal? {
   }
 }
 
-// Why a delivery of these parts can't name this review date.
-fn Review.date_refusal(self, day: Day, named: Set<Size>, review_by: Day) -> Refusal? {
-  claim (result is none) == @allows_date(day, named, review_by)
+// Why a delivery of these parts can't name this review date, or none if it can.
+fn Review.review_by_refusal(self, day: Day, named: Set<Size>, review_by: Day) -> Refusal? {
+  claim (result is none) == @allows_review_by(day, named, review_by)
 
-  if review_by <= day { return :date_not_after_delivery }
-  if @promised is some(given) and review_by < given { return :date_brought_forward(given) }
+  if review_by <= day { return :review_by_not_after_delivery }
+  if @review_by is some(current) and review_by < current {
+    return :review_by_brought_forward(current)
+  }
 
   if @silence_by(day) is not none
       or not hands_over_new_version(@parts, :delivery(named, review_by)) {
-    return :date_with_nothing_new
+    return :review_by_with_nothing_new
   }
 
   for at, part in @parts {
-    if part.delivered_on is none and not named.has(at) { return :date_while_undelivered(at) }
+    if part.delivered_on is none and not named.has(at) { return :review_by_while_undelivered(at) }
   }
 
-  if @parts.any(part => part.has_fixes_owed()) { :date_while_fixes_owed } else { none }
+  if @parts.any(part => part.has_fixes_owed()) { :review_by_while_fixes_owed } else { none }
 }
 
 // Whether the part or the objection that the event points to exists.
@@ -277,11 +279,11 @@ pub fn Review.record(edit self, day: Day, event: Event) {
   // Only what can't have happened is refused.
   claim succeeds == (old self).allows(day, event)
 
-  // Only a delivery names a date, and then a review begins on its day.
+  // Only a delivery names a review date, and then a review begins on its day.
   claim if succeeds and event is :delivery(_, some(review_by)) {
-    @promised == review_by and @schedule.periods.last()?.start == day and is_with_client(@parts)
+    @review_by == review_by and @schedule.periods.last()?.start == day and is_with_client(@parts)
   } else {
-    @promised == old @promised
+    @review_by == old @review_by
   }
 
   // Only a new wish can use a round. A defect never does, and nor does a fix.
@@ -376,8 +378,8 @@ pub fn Review.record(edit self, day: Day, event: Event) {
     @parts[at].holds_up_review()
   }
 
-  // Rounds go by periods, so none is rewritten but by a date that's named on its first day, and one
-  // begins only for the client to answer in.
+  // Rounds go by periods, so none is rewritten but by a review date that's named on its first day,
+  // and one begins only for the client to answer in.
   claim @schedule.periods == old @schedule.periods
     or (is_with_client(@parts)
       and @schedule.periods.last() is some(newest)
@@ -416,7 +418,7 @@ pub fn Review.record(edit self, day: Day, event: Event) {
   match event {
     :delivery(named, review_by) => {
       deliver(edit @parts, named, day)
-      if review_by is not none { @promised = review_by }
+      if review_by is not none { @review_by = review_by }
     }
     :objection(at, ground) => {
       objection = classify(@parts[at], ground, day, edit @schedule, @terms.included_rounds)
@@ -432,7 +434,7 @@ pub fn Review.record(edit self, day: Day, event: Event) {
   }
 
   if begins_review and is_with_client(@parts) {
-    period = review_period(counted, @promised)
+    period = review_period(counted, @review_by)
     proof short_means_sooner(@terms.calendar, counted, period, @terms.review_days)
     prove every earlier in @schedule.periods {
       if @terms.calendar.is_full(earlier, @terms.review_days) {
@@ -456,9 +458,8 @@ pub fn Review.record(edit self, day: Day, event: Event) {
 }
 
 // A date can give the client more time, but never takes away a day that the contract counts.
-fn review_period(counted: Period, promised: Day?) -> Period {
-  given = promised else return counted
-  Period { ..counted, last_day: max(counted.last_day, given) }
+fn review_period(counted: Period, review_by: Day?) -> Period {
+  Period { ..counted, last_day: max(counted.last_day, review_by else return counted) }
 }
 
 // Separates defects from new wishes. A wish about a part that's under review is put in a round.
@@ -555,11 +556,11 @@ pub spec fn Review.acceptance_by(self, part: Part, day: Day) -> Acceptance? {
 // Whether the newest period ends on the later of the latest date and a full count.
 pub spec fn Review.ends_rightly(self, period: Period) -> Bool {
   is_full = @terms.calendar.is_full(period, @terms.review_days)
-  given = @promised else return is_full
-  if period.last_day == given {
+  review_by = @review_by else return is_full
+  if period.last_day == review_by {
     not @terms.calendar.is_short(period, @terms.review_days)
   } else {
-    is_full and period.last_day > given
+    is_full and period.last_day > review_by
   }
 }
 
@@ -568,13 +569,13 @@ pub spec fn Review.allows(self, day: Day, event: Event) -> Bool {
   day >= @today
     and @terms.calendar.has_room(day, @terms.review_days)
     and is_possible(@parts, event)
-    and if event is :delivery(named, some(review_by)) { @allows_date(day, named, review_by) }
+    and if event is :delivery(named, some(review_by)) { @allows_review_by(day, named, review_by) }
 }
 
-// Whether a delivery of these parts may name this date.
-spec fn Review.allows_date(self, day: Day, named: Set<Size>, review_by: Day) -> Bool {
+// Whether a delivery of these parts may name this review date.
+spec fn Review.allows_review_by(self, day: Day, named: Set<Size>, review_by: Day) -> Bool {
   review_by > day
-    and (if @promised is some(given) { review_by >= given })
+    and (if @review_by is some(current) { review_by >= current })
     and (any at, part in @parts { named.has(at) and @acceptance_by(part, day) is none })
     and every at, part in @parts {
       (named.has(at) or part.delivered_on is not none) and not part.has_fixes_owed()

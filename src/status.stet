@@ -3,14 +3,14 @@ import json { Json }
 import time { Date }
 import ./calendar { is_by }
 import ./deliverables {
-  DeliverableStatus, closes_as_shown, deliverable_status, has_open_objection, is_fair_about_silence,
-  is_held_up, shows_acceptances, shows_objections, shows_open_round, shows_review, silence_is_fair,
-  waits_for,
+  DeliverableStatus, closes_as_shown, deliverable_status, has_open_defect_or_change_request,
+  is_fair_about_silence, is_held_up, shows_acceptances, shows_objections, shows_open_round,
+  shows_review, silence_is_fair, waits_for,
 }
 import ./extras { ExtraStatus, extra_is_fair, is_fair_about_extra, shows_extras }
 import ./milestones {
   MilestoneStatus, is_due_as_shown, is_earned, milestone_agrees, milestone_is_due, milestone_status,
-  shows_charge, shows_invoice,
+  shows_charge, shows_what_is_earned,
 }
 import ./project { Project }
 import ./totals { Totals, cents_invoiced, cents_ready, totals_match, totals_of }
@@ -89,7 +89,7 @@ pub fn of(project: Project, date: Date) -> Status {
   // While a defect or a change request is open, it's the agency's turn and silence accepts nothing.
   claim if succeeds {
     every at, deliverable in result.deliverables {
-      if has_open_objection(project.reviews[at]) { is_held_up(deliverable) }
+      if has_open_defect_or_change_request(project.reviews[at]) { is_held_up(deliverable) }
     }
   }
 
@@ -100,10 +100,10 @@ pub fn of(project: Project, date: Date) -> Status {
     }
   }
 
-  // Nor that silence accepted it by a date that they were given, or that they have less time.
+  // Nor that silence accepted it by their review date, or that they have less time.
   claim if succeeds {
     every at, deliverable in result.deliverables {
-      if project.reviews[at].promised is some(given) { waits_for(deliverable, given) }
+      if project.reviews[at].review_by is some(review_by) { waits_for(deliverable, review_by) }
     }
   }
 
@@ -119,7 +119,7 @@ pub fn of(project: Project, date: Date) -> Status {
   // It's for the agreed amount, from the day that the last of its work was accepted.
   claim if succeeds {
     every at, milestone in project.contract.milestones {
-      shows_invoice(result.milestones[at], milestone, result.deliverables)
+      shows_what_is_earned(result.milestones[at], milestone, result.deliverables)
     }
   }
 
@@ -178,7 +178,7 @@ pub fn of(project: Project, date: Date) -> Status {
   prove every at, shown in milestones {
     milestone = project.contract.milestones[at]
     (shown.invoiceable_from is not none) == is_earned(milestone, deliverables)
-      and shows_invoice(shown, milestone, deliverables)
+      and shows_what_is_earned(shown, milestone, deliverables)
   } by {
     milestone_agrees(shown, project.contract.milestones[at], deliverables, project, day)
   }
