@@ -16,19 +16,15 @@ pub fn date_of(day: Day?) -> time.Date? {
   time.Date.from_day_number(try day)
 }
 
-internal spec fn is_before(first: time.Date?, second: time.Date?) -> Bool {
-  first is some(earlier) and second is some(later) and earlier.day_number() < later.day_number()
-}
-
-internal spec fn is_by(date: time.Date?, limit: Day) -> Bool {
-  date is some(earlier) and earlier.day_number() <= limit
-}
-
 // Holidays never count. Saturdays and Sundays count unless only business days do.
 pub data Calendar { business_days_only: Bool = false, holidays: Set<Day> = Set() }
 
 // The work was handed over on `start`, which doesn't count. The client has all of `last_day`.
 pub data Period { start: Day, last_day: Day } where start < last_day
+
+internal fn Period.extended_to(self, day: Day?) -> Period {
+  if day is some(later) and later > @last_day { Period { ..self, last_day: later } } else { self }
+}
 
 fn Calendar.counts(self, day: Day) -> Bool {
   // Day 0 was a Thursday, so days 2 and 3 were a weekend.
@@ -36,6 +32,36 @@ fn Calendar.counts(self, day: Day) -> Bool {
 
   is_weekend = time.Date.from_day_number(day).weekday() >= 6
   not @holidays.has(day) and not (@business_days_only and is_weekend)
+}
+
+// Returns none if the period would run past the year 9999.
+pub fn Calendar.period_from(self, start: Day, days: ReviewDays) -> Period? {
+  claim match result {
+    some(period) => period.start == start and @is_full(period, days)
+    none => @days_counted(start, final_day) < days
+  }
+
+  claim (result is not none) == @has_room(start, days)
+
+  var day = start, counted = 0
+  while day < final_day {
+    day += 1
+    if @counts(day) { counted += 1 }
+    if counted == days { return Period { start, last_day: day } }
+  }
+
+  none
+}
+
+// The rest of this file is for the claims above, and never runs.
+
+// This and the next are false if a date is missing.
+internal spec fn is_before(first: time.Date?, second: time.Date?) -> Bool {
+  first is some(earlier) and second is some(later) and earlier.day_number() < later.day_number()
+}
+
+internal spec fn is_by(date: time.Date?, limit: Day) -> Bool {
+  date is some(earlier) and earlier.day_number() <= limit
 }
 
 // How many days count after `start`, up to and including `end`.
@@ -62,33 +88,34 @@ pub spec fn Calendar.has_room(self, start: Day, days: Int) -> Bool {
   @days_counted(start, final_day) >= days
 }
 
-// Returns none if the period would run past the year 9999.
-pub fn Calendar.period_from(self, start: Day, days: ReviewDays) -> Period? {
-  claim match result {
-    some(period) => period.start == start and @is_full(period, days)
-    none => @days_counted(start, final_day) < days
+// A period from the same day is short just if it ends sooner, and no earlier full one ends later.
+pub proof fn compare_with_full_period(calendar: Calendar, full: Period, days: Int) {
+  require calendar.is_full(full, days)
+  claim every other: Period {
+    if other.start == full.start {
+      calendar.is_short(other, days) == (other.last_day < full.last_day)
+    }
+  } by {
+    short_means_sooner(calendar, full, other, days)
   }
 
-  claim (result is not none) == @has_room(start, days)
-
-  var day = start, counted = 0
-  while day < final_day {
-    day += 1
-    if @counts(day) { counted += 1 }
-    if counted == days { return Period { start, last_day: day } }
+  claim every earlier: Period {
+    if calendar.is_full(earlier, days) and earlier.start <= full.start {
+      earlier.last_day <= full.last_day
+    }
+  } by {
+    later_start_never_ends_sooner(calendar, earlier, full, days)
   }
-
-  none
 }
 
-pub proof fn later_start_never_ends_sooner(calendar: Calendar, a: Period, b: Period, days: Int) {
+proof fn later_start_never_ends_sooner(calendar: Calendar, a: Period, b: Period, days: Int) {
   require calendar.is_full(a, days), calendar.is_full(b, days), a.start <= b.start
   claim a.last_day <= b.last_day
 
   if b.last_day < a.last_day { counts_add_up(calendar, a.start, b.last_day, a.last_day) }
 }
 
-pub proof fn short_means_sooner(calendar: Calendar, full: Period, other: Period, days: Int) {
+proof fn short_means_sooner(calendar: Calendar, full: Period, other: Period, days: Int) {
   require calendar.is_full(full, days), other.start == full.start
   claim calendar.is_short(other, days) == (other.last_day < full.last_day)
 

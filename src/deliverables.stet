@@ -285,7 +285,8 @@ internal spec fn is_held_up(deliverable: DeliverableStatus) -> Bool {
 spec fn is_deadline(day: Day, review: Review) -> Bool {
   review.schedule.periods.last() is some(period)
     and period.last_day == day
-    and review.ends_rightly(period)
+    and review.has_right_length(period)
+    and (if review.review_by is some(review_by) { review_by <= day })
     and (every part in review.parts { part.is_clear_since(period.start) })
     and any part in review.parts { part.was_renewed_on(period.start) }
 }

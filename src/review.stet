@@ -1,7 +1,5 @@
 // Takes one deliverable through delivery, review and acceptance. Parts are known by position.
-import ./calendar {
-  Calendar, Day, Period, ReviewDays, first_day, later_start_never_ends_sooner, short_means_sooner,
-}
+import ./calendar { Calendar, Day, Period, ReviewDays, compare_with_full_period, first_day }
 import ./part { Acceptance, Basis, Closure, Objection, Outcome, Part }
 import ./schedule { Schedule }
 
@@ -48,18 +46,8 @@ pub type Review {
 }
   claim @schedule.is_dated_by(@today) and every part in @parts { part.is_dated_by(@today) }
 
-  // Every review period is as long as the contract says, unless a date has been named.
-  claim every period in @schedule.periods {
-    @terms.calendar.is_full(period, @terms.review_days)
-      or (@review_by is some(review_by) and period.last_day <= review_by)
-  }
-
-  claim if @schedule.periods.last() is some(newest) { @ends_rightly(newest) }
-
-  // No date makes a period shorter than that, with or without the silence clause.
-  claim every period in @schedule.periods {
-    not @terms.calendar.is_short(period, @terms.review_days)
-  }
+  // A period has the contract's full count of days, and runs on only as far as the review date.
+  claim every period in @schedule.periods { @has_right_length(period) }
 
   // The client never loses a day that they've been given.
   claim if @review_by is some(review_by) {
@@ -434,32 +422,11 @@ pub fn Review.record(edit self, day: Day, event: Event) {
   }
 
   if begins_review and is_with_client(@parts) {
-    period = review_period(counted, @review_by)
-    proof short_means_sooner(@terms.calendar, counted, period, @terms.review_days)
-    prove every earlier in @schedule.periods {
-      if @terms.calendar.is_full(earlier, @terms.review_days) {
-        earlier.last_day <= counted.last_day
-      }
-    } by {
-      later_start_never_ends_sooner(@terms.calendar, earlier, counted, @terms.review_days)
-    }
+    proof compare_with_full_period(@terms.calendar, counted, @terms.review_days)
 
-    prove every same_day in @schedule.periods {
-      if same_day.start == day {
-        @terms.calendar.is_short(same_day, @terms.review_days)
-          == (same_day.last_day < counted.last_day)
-      }
-    } by {
-      short_means_sooner(@terms.calendar, counted, same_day, @terms.review_days)
-    }
-
-    @schedule.begin_period(period)
+    // A review date can give the client more time, but never takes away a day that's counted.
+    @schedule.begin_period(counted.extended_to(@review_by))
   }
-}
-
-// A date can give the client more time, but never takes away a day that the contract counts.
-fn review_period(counted: Period, review_by: Day?) -> Period {
-  Period { ..counted, last_day: max(counted.last_day, review_by else return counted) }
 }
 
 // Separates defects from new wishes. A wish about a part that's under review is put in a round.
@@ -553,14 +520,12 @@ pub spec fn Review.acceptance_by(self, part: Part, day: Day) -> Acceptance? {
   }
 }
 
-// Whether the newest period ends on the later of the latest date and a full count.
-pub spec fn Review.ends_rightly(self, period: Period) -> Bool {
-  is_full = @terms.calendar.is_full(period, @terms.review_days)
-  review_by = @review_by else return is_full
-  if period.last_day == review_by {
+// Whether the period has at least the contract's days, and has more only up to the review date.
+pub spec fn Review.has_right_length(self, period: Period) -> Bool {
+  if @review_by is some(review_by) and period.last_day <= review_by {
     not @terms.calendar.is_short(period, @terms.review_days)
   } else {
-    is_full and period.last_day > review_by
+    @terms.calendar.is_full(period, @terms.review_days)
   }
 }
 
