@@ -146,14 +146,14 @@ fn parse_entry(text: [u8]) -> Entry {
   entry = json.decode_strict<Entry>(text)
   if entry is :quote(_) { check_places(json.parse(text).at("amount")) }
 
-  // The decoder takes a null for a missing field, so a blank in an export would mean every part.
-  if text.contains("null") {
-    written = json.parse(text)
-    parts = written.at("parts")
-    if parts.value() is :null {
-      fail parts.error("can't be null; leave it out to mean every part")
-    }
-  }
-
+  // This search only saves parsing every line twice. JSON has no other way to write a null.
+  if text.contains("null") { check_parts(json.parse(text).at("parts")) }
   entry
+}
+
+// The decoder takes a null for a missing field, so a blank in an export would mean every part.
+fn check_parts(parts: json.Node) {
+  if parts.value() is :null {
+    fail parts.error("can't be null; leave it out to mean every part")
+  }
 }

@@ -110,7 +110,12 @@ fn moves_of(lines: [Line], firsts: FirstDeliveries) -> Moves {
 fn first_delivery_on_its_day(objection: Objection, firsts: FirstDeliveries) -> Size? {
   whole = firsts.get(Delivered { deliverable: objection.deliverable })
   named = firsts.get(Delivered { deliverable: objection.deliverable, part: objection.part })
-  first = min(try (whole else named), try (named else whole))
+  first = match (whole, named) {
+    (some(one), some(other)) => min(one, other)
+    (some(only), none) | (none, some(only)) => only
+    (none, none) => return none
+  }
+
   if first.day == objection.date.day_number() { first.position } else { none }
 }
 

@@ -212,11 +212,12 @@ fn first_undelivered(parts: [Part], named: Set<Size>) -> Size? {
   none
 }
 
+// Why the event can't have happened, or none if it can.
 fn Review.refusal(self, day: Day, event: Event) -> Refusal? {
   if day < @today { return :out_of_order }
   match event {
-    :delivery(named, review_by) => @review_by_refusal(day, named, try review_by)
-    :objection(_, _) => none
+    :delivery(named, some(review_by)) => @review_by_refusal(day, named, review_by)
+    :delivery(_, none) | :objection(_, _) => none
     :approval(at, position) => {
       objection = @parts[at].objections[position]
       if objection.closure is not none { return :already_closed }
@@ -225,7 +226,9 @@ fn Review.refusal(self, day: Day, event: Event) -> Refusal? {
     :closure(at, position, _) => {
       if @parts[at].objections[position].closure is none { none } else { :already_closed }
     }
-    :sign_off(named) | :launch(named, _) => :not_delivered(try first_undelivered(@parts, named))
+    :sign_off(named) | :launch(named, _) => {
+      if first_undelivered(@parts, named) is some(at) { :not_delivered(at) } else { none }
+    }
   }
 }
 
