@@ -4,7 +4,7 @@ import ./billing { allows_invoice, allows_quote }
 import ./calendar { Day }
 import ./contract { Contract, Deliverable, Id }
 import ./criteria
-import ./log { Delivery, Entry, Invoice, Launch, Objection, PartIds, Quote, Work }
+import ./log { Delivery, Entry, Invoice, Objection, PartIds, Quote }
 import ./part { Outcome }
 import ./project { Project, ground_in, includes }
 import ./refusal { Refusal }
@@ -129,29 +129,11 @@ fn find_parts(contract: Contract, deliverable_id: Str, part_ids: PartIds?) -> (S
 internal spec fn allows(project: Project, entry: Entry) -> Bool {
   day = entry.date().day_number()
   day >= project.today and match entry {
-    :delivery(delivery) => any at, deliverable in project.contract.deliverables {
-      deliverable.id == delivery.deliverable
-        and has_room(project, at, day)
-        and has_parts(deliverable, delivery.parts)
-        and allows_review_by(project, at, delivery)
-    }
-    :sign_off(Work { deliverable: id, parts, .. })
-      | :launch(Launch {
-        deliverable: id,
-        parts,
-        ..,
-      }) => any at, deliverable in project.contract.deliverables {
-        deliverable.id == id
-          and has_room(project, at, day)
-          and has_parts(deliverable, parts)
-          and are_delivered(project, at, parts)
-      }
-    :objection(objection) => any at, deliverable in project.contract.deliverables {
-      deliverable.id == objection.deliverable
-        and has_room(project, at, day)
-        and not project.objections.has(objection.id)
-        and has_part_and_criterion(deliverable, objection)
-    }
+    :delivery(delivery) => allows_delivery(project, delivery, day)
+    :sign_off(sign_off) =>
+      allows_sign_off_or_launch(project, sign_off.deliverable, sign_off.parts, day)
+    :launch(launch) => allows_sign_off_or_launch(project, launch.deliverable, launch.parts, day)
+    :objection(objection) => allows_objection(project, objection, day)
     :fix(closing) | :withdrawal(closing) => project.objections.get(closing.objection) is some(filed)
       and has_room(project, filed.deliverable, day)
       and filed.state_in(project.reviews)?.closure is none
@@ -162,6 +144,33 @@ internal spec fn allows(project: Project, entry: Entry) -> Bool {
     :quote(quote) => allows_quote(project, quote)
     :invoice(invoice) => allows_invoice(project, invoice)
   }
+}
+
+spec fn allows_delivery(project: Project, delivery: Delivery, day: Day) -> Bool {
+  any at, deliverable in project.contract.deliverables {
+    deliverable.id == delivery.deliverable
+      and has_room(project, at, day)
+      and has_parts(deliverable, delivery.parts)
+      and allows_review_by(project, at, delivery)
+  }
+}
+
+spec fn allows_sign_off_or_launch(project: Project, id: Id, parts: PartIds?, day: Day) -> Bool {
+  any at, deliverable in project.contract.deliverables {
+    deliverable.id == id
+      and has_room(project, at, day)
+      and has_parts(deliverable, parts)
+      and are_delivered(project, at, parts)
+  }
+}
+
+spec fn allows_objection(project: Project, objection: Objection, day: Day) -> Bool {
+  not project.objections.has(objection.id)
+    and any at, deliverable in project.contract.deliverables {
+      deliverable.id == objection.deliverable
+        and has_room(project, at, day)
+        and has_part_and_criterion(deliverable, objection)
+    }
 }
 
 // Whether this deliverable's review period, if it began on this day, would end by the year 9999.

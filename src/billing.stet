@@ -8,39 +8,6 @@ import ./project { Filed, Project }
 import ./refusal { Refusal }
 import ./review { Review }
 
-// The invoice that an item is on.
-internal data Charge { invoice: Id, date: Date }
-
-internal type Ledger {
-  // Each extra's latest quote, by its objection's id, in the order of their first quotes.
-  internal readonly quotes: Map<Id, Quote> = Map(),
-  internal readonly invoice_ids: Set<Id> = Set(),
-  internal readonly charges: Map<Item, Charge> = Map(),
-}
-
-internal fn Ledger.new() -> Ledger { Ledger {} }
-
-internal fn Ledger.add_quote(edit self, quote: Quote) {
-  claim @is_after_quote(old self, quote)
-
-  @quotes[quote.objection] = quote
-}
-
-internal fn Ledger.add_invoice(edit self, invoice: Invoice) {
-  claim @is_after_invoice(old self, invoice)
-
-  @invoice_ids.add(invoice.id)
-  items = invoice.items()
-  charge = Charge { invoice: invoice.id, date: invoice.date }
-  for at, item in items {
-    invariant every other: Item {
-      @charges.get(other) == if items[..at].has(other) { charge } else { (old @charges).get(other) }
-    }
-
-    @charges[item] = charge
-  }
-}
-
 // `waiting_for` has the deliverables that aren't accepted yet, in the contract's order.
 internal data Progress { waiting_for: List<Id>, invoiceable_from: Day? }
 
@@ -126,6 +93,11 @@ internal fn check_invoice(project: Project, invoice: Invoice) {
       every earlier in 0..later { items[earlier] != items[later] }
     }
 
+    // This keeps the proof within the ordinary search.
+    invariant every done in 0..at {
+      not project.ledger.charges.has(items[done]) and is_due(project, items[done], day)
+    }
+
     if seen.has(item) { fail Refusal.repeated_item(item) }
     check_item(project, item, day)
     seen.add(item)
@@ -154,6 +126,39 @@ fn check_item(project: Project, item: Item, day: Day) {
   }
 
   if invoiceable_from is none { fail Refusal.not_invoiceable(item) }
+}
+
+// The invoice that an item is on.
+internal data Charge { invoice: Id, date: Date }
+
+internal type Ledger {
+  // Each extra's latest quote, by its objection's id, in the order of their first quotes.
+  internal readonly quotes: Map<Id, Quote> = Map(),
+  internal readonly invoice_ids: Set<Id> = Set(),
+  internal readonly charges: Map<Item, Charge> = Map(),
+}
+
+internal fn Ledger.new() -> Ledger { Ledger {} }
+
+internal fn Ledger.add_quote(edit self, quote: Quote) {
+  claim @is_after_quote(old self, quote)
+
+  @quotes[quote.objection] = quote
+}
+
+internal fn Ledger.add_invoice(edit self, invoice: Invoice) {
+  claim @is_after_invoice(old self, invoice)
+
+  @invoice_ids.add(invoice.id)
+  items = invoice.items()
+  charge = Charge { invoice: invoice.id, date: invoice.date }
+  for at, item in items {
+    invariant every other: Item {
+      @charges.get(other) == if items[..at].has(other) { charge } else { (old @charges).get(other) }
+    }
+
+    @charges[item] = charge
+  }
 }
 
 // The rest of this file is for the claims above, and never runs.

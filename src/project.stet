@@ -251,6 +251,13 @@ pub fn Project.record(edit self, entry: Entry) fails Refusal {
         fail explain(refusal, @contract.deliverables[at])
       }
 
+      // This keeps the proof within the ordinary search.
+      prove every position, part in @reviews[at].parts {
+        (old self).leaves_part(entry, at, position, part)
+      } by {
+        cases event
+      }
+
       if entry is :objection(objection) and event is :objection(part, _) {
         position = @reviews[at].parts[part].objections.size - 1
         prove every other, review in @reviews {

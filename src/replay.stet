@@ -95,6 +95,9 @@ pub fn replay(take contract: Contract, lines: [Line], through: time.Date) -> Pro
     }
   }
 
+  // These keep the proof within the ordinary search.
+  prove project.is_closed_only_by(in_order)
+  prove every line in in_order { lines.has(line) }
   project
 }
 
