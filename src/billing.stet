@@ -17,9 +17,7 @@ internal fn milestone_progress(project: Project, milestone: Milestone, day: Day)
   claim result.waiting_for == unaccepted_among(project, milestone, day, project.reviews.size)
   claim is_last_acceptance(result.invoiceable_from, project, milestone, day)
 
-  prove any at in 0..project.reviews.size { pays_for(project, milestone, at) } by {
-    prove project.contract.deliverables.any(known => known.id == milestone.deliverables[0])
-  }
+  prove any at in 0..project.reviews.size { pays_for(project, milestone, at) }
 
   var waiting_for = List<Id>(), latest: Day? = none
   for at, deliverable in project.contract.deliverables {

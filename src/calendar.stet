@@ -103,16 +103,7 @@ pub proof fn compare_with_full_period(calendar: Calendar, full: Period, days: In
     if calendar.is_full(earlier, days) and earlier.start <= full.start {
       earlier.last_day <= full.last_day
     }
-  } by {
-    later_start_never_ends_sooner(calendar, earlier, full, days)
   }
-}
-
-proof fn later_start_never_ends_sooner(calendar: Calendar, a: Period, b: Period, days: Int) {
-  require calendar.is_full(a, days), calendar.is_full(b, days), a.start <= b.start
-  claim a.last_day <= b.last_day
-
-  if b.last_day < a.last_day { counts_add_up(calendar, a.start, b.last_day, a.last_day) }
 }
 
 proof fn short_means_sooner(calendar: Calendar, full: Period, other: Period, days: Int) {
