@@ -1,38 +1,149 @@
 # Client Acceptance Rounds
 
-A library, with a small command, that reads an app agency's contract and project log. It says what
-the client has accepted, how many included revision rounds they've used, whose turn it is, and which
-milestones and extra work can be invoiced or have been.
+An app agency's projects drag on when nobody agrees about what has been signed off. This library, and its
+small command, read the contract and the project's log. They say what the client has accepted, how many of
+the included revision rounds have been used, whose turn it is, and what can be invoiced.
 
-    stet build
-    tmp/main example/contract.json example/log.jsonl --on 2027-04-07
+## Run it
+The example is a ferry company's app, with a [contract](example/contract.json) and a
+[log](example/log.jsonl) of 15 entries. From this folder, build the command and ask where the project stood
+on April 7:
 
-That prints [example/report.txt](example/report.txt). Without `--on`, it reports on today, and
-`--json` prints the status as JSON. It exits with 1 for a mistake in a file or a total that's too large
-to hold, with 2 for a wrong option or a file that can't be read, and with 3 if output was lost. A closed
-pipe ends it quietly, with 141.
+```sh
+stet build
+tmp/main example/contract.json example/log.jsonl --on 2027-04-07
+```
+
+The second line prints this report:
+
+```text
+Harbor Ferries app, on 2027-04-07
+
+design: accepted on 2027-03-17
+  Included rounds used: 1 of 1, and 1 extra
+  Parts
+    screens  accepted on 2027-03-17 by silence
+  Objections
+    H-1  screens  defect (D1)              fixed on 2027-03-09      Gray on white
+    H-2  screens  change request, round 1  fixed on 2027-03-09      Bigger logo
+    H-3  screens  change request, round 1  withdrawn on 2027-03-08  Rounder buttons
+    H-4  screens  extra request, round 2   to be quoted             A dark mode
+
+app: the client's turn, to review by 2027-04-20
+  Included rounds used: 0 of 2
+  Parts
+    timetable  accepted on 2027-03-23 by live use
+    tickets    delivered on 2027-04-06
+  Objections
+    H-5  timetable  raised after acceptance  noted                Show the weather
+    H-6  tickets    defect (K1)              fixed on 2027-04-06  Takes a minute
+
+admin: accepted on 2027-04-02
+  Included rounds used: 0 of 2
+  Parts
+    refunds  accepted on 2027-04-02 by sign-off
+
+Milestones
+  design   EUR 8,000.00   can be invoiced from 2027-03-17
+  release  EUR 24,500.50  waiting for app
+
+Ready to invoice: EUR 8,000.00. Invoiced: EUR 0.00.
+```
+
+Without `--on`, the command reports on today, and with `--json` it prints the same status as JSON. It exits
+with 1 for a mistake in a file or a total that's too large to hold, with 2 for a wrong option or a file that
+can't be read, and with 3 if output was lost. A closed pipe ends it quietly, with 141.
+
+## How a project goes
+The agency hands over *deliverables*, each of which has one or more *parts*. When all of a deliverable's
+parts are delivered, the client has a *review period* in which to answer. An answer on its last day is in time.
+
+The client may raise an *objection* to a part. What it costs depends on its kind:
+- A *defect* cites one of the part's agreed criteria, as H-1 does above. The agency fixes it for free.
+- A *change request* cites no criterion. The requests of one review period share one revision *round*, as
+  H-2 and H-3 do.
+- An *extra request*, such as H-4, is one that comes after the included rounds are used up.
+- An objection that's raised before its part's delivery (an *early* one), or after its acceptance as H-5 was,
+  is only noted. It uses no round, and is never a defect, even if it cites a criterion.
+
+The agency may quote a price for work that the contract doesn't cover, which makes it an *extra*.
+
+A **valid objection** is a defect, a change request in an included round, or an extra that the client has
+approved. It's open until the agency fixes it or the client withdraws it. While one is open, even on a part
+that has since been accepted, it's the agency's turn and the whole deliverable's review waits. A review period
+begins afresh when the last one is closed, and with each new version, if every part is delivered and any is
+left to accept.
+
+A part is accepted when the client signs it off. If the contract says so, it's also accepted when the client
+launches it, or stays silent for a whole review period. A deliverable is accepted on the day that its last
+part is, and a *milestone* can be invoiced from the day that its last deliverable is.
+
+[NOTES.md](NOTES.md) has the finer rules, which you should compare with your own contract.
+
+## What's proved
+Stet proves these for every contract and log. The proofs begin with files that have been read, and end at the
+status from which the report and the JSON are written. They don't rule out a panic.
+
+The three promises in [SPEC.md](SPEC.md) come first:
+1. **Fixing a failure against agreed criteria never uses a revision round.** No fix uses one, and nor does an
+   objection that gives a criterion.
+2. **The change requests of one review period use one round.** A request about a part under review joins the
+   open round, or else begins exactly one. A new round begins only when the last one's period is over, and two
+   never begin within one period, counting from the day after it begins. A quick fix makes periods overlap,
+   though, and then the later period's requests can show in both the round that was still open and the next.
+3. **Silence counts as acceptance only after a complete delivery and a full review period with no valid
+   objection open,** and only under the contract's clause. Then it always does, on the day after.
+
+These are proved too:
+- Apart from silence, only a sign-off or the client's launch under its clause accepts a part. Nothing is
+  accepted before it's delivered, and no entry reopens or redates what has been accepted.
+- While a valid objection is open, it's the agency's turn. No review has fewer than the contract's days, and
+  silence accepts nothing on or before a review date that the agency has named.
+- A milestone can be invoiced exactly when all of its work is accepted, and an extra exactly when it's approved
+  and fixed and its part is accepted. Nothing is invoiced twice or early, and the totals are exact.
+- No entry changes an approved price. A defect, or a request in an included round, never has one.
+- An entry that's been read is refused exactly when this page or NOTES.md says, and then it changes nothing.
+- A replay that succeeds has recorded every entry up to its day, and none that isn't in the log. A status never
+  overlooks an entry of that log that's dated on or before its day.
+- The status shows each part, objection, milestone and extra once, as it was recorded, with the right turn,
+  deadline and count of rounds.
+
+`stet prove --list-claims` lists the claims themselves.
+
+## What's only tested
+- Tests cover reading the two files, which includes refusing an unknown field, a null `parts` or an amount such
+  as 8.000. Blank ids and numbers that are out of range are checked at run time, as they're read.
+- They check that a replay succeeds whenever the files have no mistake, that it records each line just once, and
+  just where it reads each of a day's lines. They also check the order in which objections and extras are listed.
+- They cover the reason that's given for a refusal, the report's wording, the JSON and the command.
+
+The tests compare random projects with a separate day-by-day model, on every field of the status. They also run
+logs of 100,000 entries through the command.
 
 ## The contract
-A JSON object, like [example/contract.json](example/contract.json).
+The contract is a JSON object with these fields.
 
 | Field | Meaning |
 |-|-|
-| `project`, `currency` | Shown in the report. |
-| `review_days` | The length of a review period. The day of delivery doesn't count. |
-| `business_days_only`, `holidays` | Optional. Days that don't count: Saturdays and Sundays, and a list of dates. |
-| `included_rounds` | The revision rounds that each deliverable includes. |
+| `project`, `currency` | These are shown in the report. |
+| `review_days` | This is the length of a review period. The day of delivery doesn't count. |
+| `business_days_only`, `holidays` | Optional. Saturdays and Sundays don't count under the first, and nor do the dates that the second lists. |
+| `included_rounds` | Each deliverable includes this many revision rounds. |
 | `silence_is_acceptance` | Optional. Work is accepted on the day after its review period ends. |
 | `live_use_is_acceptance` | Optional. A part is accepted when the client launches it. |
 | `deliverables` | Each has an `id` and `parts`, and may have its own `review_days` and `included_rounds`. A part has an `id`, and `criteria` by their ids. |
 | `milestones` | Optional. Each has an `id`, an `amount` and the `deliverables` that it pays for. |
 
+A contract is refused if it repeats an id or names an unknown one, though two parts may share a criterion's
+id, and two deliverables a part's. Every deliverable needs a part, and every milestone a deliverable, so a
+deposit isn't a milestone.
+
 An amount, here or in a quote, is refused if it's written with more than two digits after its point, even
 zeros. So write eight thousand as 8000, and not as 8.000.
 
 ## The log
-One JSON object on each line, like [example/log.jsonl](example/log.jsonl). Each has a `date` and an
-`event`, and may have a `note`. Leave out `parts` to mean the whole deliverable. A null or an empty
-list there is refused.
+The log has one JSON object on each line. Each has a `date` and an `event`, and may have a `note`. Leave out
+`parts` to mean the whole deliverable. A null or an empty list there is refused.
 
 | `event` | Fields | Meaning |
 |-|-|-|
@@ -59,16 +170,11 @@ that's dated the day of its part's first delivery, and stands above it, is read 
 delivery. Any quote, approval, fix or withdrawal of it that stands above the delivery moves too, and the
 moved lines keep their order. Messages give each line's number in the file.
 
-A review period begins when every part is delivered and no valid objection is open, even on a part
-that has since been accepted. It begins afresh with each new version, and when the last such objection
-is fixed or withdrawn. A round stays open for more change requests until its period is over and the
-next has begun. [NOTES.md](NOTES.md) has the finer rules, which you should compare with your own
-contract.
-
-So a round can close before the review ends. Each deliverable's `rounds`, in the status and the JSON, has
-`open_until`: the last day on which a change request still joins the latest round. It's null with no
-round, with no later period yet, after that day, or once every part is accepted. When it's given, the
-report has a line such as `Round 1 takes change requests until 2027-05-17`.
+A round stays open for more change requests until its period is over and the next has begun, so it can close
+before the review ends. Each deliverable's `rounds`, in the status and the JSON, has `open_until`, which is the
+last day on which a change request still joins the latest round. It's null with no round, with no later period
+yet, after that day, or once every part is accepted. When it's given, the report has a line such as
+`Round 1 takes change requests until 2027-05-17`.
 
 ## Review dates
 A delivery may have `review_by`, the day by which you need an answer:
@@ -97,9 +203,8 @@ extra request from a quote to an invoice.
 - A **quote** is for an open extra request, or an open objection that was raised before delivery or after
   acceptance and gives no criterion. Any other is refused. A later quote replaces the price, but
   is refused after approval. Quoting holds nothing up.
-- An **approval** is refused unless the objection is open, quoted and not yet approved. From then until
-  it's fixed or withdrawn, the extra is a valid objection, so it's the agency's turn and silence accepts
-  nothing.
+- An **approval** is refused unless the objection is open, quoted and not yet approved. From then on,
+  the extra is a valid objection.
 - An approved, fixed extra can be invoiced from the later of its fix and its own part's acceptance. One
   that's withdrawn, or fixed without approval, is never charged.
 - An **invoice** is refused if it reuses an invoice's id, names nothing, or names anything that's unknown,
@@ -147,103 +252,26 @@ Read the files with `parse_contract` and `parse_log`. A plain `json.decode` into
 an unknown field, a null `parts` or an amount such as 8.000.
 
 If a replay leaves entries out, `status_of` fails with `NotReplayed` for the earliest one's date and every
-later day. Replay further to get those. Recording more entries doesn't lift it.
+later day. Replay further to get those. Recording more entries doesn't lift it. It fails with `TooEarly` for a
+day before the latest entry that's been recorded, and with `TotalTooLarge` if a total is too large to hold.
 
-To take entries as they happen, call `rounds.Project.new(contract)` and then `record(entry)`. Entries
-that are recorded one at a time are taken in the order given, so an objection that's recorded before its
-part's first delivery is early, even on the same day.
+To take entries as they happen, call `rounds.Project.new(contract)` and then `record(entry)`, which refuses
+one that's dated before the latest. These entries are taken in the order given, so an objection that's recorded
+before its part's first delivery is early, even on the same day.
 
-## What's proved
-The proofs begin with a contract and entries that have been read, and stop at the `Status` that
-`status_of` returns. They're about calls that return, and don't rule out a panic.
+## Working on it
+Run `stet test` as you work, and `stet prove --thorough` and `stet test --thorough --scripts` before you land
+a change. In the larger files, the code comes first, and what only its claims use comes last.
 
-A *valid* objection is a defect, a change request in an included round, or an extra once it's approved.
-One that's raised before its part's delivery (an *early* one) or after its acceptance is never a defect,
-even if it cites a criterion.
+| To change | Look in src/ at |
+|-|-|
+| How the files are read | contract.stet and log.stet |
+| The order of a replay | replay.stet and order.stet |
+| What an entry does, or why it's refused | project.stet, actions.stet, refusal.stet and criteria.stet |
+| Reviews, rounds and acceptance | review.stet, part.stet, schedule.stet and calendar.stet |
+| What can be quoted or invoiced, and when | billing.stet |
+| The status | status.stet, deliverables.stet, milestones.stet, extras.stet and totals.stet |
+| The report and the command | report.stet and main.stet |
 
-**Rounds**
-- A fix never uses a round, and nor does an objection that gives a criterion, whatever its text. No round
-  is used without a change request in it.
-- A change request about a part under review joins the open round, or else begins exactly one. It's
-  shown in that round, and is an extra request exactly when that round isn't included.
-- Two rounds never begin within one review period, counting from the day after it begins.
-- A new round begins only when the previous round's period is over. Periods can overlap, so one period's
-  requests can still show in two rounds: the one that was open when it began, and the next.
-
-**Review and acceptance**
-- Each deliverable is reviewed on its own terms where it has any, and otherwise on the contract's.
-  That includes which days count.
-- Silence accepts only under its clause, and only after a review period of at least the full length, in
-  which every part was with the client and no valid objection was open on any of them, accepted or not.
-  Then it always does, on the day after. An objection on the last day is in time.
-- While a valid objection is open on a deliverable, it's the agency's turn, there's no review deadline
-  and no review period begins. One begins on the day that the last is closed, if every part is
-  delivered and any is left to accept.
-- Apart from silence, a part is accepted only by a sign-off, or by the client's launch under the live
-  use clause, and on the day of it. Nothing is accepted that wasn't delivered.
-- No later entry reopens an accepted part, or changes its delivery date, its acceptance date or the
-  reason.
-
-**Review dates**
-- Once a delivery has named a date, silence accepts none of its deliverable on or before that date, and the
-  review deadline that's shown is never earlier. A round from an earlier period can still close sooner.
-- Every review period has at least the contract's days, whatever date is named.
-- A date comes only from a delivery of that deliverable. With none, every period is exactly the contract's
-  length.
-
-**Extras and invoices**
-- An extra is shown and totalled at its latest quote's price, and no entry changes that once it's approved.
-- It can be invoiced exactly when it's approved, fixed and its own part is accepted, from the later of the
-  fix and the acceptance.
-- No extra is a defect or a request in an included round, or gives a criterion.
-- An invoice marks just what it names. No milestone or extra is invoiced twice, or on a day before the one
-  that it can be invoiced from.
-- A quote or an invoice changes no review. An approval uses no round.
-- `invoiced` is the exact sum of what's on an invoice, and `ready_to_invoice` of the rest that can be.
-  `status_of` fails only if one of them is too large to hold, its day is before the latest entry, or a
-  replay left out an entry that's dated on or before that day.
-
-**Entries**
-- A delivery hands over just the parts that it names, though the review that it begins covers the whole
-  deliverable. A sign-off or a launch accepts no part but those it names. No entry touches another
-  deliverable.
-- A fix or a withdrawal closes the objection that it names, and an approval marks its own as approved.
-  Nothing else ever changes an objection.
-- `Project.record` refuses an entry exactly when it's dated before the latest, or is bad as NOTES.md
-  describes. An entry that's refused changes nothing.
-- `Project.new` refuses a contract exactly when an id is repeated or unknown, or a deliverable or a
-  milestone has no work. Two parts may share a criterion's id, and two deliverables a part's.
-- A replay that succeeds has recorded every entry up to its day, and none that isn't in the log. It loses
-  no objection, and closes none unless the log has its fix or its withdrawal.
-- In a replay, no objection counts as early if it's dated on or after the day of its part's first
-  delivery.
-
-**The status**
-- A status never overlooks an entry of the replayed log that's dated on or before its day, whatever has been
-  recorded since.
-- Each part shows its delivery date, its acceptance date and the reason. A deliverable is accepted on
-  the day that its last part was.
-- The stage and the turn follow from what's delivered, accepted and open.
-- The review runs from the latest new version or closing of a valid objection. Its deadline is the end of
-  a full period or the latest `review_by`, whichever is later.
-- The used and extra rounds add up to those begun, and none is extra until the included ones are used.
-- A round's last day is shown exactly when NOTES.md says. A change request about a part under review
-  joins that round up to that day, and never after it. No entry moves that day.
-- Each objection is listed once, under its own deliverable, with its kind, round, outcome and dates.
-- A milestone can be invoiced exactly when every part of its deliverables is accepted, from the day
-  that the last was, and for the agreed amount. Until then it lists those that it waits for.
-- Each extra is listed once, with its state and dates. Each milestone and extra shows its own invoice.
-
-## What's only tested
-- Reading the two files, which includes refusing an unknown field, a null `parts` or an amount such as
-  8.000. Blank ids and numbers that are out of range are checked at run time, as they're read.
-- That a replay succeeds whenever the contract and the log have no mistake.
-- That a replay records each line just once, exactly where it reads a moved line, that the day's other
-  lines keep their order, and that objections and extras are listed in the order they were read.
-- That a log with no `review_by` is answered, in every field, by the contract's count of days alone.
-- The reason that's given for a refusal, the report's wording, the JSON and the command.
-
-Random projects are compared with a separate day-by-day model, on every field of the status. They have
-up to three deliverables of up to three parts, with terms of their own, milestones over several of
-them, review dates, extras, invoices, mistyped entries and logs that are out of order. Logs of 100,000
-entries run through the command.
+Tests build their entries with entries.tests. The model in model.tests and the spec functions may look like
+copies of the code, but keep them apart from it, or one slip would change both.

@@ -7,6 +7,7 @@ import ./samples {
 }
 
 const expected: [u8] = embed "../example/report.txt"
+const readme: [u8] = embed "../README.md"
 
 fn report_on(day: Str, entries: [Entry], agreed: Contract = harbor_contract()) -> Text {
   text(status_on(day, entries, agreed))
@@ -15,6 +16,8 @@ fn report_on(day: Str, entries: [Entry], agreed: Contract = harbor_contract()) -
 test "the example's report" {
   expect report_on("04-07", harbor_entries()).bytes == expected
 }
+
+test "README.md shows the example's report" { expect readme.contains(expected) }
 
 test "each stage says whose turn it is" {
   report = report_on("03-24", harbor_entries(), without_silence_clause())
